@@ -1,0 +1,17 @@
+# Notes
+
+## Open questions about the spec
+- **Whose majority?** The spec asks for "a pyramid of majority labels". Here a coarse cell takes the commonest label of the eight cells just under it, and not of all the full-detail cells that it covers. The two can differ from level 2 up. Either way, full detail is exact.
+- **How large is a label?** The spec says only "the number". Here it's any 32-bit unsigned number, and none is special, not even 0.
+
+## Rules that must always hold
+1. At full detail I get back every cell's exact label, even a bone chip one cell wide.
+2. A region that's all one label is never subdivided, so it costs no bits for its inside.
+3. A brick's label list names exactly the labels inside it, so my search never skips a brick that has my bone, and never opens one that doesn't.
+4. I can unpack one brick without unpacking any other.
+5. If I stop early, each cell of the preview has the majority label of the cells under it, and never a label from somewhere else.
+6. A damaged file is refused. It doesn't crash my viewer or show me wrong labels.
+
+## Other rules
+- A tie for the majority goes to the label whose cell comes first, counting along x, then y, then z.
+- A grid can have any shape, even an empty one. Bricks at its far edges are cut short, and what's beyond the edge has no vote.

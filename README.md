@@ -1,0 +1,2 @@
+# fossil
+A lossless coder for three-dimensional label grids. SPEC.md says what it's for.
