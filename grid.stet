@@ -1,0 +1,90 @@
+// Boxes of labeled cells, and copying parts of them.
+
+// The number of the bone, stone or asphalt that a cell belongs to.
+pub type Label = u32
+
+// How many times a grid has been halved along each axis, so 0 is full detail. A Size is at most
+// 2^56, so every grid is down to one cell by the last level.
+pub type Level = Int where 0 <= it <= 56
+
+// The number of cells along each axis.
+pub data Shape { x: Size, y: Size, z: Size }
+
+// The position of a cell, counting from 0.
+pub data Point { x: Size, y: Size, z: Size }
+
+// A box of cells inside a grid. Its origin is its cell with the lowest coordinates.
+pub data Region { origin: Point, shape: Shape }
+
+// The cells run along x first, then y, then z.
+pub type Grid { pub readonly shape: Shape, pub readonly cells: List<Label> }
+  where shape.cell_count() == cells.size
+
+// The number of cells that were given isn't the number that the shape has.
+pub data WrongCellCount { shape: Shape, given: Size }
+
+WrongCellCount is Shown {
+  fn text(self) -> Text {
+    "{@given} cells don't make a grid of {@shape.x} by {@shape.y} by {@shape.z}"
+  }
+}
+
+// Returns none if there are too many cells to count in a Size.
+pub fn Shape.cell_count(self) -> Size? {
+  if @x == 0 or @y == 0 or @z == 0 { return 0 }
+  Size.of(try (try @x.checked_mul(@y)).checked_mul(@z))
+}
+
+// Returns the shape at a coarser level. A coarse cell at a far edge may cover fewer cells.
+pub fn Shape.at_level(self, level: Level) -> Shape {
+  round_up = (1 << level) - 1
+  Shape { x: (@x + round_up) >> level, y: (@y + round_up) >> level, z: (@z + round_up) >> level }
+}
+
+pub fn Shape.has(self, point: Point) -> Bool { point.x < @x and point.y < @y and point.z < @z }
+
+// Returns a cell's position in a list that runs along x first, then y, then z.
+internal fn Shape.index(self, x: Int, y: Int, z: Int) -> Int { (z * @y + y) * @x + x }
+
+pub fn Grid.new(shape: Shape, take cells: List<Label>) -> Grid fails WrongCellCount {
+  claim fails == (shape.cell_count() != old cells.size)
+  claim if succeeds { result.shape == shape and result.cells == old cells }
+
+  if shape.cell_count() != cells.size { fail WrongCellCount { shape, given: cells.size } }
+  Grid { shape, cells }
+}
+
+// Makes a grid by asking for each cell's label, in the order of `cells`.
+pub fn Grid.filled_by(shape: Shape, label_at: fn(Point) -> Label) -> Grid {
+  count = shape.cell_count() else panic("the grid has more cells than any memory can hold")
+  cells = List.filled_by(count, index => {
+    row = index / shape.x
+    label_at(Point { x: index % shape.x, y: row % shape.y, z: row / shape.y })
+  })
+
+  Grid { shape, cells }
+}
+
+// Returns none if the point is outside the grid.
+pub fn Grid.get(self, point: Point) -> Label? {
+  if @shape.has(point) { @cells[@shape.index(point.x, point.y, point.z)] } else { none }
+}
+
+// Returns a copy of the cells in a region, which has to be inside the grid.
+internal fn Grid.crop(self, region: Region) -> Grid {
+  require region.origin.x + region.shape.x <= @shape.x
+  require region.origin.y + region.shape.y <= @shape.y
+  require region.origin.z + region.shape.z <= @shape.z
+
+  Region { origin, shape } = region
+  var cells = List<Label>()
+  cells.reserve(shape.x * shape.y * shape.z)
+  for z in origin.z..origin.z + shape.z {
+    for y in origin.y..origin.y + shape.y {
+      start = @shape.index(origin.x, y, z)
+      cells.extend(@cells[start..start + shape.x])
+    }
+  }
+
+  Grid { shape, cells }
+}
