@@ -41,6 +41,12 @@ pub fn Shape.at_level(self, level: Level) -> Shape {
   Shape { x: (@x + round_up) >> level, y: (@y + round_up) >> level, z: (@z + round_up) >> level }
 }
 
+// Returns the first level at which no axis has more than one cell.
+pub fn Shape.top_level(self) -> Level {
+  longest = max(@x, max(@y, @z))
+  if longest == 0 { 0 } else { (longest - 1).bit_width() }
+}
+
 pub fn Shape.has(self, point: Point) -> Bool { point.x < @x and point.y < @y and point.z < @z }
 
 // Returns a cell's position in a list that runs along x first, then y, then z.
@@ -53,6 +59,8 @@ pub fn Grid.new(shape: Shape, take cells: List<Label>) -> Grid fails WrongCellCo
   if shape.cell_count() != cells.size { fail WrongCellCount { shape, given: cells.size } }
   Grid { shape, cells }
 }
+
+internal fn Grid.of(shape: Shape, take cells: List<Label>) -> Grid { Grid { shape, cells } }
 
 // Makes a grid by asking for each cell's label, in the order of `cells`.
 pub fn Grid.filled_by(shape: Shape, label_at: fn(Point) -> Label) -> Grid {
@@ -68,6 +76,11 @@ pub fn Grid.filled_by(shape: Shape, label_at: fn(Point) -> Label) -> Grid {
 // Returns none if the point is outside the grid.
 pub fn Grid.get(self, point: Point) -> Label? {
   if @shape.has(point) { @cells[@shape.index(point.x, point.y, point.z)] } else { none }
+}
+
+internal fn Grid.row(self, y: Int, z: Int) -> [Label] {
+  start = @shape.index(0, y, z)
+  @cells[start..start + @shape.x]
 }
 
 // Returns a copy of the cells in a region, which has to be inside the grid.

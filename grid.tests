@@ -26,6 +26,8 @@ test "a coarser shape rounds up" {
   expect shape.at_level(0) == shape
   expect shape.at_level(2) == Shape { x: 3, y: 2, z: 0 }
   expect shape.at_level(56) == Shape { x: 1, y: 1, z: 0 }
+  expect shape.top_level() == 4 and shape.at_level(1).top_level() == 3
+  expect Shape { x: 1, y: 1, z: 1 }.top_level() == 0
 }
 
 test "cropping copies a region" {
