@@ -35,6 +35,10 @@ pub fn Shape.cell_count(self) -> Size? {
   Size.of(try (try @x.checked_mul(@y)).checked_mul(@z))
 }
 
+internal fn Shape.count_to_allocate(self) -> Size {
+  @cell_count() else panic("the grid has more cells than any memory can hold")
+}
+
 // Returns the shape at a coarser level. A coarse cell at a far edge may cover fewer cells.
 pub fn Shape.at_level(self, level: Level) -> Shape {
   round_up = (1 << level) - 1
@@ -62,10 +66,13 @@ pub fn Grid.new(shape: Shape, take cells: List<Label>) -> Grid fails WrongCellCo
 
 internal fn Grid.of(shape: Shape, take cells: List<Label>) -> Grid { Grid { shape, cells } }
 
+pub fn Grid.filled(shape: Shape, label: Label) -> Grid {
+  Grid { shape, cells: List.filled(shape.count_to_allocate(), label) }
+}
+
 // Makes a grid by asking for each cell's label, in the order of `cells`.
 pub fn Grid.filled_by(shape: Shape, label_at: fn(Point) -> Label) -> Grid {
-  count = shape.cell_count() else panic("the grid has more cells than any memory can hold")
-  cells = List.filled_by(count, index => {
+  cells = List.filled_by(shape.count_to_allocate(), index => {
     row = index / shape.x
     label_at(Point { x: index % shape.x, y: row % shape.y, z: row / shape.y })
   })

@@ -22,7 +22,7 @@ pub fn build(grid: Grid) -> List<Tier> {
 pub fn halve(grid: Grid) -> Tier {
   fine = grid.shape
   shape = fine.at_level(1)
-  count = shape.cell_count() else panic("a halved grid has no more cells than it had")
+  count = shape.count_to_allocate()
   var labels = List.filled(count, Label(0)), is_mixed = List.filled(count, false)
   for row in 0..count / max(shape.x, 1) {
     // At a far edge, the last row or cell stands in for the missing one too. That doubles every
@@ -67,6 +67,21 @@ fn above_tier(below: Tier) -> Tier {
   }
 
   tier
+}
+
+// Returns the cells one level below a grid, if each had its parent's label.
+pub fn inherited(coarse: Grid, fine: Shape) -> List<Label> {
+  require fine.at_level(1) == coarse.shape
+
+  var cells = List.filled(fine.count_to_allocate(), Label(0))
+  for z in 0..fine.z {
+    for y in 0..fine.y {
+      parents = coarse.row(y / 2, z / 2)
+      for x, edit cell in cells.chunk(z * fine.y + y, fine.x) { cell = parents[x / 2] }
+    }
+  }
+
+  cells
 }
 
 // Returns the commonest label. A tie goes to the one that comes first.

@@ -1,0 +1,155 @@
+// Describes one brick from coarse to fine, and reads that description back.
+//
+// A description starts with the label of the pyramid's top cell. Then, a level at a time, each cell
+// that has just been given a label says whether it's split, and if so, where each of its children's
+// labels comes from. A cell is split only if it's mixed.
+
+import ./family { Cell, Family, ParentLevel, Source, View }
+import ./grid { Grid, Label, Level, Shape }
+import ./model { Model, Token }
+import ./pyramid
+import ./rans { BadStream }
+
+// A brick's description, before it's entropy-coded.
+pub type Draft {
+  // Each label in the brick, in rising order.
+  pub readonly labels: List<Label>,
+  pub readonly tokens: List<Token>,
+  top: Label,
+  // There's one of these for each token whose source is `new`.
+  arrivals: List<Arrival>,
+}
+
+data Arrival { label: Label, parent: Label }
+
+const top_cell = Cell { x: 0, y: 0, z: 0 }
+
+fn view(grid: Grid) -> View { View { shape: grid.shape, cells: grid.cells } }
+
+pub fn Draft.new(brick: Grid) -> Draft {
+  require brick.cells.size > 0, brick.shape.top_level() <= 6
+
+  tiers = pyramid.build(brick)
+  top = if tiers.last() is some(tier) { tier.grid.cells[0] } else { brick.cells[0] }
+  var draft = Draft { labels: [top], tokens: [], top, arrivals: [] }
+  if not (tiers.last() is some(highest) and highest.is_mixed[0]) { return draft }
+
+  var cells: List<Cell> = [top_cell]
+  for below, tier in reverse tiers {
+    fine = if below == 0 { view(brick) } else { view(tiers[below - 1].grid) }
+    cells = draft.describe_level(below + 1, cells, tier, fine)
+  }
+
+  // Every other label in the pyramid is a copy of one of these, and each of these won a vote among
+  // the brick's cells. So this lists them all, and no others, without another look at the cells.
+  for arrival in draft.arrivals { draft.labels.push(arrival.label) }
+  draft.labels.sort_by_int(label => label)
+  draft.labels.dedup()
+  draft
+}
+
+// Describes some cells of a tier, and returns those of their children that could be split in turn.
+fn Draft.describe_level(
+  edit self,
+  level: ParentLevel,
+  cells: [Cell],
+  tier: pyramid.Tier,
+  fine: View,
+) -> List<Cell> {
+  coarse = view(tier.grid)
+  var children = List<Cell>()
+  for cell in cells {
+    var family = Family.of(cell, coarse, fine)
+    is_split = tier.is_mixed[coarse.shape.index(cell.x, cell.y, cell.z)]
+    @tokens.push(Token(family.split_context(level), Int(is_split)))
+    if not is_split { continue }
+
+    for child in 0..8 {
+      if not family.has(child) { continue }
+      label = fine.cells[family.index(child)]
+      neighbors = family.neighbors(child)
+      source = neighbors.source_of(label)
+      @tokens.push(Token(neighbors.context(level, child), Int(source)))
+      if source is :new { @arrivals.push(Arrival { label, parent: family.parent }) }
+      family.children[child] = label
+      if level > 1 { children.push(cell.child(child)) }
+    }
+  }
+
+  children
+}
+
+// Entropy-codes the description. A brick with one label needs no stream, since its list says it
+// all.
+pub fn Draft.stream(self, model: Model) -> List<u8> {
+  if @labels.size == 1 { return [] }
+
+  var writer = rans.Writer.new(), arrivals_left = @arrivals.size
+  for token in reverse @tokens {
+    if token.symbol() == Int(Source.new) {
+      arrivals_left -= 1
+      Arrival { label, parent } = @arrivals[arrivals_left]
+
+      // A new label is never the parent's, so the parent isn't counted.
+      writer.put_below(u32(@rank(label) - Int(label > parent)), u32(@labels.size - 1))
+    }
+
+    writer.put(model.odds[token.context()], token.symbol())
+  }
+
+  writer.put_below(u32(@rank(@top)), u32(@labels.size))
+  writer.finish()
+}
+
+fn Draft.rank(self, label: Label) -> Int { @labels.partition_point(other => other < label) }
+
+// Unpacks a brick down to a level, and reads no more of the stream than that takes. The labels have
+// to be in rising order.
+pub fn unpack(shape: Shape, labels: [Label], stream: [u8], model: Model, level: Level) -> Grid
+    fails BadStream {
+  require labels.size > 0, shape.top_level() <= 6
+
+  if labels.size == 1 { return Grid.filled(shape.at_level(level), labels[0]) }
+
+  var reader = rans.Reader.new(stream), is_named = List.filled(labels.size, false)
+  top = reader.next_below(u32(labels.size))
+  is_named[top] = true
+
+  var grid = Grid.filled(Shape { x: 1, y: 1, z: 1 }, labels[top]), cells: List<Cell> = [top_cell]
+  for below in reverse level..shape.top_level() {
+    fine_shape = shape.at_level(below)
+    var fine = pyramid.inherited(grid, fine_shape), children = List<Cell>()
+    coarse = view(grid)
+    for cell in cells {
+      var family = Family.of(cell, coarse, View { shape: fine_shape, cells: fine })
+      if reader.next(model.odds[family.split_context(below + 1)]) == 0 { continue }
+
+      var has_heir = false
+      for child in 0..8 {
+        if not family.has(child) { continue }
+        neighbors = family.neighbors(child)
+        source = Source.all[reader.next(model.odds[neighbors.context(below + 1, child)])]
+        label = neighbors.label_from(source) else {
+          rank = Int(reader.next_below(u32(labels.size - 1)))
+          index = rank + Int(labels[rank] >= family.parent)
+          is_named[index] = true
+          labels[index]
+        }
+
+        has_heir = has_heir or source is :parent
+        family.children[child] = label
+        fine[family.index(child)] = label
+        if below > level { children.push(cell.child(child)) }
+      }
+
+      // A label that no child kept could be listed, or seen in a preview, and not be in the brick.
+      if not has_heir { fail BadStream {} }
+    }
+
+    grid = Grid.of(fine_shape, fine)
+    cells = children
+  }
+
+  if level == 0 and (is_named.has(false) or not reader.is_finished()) { fail BadStream {} }
+  grid
+}

@@ -1,0 +1,32 @@
+// The odds of each symbol in each context. One model is fitted to a whole grid and shared by its
+// bricks, so that a small brick doesn't have to learn the odds or carry its own.
+
+import ./family { Context, context_count }
+import ./rans { Count, Odds, Symbol }
+
+// A symbol and its context, packed small because a whole grid's are kept until the model is fitted.
+pub type Token { bits: u16 } where bits < 4 * context_count
+
+pub inline fn Token.new(context: Context, symbol: Symbol) -> Token {
+  claim result.context() == context and result.symbol() == symbol
+
+  Token { bits: u16(4 * context + symbol) }
+}
+
+pub inline fn Token.context(self) -> Context { @bits / 4 }
+pub inline fn Token.symbol(self) -> Symbol { @bits % 4 }
+
+// How often each symbol has come up in each context.
+pub type Tally { counts: List<[Count; 4]> } where counts.size == context_count
+
+pub fn Tally.new() -> Tally { Tally { counts: List.filled(context_count, [0; 4]) } }
+
+pub fn Tally.add(edit self, tokens: [Token]) {
+  for token in tokens { @counts[token.context()][token.symbol()] += 1 }
+}
+
+pub type Model { pub readonly odds: List<Odds> } where odds.size == context_count
+
+pub fn Model.fit(tally: Tally) -> Model {
+  Model { odds: tally.counts.map(counts => Odds.of_counts(counts)) }
+}
