@@ -56,6 +56,12 @@ pub fn Shape.has(self, point: Point) -> Bool { point.x < @x and point.y < @y and
 // Returns a cell's position in a list that runs along x first, then y, then z.
 internal fn Shape.index(self, x: Int, y: Int, z: Int) -> Int { (z * @y + y) * @x + x }
 
+// Undoes `index`.
+internal fn Shape.point(self, index: Size) -> Point {
+  row = index / @x
+  Point { x: index % @x, y: row % @y, z: row / @y }
+}
+
 pub fn Grid.new(shape: Shape, take cells: List<Label>) -> Grid fails WrongCellCount {
   claim fails == (shape.cell_count() != old cells.size)
   claim if succeeds { result.shape == shape and result.cells == old cells }
@@ -72,11 +78,7 @@ pub fn Grid.filled(shape: Shape, label: Label) -> Grid {
 
 // Makes a grid by asking for each cell's label, in the order of `cells`.
 pub fn Grid.filled_by(shape: Shape, label_at: fn(Point) -> Label) -> Grid {
-  cells = List.filled_by(shape.count_to_allocate(), index => {
-    row = index / shape.x
-    label_at(Point { x: index % shape.x, y: row % shape.y, z: row / shape.y })
-  })
-
+  cells = List.filled_by(shape.count_to_allocate(), index => label_at(shape.point(index)))
   Grid { shape, cells }
 }
 
