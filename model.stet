@@ -30,3 +30,8 @@ pub type Model { pub readonly odds: List<Odds> } where odds.size == context_coun
 pub fn Model.fit(tally: Tally) -> Model {
   Model { odds: tally.counts.map(counts => Odds.of_counts(counts)) }
 }
+
+// A model in which symbol 0 is certain in every context.
+pub fn Model.certain() -> Model { Model { odds: List.filled(context_count, rans.certain) } }
+
+pub fn Model.set(edit self, context: Context, odds: Odds) { @odds[context] = odds }

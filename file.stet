@@ -1,0 +1,162 @@
+// The packed bytes: a header, a directory, and then each brick's stream. The directory has every
+// label list and its own checksum, so a search can trust it without touching a stream.
+
+import crc
+import cursor { Cursor }
+import leb128
+import ./family { context_count }
+import ./grid { Label, Shape }
+import ./layout { Depth, Layout }
+import ./model { Model }
+import ./rans { Odds }
+
+const magic = "FOSL"
+const version: u8 = 1
+
+// The magic, the version, and the size of the directory.
+const header_size = 4 + 1 + 8
+const checksum_size = 4
+
+pub type Damaged =
+  | not_a_volume
+  | unknown_version(u8)
+  | truncated
+  | trailing_bytes
+  | bad_directory
+  | bad_brick(Size)
+
+Damaged is Shown {
+  fn text(self) -> Text {
+    match self {
+      :not_a_volume => "this isn't a packed volume"
+      :unknown_version(found) => "the volume's format is version {found}, and not {version}"
+      :truncated => "the volume is cut short"
+      :trailing_bytes => "there's more data after the volume's last brick"
+      :bad_directory => "the volume's directory is damaged"
+      :bad_brick(brick) => "brick {brick} is damaged"
+    }
+  }
+}
+
+// A brick that's ready to be written. Its labels are in rising order.
+pub data PackedBrick { labels: List<Label>, stream: List<u8> }
+
+// Where a brick's labels are among the directory's, and where its stream is in the file.
+pub data Entry { labels: Span, stream: Span, checksum: u32 }
+pub data Span { start: Size, end: Size }
+
+pub data Directory { layout: Layout, model: Model, entries: List<Entry>, labels: List<Label> }
+
+pub fn checksum(bytes: [u8]) -> u32 { crc.crc32c(0, bytes) }
+
+pub fn write(layout: Layout, model: Model, bricks: [PackedBrick]) -> List<u8> {
+  var out = concat([magic, [version], u64(0).le_bytes()])
+  for extent in [layout.shape.x, layout.shape.y, layout.shape.z] { put_size(edit out, extent) }
+  out.push(u8(layout.depth))
+  write_model(edit out, model)
+  for brick in bricks {
+    write_labels(edit out, brick.labels)
+    if brick.labels.size > 1 {
+      put_size(edit out, brick.stream.size)
+      out.put_le32(checksum(brick.stream))
+    }
+  }
+
+  out.store_le64(header_size - 8, u64(out.size - header_size))
+  out.put_le32(checksum(out))
+  for brick in bricks { out.extend(brick.stream) }
+  out
+}
+
+// Checks everything but what's inside the streams.
+pub fn read_directory(bytes: [u8]) -> Directory fails Damaged {
+  if not bytes.starts_with(magic) { fail :not_a_volume }
+  found = bytes.get(magic.size) else fail :truncated
+  if found != version { fail :unknown_version(found) }
+  size = bytes.le64(header_size - 8) else fail :truncated
+  if i128(size) > bytes.size - header_size - checksum_size { fail :truncated }
+
+  end = header_size + Int(size)
+  if bytes.load_le32(end) != checksum(bytes[..end]) { fail :bad_directory }
+
+  var fields = cursor.new(bytes[header_size..end])
+  read_fields(edit fields, end + checksum_size, bytes.size) catch cursor.Error(_) {
+    fail :bad_directory
+  }
+}
+
+fn read_fields(edit fields: Cursor, first_stream: Size, file_size: Size) -> Directory {
+  shape = Shape { x: fields.varint_size(), y: fields.varint_size(), z: fields.varint_size() }
+  layout = Layout { shape, depth: Depth.of(fields.u8()) else fail Damaged.bad_directory }
+  model = read_model(edit fields)
+
+  // The lists grow only as fields are read, so a false count can't claim much memory.
+  var entries = List<Entry>(), labels = List<Label>(), next_stream = first_stream
+  brick_count = layout.bricks().cell_count() else fail Damaged.bad_directory
+  for _ in 0..brick_count {
+    count = fields.varint_size()
+    if not (1 <= count <= 1 << (3 * layout.depth)) { fail Damaged.bad_directory }
+
+    first_label = labels.size
+    read_labels(edit fields, count, edit labels)
+    (size, sum) = if count > 1 { (fields.varint_size(), fields.le32()) } else { (0, checksum([])) }
+    if size > file_size - next_stream { fail Damaged.truncated }
+    entries.push(Entry {
+      labels: Span { start: first_label, end: labels.size },
+      stream: Span { start: next_stream, end: next_stream + size },
+      checksum: sum,
+    })
+
+    next_stream += size
+  }
+
+  if not fields.is_at_end() { fail Damaged.bad_directory }
+  if next_stream < file_size { fail Damaged.trailing_bytes }
+  Directory { layout, model, entries, labels }
+}
+
+fn put_size(edit out: List<u8>, size: Size) { leb128.put(edit out, u64(size)) }
+
+// Rising numbers are written as gaps: how many were skipped since the one before.
+fn write_labels(edit out: List<u8>, labels: [Label]) {
+  put_size(edit out, labels.size)
+  var next = 0
+  for label in labels {
+    put_size(edit out, label - next)
+    next = Int(label) + 1
+  }
+}
+
+fn read_labels(edit fields: Cursor, count: Size, edit labels: List<Label>) {
+  var next = 0
+  for _ in 0..count {
+    label = u32.of(next + fields.varint_size()) else fail Damaged.bad_directory
+    labels.push(label)
+    next = Int(label) + 1
+  }
+}
+
+// Most contexts never come up, or always have symbol 0, and those are left out.
+fn write_model(edit out: List<u8>, model: Model) {
+  put_size(edit out, model.odds.count(odds => odds != rans.certain))
+  var next = 0
+  for context, odds in model.odds {
+    if odds == rans.certain { continue }
+    put_size(edit out, context - next)
+    for symbol in 1..4 { put_size(edit out, odds.share(symbol)) }
+    next = context + 1
+  }
+}
+
+fn read_model(edit fields: Cursor) -> Model {
+  var model = Model.certain(), next = 0
+  for _ in 0..fields.varint_size() {
+    context = next + fields.varint_size()
+    if context >= context_count { fail Damaged.bad_directory }
+    shares = [fields.varint_size(), fields.varint_size(), fields.varint_size()]
+    model.set(context, Odds.of_shares(shares) else fail Damaged.bad_directory)
+    next = context + 1
+  }
+
+  model
+}
