@@ -3,7 +3,14 @@
 
 pub module
 
+import parallel
+import system
+import ./brick as brick_coder
+import ./file
 import ./grid
+import ./layout { Layout }
+import ./model { Model, Tally }
+import ./pyramid
 
 pub type Label = grid.Label
 pub type Level = grid.Level
@@ -12,3 +19,120 @@ pub type Point = grid.Point
 pub type Region = grid.Region
 pub type Grid = grid.Grid
 pub type WrongCellCount = grid.WrongCellCount
+pub type BrickSide = layout.BrickSide
+pub type Damaged = file.Damaged
+
+// Unpacking would have made more cells than the caller allowed.
+pub data TooLarge { shape: Shape, max_cells: Size }
+
+TooLarge is Shown {
+  fn text(self) -> Text {
+    "a grid of {@shape.x} by {@shape.y} by {@shape.z} has more cells than max_cells, {@max_cells}"
+  }
+}
+
+// Packs a grid, on all cores. The same grid and side always give the same bytes.
+pub fn pack(cells: Grid, brick_side: BrickSide = 32) -> List<u8> {
+  tiling = Layout.new(cells.shape, brick_side)
+  drafts = parallel.filled_by(tiling.bricks().count_to_allocate(), brick => {
+    brick_coder.Draft.new(cells.crop(tiling.region(brick)))
+  })
+
+  var tally = Tally.new()
+  for draft in drafts { tally.add(draft.tokens) }
+  fitted = Model.fit(tally)
+  bricks = parallel.map(drafts, draft => file.PackedBrick {
+    labels: draft.labels,
+    stream: draft.stream(fitted),
+  })
+
+  file.write(tiling, fitted, bricks)
+}
+
+// A packed grid, whose bricks can be unpacked in any order. They're numbered from 0, along x first,
+// then y, then z.
+pub type Volume { bytes: List<u8>, directory: file.Directory }
+
+// Reads and checks the directory, and unpacks nothing. Each brick is checked when it's unpacked.
+pub fn open(take bytes: List<u8>) -> Volume fails Damaged {
+  directory = file.read_directory(bytes)
+  Volume { bytes, directory }
+}
+
+pub fn Volume.shape(self) -> Shape { @directory.layout.shape }
+pub fn Volume.brick_side(self) -> Size { @directory.layout.side() }
+pub fn Volume.brick_count(self) -> Size { @directory.entries.size }
+
+// Returns the brick that has a full-detail cell, or none if the point is outside the grid.
+pub fn Volume.brick_at(self, point: Point) -> Size? { @directory.layout.brick_at(point) }
+
+// Returns the full-detail cells that a brick covers. A brick at a far edge is cut short.
+pub fn Volume.region(self, brick: Int) -> Region {
+  require 0 <= brick < @brick_count()
+
+  @directory.layout.region(brick)
+}
+
+// Returns exactly the labels inside a brick, once each and in rising order. It unpacks nothing.
+pub fn Volume.labels(self, brick: Int) -> [Label] {
+  require 0 <= brick < @brick_count()
+
+  span = @directory.entries[brick].labels
+  @directory.labels[span.start..span.end]
+}
+
+// Unpacks one brick, and reads no other. Each level above 0 stops a step earlier, and gives a
+// preview that's half as long on each side, down to a single cell.
+pub fn Volume.unpack_brick(self, brick: Int, level: Level = 0) -> Grid fails Damaged {
+  require 0 <= brick < @brick_count()
+
+  entry = @directory.entries[brick]
+  stream = @bytes[entry.stream.start..entry.stream.end]
+  if file.checksum(stream) != entry.checksum { fail :bad_brick(brick) }
+
+  brick_coder.unpack(
+    @region(brick).shape,
+    @labels(brick),
+    stream,
+    @directory.model,
+    level,
+  ) catch _ {
+    fail :bad_brick(brick)
+  }
+}
+
+// Unpacks the whole grid, or a preview of it, on all cores. Two bytes can stand for a whole brick,
+// so set `max_cells` if a stranger made the file.
+pub fn Volume.unpack(self, level: Level = 0, max_cells: Size = system.default_decode_limit) -> Grid
+    fails Damaged | TooLarge {
+  wanted = @shape().at_level(level)
+  if not (wanted.cell_count() is some(count) and count <= max_cells) {
+    fail TooLarge { shape: wanted, max_cells }
+  }
+
+  // Once each brick is one cell, the pyramid goes on by votes among the bricks.
+  brick_level = min(level, @directory.layout.depth)
+  var whole = @join_bricks(brick_level)
+  for _ in brick_level..level { whole = pyramid.halve(whole).grid }
+  whole
+}
+
+// Each core fills a slab that's one brick thick.
+fn Volume.join_bricks(self, level: Level) -> Grid fails Damaged {
+  shape = @shape().at_level(level)
+  var cells = List.filled(shape.count_to_allocate(), Label(0))
+  if cells.is_empty() { return Grid.of(shape, cells) }
+
+  bricks = @directory.layout.bricks()
+  slab_size = shape.x * shape.y * (@brick_side() >> level)
+  cells.parallel_chunks(slab_size, (start, edit slab) => {
+    first = bricks.index(0, 0, start / slab_size)
+    for brick in first..first + bricks.x * bricks.y {
+      origin = @region(brick).origin
+      corner = Point { x: origin.x >> level, y: origin.y >> level, z: 0 }
+      @unpack_brick(brick, level).paste_into(edit slab, shape, corner)
+    }
+  })
+
+  Grid.of(shape, cells)
+}

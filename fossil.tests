@@ -1,0 +1,82 @@
+import ./layout { Depth }
+import ./plain
+import ./samples { Sample, Texture }
+
+fn blocks() -> Grid { samples.textured(Shape { x: 12, y: 9, z: 7 }, :blobs, 3) }
+
+// Returns the brick's position, counted in bricks.
+fn Volume.position(self, brick: Int) -> Point {
+  origin = @region(brick).origin
+  Point { x: origin.x / @brick_side(), y: origin.y / @brick_side(), z: origin.z / @brick_side() }
+}
+
+test "every cell comes back with its exact label" (sample: Sample, depth: Depth) {
+  original = sample.grid()
+  volume = open(pack(original, 1 << depth))
+  expect volume.shape() == original.shape and volume.brick_side() == 1 << depth
+  expect volume.unpack() == original
+}
+
+test "grids that are empty, flat or a single cell come back" {
+  shape = Shape { x: each(0, 1, 5), y: each(0, 1, 5), z: each(0, 1, 5) }
+  original = samples.textured(shape, :speckle, 1)
+  volume = open(pack(original, 4))
+  expect volume.unpack() == original
+  expect volume.unpack(3) == plain.preview(original, 3)
+}
+
+test "an empty grid with vast sides takes no time" {
+  original = Grid.new(Shape { x: each(0, 1 << 56), y: 1 << 56, z: 0 }, [])
+  volume = open(pack(original))
+  expect volume.unpack() == original and volume.unpack(9).cells.is_empty()
+}
+
+test "the largest bricks come back, with more than one of them along each axis" {
+  shape =
+    each(Shape { x: 70, y: 9, z: 9 }, Shape { x: 9, y: 70, z: 9 }, Shape { x: 9, y: 9, z: 70 })
+  original = samples.textured(shape, each(Texture.all), 5)
+  expect open(pack(original, 64)).unpack() == original
+}
+
+test "a preview has the majority labels, whatever the bricks' size" (sample: Sample, depth: Depth) {
+  original = sample.grid()
+  volume = open(pack(original, 1 << depth))
+  for level in [1, 2, 3, 4, 56] {
+    expect volume.unpack(level) == plain.preview(original, level)
+  }
+}
+
+test "a brick unpacks to its own part of the grid" (sample: Sample, depth: Depth, level: Depth) {
+  original = sample.grid()
+  volume = open(pack(original, 1 << depth))
+  for brick in 0..volume.brick_count() {
+    inside = plain.labels_in_cube(original, volume.position(brick), 1 << depth)
+    part = Grid.new(volume.region(brick).shape, inside)
+    expect volume.unpack_brick(brick) == part
+    expect volume.unpack_brick(brick, level) == plain.preview(part, level)
+    expect volume.brick_at(volume.region(brick).origin) == brick
+  }
+}
+
+test "a brick unpacks even if every other is ruined" {
+  volume = open(pack(blocks(), 4))
+  for brick, entry in volume.directory.entries {
+    var bytes = copy volume.bytes
+    bytes[volume.directory.entries[0].stream.start..entry.stream.start].fill(0xff)
+    bytes[entry.stream.end..].fill(0xff)
+    expect open(bytes).unpack_brick(brick) == volume.unpack_brick(brick)
+  }
+}
+
+test "a uniform brick costs only its label list" {
+  one = pack(Grid.filled(Shape { x: 32, y: 32, z: 32 }, 5))
+  three = pack(Grid.filled(Shape { x: 96, y: 32, z: 32 }, 5))
+  expect one.size == 24 and three.size == one.size + 2 * 2
+}
+
+test "a caller can limit how many cells are unpacked" {
+  volume = open(pack(blocks()))
+  expect volume.unpack(max_cells: 12 * 9 * 7) succeeds
+  expect volume.unpack(max_cells: 12 * 9 * 7 - 1) fails TooLarge { .. }
+  expect volume.unpack(1, max_cells: 6 * 5 * 4) succeeds
+}
