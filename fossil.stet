@@ -81,6 +81,19 @@ pub fn Volume.labels(self, brick: Int) -> [Label] {
   @directory.labels[span.start..span.end]
 }
 
+// Returns the bricks that have a label, in order. It only reads their label lists.
+pub fn Volume.bricks_with(self, label: Label) -> List<Int> {
+  claim every brick in 0..@brick_count() { result.has(brick) == @labels(brick).has(label) }
+  claim every brick in result { 0 <= brick < @brick_count() }
+
+  var found = List<Int>()
+  for brick in 0..@brick_count() {
+    if @labels(brick).has(label) { found.push(brick) }
+  }
+
+  found
+}
+
 // Unpacks one brick, and reads no other. Each level above 0 stops a step earlier, and gives a
 // preview that's half as long on each side, down to a single cell.
 pub fn Volume.unpack_brick(self, brick: Int, level: Level = 0) -> Grid fails Damaged {

@@ -80,3 +80,35 @@ test "a caller can limit how many cells are unpacked" {
   expect volume.unpack(max_cells: 12 * 9 * 7 - 1) fails TooLarge { .. }
   expect volume.unpack(1, max_cells: 6 * 5 * 4) succeeds
 }
+
+test "a brick's list names exactly the labels inside it" (sample: Sample, depth: Depth) {
+  original = sample.grid()
+  volume = open(pack(original, 1 << depth))
+  for brick in 0..volume.brick_count() {
+    inside = plain.labels_in_cube(original, volume.position(brick), 1 << depth)
+    expect volume.labels(brick) == Set.of(inside).keys().sorted()
+  }
+}
+
+test "a search finds just the bricks where a label is" (sample: Sample, depth: Depth) {
+  original = sample.grid()
+  volume = open(pack(original, 1 << depth))
+  for label in [u32(0), 1, 2, 128, 0xffff_ffff] {
+    var expected = Set<Int>()
+    for index, cell in original.cells {
+      if cell == label {
+        expected.add(try volume.brick_at(original.shape.point(index)))
+      }
+    }
+
+    expect volume.bricks_with(label) == expected.keys().sorted()
+  }
+}
+
+test "a search finds a chip that no preview shows" {
+  chip = Point { x: 9, y: 3, z: 14 }
+  volume = open(pack(Grid.filled_by(Shape { x: 16, y: 16, z: 16 }, at => u32(Int(at == chip))), 8))
+  expect not volume.unpack(1).cells.has(1)
+  expect volume.bricks_with(1) == [5]
+  expect volume.unpack_brick(5).get(Point { x: 1, y: 3, z: 6 }) == 1
+}
