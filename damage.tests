@@ -1,0 +1,76 @@
+// What a reader does with files that were damaged by accident, or forged on purpose.
+
+import ./file
+import ./fossil { Shape, Volume }
+import ./samples { Texture }
+
+fn small_file(texture: Texture) -> List<u8> {
+  fossil.pack(samples.textured(Shape { x: 7, y: 4, z: 3 }, texture, 3), 4)
+}
+
+test "every flipped bit is caught, even by a preview" {
+  good = small_file(:blobs)
+  first_stream = file.read_directory(good).entries[0].stream.start
+  expect first_stream < good.size
+
+  for bit in 0..8 * good.size {
+    var bytes = copy good
+    bytes[bit / 8] ^= u8(1) << (bit % 8)
+    if bit / 8 < first_stream {
+      // A search never gets to see a damaged list.
+      expect fossil.open(bytes) fails _
+    } else {
+      volume = fossil.open(bytes)
+      for level in 0..3 { expect volume.unpack(level) fails file.Damaged.bad_brick(_) }
+    }
+  }
+}
+
+test "a failure names the damaged brick" {
+  var bytes = small_file(:speckle)
+  bytes[bytes.size - 1] ^= 1
+  volume = fossil.open(bytes)
+  expect volume.unpack_brick(0) succeeds
+  expect volume.unpack_brick(1) fails :bad_brick(1)
+}
+
+// A forged file may be another valid one. Whatever it unpacks to has to fit its shape and its
+// lists.
+fn expect_refused_or_consistent(volume: Volume) {
+  for brick in 0..volume.brick_count() {
+    for level in 0..3 {
+      cells = volume.unpack_brick(brick, level) catch _ { continue }
+      expect cells.shape == volume.region(brick).shape.at_level(level)
+
+      found = Set.of(cells.cells)
+      expect found.all(label => volume.labels(brick).has(label))
+      expect level > 0 or found.size == volume.labels(brick).size
+    }
+  }
+}
+
+type Changes = List<(u16, u8)> where 1 <= it.size <= 4
+
+test "a forged stream is refused or consistent" (texture: Texture, changes: Changes) {
+  good = small_file(texture)
+  directory = file.read_directory(good)
+  bricks = directory.entries.map(entry => {
+    var stream = copy good[entry.stream.start..entry.stream.end]
+    for (at, byte) in changes {
+      if not stream.is_empty() { stream[at % stream.size] = byte }
+    }
+
+    file.PackedBrick { labels: directory.labels[entry.labels.start..entry.labels.end], stream }
+  })
+
+  expect_refused_or_consistent(fossil.open(file.write(directory.layout, directory.model, bricks)))
+}
+
+test "a forged directory is refused or consistent" (texture: Texture, changes: Changes) {
+  var bytes = small_file(texture)
+  end = 13 + Int(bytes.load_le64(5))
+  for (at, byte) in changes { bytes[13 + at % (end - 13)] = byte }
+  bytes.store_le32(end, file.checksum(bytes[..end]))
+  volume = fossil.open(bytes) catch _ { return }
+  expect_refused_or_consistent(volume)
+}
