@@ -4,7 +4,7 @@
 // that has just been given a label says whether it's split, and if so, where each of its children's
 // labels comes from. A cell is split only if it's mixed.
 
-import ./family { Cell, Family, ParentLevel, Source, View }
+import ./family { Cell, Family, ParentLevel, Source, View, each_child }
 import ./grid { Grid, Label, Level, Shape }
 import ./model { Model, Token }
 import ./pyramid
@@ -64,8 +64,8 @@ fn Draft.describe_level(
     @tokens.push(Token(family.split_context(level), Int(is_split)))
     if not is_split { continue }
 
-    for child in 0..8 {
-      if not family.has(child) { continue }
+    each_child(child => {
+      if not family.has(child) { return }
       label = fine.cells[family.index(child)]
       neighbors = family.neighbors(child)
       source = neighbors.source_of(label)
@@ -73,7 +73,7 @@ fn Draft.describe_level(
       if source is :new { @arrivals.push(Arrival { label, parent: family.parent }) }
       family.children[child] = label
       if level > 1 { children.push(cell.child(child)) }
-    }
+    })
   }
 
   children
@@ -125,8 +125,8 @@ pub fn unpack(shape: Shape, labels: [Label], stream: [u8], model: Model, level: 
       if reader.next(model.odds[family.split_context(below + 1)]) == 0 { continue }
 
       var has_heir = false
-      for child in 0..8 {
-        if not family.has(child) { continue }
+      each_child(child => {
+        if not family.has(child) { return }
         neighbors = family.neighbors(child)
         source = Source.all[reader.next(model.odds[neighbors.context(below + 1, child)])]
         label = neighbors.label_from(source) else {
@@ -140,7 +140,7 @@ pub fn unpack(shape: Shape, labels: [Label], stream: [u8], model: Model, level: 
         family.children[child] = label
         fine[family.index(child)] = label
         if below > level { children.push(cell.child(child)) }
-      }
+      })
 
       // A label that no child kept could be listed, or seen in a preview, and not be in the brick.
       if not has_heir { fail BadStream {} }

@@ -84,6 +84,19 @@ inline fn face(cells: [Label], first: Int, across: Int, up: Int) -> [Label; 4] {
 
 pub inline fn Family.has(self, child: Child) -> Bool { child & @cut_axes == 0 }
 
+// This is a loop written out, so that each child gets its own code, which knows where its neighbors
+// are without any branches.
+pub inline fn each_child<E>(visit: fn(Child) fails E) fails E {
+  visit(0)
+  visit(1)
+  visit(2)
+  visit(3)
+  visit(4)
+  visit(5)
+  visit(6)
+  visit(7)
+}
+
 // Returns a child's position among the fine cells.
 pub inline fn Family.index(self, child: Child) -> Int {
   @first + (child & 1) * @steps[0] + (child >> 1 & 1) * @steps[1] + (child >> 2) * @steps[2]

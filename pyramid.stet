@@ -19,36 +19,70 @@ pub fn build(grid: Grid) -> List<Tier> {
 }
 
 // Returns the tier above a grid. A cell is mixed if its children's labels differ.
-pub fn halve(grid: Grid) -> Tier {
+pub simd fn halve(grid: Grid) -> Tier {
   fine = grid.shape
   shape = fine.at_level(1)
   count = shape.count_to_allocate()
   var labels = List.filled(count, Label(0)), is_mixed = List.filled(count, false)
-  for row in 0..count / max(shape.x, 1) {
-    // At a far edge, the last row or cell stands in for the missing one too. That doubles every
-    // vote, so it changes neither the winner nor which label comes first.
-    y = 2 * (row % shape.y)
-    z = 2 * (row / shape.y)
-    next_y = min(y + 1, fine.y - 1)
-    next_z = min(z + 1, fine.z - 1)
-    rows = [grid.row(y, z), grid.row(next_y, z), grid.row(y, next_z), grid.row(next_y, next_z)]
-    halve_rows(rows, edit labels.chunk(row, shape.x), edit is_mixed.chunk(row, shape.x))
+  if count == 0 { return Tier { grid: Grid.of(shape, labels), is_mixed } }
+
+  for z in 0..fine.z by 2 {
+    for y in 0..fine.y by 2 {
+      // At a far edge, the last row or cell stands in for the missing one too. That doubles every
+      // vote, so it changes neither the winner nor which label comes first.
+      next_y = min(y + 1, fine.y - 1)
+      next_z = min(z + 1, fine.z - 1)
+      rows = [grid.row(y, z), grid.row(next_y, z), grid.row(y, next_z), grid.row(next_y, next_z)]
+      row = z / 2 * shape.y + y / 2
+      halve_rows(rows, edit labels.chunk(row, shape.x), edit is_mixed.chunk(row, shape.x))
+    }
   }
 
   Tier { grid: Grid.of(shape, labels), is_mixed }
 }
 
-fn halve_rows(rows: [[Label]; 4], edit labels: [Label], edit is_mixed: [Bool]) {
+// Few cells are mixed, so a vector pass finds those, and only they are put to a vote.
+inline fn halve_rows(rows: [[Label]; 4], edit labels: [Label], edit is_mixed: [Bool]) {
   [a, b, c, d] = rows
-  for x in 0..labels.size {
-    left = 2 * x
-    right = min(left + 1, a.size - 1)
-    children = [a[left], a[right], b[left], b[right], c[left], c[right], d[left], d[right]]
-    var differences = u32(0)
-    for child in children { differences |= child ^ children[0] }
+  pairs = a.size / 2
+  var any_differences = u32(0)
+  for x in 0..pairs {
+    differences = differences_among(children_at(a, b, c, d, 2 * x, 2 * x + 1))
+    labels[x] = a[2 * x]
     is_mixed[x] = differences != 0
-    labels[x] = if differences == 0 { children[0] } else { majority(children) }
+    any_differences |= differences
   }
+
+  if any_differences != 0 {
+    for x in 0..pairs {
+      if is_mixed[x] {
+        labels[x] = majority(children_at(a, b, c, d, 2 * x, 2 * x + 1))
+      }
+    }
+  }
+
+  if pairs < labels.size {
+    children = children_at(a, b, c, d, 2 * pairs, 2 * pairs)
+    labels[pairs] = majority(children)
+    is_mixed[pairs] = differences_among(children) != 0
+  }
+}
+
+inline fn children_at(
+  a: [Label],
+  b: [Label],
+  c: [Label],
+  d: [Label],
+  left: Int,
+  right: Int,
+) -> [Label; 8] {
+  [a[left], a[right], b[left], b[right], c[left], c[right], d[left], d[right]]
+}
+
+// Returns the bits in which some child differs from the first.
+inline fn differences_among(children: [Label; 8]) -> u32 {
+  [a, b, c, d, e, f, g, h] = children
+  (a ^ b) | (a ^ c) | (a ^ d) | (a ^ e) | (a ^ f) | (a ^ g) | (a ^ h)
 }
 
 // A cell whose children agree is still mixed if one of them is. Otherwise a chip that lost the vote
@@ -70,15 +104,24 @@ fn above_tier(below: Tier) -> Tier {
 }
 
 // Returns the cells one level below a grid, if each had its parent's label.
-pub fn inherited(coarse: Grid, fine: Shape) -> List<Label> {
-  require fine.at_level(1) == coarse.shape
+pub simd fn inherited(coarse: Grid, fine: Shape) -> List<Label> {
+  require fine.at_level(1) == coarse.shape, fine.x > 0
 
   var cells = List.filled(fine.count_to_allocate(), Label(0))
-  for z in 0..fine.z {
+  plane = fine.x * fine.y
+  for z in 0..fine.z by 2 {
     for y in 0..fine.y {
       parents = coarse.row(y / 2, z / 2)
-      for x, edit cell in cells.chunk(z * fine.y + y, fine.x) { cell = parents[x / 2] }
+      edit row = cells.chunk(z * fine.y + y, fine.x)
+      for x in 0..row.size / 2 {
+        row[2 * x] = parents[x]
+        row[2 * x + 1] = parents[x]
+      }
+
+      row[row.size - 1] = parents[parents.size - 1]
     }
+
+    if z + 1 < fine.z { cells.copy_items(z * plane, (z + 1) * plane, plane) }
   }
 
   cells
