@@ -5,7 +5,7 @@
 // labels comes from. A cell is split only if it's mixed.
 
 import ./family { Cell, Family, ParentLevel, Source, View, each_child }
-import ./grid { Grid, Label, Level, Shape }
+import ./grid { Grid, Label, Level, Region, Shape }
 import ./model { Model, Token }
 import ./pyramid
 import ./rans { BadStream }
@@ -26,14 +26,16 @@ const top_cell = Cell { x: 0, y: 0, z: 0 }
 
 fn view(grid: Grid) -> View { View { shape: grid.shape, cells: grid.cells } }
 
-pub fn Draft.new(brick: Grid) -> Draft {
-  require brick.cells.size > 0, brick.shape.top_level() <= 6
+// Describes the brick that's in a region of a grid.
+pub fn Draft.new(whole: Grid, region: Region) -> Draft {
+  require region.shape.cell_count() != 0, region.shape.top_level() <= 6
 
+  // Much of a scan is bare asphalt, which needs no copy and no pyramid.
+  if whole.sole_label(region) is some(label) { return Draft.starting_with(label) }
+
+  brick = whole.crop(region)
   tiers = pyramid.build(brick)
-  top = if tiers.last() is some(tier) { tier.grid.cells[0] } else { brick.cells[0] }
-  var draft = Draft { labels: [top], tokens: [], top, arrivals: [] }
-  if not (tiers.last() is some(highest) and highest.is_mixed[0]) { return draft }
-
+  var draft = Draft.starting_with(tiers[tiers.size - 1].grid.cells[0])
   var cells: List<Cell> = [top_cell]
   for below, tier in reverse tiers {
     fine = if below == 0 { view(brick) } else { view(tiers[below - 1].grid) }
@@ -46,6 +48,10 @@ pub fn Draft.new(brick: Grid) -> Draft {
   draft.labels.sort_by_int(label => label)
   draft.labels.dedup()
   draft
+}
+
+fn Draft.starting_with(top: Label) -> Draft {
+  Draft { labels: [top], tokens: [], top, arrivals: [] }
 }
 
 // Describes some cells of a tier, and returns those of their children that could be split in turn.

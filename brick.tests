@@ -5,6 +5,10 @@ import ./samples { Sample }
 
 type Packed { shape: Shape, labels: List<Label>, stream: List<u8>, model: Model }
 
+fn draft_of(brick: Grid) -> Draft {
+  Draft.new(brick, Region { origin: Point { x: 0, y: 0, z: 0 }, shape: brick.shape })
+}
+
 fn packed(draft: Draft, shape: Shape) -> Packed {
   var tally = Tally.new()
   tally.add(draft.tokens)
@@ -12,7 +16,7 @@ fn packed(draft: Draft, shape: Shape) -> Packed {
   Packed { shape, labels: draft.labels, stream: draft.stream(model), model }
 }
 
-fn Packed.of(brick: Grid) -> Packed { packed(Draft.new(brick), brick.shape) }
+fn Packed.of(brick: Grid) -> Packed { packed(draft_of(brick), brick.shape) }
 fn Packed.unpack(self, level: Level) -> Grid { unpack(@shape, @labels, @stream, @model, level) }
 
 const cube = Shape { x: 8, y: 8, z: 8 }
@@ -35,13 +39,13 @@ test "a chip of one cell survives wherever it is" {
 }
 
 test "a uniform brick has no description at all" {
-  draft = Draft.new(Grid.filled(cube, 3))
+  draft = draft_of(Grid.filled(cube, 3))
   expect draft.labels == [3] and draft.tokens.is_empty()
   expect packed(draft, cube).stream.is_empty()
 }
 
 test "only the cells above a chip are split" {
-  draft = Draft.new(Grid.filled_by(cube, at => u32(Int(at == Point { x: 5, y: 2, z: 6 }))))
+  draft = draft_of(Grid.filled_by(cube, at => u32(Int(at == Point { x: 5, y: 2, z: 6 }))))
 
   // The top cell and 8 cells at each of the next two levels are asked, and 3 have 8 children each.
   expect draft.tokens.size == (1 + 8 + 8) + 3 * 8
@@ -62,7 +66,7 @@ test "a stream with bytes left over is refused" {
 }
 
 test "a list with a label that no cell has is refused" {
-  var draft = Draft.new(samples.textured(cube, :speckle, 1))
+  var draft = draft_of(samples.textured(cube, :speckle, 1))
   draft.labels.push(77)
   expect packed(draft, cube).unpack(0) fails BadStream {}
 }
@@ -70,7 +74,7 @@ test "a list with a label that no cell has is refused" {
 test "a parent whose label no child has is refused" {
   // The top cell is 1. Its first child is a new label, and its second is the same as the first.
   pair = Shape { x: 2, y: 1, z: 1 }
-  honest = Draft.new(Grid.new(pair, [1, 2])).tokens
+  honest = draft_of(Grid.new(pair, [1, 2])).tokens
   tokens: List<Token> = [
     honest[0],
     Token(honest[1].context(), Int(Source.new)),

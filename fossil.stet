@@ -35,7 +35,7 @@ TooLarge is Shown {
 pub fn pack(cells: Grid, brick_side: BrickSide = 32) -> List<u8> {
   tiling = Layout.new(cells.shape, brick_side)
   drafts = parallel.filled_by(tiling.bricks().count_to_allocate(), brick => {
-    brick_coder.Draft.new(cells.crop(tiling.region(brick)))
+    brick_coder.Draft.new(cells, tiling.region(brick))
   })
 
   var tally = Tally.new()

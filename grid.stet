@@ -92,6 +92,24 @@ internal fn Grid.row(self, y: Int, z: Int) -> [Label] {
   @cells[start..start + @shape.x]
 }
 
+// Returns the label that every cell of a region has, if there is one. The region has to be inside
+// the grid, and not empty.
+internal simd fn Grid.sole_label(self, region: Region) -> Label? {
+  Region { origin, shape } = region
+  label = @cells[@shape.index(origin.x, origin.y, origin.z)]
+  for z in origin.z..origin.z + shape.z {
+    for y in origin.y..origin.y + shape.y {
+      start = @shape.index(origin.x, y, z)
+      @prefetch_next_plane(start, shape.x)
+      var differences = u32(0)
+      for cell in @cells[start..start + shape.x] { differences |= cell ^ label }
+      if differences != 0 { return none }
+    }
+  }
+
+  label
+}
+
 // Returns a copy of the cells in a region, which has to be inside the grid.
 internal fn Grid.crop(self, region: Region) -> Grid {
   require region.origin.x + region.shape.x <= @shape.x
@@ -104,11 +122,17 @@ internal fn Grid.crop(self, region: Region) -> Grid {
   for z in origin.z..origin.z + shape.z {
     for y in origin.y..origin.y + shape.y {
       start = @shape.index(origin.x, y, z)
+      @prefetch_next_plane(start, shape.x)
       cells.extend(@cells[start..start + shape.x])
     }
   }
 
   Grid { shape, cells }
+}
+
+// A brick's rows are short and far apart, so the processor can't guess which comes next.
+inline fn Grid.prefetch_next_plane(self, start: Int, width: Size) {
+  for x in 0..width by 16 { @cells.prefetch(start + @shape.x * @shape.y + x) }
 }
 
 // Copies the cells into a larger grid's, with the first one at `corner`.

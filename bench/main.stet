@@ -101,6 +101,7 @@ fn main() -> u8 {
 
   scan = tar_block(side)
   for brick_side in [16, 32, 64] { measure("A tar block", scan, brick_side) }
+  measure("Bare asphalt", Grid.filled(scan.shape, 1), 32)
   measure("Noise", noise(side / 4), 64)
   0
 }
