@@ -94,20 +94,37 @@ pub fn Draft.stream(self, model: Model) -> List<u8> {
   for token in reverse @tokens {
     if token.symbol() == Int(Source.new) {
       arrivals_left -= 1
-      Arrival { label, parent } = @arrivals[arrivals_left]
-
-      // A new label is never the parent's, so the parent isn't counted.
-      writer.put_below(u32(@rank(label) - Int(label > parent)), u32(@labels.size - 1))
+      writer.put_below(u32(@arrivals[arrivals_left].place_in(@labels)), u32(@labels.size - 1))
     }
 
     writer.put(model.odds[token.context()], token.symbol())
   }
 
-  writer.put_below(u32(@rank(@top)), u32(@labels.size))
+  writer.put_below(u32(rank(@labels, @top)), u32(@labels.size))
   writer.finish()
 }
 
-fn Draft.rank(self, label: Label) -> Int { @labels.partition_point(other => other < label) }
+fn rank(labels: [Label], label: Label) -> Int { labels.partition_point(other => other < label) }
+
+// A new label is never the parent's, so its place is counted with the parent's left out. In a brick
+// of two labels, that makes it free.
+fn Arrival.place_in(self, labels: [Label]) -> Int { rank(labels, @label) - Int(@label > @parent) }
+
+inline fn index_of_place(labels: [Label], place: Int, parent: Label) -> Int {
+  place + Int(labels[place] >= parent)
+}
+
+pub proof fn a_new_label_reads_back(labels: [Label], label: Label, parent: Label) {
+  require every i in 0..labels.size {
+    every j in 0..i { labels[j] < labels[i] }
+  }
+
+  require labels.has(label), labels.has(parent), label != parent
+
+  spec place = Arrival { label, parent }.place_in(labels)
+  claim 0 <= place < labels.size - 1
+  claim labels[index_of_place(labels, place, parent)] == label
+}
 
 // Unpacks a brick down to a level, and reads no more of the stream than that takes. The labels have
 // to be in rising order.
@@ -136,8 +153,7 @@ pub fn unpack(shape: Shape, labels: [Label], stream: [u8], model: Model, level: 
         neighbors = family.neighbors(child)
         source = Source.all[reader.next(model.odds[neighbors.context(below + 1, child)])]
         label = neighbors.label_from(source) else {
-          rank = Int(reader.next_below(u32(labels.size - 1)))
-          index = rank + Int(labels[rank] >= family.parent)
+          index = index_of_place(labels, reader.next_below(u32(labels.size - 1)), family.parent)
           is_named[index] = true
           labels[index]
         }

@@ -70,6 +70,8 @@ pub fn write(layout: Layout, model: Model, bricks: [PackedBrick]) -> List<u8> {
 
 // Checks everything but what's inside the streams.
 pub fn read_directory(bytes: [u8]) -> Directory fails Damaged {
+  claim never panics
+
   if not bytes.starts_with(magic) { fail :not_a_volume }
   found = bytes.get(magic.size) else fail :truncated
   if found != version { fail :unknown_version(found) }

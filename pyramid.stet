@@ -81,6 +81,8 @@ inline fn children_at(
 
 // Returns the bits in which some child differs from the first.
 inline fn differences_among(children: [Label; 8]) -> u32 {
+  claim (result == 0) == every child in children { child == children[0] }
+
   [a, b, c, d, e, f, g, h] = children
   (a ^ b) | (a ^ c) | (a ^ d) | (a ^ e) | (a ^ f) | (a ^ g) | (a ^ h)
 }

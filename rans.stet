@@ -4,8 +4,6 @@
 // coder folds spans into a 32-bit state, which spills 16 bits at a time. Symbols come out in the
 // opposite order from how they went in, so a writer is given the last one first.
 
-import arrays
-
 const slot_bits = 12
 const slot_count = 1 << slot_bits
 
@@ -49,11 +47,29 @@ pub fn Odds.of_counts(counts: [Count; 4]) -> Odds {
   total = counts[0] + counts[1] + counts[2] + counts[3]
   if total == 0 { return certain }
 
-  // Four slots are held back, so that each share can be rounded up.
-  var shares = arrays.map(counts, count => (count * (slot_count - 4)).ceil_div(total))
+  var shares = [
+    rounded_share(counts[0], total),
+    rounded_share(counts[1], total),
+    rounded_share(counts[2], total),
+    rounded_share(counts[3], total),
+  ]
+
+  spare = slot_count - shares[0] - shares[1] - shares[2] - shares[3]
+  prove spare * total > 0
+  prove spare > 0
+
   commonest = counts.find_max_by(count => count) else never
-  shares[commonest] += slot_count - shares[0] - shares[1] - shares[2] - shares[3]
+  shares[commonest] += spare
   Odds.of_shares([shares[1], shares[2], shares[3]]) else panic("the shares add up to every slot")
+}
+
+// Four slots are held back, so that each share can be rounded up.
+fn rounded_share(count: Count, total: Int) -> Int {
+  require 0 < total <= 1 << 50
+  claim if count > 0 { result > 0 } else { result == 0 }
+  claim result * total < count * (slot_count - 4) + total
+
+  (count * (slot_count - 4)).ceil_div(total)
 }
 
 // Returns how many slots a symbol owns.
@@ -91,6 +107,22 @@ inline fn unfold(state: u32, span: Span) -> u32 {
 }
 
 inline fn refill(state: u32, word: u16) -> u32 { (state << 16) + word }
+
+// From any state, a reader finds the symbol that was written last. It then gets the writer's
+// earlier state back, and takes a word exactly if one was spilled.
+pub proof fn reading_undoes_writing(state: State, odds: Odds, symbol: Symbol) {
+  require odds.share(symbol) > 0
+
+  spec span = odds.span(symbol)
+  spec folded = fold(state, span).0
+  spec kept = unfold(folded, span)
+  claim odds.owner(folded % slot_count) == symbol
+  claim if fold(state, span).1 is some(word) {
+    kept < lowest_state and refill(kept, word) == state
+  } else {
+    kept == state
+  }
+}
 
 pub type Writer { state: State = lowest_state, words: List<u16> = [] }
 

@@ -1,3 +1,5 @@
+import arrays
+
 // A symbol comes with counts to make its odds from, and a number with how far its limit is above
 // it.
 type Item = symbol(Symbol, [u16; 4]) | number(u32, u32)
