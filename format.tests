@@ -5,7 +5,7 @@ import cursor { Cursor }
 import ./fossil { Grid, Label, Point, Shape }
 import ./layout { Depth }
 import ./plain
-import ./samples { Sample }
+import ./samples { Sample, Texture }
 
 type Position = (Int, Int, Int)
 type Shares = Map<Int, List<Int>>
@@ -166,11 +166,7 @@ fn read_stories(bytes: [u8]) -> Map<Position, Story> {
   stories
 }
 
-test "the bytes say what FORMAT.md does, and only mixed cells are split" (
-  sample: Sample,
-  depth: Depth,
-) {
-  grid = sample.grid()
+fn expect_true_story(grid: Grid, depth: Depth) {
   for (x, y, z), story in read_stories(fossil.pack(grid, 1 << depth)) {
     brick = Grid.new(story.shape, plain.labels_in_cube(grid, Point { x, y, z }, 1 << depth))
     for level in 0..=brick.shape.top_level() {
@@ -182,6 +178,16 @@ test "the bytes say what FORMAT.md does, and only mixed cells are split" (
       }
     }
   }
+}
+
+test "the bytes follow the format, and only mixed cells are split" (sample: Sample, depth: Depth) {
+  expect_true_story(sample.grid(), depth)
+}
+
+// Noise gives a brick over 4,096 labels, so that a new label's place takes two pieces.
+test "so do those of the largest bricks" {
+  set_time_limit(120s)
+  expect_true_story(samples.textured(Shape { x: 65, y: 8, z: 9 }, each(Texture.all), 4), 6)
 }
 
 const version_1: [u8] = embed "golden/version1.fosl"
