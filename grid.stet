@@ -56,8 +56,10 @@ pub fn Shape.has(self, point: Point) -> Bool { point.x < @x and point.y < @y and
 // Returns a cell's position in a list that runs along x first, then y, then z.
 internal fn Shape.index(self, x: Int, y: Int, z: Int) -> Int { (z * @y + y) * @x + x }
 
-// Undoes `index`.
-internal fn Shape.point(self, index: Size) -> Point {
+// Returns the position of the cell that has an index in a grid's `cells`.
+pub fn Shape.point(self, index: Size) -> Point {
+  require @cell_count() is some(count) and index < count
+
   row = index / @x
   Point { x: index % @x, y: row % @y, z: row / @y }
 }
