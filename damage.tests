@@ -74,3 +74,13 @@ test "a forged directory is refused or consistent" (texture: Texture, changes: C
   volume = fossil.open(bytes) catch _ { return }
   expect_refused_or_consistent(volume)
 }
+
+test "a failure reads as a sentence" {
+  expect "{fossil.Damaged.bad_brick(3)}" == "brick 3 is damaged"
+  expect "{fossil.Damaged.unknown_version(2)}" == "the volume's format is version 2, and not 1"
+
+  shape = Shape { x: 2, y: 3, z: 4 }
+  expect "{fossil.WrongCellCount { shape, given: 5 }}" == "5 cells don't make a grid of 2 by 3 by 4"
+  expect "{fossil.TooLarge { shape, max_cells: 9 }}"
+    == "a grid of 2 by 3 by 4 has more cells than max_cells, 9"
+}
