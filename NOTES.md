@@ -15,3 +15,7 @@
 ## Other rules
 - A tie for the majority goes to the label whose cell comes first, counting along x, then y, then z.
 - A grid can have any shape, even an empty one. Bricks at its far edges are cut short, and what's beyond the edge has no vote.
+- A preview is the same whatever the bricks' size. Above the level at which a brick is one cell, the whole grid's preview goes on by votes among bricks, and a single brick's stays one cell.
+- Packing the same grid with the same brick side always gives the same bytes.
+- A preview of a brick is refused if any of that brick's bytes are damaged, even those of finer levels. A file that's cut short is refused whole.
+- Asking for a brick number that the volume doesn't have is the caller's mistake, and panics.
