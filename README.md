@@ -54,7 +54,7 @@ These are from `stet build bench/main.stet -o tmp/bench && tmp/bench`, on four c
 ## What's proved
 - A vote among eight labels picks one of the commonest, and the first of those in a tie. Gathering the eight is only tested.
 - A cell that's coded as its parent's or a neighbor's label reads back as that label, given the same neighbors. So does a new label's place in the brick's list.
-- Every symbol that was counted gets odds that can code it, and one step of the entropy coder's reader undoes one step of its writer.
+- Every symbol that was counted gets odds that can code it, and the arithmetic that reads one symbol undoes the arithmetic that wrote it. Whole streams are only tested.
 - A search returns every brick whose list names the label, and no other.
 - No bytes can make the reading of a directory panic, which is all that `open` does.
 
