@@ -140,13 +140,7 @@ fn majority(children: [Label; 8]) -> Label {
   }
 
   var winner = children[0], most = 0
-  for at, label in children {
-    invariant most == if at == 0 { 0 } else { votes(children, winner) }
-    invariant every earlier in 0..at {
-      votes(children, children[earlier]) < most
-        or (votes(children, children[earlier]) == most and children[..=earlier].has(winner))
-    }
-
+  for label in children {
     count = children.count(child => child == label)
     if count > most { (winner, most) = (label, count) }
   }

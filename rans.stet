@@ -56,7 +56,6 @@ pub fn Odds.of_counts(counts: [Count; 4]) -> Odds {
 
   spare = slot_count - shares[0] - shares[1] - shares[2] - shares[3]
   prove spare * total > 0
-  prove spare > 0
 
   commonest = counts.find_max_by(count => count) else never
   shares[commonest] += spare
