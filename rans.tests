@@ -1,11 +1,9 @@
-import arrays
-
 // A symbol comes with counts to make its odds from, and a number with how far its limit is above
 // it.
 type Item = symbol(Symbol, [u16; 4]) | number(u32, u32)
 
 fn odds_with(symbol: Symbol, counts: [u16; 4]) -> Odds {
-  var seen = arrays.map(counts, count => Count(count))
+  var seen: [Count; 4] = [counts[0], counts[1], counts[2], counts[3]]
   seen[symbol] += 1
   Odds.of_counts(seen)
 }
