@@ -11,6 +11,7 @@ import ./grid
 import ./layout { Layout }
 import ./model { Model, Tally }
 import ./pyramid
+import ./search
 
 pub type Label = grid.Label
 pub type Level = grid.Level
@@ -51,12 +52,12 @@ pub fn pack(cells: Grid, brick_side: BrickSide = 32) -> List<u8> {
 
 // A packed grid, whose bricks can be unpacked in any order. They're numbered from 0, along x first,
 // then y, then z.
-pub type Volume { bytes: List<u8>, directory: file.Directory }
+pub type Volume { bytes: List<u8>, directory: file.Directory, index: search.Index }
 
 // Reads and checks the directory, and unpacks nothing. Each brick is checked when it's unpacked.
 pub fn open(take bytes: List<u8>) -> Volume fails Damaged {
   directory = file.read_directory(bytes)
-  Volume { bytes, directory }
+  Volume { bytes, index: search.Index.new(directory), directory }
 }
 
 pub fn Volume.shape(self) -> Shape { @directory.layout.shape }
@@ -83,15 +84,20 @@ pub fn Volume.labels(self, brick: Int) -> [Label] {
 
 // Returns the bricks that have a label, in order. It only reads their label lists.
 pub fn Volume.bricks_with(self, label: Label) -> List<Int> {
-  claim every brick in 0..@brick_count() { result.has(brick) == @labels(brick).has(label) }
-  claim every brick in result { 0 <= brick < @brick_count() }
+  tested claim every brick in 0..@brick_count() { result.has(brick) == @labels(brick).has(label) }
+  tested claim every brick in result { 0 <= brick < @brick_count() }
 
-  var found = List<Int>()
-  for brick in 0..@brick_count() {
-    if @labels(brick).has(label) { found.push(brick) }
+  var found = List<Int>(), previous = -1
+  for brick in @index.candidates(label) {
+    if brick != previous and has_in_order(@labels(brick), label) { found.push(brick) }
+    previous = brick
   }
 
   found
+}
+
+fn has_in_order(labels: [Label], label: Label) -> Bool {
+  labels.get(labels.partition_point(other => other < label)) == label
 }
 
 // Unpacks one brick, and reads no other. Each level above 0 stops a step earlier, and gives a

@@ -112,3 +112,12 @@ test "a search finds a chip that no preview shows" {
   expect volume.bricks_with(1) == [5]
   expect volume.unpack_brick(5).get(Point { x: 1, y: 3, z: 6 }) == 1
 }
+
+test "a search agrees with reading every list" (sample: Sample, depth: Depth, absent: Label) {
+  original = sample.grid()
+  volume = open(pack(original, 1 << depth))
+  bricks = List.filled_by(volume.brick_count(), brick => brick)
+  for label in Set.of(original.cells).keys().first_items(40).list() + [absent] {
+    expect volume.bricks_with(label) == bricks.filter(brick => volume.labels(brick).has(label))
+  }
+}

@@ -1,0 +1,40 @@
+// An index from a label to the few bricks that might have it, so that a search needn't read every
+// list. It's built when a volume is opened, and isn't part of the file.
+
+import ./file { Directory }
+import ./grid { Label }
+
+// Labels are hashed into buckets. Bucket b's bricks run from starts[b] up to starts[b + 1], in
+// order.
+pub type Index { bucket_bits: BucketBits, starts: List<Size>, bricks: List<Size> }
+
+type BucketBits = Int where 0 <= it <= 32
+
+// More buckets than bricks would save a search little, and make the index slower to build.
+pub fn Index.new(directory: Directory) -> Index {
+  bucket_bits: BucketBits = min(directory.entries.size.bit_width(), 32)
+  var starts = List<Size>.filled((1 << bucket_bits) + 1, 0)
+  for label in directory.labels { starts[bucket_of(label, bucket_bits)] += 1 }
+  for bucket in 1..starts.size { starts[bucket] += starts[bucket - 1] }
+
+  // Each bucket fills from its end, which leaves its start behind.
+  var bricks = List<Size>.filled(directory.labels.size, 0)
+  for brick, entry in reverse directory.entries {
+    for label in directory.labels[entry.labels.start..entry.labels.end] {
+      edit start = starts[bucket_of(label, bucket_bits)]
+      start -= 1
+      bricks[start] = brick
+    }
+  }
+
+  Index { bucket_bits, starts, bricks }
+}
+
+// Returns every brick that has a label, and some that don't. They're in order, and may repeat.
+pub fn Index.candidates(self, label: Label) -> [Size] {
+  bucket = bucket_of(label, @bucket_bits)
+  @bricks[@starts[bucket]..@starts[bucket + 1]]
+}
+
+// Multiplying by the golden ratio spreads out labels that are numbered in steps of any size.
+fn bucket_of(label: Label, bits: BucketBits) -> Int { Int(label *% 0x9e37_79b9) >> (32 - bits) }
