@@ -4,11 +4,11 @@
 import crc
 import cursor { Cursor }
 import leb128
-import ./family { context_count }
+import ./version1/family { context_count }
 import ./grid { Label, Shape }
 import ./layout { Depth, Layout }
-import ./model { Model }
-import ./rans { Odds }
+import ./version1/model { Model }
+import ./version1/rans { Odds }
 
 const magic = "FOSL"
 const version: u8 = 1

@@ -5,11 +5,11 @@ pub module
 
 import parallel
 import system
-import ./brick as brick_coder
+import ./version1/brick as brick_coder
 import ./file
 import ./grid
 import ./layout { Layout }
-import ./model { Model, Tally }
+import ./version1/model { Model, Tally }
 import ./pyramid
 import ./search
 

@@ -5,9 +5,9 @@
 // labels comes from. A cell is split only if it's mixed.
 
 import ./family { Cell, Family, ParentLevel, Source, View, each_child }
-import ./grid { Grid, Label, Level, Region, Shape }
+import ../grid { Grid, Label, Level, Region, Shape }
 import ./model { Model, Token }
-import ./pyramid
+import ../pyramid
 import ./rans { BadStream }
 
 // A brick's description, before it's entropy-coded.

@@ -2,10 +2,10 @@
 // round trip would still pass if the packer and the unpacker shared a mistake, and this wouldn't.
 
 import cursor { Cursor }
-import ./fossil { Grid, Label, Point, Shape }
-import ./layout { Depth }
-import ./plain
-import ./samples { Sample, Texture }
+import ../fossil { Grid, Label, Point, Shape }
+import ../layout { Depth }
+import ../plain
+import ../samples { Sample, Texture }
 
 type Position = (Int, Int, Int)
 type Shares = Map<Int, List<Int>>
@@ -190,7 +190,7 @@ test "so do those of the largest bricks" {
   expect_true_story(samples.textured(Shape { x: 65, y: 8, z: 9 }, each(Texture.all), 4), 6)
 }
 
-const version_1: [u8] = embed "golden/version1.fosl"
+const version_1: [u8] = embed "../golden/version1.fosl"
 
 test "a file from version 1 still reads the same" {
   // A ball, a stripe and a chip, in asphalt.

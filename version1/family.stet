@@ -2,7 +2,7 @@
 // children so far, and the labels around them. Both get their contexts and guesses from here, which
 // is what keeps them in step.
 
-import ./grid { Label, Level, Shape }
+import ../grid { Label, Level, Shape }
 
 // A context says what's around a choice, and so which odds it's coded with.
 pub type Context = Int where 0 <= it < context_count

@@ -1,7 +1,7 @@
-import ./grid { Point }
+import ../grid { Point }
 import ./model { Tally }
-import ./plain
-import ./samples { Sample }
+import ../plain
+import ../samples { Sample }
 
 type Packed { shape: Shape, labels: List<Label>, stream: List<u8>, model: Model }
 
