@@ -130,7 +130,7 @@ pub simd fn inherited(coarse: Grid, fine: Shape) -> List<Label> {
 }
 
 // Returns the commonest label. A tie goes to the one that comes first.
-fn majority(children: [Label; 8]) -> Label {
+pub fn majority(children: [Label; 8]) -> Label {
   claim children.has(result)
   claim every label: Label { votes(children, label) <= votes(children, result) }
   claim every first in 0..8 {
@@ -148,4 +148,4 @@ fn majority(children: [Label; 8]) -> Label {
   winner
 }
 
-spec fn votes(children: [Label; 8], label: Label) -> Int { children.count(child => child == label) }
+pub spec fn votes(children: [Label; 8], label: Label) -> Int { children.count(child => child == label) }
