@@ -43,7 +43,8 @@ pub inline fn Writer.flush(edit self, edit buffer: [u8]) {
   @pending_bits &= 7
 }
 
-// Puts a value where zeros were written and flushed. The writer has to be a byte or more past them.
-pub inline fn fill_in(edit buffer: [u8], position: Size, value: u64) {
+// Puts a value where zeros were written. Everything has to have been flushed.
+pub inline fn Writer.fill_in(edit self, edit buffer: [u8], position: Size, value: u64) {
   buffer.store_le64(position >> 3, buffer.load_le64(position >> 3) | (value << (position & 7)))
+  @pending = u64(buffer[@whole_bytes])
 }

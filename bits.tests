@@ -18,9 +18,10 @@ test "the lowest bit comes first, and zeros can be filled in later" {
   var buffer = [u8(0); 16], writer = Writer.new()
   writer.put(0b101, 3)
   writer.put(0, 7)
+  writer.flush(edit buffer)
+  writer.fill_in(edit buffer, 3, 0b100_0001)
   writer.put(0x3fff, 14)
   writer.flush(edit buffer)
-  fill_in(edit buffer, 3, 0b100_0001)
   expect buffer[..4] == [0b0000_1101, 0b1111_1110, 0xff, 0]
 }
 

@@ -34,7 +34,9 @@ pub fn Code.of(take symbols: List<Slot>) -> Code? {
 }
 
 // Returns the code that takes the fewest bits, given how often each symbol was seen.
-pub fn Code.fit(counts: [Size; 256]) -> Code {
+pub fn Code.fit(counts: [Size]) -> Code {
+  require counts.size == 256
+
   var symbols = List<Slot>()
   for symbol, count in counts {
     if count > 0 { symbols.push(Slot { symbol: u8(symbol), length: 0 }) }

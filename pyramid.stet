@@ -148,4 +148,6 @@ pub fn majority(children: [Label; 8]) -> Label {
   winner
 }
 
-pub spec fn votes(children: [Label; 8], label: Label) -> Int { children.count(child => child == label) }
+pub spec fn votes(children: [Label; 8], label: Label) -> Int {
+  children.count(child => child == label)
+}

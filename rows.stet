@@ -1,5 +1,6 @@
-// Bricks are worked on sixteen cells at a time, in rows that the compiler keeps in vector registers.
-// This module says where a brick's rows are, and makes lists of cells that were picked out of them.
+// Bricks are worked on sixteen cells at a time, in rows that the compiler keeps in vector
+// registers. This module says where a brick's rows are, and makes lists of cells that were picked
+// out of them.
 
 import masks
 import ./grid { Label, Level, Region, Shape }
@@ -76,6 +77,10 @@ pub fn Window.of(whole: Shape, region: Region) -> Window {
   }
 }
 
+pub fn Window.whole(shape: Shape) -> Window {
+  Window { sides: Sides.of(shape, 0), first: 0, row: shape.x, plane: shape.x * shape.y }
+}
+
 pub inline fn Window.index(self, x: Int, y: Int, z: Int) -> Int {
   @first + z * @plane + y * @row + x
 }
@@ -144,7 +149,9 @@ fn list_set_bits() -> [[u16; 8]; 256] {
   var lists = [[u16(0); 8]; 256]
   for byte in 0..256 {
     for bit in 0..8 {
-      if byte >> bit & 1 == 1 { lists[byte][(byte & ((1 << bit) - 1)).count_ones()] = u16(bit) }
+      if byte >> bit & 1 == 1 {
+        lists[byte][(byte & ((1 << bit) - 1)).count_ones()] = u16(bit)
+      }
     }
   }
 
@@ -153,7 +160,12 @@ fn list_set_bits() -> [[u16; 8]; 256] {
 
 // Adds the numbers of some of a row's cells to the `count` that are listed, and returns the new
 // count. It has no branches, and so the list needs room for the whole row.
-pub inline fn pick(edit list: [u16], count: Size, first: Size, is_picked: fn(Lane) -> Bool) -> Size {
+pub inline fn pick(
+  edit list: [u16],
+  count: Size,
+  first: Size,
+  is_picked: fn(Lane) -> Bool,
+) -> Size {
   picked = masks.bitmask_x16(is_picked)
   (low, high) = (u8.wrap(picked), u8(picked >> 8))
   edit room = list[count..count + lanes]

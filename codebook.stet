@@ -1,0 +1,74 @@
+// The Huffman code for each context. One codebook is fitted to a whole grid and shared by its
+// bricks, so that a small brick doesn't have to carry its own.
+
+import ./grid { Level }
+import ./huffman { Code, Slot, Word, slot_count }
+import ./symmetry { Class, class_count }
+
+// A context says what a symbol is about, and so which code it's written in.
+pub type Context = Int where 0 <= it < context_count
+
+// Level 1 has one set of contexts, and the levels above it share another. A set has one for
+// patches' masks, one for each class of faces but the empty one, and one for gaps.
+pub const set_size = class_count + 1
+pub const context_count = 2 * set_size
+
+pub inline fn mask_context(level: Level, class: Class) -> Context {
+  Int(level > 1) * set_size + class
+}
+
+pub inline fn patch_context(level: Level) -> Context { mask_context(level, 0) }
+pub inline fn gap_context(level: Level) -> Context { patch_context(level) + class_count }
+
+// A symbol and its context, packed small because a whole grid's are kept until the codes are
+// fitted.
+pub type Token = u16 where it < token_count
+const token_count = 256 * context_count
+
+pub inline fn token(context: Context, symbol: u8) -> Token { u16(256 * context + symbol) }
+
+// How often each token has come up.
+pub type Tally { counts: List<Size> } where counts.size == token_count
+
+pub fn Tally.new() -> Tally { Tally { counts: List.filled(token_count, 0) } }
+pub inline fn Tally.count(edit self, seen: Token, times: Size = 1) { @counts[seen] += times }
+
+pub fn Tally.add(edit self, other: Tally) {
+  for seen, count in other.counts { @counts[seen] += count }
+}
+
+pub type Codebook { pub readonly codes: List<Code> } where codes.size == context_count
+
+pub fn Codebook.unused() -> Codebook {
+  Codebook { codes: List.filled(context_count, Code.unused()) }
+}
+
+pub fn Codebook.set(edit self, context: Context, take code: Code) { @codes[context] = code }
+
+pub fn Codebook.fit(tally: Tally) -> Codebook {
+  Codebook { codes: List.filled_by(context_count, at => Code.fit(tally.counts.chunk(at, 256))) }
+}
+
+// The bits that each token is written as.
+pub type Words { words: List<Word> } where words.size == token_count
+
+pub fn Codebook.words(self) -> Words {
+  var words = List<Word>()
+  for code in @codes { words.extend(code.words()) }
+  Words { words }
+}
+
+pub inline fn Words.of(self, written: Token) -> Word { @words[written] }
+
+// The symbol that any bits start with in each context. In an unused one it's 0, and takes no bits.
+pub type Slots { tables: List<[Slot; slot_count]> } where tables.size == context_count
+
+pub fn Codebook.slots(self) -> Slots {
+  var tables = List.filled(context_count, [Slot { symbol: 0, length: 0 }; slot_count])
+  for context in 0..context_count { @codes[context].fill(edit tables[context]) }
+  Slots { tables }
+}
+
+pub inline fn Slots.read(self, context: Context, next_bits: u64) -> Slot {
+  @tables[context][Int(next_bits % slot_count)]
+}
