@@ -1,0 +1,142 @@
+import ./codebook { Codebook, Tally, token }
+import ./draft { Draft, Patch, Section }
+import ./grid { Grid, Point, Region }
+import ./packer { Packer }
+import ./plain
+import ./samples { Sample, Texture }
+
+type Kept { shape: Shape, labels: List<Label>, stream: List<u8>, slots: Slots }
+
+fn draft_of(brick: Grid, edit tally: Tally) -> Draft {
+  var packer = Packer.new(brick.shape)
+  packer.describe(
+    brick,
+    Region { origin: Point { x: 0, y: 0, z: 0 }, shape: brick.shape },
+    edit tally,
+  )
+}
+
+fn Kept.written(described: Draft, shape: Shape, tally: Tally) -> Kept {
+  var buffer = List<u8>()
+  book = Codebook.fit(tally)
+  Kept {
+    shape,
+    labels: described.labels,
+    stream: described.stream(book.words(), edit buffer),
+    slots: book.slots(),
+  }
+}
+
+fn Kept.of(brick: Grid) -> Kept {
+  var tally = Tally.new()
+  described = draft_of(brick, edit tally)
+  Kept.written(described, brick.shape, tally)
+}
+
+fn Kept.unpack(self, level: Level) -> Grid {
+  shape = @shape.at_level(level)
+  var cells = List.filled(shape.count_to_allocate(), Label(0))
+  var unpacker = Unpacker.new(@shape, level)
+  brick = Packed { shape: @shape, labels: @labels, stream: @stream }
+  unpacker.unpack(brick, @slots, level, edit cells, Window.whole(shape))
+  Grid.new(shape, cells)
+}
+
+fn expect_every_level(brick: Grid) {
+  kept = Kept.of(brick)
+  for level in 0..=7 { expect kept.unpack(level) == plain.preview(brick, level) }
+}
+
+test "a brick comes back exactly, and each preview has the majority labels" (sample: Sample) {
+  brick = sample.grid()
+  if not brick.cells.is_empty() { expect_every_level(brick) }
+}
+
+test "so does a brick of any width" {
+  expect_every_level(samples.textured(Shape { x: each(14..=64), y: 3, z: 4 }, :speckle, 2))
+}
+
+test "a chip of one cell survives wherever it is" {
+  shape = Shape { x: 7, y: 5, z: 6 }
+  for chip in 0..7 * 5 * 6 {
+    brick = Grid.new(shape, List.filled_by(7 * 5 * 6, at => if at == chip { u32(9) } else { 4 }))
+    kept = Kept.of(brick)
+    expect kept.labels == [4, 9] and kept.unpack(0) == brick
+  }
+}
+
+const cube = Shape { x: 8, y: 8, z: 8 }
+
+test "a preview doesn't read the end of the stream" {
+  brick = samples.textured(cube, :speckle, 1)
+  var kept = Kept.of(brick)
+  kept.stream.truncate(kept.stream.size / 2)
+  expect kept.unpack(1) == plain.preview(brick, 1)
+  expect kept.unpack(0) fails BadStream {}
+}
+
+test "a stream with bytes left over is refused" {
+  var kept = Kept.of(samples.textured(cube, :speckle, 1))
+  kept.stream.push(0)
+  expect kept.unpack(0) fails BadStream {}
+}
+
+// Writes any description at all, in codes that have every symbol.
+fn forged(shape: Shape, described: Draft) -> Kept {
+  var tally = Tally.new()
+  for context in 0..codebook.context_count {
+    for symbol in 0..256 { tally.count(token(context, u8(symbol))) }
+  }
+
+  Kept.written(described, shape, tally)
+}
+
+test "a list with a label that no cell has is refused" {
+  var tally = Tally.new(), described = draft_of(samples.textured(cube, :speckle, 1), edit tally)
+  expect forged(cube, described).unpack(0) succeeds
+  described.labels.push(77)
+  expect forged(cube, described).unpack(0) fails BadStream {}
+}
+
+// A row of three cells, whose top cell is 1. The masks are for level 1.
+fn row_of_three(top_patches: List<Patch>, masks: List<Mask>, patches: List<Patch>) -> Grid {
+  sections: List<Section> = [
+    Section { level: 2, masks: 0, patches: top_patches.size },
+    Section { level: 1, masks: masks.size, patches: patches.size },
+  ]
+
+  tokens = masks.map(mask => token(mask_context(1, 1), mask))
+  described = Draft {
+    labels: [1, 2],
+    top: 1,
+    sections,
+    masks: tokens,
+    patches: top_patches + patches,
+  }
+
+  forged(Shape { x: 3, y: 1, z: 1 }, described).unpack(0)
+}
+
+fn patch(gap: u16, children: Mask) -> Patch { Patch { gap, children, label: 2 } }
+
+test "a parent whose label no child has is refused" {
+  expect row_of_three([patch(0, 0b10)], [0, 0], []).cells == [1, 1, 2]
+  expect row_of_three([patch(0, 0b11)], [], []) fails BadStream {}
+
+  // The last cell's only child takes its neighbor's label, which would lose label 2.
+  expect row_of_three([patch(0, 0b10)], [0, 0b01], []) fails BadStream {}
+
+  // A mask takes one child, and a patch takes the other.
+  expect row_of_three([patch(0, 0b10)], [0b01, 0], []).cells == [1, 2, 2]
+  expect row_of_three([patch(0, 0b10)], [0b01, 0], [patch(0, 0b01)]) fails BadStream {}
+}
+
+test "a patch has to be for children that are there, and haven't been taken" {
+  split = patch(0, 0)
+  expect row_of_three([split], [], [patch(0, 0b10)]).cells == [1, 2, 1]
+  expect row_of_three([], [], [patch(0, 0b10)]) fails BadStream {}
+  expect row_of_three([split, split], [], [patch(0, 0b10)]) fails BadStream {}
+  expect row_of_three([split], [], [patch(0, 0b10), patch(0, 0b10)]) fails BadStream {}
+  expect row_of_three([split], [], [patch(0, 0b100)]) fails BadStream {}
+  expect row_of_three([split], [], [patch(each(u16(1), 2, 16, 300), 0b10)]) fails BadStream {}
+}
