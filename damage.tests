@@ -3,9 +3,12 @@
 import ./file
 import ./fossil { Shape, Volume }
 import ./samples { Texture }
+import ./version1/files as version1
 
+// Each test runs on a file of each version.
 fn small_file(texture: Texture) -> List<u8> {
-  fossil.pack(samples.textured(Shape { x: 7, y: 4, z: 3 }, texture, 3), 4)
+  grid = samples.textured(Shape { x: 7, y: 4, z: 3 }, texture, 3)
+  if each(1, 2) == 1 { version1.pack(grid, 4) } else { fossil.pack(grid, 4) }
 }
 
 test "every flipped bit is caught, even by a preview" {
@@ -63,7 +66,7 @@ test "a forged stream is refused or consistent" (texture: Texture, changes: Chan
     file.PackedBrick { labels: directory.labels[entry.labels.start..entry.labels.end], stream }
   })
 
-  expect_refused_or_consistent(fossil.open(file.write(directory.layout, directory.model, bricks)))
+  expect_refused_or_consistent(fossil.open(file.write(directory.layout, directory.coding, bricks)))
 }
 
 test "a forged directory is refused or consistent" (texture: Texture, changes: Changes) {
@@ -77,7 +80,7 @@ test "a forged directory is refused or consistent" (texture: Texture, changes: C
 
 test "a failure reads as a sentence" {
   expect "{fossil.Damaged.bad_brick(3)}" == "brick 3 is damaged"
-  expect "{fossil.Damaged.unknown_version(2)}" == "the volume's format is version 2, and not 1"
+  expect "{fossil.Damaged.unknown_version(3)}" == "the volume's format is version 3, and not 1 or 2"
 
   shape = Shape { x: 2, y: 3, z: 4 }
   expect "{fossil.WrongCellCount { shape, given: 5 }}" == "5 cells don't make a grid of 2 by 3 by 4"

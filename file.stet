@@ -4,14 +4,16 @@
 import crc
 import cursor { Cursor }
 import leb128
-import ./version1/family { context_count }
+import ./codebook { Codebook }
 import ./grid { Label, Shape }
+import ./huffman { Code, Length, Slot }
 import ./layout { Depth, Layout }
+import ./version1/family
 import ./version1/model { Model }
 import ./version1/rans { Odds }
 
 const magic = "FOSL"
-const version: u8 = 1
+const latest_version: u8 = 2
 
 // The magic, the version, and the size of the directory.
 const header_size = 4 + 1 + 8
@@ -29,7 +31,8 @@ Damaged is Shown {
   fn text(self) -> Text {
     match self {
       :not_a_volume => "this isn't a packed volume"
-      :unknown_version(found) => "the volume's format is version {found}, and not {version}"
+      :unknown_version(found) =>
+        "the volume's format is version {found}, and not 1 or {latest_version}"
       :truncated => "the volume is cut short"
       :trailing_bytes => "there's more data after the volume's last brick"
       :bad_directory => "the volume's directory is damaged"
@@ -45,15 +48,23 @@ pub data PackedBrick { labels: List<Label>, stream: List<u8> }
 pub data Entry { labels: Span, stream: Span, checksum: u32 }
 pub data Span { start: Size, end: Size }
 
-pub data Directory { layout: Layout, model: Model, entries: List<Entry>, labels: List<Label> }
+// The versions differ only in how their streams are coded.
+pub type Coding = version1(Model) | version2(Codebook)
+
+pub data Directory { layout: Layout, coding: Coding, entries: List<Entry>, labels: List<Label> }
 
 pub fn checksum(bytes: [u8]) -> u32 { crc.crc32c(0, bytes) }
 
-pub fn write(layout: Layout, model: Model, bricks: [PackedBrick]) -> List<u8> {
+pub fn write(layout: Layout, coding: Coding, bricks: [PackedBrick]) -> List<u8> {
+  version = if coding is :version1(_) { u8(1) } else { latest_version }
   var out = concat([magic, [version], u64(0).le_bytes()])
   for extent in [layout.shape.x, layout.shape.y, layout.shape.z] { put_size(edit out, extent) }
   out.push(u8(layout.depth))
-  write_model(edit out, model)
+  match coding {
+    :version1(model) => write_model(edit out, model)
+    :version2(book) => write_codebook(edit out, book)
+  }
+
   for brick in bricks {
     write_labels(edit out, brick.labels)
     if brick.labels.size > 1 {
@@ -64,6 +75,7 @@ pub fn write(layout: Layout, model: Model, bricks: [PackedBrick]) -> List<u8> {
 
   out.store_le64(header_size - 8, u64(out.size - header_size))
   out.put_le32(checksum(out))
+  out.reserve_exact(bricks.sum(brick => brick.stream.size))
   for brick in bricks { out.extend(brick.stream) }
   out
 }
@@ -73,8 +85,8 @@ pub fn read_directory(bytes: [u8]) -> Directory fails Damaged {
   claim never panics
 
   if not bytes.starts_with(magic) { fail :not_a_volume }
-  found = bytes.get(magic.size) else fail :truncated
-  if found != version { fail :unknown_version(found) }
+  version = bytes.get(magic.size) else fail :truncated
+  if not (1 <= version <= latest_version) { fail :unknown_version(version) }
   size = bytes.le64(header_size - 8) else fail :truncated
   if i128(size) > bytes.size - header_size - checksum_size { fail :truncated }
 
@@ -82,15 +94,19 @@ pub fn read_directory(bytes: [u8]) -> Directory fails Damaged {
   if bytes.load_le32(end) != checksum(bytes[..end]) { fail :bad_directory }
 
   var fields = cursor.new(bytes[header_size..end])
-  read_fields(edit fields, end + checksum_size, bytes.size) catch cursor.Error(_) {
+  read_fields(edit fields, version, end + checksum_size, bytes.size) catch cursor.Error(_) {
     fail :bad_directory
   }
 }
 
-fn read_fields(edit fields: Cursor, first_stream: Size, file_size: Size) -> Directory {
+fn read_fields(edit fields: Cursor, version: u8, first_stream: Size, file_size: Size) -> Directory {
   shape = Shape { x: fields.varint_size(), y: fields.varint_size(), z: fields.varint_size() }
   layout = Layout { shape, depth: Depth.of(fields.u8()) else fail Damaged.bad_directory }
-  model = read_model(edit fields)
+  coding: Coding = if version == 1 {
+    :version1(read_model(edit fields))
+  } else {
+    :version2(read_codebook(edit fields))
+  }
 
   // The lists grow only as fields are read, so a false count can't claim much memory.
   var entries = List<Entry>(), labels = List<Label>(), next_stream = first_stream
@@ -114,7 +130,7 @@ fn read_fields(edit fields: Cursor, first_stream: Size, file_size: Size) -> Dire
 
   if not fields.is_at_end() { fail Damaged.bad_directory }
   if next_stream < file_size { fail Damaged.trailing_bytes }
-  Directory { layout, model, entries, labels }
+  Directory { layout, coding, entries, labels }
 }
 
 fn put_size(edit out: List<u8>, size: Size) { leb128.put(edit out, u64(size)) }
@@ -138,7 +154,49 @@ fn read_labels(edit fields: Cursor, count: Size, edit labels: List<Label>) {
   }
 }
 
-// Most contexts never come up, or always have symbol 0, and those are left out.
+// Contexts that never come up are left out. A symbol's gap and length usually share a byte.
+fn write_codebook(edit out: List<u8>, book: Codebook) {
+  put_size(edit out, book.codes.count(code => not code.symbols.is_empty()))
+  var next_context = 0
+  for context, code in book.codes {
+    if code.symbols.is_empty() { continue }
+    put_size(edit out, context - next_context)
+    put_size(edit out, code.symbols.size)
+    next_context = context + 1
+
+    var next = 0
+    for entry in code.symbols {
+      put_size(edit out, 16 * (entry.symbol - next) + entry.length)
+      next = Int(entry.symbol) + 1
+    }
+  }
+}
+
+fn read_codebook(edit fields: Cursor) -> Codebook {
+  var book = Codebook.unused(), next = 0
+  for _ in 0..fields.varint_size() {
+    context = next + fields.varint_size()
+    if context >= codebook.context_count { fail Damaged.bad_directory }
+    book.set(context, read_code(edit fields))
+    next = context + 1
+  }
+
+  book
+}
+
+fn read_code(edit fields: Cursor) -> Code {
+  var symbols = List<Slot>(), next = 0
+  for _ in 0..fields.varint_size() {
+    field = fields.varint_size()
+    symbol = u8.of(next + field / 16) else fail Damaged.bad_directory
+    symbols.push(Slot { symbol, length: Length.of(field % 16) else fail Damaged.bad_directory })
+    next = Int(symbol) + 1
+  }
+
+  Code.of(symbols) else fail Damaged.bad_directory
+}
+
+// In version 1, most contexts never come up, or always have symbol 0, and those are left out.
 fn write_model(edit out: List<u8>, model: Model) {
   put_size(edit out, model.odds.count(odds => odds != rans.certain))
   var next = 0
@@ -154,7 +212,7 @@ fn read_model(edit fields: Cursor) -> Model {
   var model = Model.certain(), next = 0
   for _ in 0..fields.varint_size() {
     context = next + fields.varint_size()
-    if context >= context_count { fail Damaged.bad_directory }
+    if context >= family.context_count { fail Damaged.bad_directory }
     shares = [fields.varint_size(), fields.varint_size(), fields.varint_size()]
     model.set(context, Odds.of_shares(shares) else fail Damaged.bad_directory)
     next = context + 1

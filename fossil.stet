@@ -5,13 +5,18 @@ pub module
 
 import parallel
 import system
-import ./version1/brick as brick_coder
+import ./codebook { Codebook, Slots, Tally }
+import ./draft { Draft }
 import ./file
 import ./grid
 import ./layout { Layout }
-import ./version1/model { Model, Tally }
+import ./packer { Packer }
 import ./pyramid
+import ./rows { Window }
 import ./search
+import ./unpacker { Packed, Unpacker }
+import ./version1/brick as version1
+import ./version1/model { Model }
 
 pub type Label = grid.Label
 pub type Level = grid.Level
@@ -35,29 +40,64 @@ TooLarge is Shown {
 // Packs a grid, on all cores. The same grid and side always give the same bytes.
 pub fn pack(cells: Grid, brick_side: BrickSide = 32) -> List<u8> {
   tiling = Layout.new(cells.shape, brick_side)
-  drafts = parallel.filled_by(tiling.bricks().count_to_allocate(), brick => {
-    brick_coder.Draft.new(cells, tiling.region(brick))
+  count = tiling.bricks().count_to_allocate()
+  batch_size = max(count.ceil_div(most_batches), fewest_cells_in_a_batch / brick_side.pow(3))
+  batches = parallel.filled_by(count.ceil_div(batch_size), batch => {
+    Batch.describe(cells, tiling, batch * batch_size, min((batch + 1) * batch_size, count))
   })
 
   var tally = Tally.new()
-  for draft in drafts { tally.add(draft.tokens) }
-  fitted = Model.fit(tally)
-  bricks = parallel.map(drafts, draft => file.PackedBrick {
-    labels: draft.labels,
-    stream: draft.stream(fitted),
+  for batch in batches { tally.add(batch.tally) }
+  book = Codebook.fit(tally)
+  words = book.words()
+  packed = parallel.map(batches, batch => {
+    var buffer = List<u8>()
+    batch.drafts.map(draft => file.PackedBrick {
+      labels: draft.labels,
+      stream: draft.stream(words, edit buffer),
+    })
   })
 
-  file.write(tiling, fitted, bricks)
+  var bricks = List<file.PackedBrick>()
+  for part in take packed { bricks.append(part) }
+  file.write(tiling, :version2(book), bricks)
+}
+
+// Each batch has its own packer and tally, so it needs enough bricks to be worth making those.
+const most_batches = 64
+const fewest_cells_in_a_batch = 1 << 18
+
+data Batch { drafts: List<Draft>, tally: Tally }
+
+fn Batch.describe(cells: Grid, tiling: Layout, first: Size, end: Size) -> Batch {
+  var describer = Packer.new(tiling.largest_brick()), tally = Tally.new()
+  drafts = List.filled_by(
+    end - first,
+    i => describer.describe(cells, tiling.region(first + i), edit tally),
+  )
+  Batch { drafts, tally }
 }
 
 // A packed grid, whose bricks can be unpacked in any order. They're numbered from 0, along x first,
 // then y, then z.
-pub type Volume { bytes: List<u8>, directory: file.Directory, index: search.Index }
+pub type Volume {
+  bytes: List<u8>,
+  directory: file.Directory,
+  index: search.Index,
+  decoder: Decoder,
+}
+
+type Decoder = version1(Model) | version2(Slots)
 
 // Reads and checks the directory, and unpacks nothing. Each brick is checked when it's unpacked.
 pub fn open(take bytes: List<u8>) -> Volume fails Damaged {
   directory = file.read_directory(bytes)
-  Volume { bytes, index: search.Index.new(directory), directory }
+  decoder: Decoder = match directory.coding {
+    :version1(model) => :version1(model)
+    :version2(book) => :version2(book.slots())
+  }
+
+  Volume { bytes, index: search.Index.new(directory), decoder, directory }
 }
 
 pub fn Volume.shape(self) -> Shape { @directory.layout.shape }
@@ -105,17 +145,35 @@ fn has_in_order(labels: [Label], label: Label) -> Bool {
 pub fn Volume.unpack_brick(self, brick: Int, level: Level = 0) -> Grid fails Damaged {
   require 0 <= brick < @brick_count()
 
+  whole = @region(brick).shape
+  shape = whole.at_level(level)
+  var cells = List.filled(shape.count_to_allocate(), Label(0)), reader = Unpacker.new(whole, level)
+  @unpack_into(brick, whole, level, edit reader, edit cells, Window.whole(shape))
+  Grid.of(shape, cells)
+}
+
+fn Volume.unpack_into(
+  self,
+  brick: Int,
+  shape: Shape,
+  level: Level,
+  edit reader: Unpacker,
+  edit cells: [Label],
+  window: Window,
+) fails Damaged {
   entry = @directory.entries[brick]
   stream = @bytes[entry.stream.start..entry.stream.end]
   if file.checksum(stream) != entry.checksum { fail :bad_brick(brick) }
 
-  brick_coder.unpack(
-    @region(brick).shape,
-    @labels(brick),
-    stream,
-    @directory.model,
-    level,
-  ) catch _ {
+  labels = @labels(brick)
+  {
+    match @decoder {
+      :version1(model) =>
+        window.paste(edit cells, version1.unpack(shape, labels, stream, model, level).cells)
+      :version2(slots) =>
+        reader.unpack(Packed { shape, labels, stream }, slots, level, edit cells, window)
+    }
+  } catch _ {
     fail :bad_brick(brick)
   }
 }
@@ -146,10 +204,12 @@ fn Volume.join_bricks(self, level: Level) -> Grid fails Damaged {
   slab_size = shape.x * shape.y * (@brick_side() >> level)
   cells.parallel_chunks(slab_size, (start, edit slab) => {
     first = bricks.index(0, 0, start / slab_size)
+    var reader = Unpacker.new(@directory.layout.largest_brick(), level)
     for brick in first..first + bricks.x * bricks.y {
-      origin = @region(brick).origin
+      Region { origin, shape: whole } = @region(brick)
       corner = Point { x: origin.x >> level, y: origin.y >> level, z: 0 }
-      @unpack_brick(brick, level).paste_into(edit slab, shape, corner)
+      window = Window.of(shape, Region { origin: corner, shape: whole.at_level(level) })
+      @unpack_into(brick, whole, level, edit reader, edit slab, window)
     }
   })
 

@@ -1,6 +1,7 @@
 import ./layout { Depth }
 import ./plain
 import ./samples { Sample, Texture }
+import ./version1/files as old_files
 
 fn blocks() -> Grid { samples.textured(Shape { x: 12, y: 9, z: 7 }, :blobs, 3) }
 
@@ -119,5 +120,15 @@ test "a search agrees with reading every list" (sample: Sample, depth: Depth, ab
   bricks = List.filled_by(volume.brick_count(), brick => brick)
   for label in Set.of(original.cells).keys().first_items(40).list() + [absent] {
     expect volume.bricks_with(label) == bricks.filter(brick => volume.labels(brick).has(label))
+  }
+}
+
+test "a file of version 1 gives the same answers" (sample: Sample, depth: Depth, level: Depth) {
+  original = sample.grid()
+  (older, newer) = (open(old_files.pack(original, 1 << depth)), open(pack(original, 1 << depth)))
+  expect older.unpack() == original and older.unpack(level) == newer.unpack(level)
+  for brick in 0..newer.brick_count() {
+    expect older.labels(brick) == newer.labels(brick)
+    expect older.unpack_brick(brick, level - 1) == newer.unpack_brick(brick, level - 1)
   }
 }

@@ -136,13 +136,3 @@ internal fn Grid.crop(self, region: Region) -> Grid {
 inline fn Grid.prefetch_next_plane(self, start: Int, width: Size) {
   for x in 0..width by 16 { @cells.prefetch(start + @shape.x * @shape.y + x) }
 }
-
-// Copies the cells into a larger grid's, with the first one at `corner`.
-internal fn Grid.paste_into(self, edit cells: [Label], shape: Shape, corner: Point) {
-  for z in 0..@shape.z {
-    for y in 0..@shape.y {
-      start = shape.index(corner.x, corner.y + y, corner.z + z)
-      cells[start..start + @shape.x].copy_from(@row(y, z))
-    }
-  }
-}

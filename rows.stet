@@ -85,6 +85,16 @@ pub inline fn Window.index(self, x: Int, y: Int, z: Int) -> Int {
   @first + z * @plane + y * @row + x
 }
 
+// Copies in cells that run along x first, then y, then z.
+pub fn Window.paste(self, edit cells: [Label], from: [Label]) {
+  for z in 0..@sides.z {
+    for y in 0..@sides.y {
+      at = @index(0, y, z)
+      cells[at..at + @sides.x].copy_from(from.chunk(z * @sides.y + y, @sides.x))
+    }
+  }
+}
+
 // Returns the labels of a coarser cell's children. At a far edge, the last cell stands in for the
 // missing one too. That doubles every vote, so it changes neither the winner nor which comes first.
 pub inline fn Window.children(self, cells: [Label], x: Offset, y: Offset, z: Offset) -> [Label; 8] {
