@@ -6,15 +6,15 @@ pub module
 import parallel
 import system
 import ./codebook { Codebook, Slots, Tally }
+import ./cube { Window }
 import ./draft { Draft }
 import ./file
 import ./grid
 import ./layout { Layout }
 import ./packer { Packer }
 import ./pyramid
-import ./rows { Window }
 import ./search
-import ./unpacker { Packed, Unpacker }
+import ./unpacker
 import ./version1/brick as version1
 import ./version1/model { Model }
 
@@ -70,12 +70,9 @@ const fewest_cells_in_a_batch = 1 << 18
 data Batch { drafts: List<Draft>, tally: Tally }
 
 fn Batch.describe(cells: Grid, tiling: Layout, first: Size, end: Size) -> Batch {
-  var describer = Packer.new(tiling.largest_brick()), tally = Tally.new()
-  drafts = List.filled_by(
-    end - first,
-    i => describer.describe(cells, tiling.region(first + i), edit tally),
-  )
-  Batch { drafts, tally }
+  var describer = Packer.new()
+  drafts = List.filled_by(end - first, i => describer.describe(cells, tiling.region(first + i)))
+  Batch { drafts, tally: describer.tally }
 }
 
 // A packed grid, whose bricks can be unpacked in any order. They're numbered from 0, along x first,
@@ -147,8 +144,8 @@ pub fn Volume.unpack_brick(self, brick: Int, level: Level = 0) -> Grid fails Dam
 
   whole = @region(brick).shape
   shape = whole.at_level(level)
-  var cells = List.filled(shape.count_to_allocate(), Label(0)), reader = Unpacker.new(whole, level)
-  @unpack_into(brick, whole, level, edit reader, edit cells, Window.whole(shape))
+  var cells = List.filled(shape.count_to_allocate(), Label(0))
+  @unpack_into(brick, whole, level, edit cells, Window.whole(shape))
   Grid.of(shape, cells)
 }
 
@@ -157,7 +154,6 @@ fn Volume.unpack_into(
   brick: Int,
   shape: Shape,
   level: Level,
-  edit reader: Unpacker,
   edit cells: [Label],
   window: Window,
 ) fails Damaged {
@@ -168,10 +164,11 @@ fn Volume.unpack_into(
   labels = @labels(brick)
   {
     match @decoder {
-      :version1(model) =>
-        window.paste(edit cells, version1.unpack(shape, labels, stream, model, level).cells)
-      :version2(slots) =>
-        reader.unpack(Packed { shape, labels, stream }, slots, level, edit cells, window)
+      :version1(model) => {
+        part = version1.unpack(shape, labels, stream, model, level)
+        window.paste(edit cells, part.cells, Window.whole(part.shape))
+      }
+      :version2(slots) => unpacker.unpack(labels, stream, slots, level, edit cells, window)
     }
   } catch _ {
     fail :bad_brick(brick)
@@ -204,12 +201,11 @@ fn Volume.join_bricks(self, level: Level) -> Grid fails Damaged {
   slab_size = shape.x * shape.y * (@brick_side() >> level)
   cells.parallel_chunks(slab_size, (start, edit slab) => {
     first = bricks.index(0, 0, start / slab_size)
-    var reader = Unpacker.new(@directory.layout.largest_brick(), level)
     for brick in first..first + bricks.x * bricks.y {
       Region { origin, shape: whole } = @region(brick)
       corner = Point { x: origin.x >> level, y: origin.y >> level, z: 0 }
       window = Window.of(shape, Region { origin: corner, shape: whole.at_level(level) })
-      @unpack_into(brick, whole, level, edit reader, edit slab, window)
+      @unpack_into(brick, whole, level, edit slab, window)
     }
   })
 

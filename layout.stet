@@ -20,11 +20,6 @@ pub fn Layout.side(self) -> Int { 1 << @depth }
 // Returns the number of bricks along each axis.
 pub fn Layout.bricks(self) -> Shape { @shape.at_level(@depth) }
 
-// No brick is longer than this along any axis.
-pub fn Layout.largest_brick(self) -> Shape {
-  Shape { x: min(@side(), @shape.x), y: min(@side(), @shape.y), z: min(@side(), @shape.z) }
-}
-
 // Returns the cells that a brick covers. A brick at a far edge is cut short.
 pub fn Layout.region(self, brick: Size) -> Region {
   at = @bricks().point(brick)

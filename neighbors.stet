@@ -1,74 +1,69 @@
-// What the packer and the unpacker both know about a row of cells before its children are coded. It
-// all comes from that level and the one above, so no cell has to wait for another.
+// What the packer and the unpacker both know about a cell before its children are coded. It all
+// comes from that level and the one above, so no cell has to wait for another.
 
+import ./cube { Sides, margin, parent }
 import ./grid { Label }
-import ./rows { Frame, Offset, Row, join, lanes, load, margin, row_of }
+import ./rows { Row, lanes, row_of }
 import ./symmetry { Faces, Mask }
 
-pub data Neighbors {
-  own: Row,
-  // The label across the last face that has another, or the cell's own if none does.
-  other: Row,
-  faces: Row,
+// Returns how far along the list the neighbor across each face is.
+pub inline fn steps<side>() -> [Int; 6] { [-1, 1, -side, side, -side * side, side * side] }
+
+// Gives each cell the faces that are inside the brick. Nothing outside it counts as a neighbor, so
+// that it can be unpacked alone. The faces have to start out empty.
+pub inline fn mark_inner_faces<side>(edit faces: [u8], sides: Sides) {
+  var line = [u8(0); side], plane = [u8(0); side * side]
+  for x in 0..side { line[x] = along(x, sides.x, 1) }
+  for y in 0..side {
+    mask = along(y, sides.y, 4)
+    for x in 0..side { plane[y * side + x] = line[x] & mask }
+  }
+
+  for z in 0..sides.z {
+    mask = along(z, sides.z, 16)
+    edit part = faces[z * plane.size..(z + 1) * plane.size]
+    for k in 0..plane.size { part[k] = plane[k] & mask }
+  }
 }
 
-// Nothing outside the brick is read, so that it can be unpacked alone. A cell's own label stands in
-// for a neighbor out there.
-pub inline fn Neighbors.of(
-  labels: [Label],
-  frame: Frame,
-  x: Offset,
-  y: Offset,
-  z: Offset,
-) -> Neighbors {
-  window = frame.window()
-  at = margin + frame.index(x, y, z)
-  own = load(labels, at)
-  across = [
-    join(1 - x, own, load(labels, at - 1)),
-    join(frame.sides.x - 1 - x, load(labels, at + 1), own),
-    load(labels, if y > 0 { at - window.row } else { at }),
-    load(labels, if y + 1 < frame.sides.y { at + window.row } else { at }),
-    load(labels, if z > 0 { at - window.plane } else { at }),
-    load(labels, if z + 1 < frame.sides.z { at + window.plane } else { at }),
-  ]
+// Returns the faces that a position along one axis doesn't rule out.
+inline fn along(at: Int, extent: Int, near: u8) -> u8 {
+  outer = u8(Int(at == 0)) * near + u8(Int(at + 1 == extent)) * 2 * near
+  if at < extent { 63 - outer } else { 0 }
+}
 
-  var other = own, faces = [u32(0); lanes]
+// Returns the inner faces across which each cell of a row has another label. A cell whose parent
+// isn't split gets none, since nothing is coded for it.
+pub inline fn open_faces<side>(labels: [Label], inner: [u8], above: [Mask], number: Size) -> Row {
+  at = margin<side>() + number
+  own = rows.load(labels, at)
+  var faces = [u32(0); lanes]
   for face in 0..6 {
+    across = rows.load(labels, at + steps<side>()[face])
     for lane in 0..lanes {
-      differs = across[face][lane] != own[lane]
-      other[lane] = if differs { across[face][lane] } else { other[lane] }
-      faces[lane] = if differs { faces[lane] | (u32(1) << face) } else { faces[lane] }
+      faces[lane] |= if across[lane] != own[lane] { u32(1) << face } else { 0 }
     }
   }
 
-  Neighbors { own, other, faces }
+  allowed = rows.load_bytes(inner, number)
+  parents = rows.load_bytes(above, parent<side>(number))
+  row_of(lane => if parents[parent<side>(lane)] != 0 { faces[lane] & allowed[lane] } else { 0 })
 }
 
-// Which cells of the level above are split. Nothing is coded for the children of the others.
-pub data Above { frame: Frame, splits: [Mask] }
+// Returns the label across the last of each cell's faces, or its own if it has none.
+pub inline fn labels_across<side>(labels: [Label], faces: Row, number: Size) -> Row {
+  at = margin<side>() + number
+  var others = rows.load(labels, at)
+  for face in 0..6 {
+    others = rows.choose(faces, u32(1) << face, rows.load(labels, at + steps<side>()[face]), others)
+  }
 
-const all_split: [Mask; lanes] = [0xff; lanes]
-
-// The top cell of a brick that has several labels is always coded.
-pub fn Above.top(frame: Frame) -> Above { Above { frame, splits: all_split } }
-
-pub inline fn Above.is_split_over(self, x: Offset, y: Offset, z: Offset) -> Bool {
-  @splits[@frame.index(x / 2, y / 2, z / 2)] != 0
+  others
 }
 
-// Returns the faces of those cells in a row that get a mask, and 0 for the others. A cell gets one
-// if its parent is split and it touches another label.
-pub inline fn Above.open_faces(
-  self,
-  faces: Row,
-  frame: Frame,
-  x: Offset,
-  y: Offset,
-  z: Offset,
-) -> Row {
-  start = @frame.index(x / 2, y / 2, z / 2)
-  parents = rows.load_bytes(@splits, start)
-  open = row_of(lane => if parents[lane / 2] != 0 { faces[lane] } else { 0 })
-  join(frame.sides.x - x, open, [0; lanes])
+// Does the same for one cell.
+pub inline fn label_across<side>(labels: [Label], faces: Faces, number: Size) -> Label {
+  labels[
+    margin<side>() + number + [0, -1, 1, -side, side, -side * side, side * side][faces.bit_width()]
+  ]
 }

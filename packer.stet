@@ -1,176 +1,167 @@
 // Describes bricks from coarse to fine. A cell is split only if it's mixed.
 
 import ./codebook { Tally, Token, gap_context, mask_context, patch_context, token }
+import ./cube { Window, each_row, margin, position }
 import ./draft { Draft, Patch, Section, end_of_section, skip }
-import ./grid { Grid, Label, Level, Point, Region, Shape }
-import ./neighbors { Above, Neighbors }
-import ./rows { Frame, Window, lanes, margin, row_of }
+import ./grid { Grid, Label, Level, Region }
+import ./neighbors
+import ./rows { lanes, row_of }
 import ./symmetry { Mask }
 import ./tier { Tier, split_below, unsplit }
 
-// The room that's needed to describe a brick, which is kept from one to the next.
 pub type Packer {
-  // These run from level 1 up.
-  tiers: List<Tier>,
-  notes: Notes,
+  // The tokens that all of its bricks will take.
+  pub readonly tally: Tally,
+  // The description of the brick that it's working on.
+  top: Label = 0,
+  sections: List<Section> = [],
+  masks: List<Token> = [],
+  patches: List<Patch> = [],
 }
 
-// What's been worked out for the level that's being described.
-type Notes {
-  // For each cell, its faces, the label across them, and the children that take that label.
-  faces: List<u8>,
-  others: List<Label>,
-  takers: List<Mask>,
-  // The cells that get masks, and those that may need patches.
-  open: List<u16>,
-  odd: List<u16>,
-  // The brick's description so far.
-  masks: List<Token>,
-  patches: List<Patch>,
-}
+pub fn Packer.new() -> Packer { Packer { tally: Tally.new() } }
 
-// Returns a packer for bricks of up to a given shape.
-pub fn Packer.new(largest: Shape) -> Packer {
-  size = Frame.of(largest, 1).size()
-  Packer {
-    tiers: List.filled_by(largest.top_level(), below => Tier.new(Frame.of(largest, below + 1))),
-    notes: Notes {
-      faces: List.filled(size, 0),
-      others: List.filled(size, 0),
-      takers: List.filled(size, 0),
-      open: List.filled(size, 0),
-      odd: List.filled(size, 0),
-      masks: [],
-      patches: [],
-    },
-  }
-}
-
-// Describes the brick that's in a region of a grid, and counts the tokens that it will take.
-pub fn Packer.describe(edit self, whole: Grid, region: Region, edit tally: Tally) -> Draft {
+// Describes the brick that's in a region of a grid.
+pub fn Packer.describe(edit self, whole: Grid, region: Region) -> Draft {
   // Much of a scan is bare asphalt, which needs no pyramid.
   if whole.sole_label(region) is some(label) { return Draft.uniform(label) }
 
-  shape = region.shape
+  @sections.clear()
+  @masks.clear()
+  @patches.clear()
   window = Window.of(whole.shape, region)
-  if window.index(shape.x, shape.y - 1, shape.z - 1) + 2 * lanes <= whole.cells.size {
-    return @describe_mixed(whole.cells, window, shape, edit tally)
+  side = window.sides.cube()
+  var splits = List.filled(side * side * side / 8 + lanes, unsplit)
+  if window.sides.fill(side) {
+    @describe_above(whole.cells, window, [], 1, edit splits)
+  } else {
+    var cells = window.sides.new_cube()
+    padded = Window.in_cube(window.sides, side, 0)
+    padded.paste(edit cells, whole.cells, window)
+    padded.pad_to_even(edit cells)
+    @describe_above(cells, padded, [], 1, edit splits)
   }
 
-  // Rows are read in whole vectors, which would run past the end of the grid.
-  padded = whole.crop(region).cells + List.filled(2 * lanes, Label(0))
-  @describe_mixed(padded, Window.whole(shape), shape, edit tally)
+  Draft {
+    labels: labels_of(@top, @patches),
+    top: @top,
+    sections: copy @sections,
+    masks: copy @masks,
+    patches: copy @patches,
+  }
 }
 
-fn Packer.describe_mixed(
+// Builds the pyramid above some cells, and describes it down to them. `below` has their own splits,
+// unless they're at level 0. It leaves their parents' in `splits`.
+fn Packer.describe_above(
   edit self,
-  cells: [Label],
-  window: Window,
-  shape: Shape,
-  edit tally: Tally,
-) -> Draft {
-  top_level = shape.top_level()
-  @tiers[0].vote(Frame.of(shape, 1), cells, window, edit @notes.odd)
-  for level in 1..top_level {
-    @tiers.edit_two(level - 1, level, (below, tier) => {
-      tier.vote(Frame.of(shape, level + 1), below.labels, below.frame.window(), edit @notes.odd)
-      tier.inherit_splits(below)
-    })
-  }
-
-  @notes.masks.clear()
-  @notes.patches.clear()
-  var sections = List<Section>()
-  sections.reserve_exact(top_level)
-  for level in reverse 1..=top_level {
-    tier = @tiers[level - 1]
-    above = if level == top_level {
-      Above.top(tier.frame)
-    } else {
-      Above { frame: @tiers[level].frame, splits: @tiers[level].splits }
-    }
-
-    (open, odd) = @notes.survey(tier, above)
-    patches = if level == 1 {
-      @notes.add_patches(level, odd, tier, cells, window, edit tally)
-    } else {
-      below = @tiers[level - 2]
-      @notes.add_patches(level, odd, tier, below.labels, below.frame.window(), edit tally)
-    }
-
-    @notes.add_masks(level, open, edit tally)
-    sections.push(Section { level, masks: open, patches })
-  }
-
-  top = @tiers[top_level - 1].labels[margin]
-  labels = labels_of(top, @notes.patches)
-  Draft { labels, top, sections, masks: copy @notes.masks, patches: copy @notes.patches }
-}
-
-// Lists the open cells and the odd ones, and returns how many there are of each. A split cell is
-// odd unless its mask says all that there is to say.
-simd fn Notes.survey(edit self, tier: Tier, above: Above) -> (Size, Size) {
-  frame = tier.frame
-  var open: Size = 0, odd: Size = 0
-  frame.each_row((x, y, z) => {
-    at = frame.index(x, y, z)
-    seen = Neighbors.of(tier.labels, frame, x, y, z)
-    faces = above.open_faces(seen.faces, frame, x, y, z)
-    splits = rows.load_bytes(tier.splits, at)
-    rivals = rows.load(tier.rivals, at)
-    takers = row_of(lane => {
-      is_told = (rivals[lane] == seen.other[lane]) | (splits[lane] == split_below)
-      if is_told & (faces[lane] != 0) { splits[lane] } else { unsplit }
-    })
-
-    rows.store_bytes(edit @faces, at, faces)
-    rows.store(edit @others, at, seen.other)
-    rows.store_bytes(edit @takers, at, takers)
-    open = rows.pick(edit @open, open, at, lane => faces[lane] != 0)
-    odd = rows.pick(edit @odd, odd, at, lane => takers[lane] != splits[lane])
-  })
-
-  (open, odd)
-}
-
-// Looks at each odd cell's children, to finish its mask and give it patches. Returns how many.
-simd fn Notes.add_patches(
-  edit self,
-  level: Level,
-  odd: Size,
-  tier: Tier,
   cells: [Label],
   fine: Window,
-  edit tally: Tally,
-) -> Size {
-  before = @patches.size
-  var previous = u16(0)
-  for at in @odd[..odd] {
-    (x, y, z) = tier.frame.position(at)
-    children = fine.children(cells, x, y, z)
-    heirs = having(children, tier.labels[margin + at])
-    takers = having(children, @others[at]) & ~heirs
-    @takers[at] = takers
+  below: [Mask],
+  level: Level,
+  edit splits: [Mask],
+) {
+  match fine.sides.cube() / 2 {
+    1 => @describe_level<1>(cells, fine, below, level, edit splits)
+    2 => @describe_level<2>(cells, fine, below, level, edit splits)
+    4 => @describe_level<4>(cells, fine, below, level, edit splits)
+    8 => @describe_level<8>(cells, fine, below, level, edit splits)
+    16 => @describe_level<16>(cells, fine, below, level, edit splits)
+    else => @describe_level<32>(cells, fine, below, level, edit splits)
+  }
+}
 
-    var rest = fine.sides.children_of(x, y, z) & ~(heirs | takers)
-    loop {
-      label = children[rest.trailing_zeros() % 8]
-      patch = Patch { gap: at - previous, children: having(children, label) & rest, label }
-      if patch.gap >= skip {
-        tally.count(token(gap_context(level), skip), patch.gap / skip)
-      }
+simd fn Packer.describe_level<side>(
+  edit self,
+  cells: [Label],
+  fine: Window,
+  below: [Mask],
+  level: Level,
+  edit all_splits: [Mask],
+) {
+  sides = fine.sides.halved()
+  edit splits = all_splits[..side * side * side + lanes]
+  var voted = Tier.new<side>()
+  var open = cube.each_cell<side, u16>(0)
+  var odd = cube.each_cell<side, u16>(0)
+  var above = cube.each_cell<side / 2, Mask>(unsplit)
+  voted.vote(edit splits, cells, fine, edit odd)
+  if level > 1 { tier.inherit_splits<side>(edit splits, sides, below) }
 
-      tally.count(token(gap_context(level), u8(patch.gap % skip)))
-      tally.count(token(patch_context(level), patch.children))
-      @patches.push(patch)
-      previous = at
-      rest &= ~patch.children
-      if rest == 0 { break }
-    }
+  if side == 1 {
+    @top = voted.labels[margin<side>()]
+    above[0] = split_below
+  } else {
+    window = Window.in_cube(sides, side, margin<side>())
+    if not sides.are_even() { window.pad_to_even(edit voted.labels) }
+    @describe_above(voted.labels, window, splits, level + 1, edit above)
   }
 
-  tally.count(token(gap_context(level), end_of_section))
-  @patches.size - before
+  // A cell is open if it gets a mask. A split cell is odd unless its mask says all there is to say.
+  var faces = cube.each_cell<side, u8>(0)
+  var takers = cube.each_cell<side, Mask>(unsplit)
+  var open_count: Size = 0
+  var odd_count: Size = 0
+  neighbors.mark_inner_faces<side>(edit faces, sides)
+  each_row<side>(sides, number => {
+    seen = neighbors.open_faces<side>(voted.labels, faces, above, number)
+    others = neighbors.labels_across<side>(voted.labels, seen, number)
+    split = rows.load_bytes(splits, number)
+    rivals = rows.load(voted.rivals, number)
+    taken = row_of(lane => {
+      is_told = (rivals[lane] == others[lane]) | (split[lane] == split_below)
+      if is_told & (seen[lane] != 0) { split[lane] } else { unsplit }
+    })
+
+    rows.store_bytes(edit faces, number, seen)
+    rows.store_bytes(edit takers, number, taken)
+    open_count = rows.pick(edit open, open_count, number, lane => seen[lane] != 0)
+    odd_count = rows.pick(edit odd, odd_count, number, lane => taken[lane] != split[lane])
+  })
+
+  before = @patches.size
+  var previous = u16(0)
+  for number in odd[..odd_count] {
+    at = position<side>(number)
+    children = fine.children(cells, at)
+    heirs = having(children, voted.labels[margin<side>() + number])
+    takers[number] =
+      having(children, neighbors.label_across<side>(voted.labels, faces[number], number)) & ~heirs
+    @add_patches(
+      level,
+      number - previous,
+      children,
+      fine.sides.children_of(at) & ~(heirs | takers[number]),
+    )
+    previous = number
+  }
+
+  @tally.count(token(gap_context(level), end_of_section))
+  @add_masks(level, open[..open_count], faces, takers)
+  @sections.push(Section { level, masks: open_count, patches: @patches.size - before })
+}
+
+// Gives a cell a patch for each label among some of its children, or an empty one if there are
+// none.
+inline fn Packer.add_patches(
+  edit self,
+  level: Level,
+  first_gap: u16,
+  children: [Label; 8],
+  wanted: Mask,
+) {
+  var rest = wanted, gap = first_gap
+  @tally.count(token(gap_context(level), skip), gap / skip)
+  loop {
+    label = children[rest.trailing_zeros() % 8]
+    patch = Patch { gap, children: having(children, label) & rest, label }
+    @tally.count(token(gap_context(level), u8(gap % skip)))
+    @tally.count(token(patch_context(level), patch.children))
+    @patches.push(patch)
+    gap = 0
+    rest &= ~patch.children
+    if rest == 0 { break }
+  }
 }
 
 inline fn having(children: [Label; 8], label: Label) -> Mask {
@@ -182,14 +173,14 @@ inline fn having(children: [Label; 8], label: Label) -> Mask {
   u8.wrap(found)
 }
 
-fn Notes.add_masks(edit self, level: Level, open: Size, edit tally: Tally) {
+fn Packer.add_masks(edit self, level: Level, open: [u16], faces: [u8], takers: [Mask]) {
   before = @masks.size
-  @masks.grow_by(open, 0)
+  @masks.grow_by(open.size, 0)
   edit added = @masks[before..]
-  for i, at in @open[..open] {
-    faces = @faces[at]
-    mask = token(mask_context(level, symmetry.class_of(faces)), symmetry.posed(faces, @takers[at]))
-    tally.count(mask)
+  for i, number in open {
+    seen = faces[number]
+    mask = token(mask_context(level, symmetry.class_of(seen)), symmetry.posed(seen, takers[number]))
+    @tally.count(mask)
     added[i] = mask
   }
 }

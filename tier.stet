@@ -1,8 +1,9 @@
 // Builds the levels of a brick's pyramid for the packer, a row of cells at a time.
 
+import ./cube { Sides, Window, each_row, line_size, margin, position }
 import ./grid { Label }
 import ./pyramid
-import ./rows { Frame, Offset, Row, Window, join, lanes, load, margin, row_of }
+import ./rows { Row, lanes, row_of }
 import ./symmetry { Mask }
 
 // These two stand in for masks that never come up, since some child always has its parent's label.
@@ -10,77 +11,62 @@ import ./symmetry { Mask }
 pub const unsplit: Mask = 0
 pub const split_below: Mask = 0xff
 
-// One level above 0. Its lists are kept from one brick to the next.
-pub type Tier {
-  pub readonly frame: Frame,
+// One level above 0, in its cube.
+pub data Tier<side> {
   // These start after a margin.
-  pub readonly labels: List<Label>,
+  labels: cube.Labels<side>,
   // If a cell's children have just two labels, this is the one that lost. Otherwise it's its own.
-  pub readonly rivals: List<Label>,
-  // The children that have the rival's label. With more labels, it's only sure to be neither of the
-  // masks above.
-  pub readonly splits: List<Mask>,
+  rivals: [Label; side * side * side + lanes],
 }
 
-// Returns a tier with room for a frame, or for any smaller one.
-pub fn Tier.new(frame: Frame) -> Tier {
-  Tier {
-    frame,
-    labels: List.filled(frame.size() + 2 * margin, 0),
-    rivals: List.filled(frame.size(), 0),
-    splits: List.filled(frame.size() + margin, unsplit),
-  }
+pub inline fn Tier.new<side>() -> Tier<side> {
+  Tier<side> { labels: cube.labels<side>(), rivals: cube.each_cell<side, Label>(0) }
 }
 
-// Gives each cell the majority label of its children, which are in a window on `cells`. That list
-// has to go on for 32 cells from the start of each row that's read.
-pub simd fn Tier.vote(edit self, frame: Frame, cells: [Label], fine: Window, edit unsure: [u16]) {
-  @frame = frame
-  var count: Size = 0
-  frame.each_row((x, y, z) => {
-    at = frame.index(x, y, z)
-    ahead = fine.index(2 * x, 2 * y, 2 * z + 2)
-    for line in 0..2 {
-      cells.prefetch(ahead + 16 * line + 15)
-      cells.prefetch(ahead + fine.row + 16 * line + 15)
-      cells.prefetch(ahead + fine.plane + 16 * line + 15)
-      cells.prefetch(ahead + fine.plane + fine.row + 16 * line + 15)
-    }
-
-    votes = Votes.among(children_in_row(cells, fine, x, y, z))
-    splits = join(frame.sides.x - x, votes.splits, [0; lanes])
-    rows.store(edit @labels, margin + at, votes.winners)
-    rows.store(edit @rivals, at, votes.rivals)
-    rows.store_bytes(edit @splits, at, splits)
-    count = rows.pick(edit unsure, count, at, lane => splits[lane] >= is_unsure)
-  })
-
-  for at in unsure[..count] {
-    (x, y, z) = frame.position(at)
-    winner = pyramid.majority(fine.children(cells, x, y, z))
-    @labels[margin + at] = winner
-    @rivals[at] = winner
-  }
-}
-
-// Does for a row of cells what `Window.children` does for one.
-inline fn children_in_row(
+// Gives each cell the majority label of its children, which are in a window on a cube that's padded
+// to even sides.
+//
+// A cell's split is the children that have the rival's label. If they have more than two labels,
+// it's only sure to be neither of the masks above.
+pub inline fn Tier.vote<side>(
+  edit self,
+  edit splits: [Mask],
   cells: [Label],
   fine: Window,
-  x: Offset,
-  y: Offset,
-  z: Offset,
-) -> [Row; 8] {
-  first = fine.index(2 * x, 2 * y, 2 * z)
-  across = if 2 * y + 1 < fine.sides.y { fine.row } else { 0 }
-  up = if 2 * z + 1 < fine.sides.z { fine.plane } else { 0 }
-  starts = [first, first + across, first + up, first + up + across]
+  edit unsure: [u16],
+) {
+  var count: Size = 0
+  each_row<side>(fine.sides.halved(), number => {
+    votes = Votes.among(children_in_row<side>(cells, fine, number))
+    rows.store(edit @labels, margin<side>() + number, votes.winners)
+    rows.store(edit @rivals, number, votes.rivals)
+    rows.store_bytes(edit splits, number, votes.splits)
+    count = rows.pick(edit unsure, count, number, lane => votes.splits[lane] >= is_unsure)
+  })
+
+  for number in unsure[..count] {
+    winner = pyramid.majority(fine.children(cells, position<side>(number)))
+    @labels[margin<side>() + number] = winner
+    @rivals[number] = winner
+  }
+}
+
+inline fn children_in_row<side>(cells: [Label], fine: Window, number: Size) -> [Row; 8] {
   var children = [[Label(0); lanes]; 8]
   for pair in 0..4 {
-    both = cells[starts[pair]..starts[pair] + 2 * lanes]
-    near = row_of(lane => both[2 * lane])
-    children[2 * pair] = near
-    children[2 * pair + 1] = join(fine.sides.x / 2 - x, row_of(lane => both[2 * lane + 1]), near)
+    var both = [Label(0); 2 * lanes]
+    fine.each_line<side>(number, pair, (place, start) => {
+      line = cells[start..start + line_size<side>()]
+      if side >= lanes {
+        cells.prefetch(start + 2 * fine.plane + 15)
+        cells.prefetch(start + 2 * fine.plane + 31)
+      }
+
+      for k in 0..line_size<side>() { both[place + k] = line[k] }
+    })
+
+    children[2 * pair] = row_of(lane => both[2 * lane])
+    children[2 * pair + 1] = row_of(lane => both[2 * lane + 1])
   }
 
   children
@@ -128,29 +114,21 @@ inline fn Votes.among(children: [Row; 8]) -> Votes {
 
 // A cell whose children agree is still mixed if one of them is. Otherwise a chip that lost the vote
 // below would never be reached.
-pub simd fn Tier.inherit_splits(edit self, below: Tier) {
-  (frame, fine) = (@frame, below.frame)
-  frame.each_row((x, y, z) => {
+pub inline fn inherit_splits<side>(edit splits: [Mask], sides: Sides, below: [Mask]) {
+  fine = Window.in_cube(sides, 2 * side, 0)
+  each_row<side>(sides, number => {
     var either = [u8(0); 2 * lanes]
     for pair in 0..4 {
-      start = fine.index(
-        2 * x,
-        min(2 * y + pair % 2, fine.sides.y - 1),
-        min(2 * z + pair / 2, fine.sides.z - 1),
-      )
-      both = below.splits[start..start + 2 * lanes]
-      for k in 0..2 * lanes { either[k] |= both[k] }
+      fine.each_line<side>(number, pair, (place, start) => {
+        line = below[start..start + line_size<side>()]
+        for k in 0..line_size<side>() { either[place + k] |= line[k] }
+      })
     }
 
-    at = frame.index(x, y, z)
-    own = rows.load_bytes(@splits, at)
-    mixed = row_of(lane => u32(either[2 * lane] | either[2 * lane + 1]))
-    splits = row_of(lane => if (own[lane] == unsplit) & (mixed[lane] != 0) {
-      split_below
-    } else {
-      own[lane]
-    })
-
-    rows.store_bytes(edit @splits, at, join(frame.sides.x - x, splits, own))
+    edit own = splits[number..number + lanes]
+    for lane in 0..lanes {
+      is_mixed = either[2 * lane] | either[2 * lane + 1] != 0
+      own[lane] = if (own[lane] == unsplit) & is_mixed { split_below } else { own[lane] }
+    }
   })
 }

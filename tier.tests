@@ -1,37 +1,57 @@
-import ./grid { Grid, Point, Region, Shape }
+import ./grid { Grid, Point, Shape }
 import ./plain
 import ./samples { Sample, Texture }
 
-fn expect_plain_tiers(brick: Grid) {
-  var cells = brick.cells + List.filled(2 * lanes, Label(1)), below: Tier? = none
-  var fine =
-    Window.of(brick.shape, Region { origin: Point { x: 0, y: 0, z: 0 }, shape: brick.shape })
-  for level in 1..=brick.shape.top_level() {
-    frame = Frame.of(brick.shape, level)
-    var tier = Tier.new(frame), unsure = List.filled(frame.size(), u16(0))
-    tier.vote(frame, cells, fine, edit unsure)
-    if below is some(lower) { tier.inherit_splits(lower) }
+// Checks one level, given the splits of the one below, and returns its own.
+fn expect_plain_tier<side>(brick: Grid, level: Int, below: [Mask]) -> List<Mask> {
+  lower = plain.preview(brick, level - 1)
+  fine = Window.in_cube(Sides.of(lower.shape), 2 * side, 0)
+  var cells = fine.sides.new_cube()
+  fine.paste(edit cells, lower.cells, Window.whole(lower.shape))
+  fine.pad_to_even(edit cells)
 
-    expected = plain.preview(brick, level)
-    for index, label in expected.cells {
-      point = expected.shape.point(index)
-      at = frame.index(point.x, point.y, point.z)
-      expect tier.labels[margin + at] == label
-      expect (tier.splits[at] != unsplit) == plain.is_mixed(brick, point, level)
+  var tier = Tier.new<side>(), splits = cube.each_cell<side, Mask>(unsplit)
+  var unsure = cube.each_cell<side, u16>(0)
+  tier.vote(edit splits, cells, fine, edit unsure)
+  if level > 1 {
+    inherit_splits<side>(edit splits, fine.sides.halved(), below)
+  }
 
-      children = fine.children(cells, point.x, point.y, point.z)
-      kinds = Set.of(children).size
-      expect [unsplit, split_below].has(tier.splits[at]) == (kinds == 1)
-      expect (tier.rivals[at] != label) == (kinds == 2)
-      for child in 0..8 {
-        expect kinds != 2
-          or children[child]
-            == if tier.splits[at] >> child & 1 == 1 { tier.rivals[at] } else { label }
-      }
+  expected = plain.preview(brick, level)
+  for number in 0..side * side * expected.shape.z {
+    at = position<side>(number)
+    point = Point { x: at.x, y: at.y, z: at.z }
+    label = expected.get(point) else {
+      expect splits[number] == unsplit
+      continue
     }
 
-    (cells, fine) = (tier.labels, frame.window())
-    below = tier
+    expect tier.labels[margin<side>() + number] == label
+    expect (splits[number] != unsplit) == plain.is_mixed(brick, point, level)
+
+    kinds = Set.of(plain.labels_in_cube(lower, point, 2)).size
+    expect [unsplit, split_below].has(splits[number]) == (kinds == 1)
+    expect (tier.rivals[number] != label) == (kinds == 2)
+    for child, found in fine.children(cells, at) {
+      is_rival = splits[number] >> child & 1 == 1
+      expect kinds != 2 or found == if is_rival { tier.rivals[number] } else { label }
+    }
+  }
+
+  splits.list()
+}
+
+fn expect_plain_tiers(brick: Grid) {
+  var splits = List<Mask>()
+  for level in 1..=brick.shape.top_level() {
+    splits = match brick.shape.top_level() - level {
+      0 => expect_plain_tier<1>(brick, level, splits)
+      1 => expect_plain_tier<2>(brick, level, splits)
+      2 => expect_plain_tier<4>(brick, level, splits)
+      3 => expect_plain_tier<8>(brick, level, splits)
+      4 => expect_plain_tier<16>(brick, level, splits)
+      else => expect_plain_tier<32>(brick, level, splits)
+    }
   }
 }
 

@@ -1,6 +1,6 @@
 import ./codebook { Codebook, Tally, token }
 import ./draft { Draft, Patch, Section }
-import ./grid { Grid, Point, Region }
+import ./grid { Grid, Point, Region, Shape }
 import ./packer { Packer }
 import ./plain
 import ./samples { Sample, Texture }
@@ -8,12 +8,11 @@ import ./samples { Sample, Texture }
 type Kept { shape: Shape, labels: List<Label>, stream: List<u8>, slots: Slots }
 
 fn draft_of(brick: Grid, edit tally: Tally) -> Draft {
-  var packer = Packer.new(brick.shape)
-  packer.describe(
-    brick,
-    Region { origin: Point { x: 0, y: 0, z: 0 }, shape: brick.shape },
-    edit tally,
-  )
+  var describer = Packer.new()
+  described =
+    describer.describe(brick, Region { origin: Point { x: 0, y: 0, z: 0 }, shape: brick.shape })
+  tally.add(describer.tally)
+  described
 }
 
 fn Kept.written(described: Draft, shape: Shape, tally: Tally) -> Kept {
@@ -36,9 +35,7 @@ fn Kept.of(brick: Grid) -> Kept {
 fn Kept.unpack(self, level: Level) -> Grid {
   shape = @shape.at_level(level)
   var cells = List.filled(shape.count_to_allocate(), Label(0))
-  var unpacker = Unpacker.new(@shape, level)
-  brick = Packed { shape: @shape, labels: @labels, stream: @stream }
-  unpacker.unpack(brick, @slots, level, edit cells, Window.whole(shape))
+  unpack(@labels, @stream, @slots, level, edit cells, Window.whole(shape))
   Grid.new(shape, cells)
 }
 
@@ -65,10 +62,10 @@ test "a chip of one cell survives wherever it is" {
   }
 }
 
-const cube = Shape { x: 8, y: 8, z: 8 }
+const block = Shape { x: 8, y: 8, z: 8 }
 
 test "a preview doesn't read the end of the stream" {
-  brick = samples.textured(cube, :speckle, 1)
+  brick = samples.textured(block, :speckle, 1)
   var kept = Kept.of(brick)
   kept.stream.truncate(kept.stream.size / 2)
   expect kept.unpack(1) == plain.preview(brick, 1)
@@ -76,7 +73,7 @@ test "a preview doesn't read the end of the stream" {
 }
 
 test "a stream with bytes left over is refused" {
-  var kept = Kept.of(samples.textured(cube, :speckle, 1))
+  var kept = Kept.of(samples.textured(block, :speckle, 1))
   kept.stream.push(0)
   expect kept.unpack(0) fails BadStream {}
 }
@@ -92,10 +89,10 @@ fn forged(shape: Shape, described: Draft) -> Kept {
 }
 
 test "a list with a label that no cell has is refused" {
-  var tally = Tally.new(), described = draft_of(samples.textured(cube, :speckle, 1), edit tally)
-  expect forged(cube, described).unpack(0) succeeds
+  var tally = Tally.new(), described = draft_of(samples.textured(block, :speckle, 1), edit tally)
+  expect forged(block, described).unpack(0) succeeds
   described.labels.push(77)
-  expect forged(cube, described).unpack(0) fails BadStream {}
+  expect forged(block, described).unpack(0) fails BadStream {}
 }
 
 // A row of three cells, whose top cell is 1. The masks are for level 1.
@@ -138,5 +135,5 @@ test "a patch has to be for children that are there, and haven't been taken" {
   expect row_of_three([split, split], [], [patch(0, 0b10)]) fails BadStream {}
   expect row_of_three([split], [], [patch(0, 0b10), patch(0, 0b10)]) fails BadStream {}
   expect row_of_three([split], [], [patch(0, 0b100)]) fails BadStream {}
-  expect row_of_three([split], [], [patch(each(u16(1), 2, 16, 300), 0b10)]) fails BadStream {}
+  expect row_of_three([split], [], [patch(each(u16(1), 2, 4, 8, 300), 0b10)]) fails BadStream {}
 }
