@@ -27,7 +27,9 @@ pub type Writer { whole_bytes: Size = 0, pending: u64 = 0, pending_bits: Pending
 type PendingBits = Int where 0 <= it < 64
 
 pub inline fn Writer.new() -> Writer { Writer {} }
-pub inline fn Writer.position(self) -> Int { 8 * @whole_bytes + @pending_bits }
+
+// Returns how many bytes have been started.
+pub inline fn Writer.size(self) -> Size { @whole_bytes + (@pending_bits + 7) / 8 }
 
 // The value has to fit in the width.
 pub inline fn Writer.put(edit self, value: u64, width: Width) {
@@ -41,10 +43,4 @@ pub inline fn Writer.flush(edit self, edit buffer: [u8]) {
   @whole_bytes += @pending_bits >> 3
   @pending >>= @pending_bits & 56
   @pending_bits &= 7
-}
-
-// Puts a value where zeros were written. Everything has to have been flushed.
-pub inline fn Writer.fill_in(edit self, edit buffer: [u8], position: Size, value: u64) {
-  buffer.store_le64(position >> 3, buffer.load_le64(position >> 3) | (value << (position & 7)))
-  @pending = u64(buffer[@whole_bytes])
 }

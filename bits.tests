@@ -11,15 +11,13 @@ test "what's written is read back" (fields: List<(u64, Width)>) {
     position += width
   }
 
-  expect position == writer.position()
+  expect position.ceil_div(8) == writer.size()
 }
 
-test "the lowest bit comes first, and zeros can be filled in later" {
+test "the lowest bit comes first" {
   var buffer = [u8(0); 16], writer = Writer.new()
   writer.put(0b101, 3)
-  writer.put(0, 7)
-  writer.flush(edit buffer)
-  writer.fill_in(edit buffer, 3, 0b100_0001)
+  writer.put(0b100_0001, 7)
   writer.put(0x3fff, 14)
   writer.flush(edit buffer)
   expect buffer[..4] == [0b0000_1101, 0b1111_1110, 0xff, 0]

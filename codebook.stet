@@ -31,7 +31,10 @@ pub inline fn token(context: Context, symbol: u8) -> Token { u16(256 * context +
 pub type Tally { counts: List<Size> } where counts.size == token_count
 
 pub fn Tally.new() -> Tally { Tally { counts: List.filled(token_count, 0) } }
-pub inline fn Tally.count(edit self, seen: Token, times: Size = 1) { @counts[seen] += times }
+
+pub fn Tally.count(edit self, tokens: [Token]) {
+  for seen in tokens { @counts[seen] += 1 }
+}
 
 pub fn Tally.add(edit self, other: Tally) {
   for seen, count in other.counts { @counts[seen] += count }

@@ -25,6 +25,13 @@ pub inline fn Sides.halved(self) -> Sides {
 pub inline fn Sides.cube(self) -> Side { 1 << (max(@x, max(@y, @z)) - 1).bit_width() }
 
 pub inline fn Sides.fill(self, side: Side) -> Bool { @x & @y & @z == side }
+
+// Whether the rows of lanes above these cells cover them exactly, so that they needn't be in a
+// cube.
+pub inline fn Sides.are_whole_rows(self) -> Bool {
+  @fill(@cube()) or (@x == @cube() and @x >= 8 and @y % max(2, 4 * lanes / @x) == 0 and @z % 2 == 0)
+}
+
 pub inline fn Sides.are_even(self) -> Bool { (@x | @y | @z) & 1 == 0 }
 
 // Returns the children of a coarser cell that aren't beyond these sides.
@@ -49,12 +56,14 @@ pub inline fn parent<side>(number: Size) -> Size {
   (at.z / 2 * (side / 2) + at.y / 2) * (side / 2) + at.x / 2
 }
 
-// Visits the first number of each row of lanes, up to the last plane that's in use. In a small
-// cube, a row of lanes covers several lines of cells.
+// Visits the first number of each row of lanes that has any of a brick's cells. In a small cube, a
+// row of lanes covers several lines of cells.
 pub inline fn each_row<side>(sides: Sides, visit: fn(Size)) {
-  require sides.z <= side
+  require sides.y <= side, sides.z <= side
 
-  for row in 0..(sides.z * side * side + lanes - 1) / lanes { visit(row * lanes) }
+  for z in 0..if side * side < lanes { 1 } else { sides.z } {
+    for row in 0..(sides.y * side + lanes - 1) / lanes { visit(z * side * side + row * lanes) }
+  }
 }
 
 // A cube's labels have a margin before and after them, so that any row's neighbors can be loaded.
@@ -118,6 +127,8 @@ pub simd fn Window.paste(self, edit cells: [Label], from: [Label], source: Windo
   for z in 0..@sides.z {
     for y in 0..@sides.y {
       (to, start) = (@index(0, y, z), source.index(0, y, z))
+      cells.prefetch(to + 2 * @plane + @sides.x - 1)
+      from.prefetch(start + 2 * source.plane + @sides.x - 1)
       cells[to..to + @sides.x].copy_from(from[start..start + @sides.x])
     }
   }

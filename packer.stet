@@ -2,7 +2,7 @@
 
 import ./codebook { Tally, Token, gap_context, mask_context, patch_context, token }
 import ./cube { Window, each_row, margin, position }
-import ./draft { Draft, Patch, Section, end_of_section, skip }
+import ./draft { Draft, end_of_section, skip }
 import ./grid { Grid, Label, Level, Region }
 import ./neighbors
 import ./rows { lanes, row_of }
@@ -13,10 +13,8 @@ pub type Packer {
   // The tokens that all of its bricks will take.
   pub readonly tally: Tally,
   // The description of the brick that it's working on.
-  top: Label = 0,
-  sections: List<Section> = [],
-  masks: List<Token> = [],
-  patches: List<Patch> = [],
+  tokens: List<Token> = [],
+  arrivals: List<Label> = [],
 }
 
 pub fn Packer.new() -> Packer { Packer { tally: Tally.new() } }
@@ -26,13 +24,12 @@ pub fn Packer.describe(edit self, whole: Grid, region: Region) -> Draft {
   // Much of a scan is bare asphalt, which needs no pyramid.
   if whole.sole_label(region) is some(label) { return Draft.uniform(label) }
 
-  @sections.clear()
-  @masks.clear()
-  @patches.clear()
+  @tokens.clear()
+  @arrivals.clear()
   window = Window.of(whole.shape, region)
   side = window.sides.cube()
   var splits = List.filled(side * side * side / 8 + lanes, unsplit)
-  if window.sides.fill(side) {
+  if window.sides.are_whole_rows() {
     @describe_above(whole.cells, window, [], 1, edit splits)
   } else {
     var cells = window.sides.new_cube()
@@ -42,13 +39,8 @@ pub fn Packer.describe(edit self, whole: Grid, region: Region) -> Draft {
     @describe_above(cells, padded, [], 1, edit splits)
   }
 
-  Draft {
-    labels: labels_of(@top, @patches),
-    top: @top,
-    sections: copy @sections,
-    masks: copy @masks,
-    patches: copy @patches,
-  }
+  @tally.count(@tokens)
+  Draft { labels: distinct(@arrivals), tokens: copy @tokens, arrivals: copy @arrivals }
 }
 
 // Builds the pyramid above some cells, and describes it down to them. `below` has their own splits,
@@ -82,14 +74,12 @@ simd fn Packer.describe_level<side>(
   sides = fine.sides.halved()
   edit splits = all_splits[..side * side * side + lanes]
   var voted = Tier.new<side>()
-  var open = cube.each_cell<side, u16>(0)
-  var odd = cube.each_cell<side, u16>(0)
   var above = cube.each_cell<side / 2, Mask>(unsplit)
-  voted.vote(edit splits, cells, fine, edit odd)
+  voted.vote(edit splits, cells, fine)
   if level > 1 { tier.inherit_splits<side>(edit splits, sides, below) }
 
   if side == 1 {
-    @top = voted.labels[margin<side>()]
+    @arrivals.push(voted.labels[margin<side>()])
     above[0] = split_below
   } else {
     window = Window.in_cube(sides, side, margin<side>())
@@ -98,10 +88,8 @@ simd fn Packer.describe_level<side>(
   }
 
   // A cell is open if it gets a mask. A split cell is odd unless its mask says all there is to say.
-  var faces = cube.each_cell<side, u8>(0)
-  var takers = cube.each_cell<side, Mask>(unsplit)
-  var open_count: Size = 0
-  var odd_count: Size = 0
+  var faces = cube.each_cell<side, u8>(0), takers = cube.each_cell<side, Mask>(unsplit)
+  var open = rows.Marks.new<side>(), odd = rows.Marks.new<side>()
   neighbors.mark_inner_faces<side>(edit faces, sides)
   each_row<side>(sides, number => {
     seen = neighbors.open_faces<side>(voted.labels, faces, above, number)
@@ -115,34 +103,38 @@ simd fn Packer.describe_level<side>(
 
     rows.store_bytes(edit faces, number, seen)
     rows.store_bytes(edit takers, number, taken)
-    open_count = rows.pick(edit open, open_count, number, lane => seen[lane] != 0)
-    odd_count = rows.pick(edit odd, odd_count, number, lane => taken[lane] != split[lane])
+    open.set_row(number, lane => seen[lane] != 0)
+    odd.set_row(number, lane => taken[lane] != split[lane])
   })
 
-  before = @patches.size
-  var previous = u16(0)
-  for number in odd[..odd_count] {
+  // The masks come first, but an odd cell's isn't known until its children have been looked at.
+  var numbers = cube.each_cell<side, u16>(0), previous = u16(0)
+  first_mask = @tokens.size
+  @tokens.grow_by(open.count(), 0)
+  odd_count = odd.list(edit numbers)
+  for number in numbers[..odd_count] {
     at = position<side>(number)
     children = fine.children(cells, at)
     heirs = having(children, voted.labels[margin<side>() + number])
-    takers[number] =
-      having(children, neighbors.label_across<side>(voted.labels, faces[number], number)) & ~heirs
-    @add_patches(
-      level,
-      number - previous,
-      children,
-      fine.sides.children_of(at) & ~(heirs | takers[number]),
-    )
+    other = neighbors.label_across<side>(voted.labels, faces[number], number)
+    takers[number] = having(children, other) & ~heirs
+    rest = fine.sides.children_of(at) & ~(heirs | takers[number])
+    @add_patches(level, number - previous, children, rest)
     previous = number
   }
 
-  @tally.count(token(gap_context(level), end_of_section))
-  @add_masks(level, open[..open_count], faces, takers)
-  @sections.push(Section { level, masks: open_count, patches: @patches.size - before })
+  @tokens.push(token(gap_context(level), end_of_section))
+  open_count = open.list(edit numbers)
+  edit added = @tokens[first_mask..first_mask + open_count]
+  for i, number in numbers[..open_count] {
+    seen = faces[number]
+    added[i] =
+      token(mask_context(level, symmetry.class_of(seen)), symmetry.posed(seen, takers[number]))
+  }
 }
 
-// Gives a cell a patch for each label among some of its children, or an empty one if there are
-// none.
+// Gives a cell a patch for each label among some of its children. If there are none, an empty patch
+// says that it's split.
 inline fn Packer.add_patches(
   edit self,
   level: Level,
@@ -151,15 +143,18 @@ inline fn Packer.add_patches(
   wanted: Mask,
 ) {
   var rest = wanted, gap = first_gap
-  @tally.count(token(gap_context(level), skip), gap / skip)
+  while gap >= skip {
+    @tokens.push(token(gap_context(level), skip))
+    gap -= skip
+  }
+
   loop {
     label = children[rest.trailing_zeros() % 8]
-    patch = Patch { gap, children: having(children, label) & rest, label }
-    @tally.count(token(gap_context(level), u8(gap % skip)))
-    @tally.count(token(patch_context(level), patch.children))
-    @patches.push(patch)
+    taken = having(children, label) & rest
+    @tokens.extend([token(gap_context(level), u8(gap)), token(patch_context(level), taken)])
+    if taken != 0 { @arrivals.push(label) }
     gap = 0
-    rest &= ~patch.children
+    rest &= ~taken
     if rest == 0 { break }
   }
 }
@@ -173,28 +168,16 @@ inline fn having(children: [Label; 8], label: Label) -> Mask {
   u8.wrap(found)
 }
 
-fn Packer.add_masks(edit self, level: Level, open: [u16], faces: [u8], takers: [Mask]) {
-  before = @masks.size
-  @masks.grow_by(open.size, 0)
-  edit added = @masks[before..]
-  for i, number in open {
-    seen = faces[number]
-    mask = token(mask_context(level, symmetry.class_of(seen)), symmetry.posed(seen, takers[number]))
-    @tally.count(mask)
-    added[i] = mask
-  }
-}
-
 // Every other label in the pyramid is a copy of one of these, and each of these won a vote among
 // the brick's cells. So this lists them all, and no others, without another look at the cells.
-fn labels_of(top: Label, patches: [Patch]) -> List<Label> {
-  // Most patches repeat a label, and a small cache keeps those out of the sort.
-  var labels = List.filled(patches.size + 1, top), count = 1, recent = [top; 64]
-  for patch in patches {
-    edit slot = recent[(patch.label *% 0x9e37_79b9) >> 26]
-    labels[count] = patch.label
-    count += Int(slot != patch.label)
-    slot = patch.label
+fn distinct(arrivals: [Label]) -> List<Label> {
+  // Most of them are repeats, and a small cache keeps those out of the sort.
+  var labels = copy arrivals, count = 1, recent = [arrivals[0]; 64]
+  for label in arrivals[1..] {
+    edit slot = recent[(label *% 0x9e37_79b9) >> 26]
+    labels[count] = label
+    count += Int(slot != label)
+    slot = label
   }
 
   labels.truncate(count)

@@ -32,18 +32,27 @@ test "only the cells above a chip are split" {
     draft_of(Grid.filled_by(block, at => u32(Int(at == Point { x: 5, y: 2, z: 6 }))), edit tally)
 
   // No coarse cell touches another label, so there's one patch for each level and nothing else.
-  expect described.masks.is_empty()
-  expect described.patches == [
-    Patch { gap: 0, children: 0, label: 0 },
-    Patch { gap: 1 + 2 * (0 + 2 * 1), children: 0, label: 0 },
-    Patch { gap: 2 + 4 * (1 + 4 * 3), children: 0b10, label: 1 },
+  expect described.arrivals == [0, 1]
+  expect described.tokens
+    == section(3, 0, 0) + section(2, 1 + 2 * 2, 0) + section(1, 2 + 4 * 1 + 16 * 3, 0b10)
+}
+
+// A section with no masks, and one patch.
+fn section(level: Level, gap: u8, children: Mask) -> List<Token> {
+  [
+    token(gap_context(level), gap),
+    token(patch_context(level), children),
+    token(gap_context(level), end_of_section),
   ]
 }
 
 test "a flat surface takes masks, and one patch to name the other label" {
   var tally = Tally.new()
   described = draft_of(Grid.filled_by(block, at => u32(Int(at.x >= 3))), edit tally)
-  expect described.patches.filter(patch => patch.children != 0)
-    == [Patch { gap: 0, children: 0xaa, label: 1 }]
-  expect described.sections.map(section => section.masks) == [0, 8, 16]
+  expect described.arrivals == [0, 1]
+  expect described.tokens.starts_with(section(3, 0, 0xaa))
+
+  // Only the near half is split, and there only the cells at the surface get masks.
+  expect described.tokens.count(found => found == token(mask_context(1, 1), 0x55)) == 16
+  expect described.tokens.size == 3 + (8 + 1) + (16 + 1)
 }

@@ -56,20 +56,57 @@ fn list_set_bits() -> [[u16; 8]; 256] {
   lists
 }
 
-// Adds the numbers of some of a row's cells to the `count` that are listed, and returns the new
-// count. It has no branches, and so the list needs room for the whole row.
-pub inline fn pick(
-  edit list: [u16],
-  count: Size,
-  first: Size,
-  is_picked: fn(Lane) -> Bool,
-) -> Size {
-  picked = masks.bitmask_x16(is_picked)
-  (low, high) = (u8.wrap(picked), u8(picked >> 8))
-  edit room = list[count..count + lanes]
-  start = u16(first)
-  for k in 0..8 { room[k] = set_bits[low][k] +% start }
-  edit rest = room[low.count_ones()..low.count_ones() + 8]
-  for k in 0..8 { rest[k] = set_bits[high][k] +% (start +% 8) }
-  count + picked.count_ones()
+// A bit for each cell of a cube, for noting which ones need more work.
+pub type Marks<side> { bytes: [u8; (side * side * side + 63) / 64 * 8] }
+
+pub inline fn Marks.new<side>() -> Marks<side> {
+  Marks<side> { bytes: [0; (side * side * side + 63) / 64 * 8] }
+}
+
+pub inline fn Marks.set_row<side>(edit self, first: Size, is_marked: fn(Lane) -> Bool) {
+  @bytes.store_le16(first / 8, masks.bitmask_x16(is_marked))
+}
+
+pub inline fn Marks.count<side>(self) -> Size {
+  var count: Size = 0
+  for word in 0..@bytes.size / 8 { count += @bytes.load_le64(8 * word).count_ones() }
+  count
+}
+
+// Lists the marked cells' numbers in order, and returns how many there are. It has no branches on
+// the marks, and so the list needs room for a few more cells than the cube has.
+pub inline fn Marks.list<side>(self, edit numbers: [u16]) -> Size {
+  var count: Size = 0
+  for word in 0..@bytes.size / 8 {
+    marks = @bytes.load_le64(8 * word)
+    var found = [[u16(0); 8]; 8]
+    for byte in 0..min(8, (side * side * side + 7) / 8) {
+      first = u16(64 * word + 8 * byte)
+      for k in 0..8 {
+        found[byte][k] = set_bits[u8.wrap(marks >> (8 * byte))][k] +% first
+      }
+    }
+
+    edit room = numbers[count..count + min(64, side * side * side + 7)]
+    for byte in 0..min(8, (side * side * side + 7) / 8) {
+      before = (marks & ((u64(1) << (8 * byte)) - 1)).count_ones()
+      edit part = room[before..before + 8]
+      for k in 0..8 { part[k] = found[byte][k] }
+    }
+
+    count += marks.count_ones()
+  }
+
+  count
+}
+
+// Visits the marked cells in order. This is quicker than a list if there are very few.
+pub inline fn Marks.each<side>(self, visit: fn(Size)) {
+  for word in 0..@bytes.size / 8 {
+    var marks = @bytes.load_le64(8 * word)
+    while marks != 0 {
+      visit(64 * word + masks.first_set_bit(marks))
+      marks = masks.clear_first_set_bit(marks)
+    }
+  }
 }

@@ -28,27 +28,21 @@ pub inline fn Tier.new<side>() -> Tier<side> {
 //
 // A cell's split is the children that have the rival's label. If they have more than two labels,
 // it's only sure to be neither of the masks above.
-pub inline fn Tier.vote<side>(
-  edit self,
-  edit splits: [Mask],
-  cells: [Label],
-  fine: Window,
-  edit unsure: [u16],
-) {
-  var count: Size = 0
+pub inline fn Tier.vote<side>(edit self, edit splits: [Mask], cells: [Label], fine: Window) {
+  var unsure = rows.Marks.new<side>()
   each_row<side>(fine.sides.halved(), number => {
     votes = Votes.among(children_in_row<side>(cells, fine, number))
     rows.store(edit @labels, margin<side>() + number, votes.winners)
     rows.store(edit @rivals, number, votes.rivals)
     rows.store_bytes(edit splits, number, votes.splits)
-    count = rows.pick(edit unsure, count, number, lane => votes.splits[lane] >= is_unsure)
+    unsure.set_row(number, lane => votes.splits[lane] >= is_unsure)
   })
 
-  for number in unsure[..count] {
+  unsure.each(number => {
     winner = pyramid.majority(fine.children(cells, position<side>(number)))
     @labels[margin<side>() + number] = winner
     @rivals[number] = winner
-  }
+  })
 }
 
 inline fn children_in_row<side>(cells: [Label], fine: Window, number: Size) -> [Row; 8] {

@@ -11,8 +11,7 @@ fn expect_plain_tier<side>(brick: Grid, level: Int, below: [Mask]) -> List<Mask>
   fine.pad_to_even(edit cells)
 
   var tier = Tier.new<side>(), splits = cube.each_cell<side, Mask>(unsplit)
-  var unsure = cube.each_cell<side, u16>(0)
-  tier.vote(edit splits, cells, fine, edit unsure)
+  tier.vote(edit splits, cells, fine)
   if level > 1 {
     inherit_splits<side>(edit splits, fine.sides.halved(), below)
   }

@@ -1,5 +1,5 @@
-import ./codebook { Codebook, Tally, token }
-import ./draft { Draft, Patch, Section }
+import ./codebook { Codebook, Tally, Token, token }
+import ./draft { Draft }
 import ./grid { Grid, Point, Region, Shape }
 import ./packer { Packer }
 import ./plain
@@ -64,12 +64,24 @@ test "a chip of one cell survives wherever it is" {
 
 const block = Shape { x: 8, y: 8, z: 8 }
 
-test "a preview doesn't read the end of the stream" {
+test "a preview doesn't read the end of any run" {
   brick = samples.textured(block, :speckle, 1)
   var kept = Kept.of(brick)
-  kept.stream.truncate(kept.stream.size / 2)
+  starts = run_starts(kept.stream) else never
+  for run in 0..=runs {
+    kept.stream[(starts[run] + starts[run + 1]) / 2..starts[run + 1]].fill(0)
+  }
+
+  kept.stream.truncate((starts[runs] + starts[runs + 1]) / 2)
   expect kept.unpack(1) == plain.preview(brick, 1)
   expect kept.unpack(0) fails BadStream {}
+}
+
+test "a stream whose runs don't fit in it is refused" {
+  expect run_starts([1, 0, 0, 1, 7, 7]) == [4, 5, 5, 5, 6, 6]
+  expect run_starts([1, 0, 0, 2, 7, 7]) is none
+  expect run_starts([2, 0, 0, 0, 7]) is none
+  expect run_starts([0, 0, 0]) is none
 }
 
 test "a stream with bytes left over is refused" {
@@ -81,10 +93,7 @@ test "a stream with bytes left over is refused" {
 // Writes any description at all, in codes that have every symbol.
 fn forged(shape: Shape, described: Draft) -> Kept {
   var tally = Tally.new()
-  for context in 0..codebook.context_count {
-    for symbol in 0..256 { tally.count(token(context, u8(symbol))) }
-  }
-
+  tally.count(List.filled_by(256 * codebook.context_count, seen => Token(seen)))
   Kept.written(described, shape, tally)
 }
 
@@ -97,24 +106,31 @@ test "a list with a label that no cell has is refused" {
 
 // A row of three cells, whose top cell is 1. The masks are for level 1.
 fn row_of_three(top_patches: List<Patch>, masks: List<Mask>, patches: List<Patch>) -> Grid {
-  sections: List<Section> = [
-    Section { level: 2, masks: 0, patches: top_patches.size },
-    Section { level: 1, masks: masks.size, patches: patches.size },
-  ]
-
-  tokens = masks.map(mask => token(mask_context(1, 1), mask))
-  described = Draft {
-    labels: [1, 2],
-    top: 1,
-    sections,
-    masks: tokens,
-    patches: top_patches + patches,
-  }
-
-  forged(Shape { x: 3, y: 1, z: 1 }, described).unpack(0)
+  tokens = section(2, top_patches)
+    + masks.map(mask => token(mask_context(1, 1), mask))
+    + section(1, patches)
+  var arrivals: List<Label> = [1]
+  arrivals.grow_by((top_patches + patches).count(found => found.children != 0), 2)
+  forged(Shape { x: 3, y: 1, z: 1 }, Draft { labels: [1, 2], tokens, arrivals }).unpack(0)
 }
 
-fn patch(gap: u16, children: Mask) -> Patch { Patch { gap, children, label: 2 } }
+fn section(level: Level, patches: [Patch]) -> List<Token> {
+  var tokens = List<Token>()
+  for Patch { gap, children } in patches {
+    tokens.grow_by(gap / skip, token(gap_context(level), skip))
+    tokens.extend([
+      token(gap_context(level), u8(gap % skip)),
+      token(patch_context(level), children),
+    ])
+  }
+
+  tokens.push(token(gap_context(level), end_of_section))
+  tokens
+}
+
+data Patch { gap: u16, children: Mask }
+
+fn patch(gap: u16, children: Mask) -> Patch { Patch { gap, children } }
 
 test "a parent whose label no child has is refused" {
   expect row_of_three([patch(0, 0b10)], [0, 0], []).cells == [1, 1, 2]
