@@ -92,6 +92,7 @@ simd fn Packer.describe_level<side>(
   var open = rows.Marks.new<side>(), odd = rows.Marks.new<side>()
   neighbors.mark_inner_faces<side>(edit faces, sides)
   each_row<side>(sides, number => {
+    fine.prefetch<side>(cells, number, 1, 1)
     seen = neighbors.open_faces<side>(voted.labels, faces, above, number)
     others = neighbors.labels_across<side>(voted.labels, seen, number)
     split = rows.load_bytes(splits, number)

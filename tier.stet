@@ -31,6 +31,7 @@ pub inline fn Tier.new<side>() -> Tier<side> {
 pub inline fn Tier.vote<side>(edit self, edit splits: [Mask], cells: [Label], fine: Window) {
   var unsure = rows.Marks.new<side>()
   each_row<side>(fine.sides.halved(), number => {
+    fine.prefetch<side>(cells, number, 0, 1)
     votes = Votes.among(children_in_row<side>(cells, fine, number))
     rows.store(edit @labels, margin<side>() + number, votes.winners)
     rows.store(edit @rivals, number, votes.rivals)
@@ -51,11 +52,6 @@ inline fn children_in_row<side>(cells: [Label], fine: Window, number: Size) -> [
     var both = [Label(0); 2 * lanes]
     fine.each_line<side>(number, pair, (place, start) => {
       line = cells[start..start + line_size<side>()]
-      if side >= lanes {
-        cells.prefetch(start + 2 * fine.plane + 15)
-        cells.prefetch(start + 2 * fine.plane + 31)
-      }
-
       for k in 0..line_size<side>() { both[place + k] = line[k] }
     })
 

@@ -146,6 +146,7 @@ simd fn Reader.read_section<side>(
   var faces = cube.each_cell<side, u8>(0), marks = rows.Marks.new<side>()
   neighbors.mark_inner_faces<side>(edit faces, sides)
   each_row<side>(sides, number => {
+    fine.prefetch<side>(cells, number, 1, 0)
     seen = neighbors.open_faces<side>(labels, faces, above, number)
     rows.store_bytes(edit faces, number, seen)
     marks.set_row(number, lane => seen[lane] != 0)
@@ -240,6 +241,7 @@ inline fn spread<side>(
   fine: Window,
 ) {
   each_row<side>(fine.sides.halved(), number => {
+    fine.prefetch<side>(cells, number, 0, 1)
     own = rows.load(labels, margin<side>() + number)
     others = neighbors.labels_across<side>(labels, rows.load_bytes(faces, number), number)
     split = rows.load_bytes(splits, number)
@@ -264,11 +266,6 @@ inline fn spread<side>(
       }
 
       fine.each_line<side>(number, pair, (place, start) => {
-        if side >= lanes {
-          cells.prefetch(start + 2 * fine.plane + 15)
-          cells.prefetch(start + 2 * fine.plane + 31)
-        }
-
         edit line = cells[start..start + line_size<side>()]
         for k in 0..line_size<side>() { line[k] = both[place + k] }
       })
