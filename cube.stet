@@ -171,14 +171,16 @@ pub inline fn Window.each_line<side>(self, number: Size, pair: Int, visit: fn(In
   }
 }
 
-// In a whole grid, a brick's lines are short and far apart, so the processor can't guess which comes
-// next. This fetches what a row of lanes has in one of its two planes, in the brick that's `ahead`
-// along x. Callers fetch each plane in a different loop, so that memory is busy for longer.
+// In a whole grid, a brick's lines are short and far apart, so the processor can't guess which
+// comes next. This fetches what a row of lanes has in one of its two planes, in the brick that's
+// `ahead` along x. Callers fetch each plane in a different loop, so that memory is busy for longer.
 pub inline fn Window.prefetch<side>(self, cells: [Label], number: Size, plane: Int, ahead: Int) {
   if side < lanes / 2 or @row <= 2 * side { return }
   for pair in 2 * plane..2 * plane + 2 {
     @each_line<side>(number, pair, (_, start) => {
-      for k in 0..line_size<side>() by lanes { cells.prefetch(start + 2 * side * ahead + k + lanes - 1) }
+      for k in 0..line_size<side>() by lanes {
+        cells.prefetch(start + 2 * side * ahead + k + lanes - 1)
+      }
     })
   }
 }

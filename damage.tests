@@ -57,16 +57,17 @@ type Changes = List<(u16, u8)> where 1 <= it.size <= 4
 test "a forged stream is refused or consistent" (texture: Texture, changes: Changes) {
   good = small_file(texture)
   directory = file.read_directory(good)
-  bricks = directory.entries.map(entry => {
+  var part = file.Part.new()
+  for entry in directory.entries {
     var stream = copy good[entry.stream.start..entry.stream.end]
     for (at, byte) in changes {
       if not stream.is_empty() { stream[at % stream.size] = byte }
     }
 
-    file.PackedBrick { labels: directory.labels[entry.labels.start..entry.labels.end], stream }
-  })
+    part.add(directory.labels[entry.labels.start..entry.labels.end], stream)
+  }
 
-  expect_refused_or_consistent(fossil.open(file.write(directory.layout, directory.coding, bricks)))
+  expect_refused_or_consistent(fossil.open(file.write(directory.layout, directory.coding, [part])))
 }
 
 test "a forged directory is refused or consistent" (texture: Texture, changes: Changes) {

@@ -12,10 +12,10 @@ import ./grid { Label }
 // A brick that's been described, and is waiting for the codes to be fitted.
 pub data Draft {
   // Each label in the brick, in rising order.
-  labels: List<Label>,
-  tokens: List<Token>,
+  labels: [Label],
+  tokens: [Token],
   // The top cell's label, and then that of each patch that has any children.
-  arrivals: List<Label>,
+  arrivals: [Label],
 }
 
 // A patch starts with a gap, which is how far its cell's number is past the last patch's. The
@@ -30,31 +30,28 @@ pub const runs = 4
 // How many symbols of a run fit in one burst of bits.
 pub const depth = 4
 
-pub fn Draft.uniform(label: Label) -> Draft { Draft { labels: [label], tokens: [], arrivals: [] } }
+// The four sizes at the start of a stream take at most this many bytes.
+const longest_header = 3 * runs
 
-// Entropy-codes the description. A brick with one label needs no stream, since its list says it
-// all.
-pub simd fn Draft.stream(self, words: Words, edit buffer: List<u8>) -> List<u8> {
-  if @labels.size == 1 { return [] }
+// Entropy-codes the description, and returns where in the buffer it starts and ends. A brick with
+// one label needs no stream, since its list says it all.
+pub simd fn Draft.write(self, words: Words, edit buffer: List<u8>) -> (Size, Size) {
+  if @labels.size == 1 { return (0, 0) }
 
   // A symbol takes under 2 bytes, and a label under 3.
-  buffer.grow_to(2 * @tokens.size + 3 * @arrivals.size + bits.slack, 0)
-  var ends: [Size; runs] = [0; runs]
-  var end = @write_arrivals(edit buffer)
+  buffer.grow_to(longest_header + 2 * @tokens.size + 3 * @arrivals.size + bits.slack, 0)
+  var size = @write_arrivals(edit buffer[longest_header..])
+  var end = longest_header + size
+  var header = List<u8>()
   for run in 0..runs {
-    ends[run] = end
-    end += write_run(edit buffer[end..], words, @tokens[min(run, @tokens.size)..])
+    leb128.put(edit header, u64(size))
+    size = write_run(edit buffer[end..], words, @tokens[min(run, @tokens.size)..])
+    end += size
   }
 
-  var stream = List<u8>(), start = 0
-  stream.reserve_exact(end + 3 * runs)
-  for next in ends {
-    leb128.put(edit stream, u64(next - start))
-    start = next
-  }
-
-  stream.extend(buffer[..end])
-  stream
+  start = longest_header - header.size
+  buffer[start..longest_header].copy_from(header)
+  (start, end)
 }
 
 // Writes each one's place in the list, and returns how many bytes that took.

@@ -41,8 +41,21 @@ Damaged is Shown {
   }
 }
 
-// A brick that's ready to be written. Its labels are in rising order.
-pub data PackedBrick { labels: List<Label>, stream: List<u8> }
+// Some bricks in a row that are ready to be written: their entries in the directory, and their
+// streams.
+pub type Part { entries: List<u8> = [], streams: List<u8> = [] }
+
+pub fn Part.new() -> Part { Part {} }
+
+// The labels have to be in rising order. A brick with just one has no stream.
+pub fn Part.add(edit self, labels: [Label], stream: [u8]) {
+  write_labels(edit @entries, labels)
+  if labels.size > 1 {
+    put_size(edit @entries, stream.size)
+    @entries.put_le32(checksum(stream))
+    @streams.extend(stream)
+  }
+}
 
 // Where a brick's labels are among the directory's, and where its stream is in the file.
 pub data Entry { labels: Span, stream: Span, checksum: u32 }
@@ -55,7 +68,7 @@ pub data Directory { layout: Layout, coding: Coding, entries: List<Entry>, label
 
 pub fn checksum(bytes: [u8]) -> u32 { crc.crc32c(0, bytes) }
 
-pub fn write(layout: Layout, coding: Coding, bricks: [PackedBrick]) -> List<u8> {
+pub fn write(layout: Layout, coding: Coding, parts: [Part]) -> List<u8> {
   version = if coding is :version1(_) { u8(1) } else { latest_version }
   var out = concat([magic, [version], u64(0).le_bytes()])
   for extent in [layout.shape.x, layout.shape.y, layout.shape.z] { put_size(edit out, extent) }
@@ -65,18 +78,11 @@ pub fn write(layout: Layout, coding: Coding, bricks: [PackedBrick]) -> List<u8> 
     :version2(book) => write_codebook(edit out, book)
   }
 
-  for brick in bricks {
-    write_labels(edit out, brick.labels)
-    if brick.labels.size > 1 {
-      put_size(edit out, brick.stream.size)
-      out.put_le32(checksum(brick.stream))
-    }
-  }
-
+  out.reserve_exact(checksum_size + parts.sum(part => part.entries.size + part.streams.size))
+  for part in parts { out.extend(part.entries) }
   out.store_le64(header_size - 8, u64(out.size - header_size))
   out.put_le32(checksum(out))
-  out.reserve_exact(bricks.sum(brick => brick.stream.size))
-  for brick in bricks { out.extend(brick.stream) }
+  for part in parts { out.extend(part.streams) }
   out
 }
 

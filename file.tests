@@ -9,11 +9,10 @@ fn sealed(directory: [u8], streams: [u8] = [], version: u8 = 1) -> List<u8> {
 fn two_bricks() -> List<u8> {
   var model = Model.certain()
   model.set(5, Odds.of_shares([300, 0, 2]) else never)
-  bricks = [
-    PackedBrick { labels: [7], stream: [] },
-    PackedBrick { labels: [3, 200], stream: [9, 8] },
-  ]
-  write(Layout.new(Shape { x: 3, y: 2, z: 1 }, 2), :version1(model), bricks)
+  var part = Part.new()
+  part.add([7], [])
+  part.add([3, 200], [9, 8])
+  write(Layout.new(Shape { x: 3, y: 2, z: 1 }, 2), :version1(model), [part])
 }
 
 test "the layout of a file, worked by hand" {
@@ -75,9 +74,9 @@ test "a codebook, worked by hand" {
   var book = Codebook.unused()
   symbols: List<Slot> = [Slot { symbol: 2, length: 1 }, Slot { symbol: 11, length: 1 }]
   book.set(5, Code.of(symbols) else never)
-  bytes = write(Layout.new(Shape { x: 1, y: 1, z: 1 }, 2), :version2(book), [
-    PackedBrick { labels: [7], stream: [] },
-  ])
+  var part = Part.new()
+  part.add([7], [])
+  bytes = write(Layout.new(Shape { x: 1, y: 1, z: 1 }, 2), :version2(book), [part])
   expect bytes == sealed([1, 1, 1, 1, 1, 5, 2, 0x21, 0x81, 0x01, 1, 7], version: 2)
 
   :version2(found) = read_directory(bytes).coding else panic("the file is of version 2")

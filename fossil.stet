@@ -7,7 +7,6 @@ import parallel
 import system
 import ./codebook { Codebook, Slots, Tally }
 import ./cube { Window }
-import ./draft { Draft }
 import ./file
 import ./grid
 import ./layout { Layout }
@@ -42,38 +41,36 @@ pub fn pack(cells: Grid, brick_side: BrickSide = 32) -> List<u8> {
   tiling = Layout.new(cells.shape, brick_side)
   count = tiling.bricks().count_to_allocate()
   batch_size = max(count.ceil_div(most_batches), fewest_cells_in_a_batch / brick_side.pow(3))
-  batches = parallel.filled_by(count.ceil_div(batch_size), batch => {
-    Batch.describe(cells, tiling, batch * batch_size, min((batch + 1) * batch_size, count))
+  batches = parallel.filled_by(count.ceil_div(batch_size), number => {
+    var batch = Packer.new()
+    for brick in number * batch_size..min((number + 1) * batch_size, count) {
+      batch.add(cells, tiling.region(brick))
+    }
+
+    batch
   })
 
   var tally = Tally.new()
   for batch in batches { tally.add(batch.tally) }
   book = Codebook.fit(tally)
   words = book.words()
-  packed = parallel.map(batches, batch => {
-    var buffer = List<u8>()
-    batch.drafts.map(draft => file.PackedBrick {
-      labels: draft.labels,
-      stream: draft.stream(words, edit buffer),
-    })
+  parts = parallel.map(batches, batch => {
+    var part = file.Part.new(), buffer = List<u8>()
+    for brick in 0..batch.brick_count() {
+      draft = batch.draft(brick)
+      (start, end) = draft.write(words, edit buffer)
+      part.add(draft.labels, buffer[start..end])
+    }
+
+    part
   })
 
-  var bricks = List<file.PackedBrick>()
-  for part in take packed { bricks.append(part) }
-  file.write(tiling, :version2(book), bricks)
+  file.write(tiling, :version2(book), parts)
 }
 
-// Each batch has its own packer and tally, so it needs enough bricks to be worth making those.
+// Each batch has its own tally, so it needs enough bricks to be worth making one.
 const most_batches = 64
 const fewest_cells_in_a_batch = 1 << 18
-
-data Batch { drafts: List<Draft>, tally: Tally }
-
-fn Batch.describe(cells: Grid, tiling: Layout, first: Size, end: Size) -> Batch {
-  var describer = Packer.new()
-  drafts = List.filled_by(end - first, i => describer.describe(cells, tiling.region(first + i)))
-  Batch { drafts, tally: describer.tally }
-}
 
 // A packed grid, whose bricks can be unpacked in any order. They're numbered from 0, along x first,
 // then y, then z.

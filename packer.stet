@@ -9,23 +9,50 @@ import ./rows { lanes, row_of }
 import ./symmetry { Mask }
 import ./tier { Tier, split_below, unsplit }
 
+// The descriptions of some bricks, one after another.
 pub type Packer {
-  // The tokens that all of its bricks will take.
+  // How often each of their tokens comes up.
   pub readonly tally: Tally,
-  // The description of the brick that it's working on.
+  labels: List<Label> = [],
   tokens: List<Token> = [],
   arrivals: List<Label> = [],
+  // Where each brick starts in those lists, and then where the last one ends.
+  starts: List<Start>,
 }
 
-pub fn Packer.new() -> Packer { Packer { tally: Tally.new() } }
+data Start { label: Size, token: Size, arrival: Size }
 
-// Describes the brick that's in a region of a grid.
-pub fn Packer.describe(edit self, whole: Grid, region: Region) -> Draft {
+pub fn Packer.new() -> Packer {
+  Packer { tally: Tally.new(), starts: [Start { label: 0, token: 0, arrival: 0 }] }
+}
+
+pub fn Packer.brick_count(self) -> Size { @starts.size - 1 }
+
+pub fn Packer.draft(self, brick: Size) -> Draft {
+  (start, end) = (@starts[brick], @starts[brick + 1])
+  Draft {
+    labels: @labels[start.label..end.label],
+    tokens: @tokens[start.token..end.token],
+    arrivals: @arrivals[start.arrival..end.arrival],
+  }
+}
+
+// Adds the brick that's in a region of a grid.
+pub fn Packer.add(edit self, whole: Grid, region: Region) {
   // Much of a scan is bare asphalt, which needs no pyramid.
-  if whole.sole_label(region) is some(label) { return Draft.uniform(label) }
+  if whole.sole_label(region) is some(label) {
+    @labels.push(label)
+  } else {
+    start = @starts[@brick_count()]
+    @describe(whole, region)
+    @tally.count(@tokens[start.token..])
+    list_labels(@arrivals[start.arrival..], edit @labels)
+  }
 
-  @tokens.clear()
-  @arrivals.clear()
+  @starts.push(Start { label: @labels.size, token: @tokens.size, arrival: @arrivals.size })
+}
+
+fn Packer.describe(edit self, whole: Grid, region: Region) {
   window = Window.of(whole.shape, region)
   side = window.sides.cube()
   var splits = List.filled(side * side * side / 8 + lanes, unsplit)
@@ -38,9 +65,6 @@ pub fn Packer.describe(edit self, whole: Grid, region: Region) -> Draft {
     padded.pad_to_even(edit cells)
     @describe_above(cells, padded, [], 1, edit splits)
   }
-
-  @tally.count(@tokens)
-  Draft { labels: distinct(@arrivals), tokens: copy @tokens, arrivals: copy @arrivals }
 }
 
 // Builds the pyramid above some cells, and describes it down to them. `below` has their own splits,
@@ -171,18 +195,18 @@ inline fn having(children: [Label; 8], label: Label) -> Mask {
 
 // Every other label in the pyramid is a copy of one of these, and each of these won a vote among
 // the brick's cells. So this lists them all, and no others, without another look at the cells.
-fn distinct(arrivals: [Label]) -> List<Label> {
+fn list_labels(arrivals: [Label], edit labels: List<Label>) {
   // Most of them are repeats, and a small cache keeps those out of the sort.
-  var labels = copy arrivals, count = 1, recent = [arrivals[0]; 64]
+  var found = copy arrivals, count = 1, recent = [arrivals[0]; 64]
   for label in arrivals[1..] {
     edit slot = recent[(label *% 0x9e37_79b9) >> 26]
-    labels[count] = label
+    found[count] = label
     count += Int(slot != label)
     slot = label
   }
 
-  labels.truncate(count)
-  labels.sort_by_int(label => label)
-  labels.dedup()
-  copy labels[..]
+  found.truncate(count)
+  found.sort_by_int(label => label)
+  found.dedup()
+  labels.extend(found)
 }

@@ -2,12 +2,10 @@ import ./codebook { Codebook }
 import ./grid { Point, Shape }
 import ./samples { Sample }
 
-fn draft_of(brick: Grid, edit tally: Tally) -> Draft {
-  var describer = Packer.new()
-  described =
-    describer.describe(brick, Region { origin: Point { x: 0, y: 0, z: 0 }, shape: brick.shape })
-  tally.add(describer.tally)
-  described
+fn packer_of(brick: Grid) -> Packer {
+  var batch = Packer.new()
+  batch.add(brick, Region { origin: Point { x: 0, y: 0, z: 0 }, shape: brick.shape })
+  batch
 }
 
 const block = Shape { x: 8, y: 8, z: 8 }
@@ -15,21 +13,20 @@ const block = Shape { x: 8, y: 8, z: 8 }
 test "a draft lists exactly the brick's labels" (sample: Sample) {
   brick = sample.grid()
   if brick.cells.is_empty() { return }
-  var tally = Tally.new()
-  expect draft_of(brick, edit tally).labels == Set.of(brick.cells).keys().sorted()
+  expect packer_of(brick).draft(0).labels == Set.of(brick.cells).keys().sorted()
 }
 
 test "a uniform brick has no description at all" {
-  var tally = Tally.new(), buffer = List<u8>()
-  described = draft_of(Grid.filled(block, 3), edit tally)
-  expect described == Draft.uniform(3)
-  expect described.stream(Codebook.fit(tally).words(), edit buffer).is_empty()
+  var buffer = List<u8>()
+  batch = packer_of(Grid.filled(block, 3))
+  described = batch.draft(0)
+  expect described.labels == [3] and described.tokens.is_empty() and described.arrivals.is_empty()
+  expect described.write(Codebook.fit(batch.tally).words(), edit buffer) == (0, 0)
 }
 
 test "only the cells above a chip are split" {
-  var tally = Tally.new()
-  described =
-    draft_of(Grid.filled_by(block, at => u32(Int(at == Point { x: 5, y: 2, z: 6 }))), edit tally)
+  batch = packer_of(Grid.filled_by(block, at => u32(Int(at == Point { x: 5, y: 2, z: 6 }))))
+  described = batch.draft(0)
 
   // No coarse cell touches another label, so there's one patch for each level and nothing else.
   expect described.arrivals == [0, 1]
@@ -47,8 +44,8 @@ fn section(level: Level, gap: u8, children: Mask) -> List<Token> {
 }
 
 test "a flat surface takes masks, and one patch to name the other label" {
-  var tally = Tally.new()
-  described = draft_of(Grid.filled_by(block, at => u32(Int(at.x >= 3))), edit tally)
+  batch = packer_of(Grid.filled_by(block, at => u32(Int(at.x >= 3))))
+  described = batch.draft(0)
   expect described.arrivals == [0, 1]
   expect described.tokens.starts_with(section(3, 0, 0xaa))
 

@@ -7,29 +7,22 @@ import ./samples { Sample, Texture }
 
 type Kept { shape: Shape, labels: List<Label>, stream: List<u8>, slots: Slots }
 
-fn draft_of(brick: Grid, edit tally: Tally) -> Draft {
-  var describer = Packer.new()
-  described =
-    describer.describe(brick, Region { origin: Point { x: 0, y: 0, z: 0 }, shape: brick.shape })
-  tally.add(describer.tally)
-  described
+fn packer_of(brick: Grid) -> Packer {
+  var batch = Packer.new()
+  batch.add(brick, Region { origin: Point { x: 0, y: 0, z: 0 }, shape: brick.shape })
+  batch
 }
 
 fn Kept.written(described: Draft, shape: Shape, tally: Tally) -> Kept {
   var buffer = List<u8>()
   book = Codebook.fit(tally)
-  Kept {
-    shape,
-    labels: described.labels,
-    stream: described.stream(book.words(), edit buffer),
-    slots: book.slots(),
-  }
+  (start, end) = described.write(book.words(), edit buffer)
+  Kept { shape, labels: described.labels, stream: buffer[start..end], slots: book.slots() }
 }
 
 fn Kept.of(brick: Grid) -> Kept {
-  var tally = Tally.new()
-  described = draft_of(brick, edit tally)
-  Kept.written(described, brick.shape, tally)
+  batch = packer_of(brick)
+  Kept.written(batch.draft(0), brick.shape, batch.tally)
 }
 
 fn Kept.unpack(self, level: Level) -> Grid {
@@ -98,10 +91,10 @@ fn forged(shape: Shape, described: Draft) -> Kept {
 }
 
 test "a list with a label that no cell has is refused" {
-  var tally = Tally.new(), described = draft_of(samples.textured(block, :speckle, 1), edit tally)
+  batch = packer_of(samples.textured(block, :speckle, 1))
+  described = batch.draft(0)
   expect forged(block, described).unpack(0) succeeds
-  described.labels.push(77)
-  expect forged(block, described).unpack(0) fails BadStream {}
+  expect forged(block, Draft { ..described, labels: [0, 1, 2, 77] }).unpack(0) fails BadStream {}
 }
 
 // A row of three cells, whose top cell is 1. The masks are for level 1.

@@ -14,7 +14,7 @@ pub fn pack(cells: Grid, brick_side: BrickSide) -> List<u8> {
   var tally = Tally.new()
   for draft in drafts { tally.add(draft.tokens) }
   fitted = Model.fit(tally)
-  bricks =
-    drafts.map(draft => file.PackedBrick { labels: draft.labels, stream: draft.stream(fitted) })
-  file.write(tiling, :version1(fitted), bricks)
+  var part = file.Part.new()
+  for draft in drafts { part.add(draft.labels, draft.stream(fitted)) }
+  file.write(tiling, :version1(fitted), [part])
 }
