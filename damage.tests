@@ -2,13 +2,18 @@
 
 import ./file
 import ./fossil { Shape, Volume }
+import ./layout { Layout }
 import ./samples { Texture }
 import ./version1/files as version1
 
 // Each test runs on a file of each version.
 fn small_file(texture: Texture) -> List<u8> {
   grid = samples.textured(Shape { x: 7, y: 4, z: 3 }, texture, 3)
-  if each(1, 2) == 1 { version1.pack(grid, 4) } else { fossil.pack(grid, 4) }
+  if each(1, 2) == 1 {
+    version1.pack(grid, Layout.new(grid.shape, 4))
+  } else {
+    fossil.pack(grid, 4)
+  }
 }
 
 test "every flipped bit is caught, even by a preview" {

@@ -14,7 +14,8 @@ import ./packer { Packer }
 import ./pyramid
 import ./search
 import ./unpacker
-import ./version1/brick as version1
+import ./version1/brick as old_bricks
+import ./version1/files as old_files
 import ./version1/model { Model }
 
 pub type Label = grid.Label
@@ -39,8 +40,18 @@ TooLarge is Shown {
 // Packs a grid, on all cores. The same grid and side always give the same bytes.
 pub fn pack(cells: Grid, brick_side: BrickSide = 32) -> List<u8> {
   tiling = Layout.new(cells.shape, brick_side)
+
+  // Version 2 works on each brick's whole cube, which is wasted on very thin ones.
+  if tiling.has_thin_bricks() {
+    old_files.pack(cells, tiling)
+  } else {
+    pack_version2(cells, tiling)
+  }
+}
+
+fn pack_version2(cells: Grid, tiling: Layout) -> List<u8> {
   count = tiling.bricks().count_to_allocate()
-  batch_size = max(count.ceil_div(most_batches), fewest_cells_in_a_batch / brick_side.pow(3))
+  batch_size = max(count.ceil_div(most_batches), fewest_cells_in_a_batch / tiling.side().pow(3))
   batches = parallel.filled_by(count.ceil_div(batch_size), number => {
     var batch = Packer.new()
     for brick in number * batch_size..min((number + 1) * batch_size, count) {
@@ -121,17 +132,7 @@ pub fn Volume.bricks_with(self, label: Label) -> List<Int> {
   tested claim every brick in 0..@brick_count() { result.has(brick) == @labels(brick).has(label) }
   tested claim every brick in result { 0 <= brick < @brick_count() }
 
-  var found = List<Int>(), previous = -1
-  for brick in @index.candidates(label) {
-    if brick != previous and has_in_order(@labels(brick), label) { found.push(brick) }
-    previous = brick
-  }
-
-  found
-}
-
-fn has_in_order(labels: [Label], label: Label) -> Bool {
-  labels.get(labels.partition_point(other => other < label)) == label
+  @index.bricks_with(label)
 }
 
 // Unpacks one brick, and reads no other. Each level above 0 stops a step earlier, and gives a
@@ -162,7 +163,7 @@ fn Volume.unpack_into(
   {
     match @decoder {
       :version1(model) => {
-        part = version1.unpack(shape, labels, stream, model, level)
+        part = old_bricks.unpack(shape, labels, stream, model, level)
         window.paste(edit cells, part.cells, Window.whole(part.shape))
       }
       :version2(slots) => unpacker.unpack(labels, stream, slots, level, edit cells, window)

@@ -1,7 +1,6 @@
 import ./layout { Depth }
 import ./plain
 import ./samples { Sample, Texture }
-import ./version1/files as old_files
 
 fn blocks() -> Grid { samples.textured(Shape { x: 12, y: 9, z: 7 }, :blobs, 3) }
 
@@ -125,10 +124,20 @@ test "a search agrees with reading every list" (sample: Sample, depth: Depth, ab
 
 test "a file of version 1 gives the same answers" (sample: Sample, depth: Depth, level: Depth) {
   original = sample.grid()
-  (older, newer) = (open(old_files.pack(original, 1 << depth)), open(pack(original, 1 << depth)))
+  tiling = Layout { shape: original.shape, depth }
+  (older, newer) = (open(old_files.pack(original, tiling)), open(pack_version2(original, tiling)))
   expect older.unpack() == original and older.unpack(level) == newer.unpack(level)
   for brick in 0..newer.brick_count() {
     expect older.labels(brick) == newer.labels(brick)
     expect older.unpack_brick(brick, level - 1) == newer.unpack_brick(brick, level - 1)
   }
+}
+
+test "only a grid with very thin bricks is packed in version 1" {
+  versions = [
+    Shape { x: 99, y: 2, z: 2 },
+    Shape { x: 99, y: 70, z: 1 },
+    Shape { x: 2, y: 1, z: 1 },
+  ].map(shape => pack(Grid.filled(shape, 0))[4])
+  expect versions == [1, 2, 2]
 }

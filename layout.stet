@@ -20,6 +20,17 @@ pub fn Layout.side(self) -> Int { 1 << @depth }
 // Returns the number of bricks along each axis.
 pub fn Layout.bricks(self) -> Shape { @shape.at_level(@depth) }
 
+// Whether the largest brick takes up at most a 64th of the smallest cube that it fits in.
+pub fn Layout.has_thin_bricks(self) -> Bool {
+  largest = Shape {
+    x: min(@side(), @shape.x),
+    y: min(@side(), @shape.y),
+    z: min(@side(), @shape.z),
+  }
+
+  64 * largest.x * largest.y * largest.z <= 1 << (3 * largest.top_level())
+}
+
 // Returns the cells that a brick covers. A brick at a far edge is cut short.
 pub fn Layout.region(self, brick: Size) -> Region {
   at = @bricks().point(brick)

@@ -3,7 +3,7 @@
 
 import cursor { Cursor }
 import ../fossil { Grid, Label, Point, Shape }
-import ../layout { Depth }
+import ../layout { Depth, Layout }
 import ../plain
 import ./files
 import ../samples { Sample, Texture }
@@ -168,7 +168,7 @@ fn read_stories(bytes: [u8]) -> Map<Position, Story> {
 }
 
 fn expect_true_story(grid: Grid, depth: Depth) {
-  for (x, y, z), story in read_stories(files.pack(grid, 1 << depth)) {
+  for (x, y, z), story in read_stories(files.pack(grid, Layout { shape: grid.shape, depth })) {
     brick = Grid.new(story.shape, plain.labels_in_cube(grid, Point { x, y, z }, 1 << depth))
     for level in 0..=brick.shape.top_level() {
       expected = plain.preview(brick, level)
@@ -205,5 +205,5 @@ test "a file from version 1 still reads the same" {
   })
 
   expect fossil.open(version_1).unpack() == grid
-  expect files.pack(grid, 8) == version_1
+  expect files.pack(grid, Layout.new(grid.shape, 8)) == version_1
 }

@@ -1,0 +1,26 @@
+// Packs a whole grid in version 1 of the format, which codes one cell at a time.
+
+import parallel
+import ../file
+import ../grid { Grid }
+import ../layout { Layout }
+import ./brick { Draft }
+import ./model { Model, Tally }
+
+pub fn pack(cells: Grid, tiling: Layout) -> List<u8> {
+  drafts = parallel.filled_by(
+    tiling.bricks().count_to_allocate(),
+    brick => Draft.new(cells, tiling.region(brick)),
+  )
+
+  var tally = Tally.new()
+  for draft in drafts { tally.add(draft.tokens) }
+  fitted = Model.fit(tally)
+
+  var part = file.Part.new()
+  for brick, stream in parallel.map(drafts, draft => draft.stream(fitted)) {
+    part.add(drafts[brick].labels, stream)
+  }
+
+  file.write(tiling, :version1(fitted), [part])
+}
