@@ -58,6 +58,7 @@ fn pack_version2(cells: Grid, tiling: Layout) -> List<u8> {
       batch.add(cells, tiling.region(brick))
     }
 
+    batch.shrink()
     batch
   })
 

@@ -26,6 +26,12 @@ pub fn Packer.new() -> Packer {
   Packer { tally: Tally.new(), starts: [Start { label: 0, token: 0, arrival: 0 }] }
 }
 
+// Gives back the lists' spare room, for the next batch to grow into.
+pub fn Packer.shrink(edit self) {
+  @tokens.shrink_to_fit()
+  @arrivals.shrink_to_fit()
+}
+
 pub fn Packer.brick_count(self) -> Size { @starts.size - 1 }
 
 pub fn Packer.draft(self, brick: Size) -> Draft {
