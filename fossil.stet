@@ -13,7 +13,7 @@ import ./layout { Layout }
 import ./packer { Packer }
 import ./pyramid
 import ./search
-import ./unpacker
+import ./unpacker { Packed }
 import ./version1/brick as old_bricks
 import ./version1/files as old_files
 import ./version1/model { Model }
@@ -141,37 +141,38 @@ pub fn Volume.bricks_with(self, label: Label) -> List<Int> {
 pub fn Volume.unpack_brick(self, brick: Int, level: Level = 0) -> Grid fails Damaged {
   require 0 <= brick < @brick_count()
 
+  packed = @checked_brick(brick)
   whole = @region(brick).shape
-  shape = whole.at_level(level)
-  var cells = List.filled(shape.count_to_allocate(), Label(0))
-  @unpack_into(brick, whole, level, edit cells, Window.whole(shape))
-  Grid.of(shape, cells)
-}
-
-fn Volume.unpack_into(
-  self,
-  brick: Int,
-  shape: Shape,
-  level: Level,
-  edit cells: [Label],
-  window: Window,
-) fails Damaged {
-  entry = @directory.entries[brick]
-  stream = @bytes[entry.stream.start..entry.stream.end]
-  if file.checksum(stream) != entry.checksum { fail :bad_brick(brick) }
-
-  labels = @labels(brick)
   {
     match @decoder {
-      :version1(model) => {
-        part = old_bricks.unpack(shape, labels, stream, model, level)
-        window.paste(edit cells, part.cells, Window.whole(part.shape))
-      }
-      :version2(slots) => unpacker.unpack(labels, stream, slots, level, edit cells, window)
+      :version1(model) => old_bricks.unpack(whole, packed.labels, packed.stream, model, level)
+      :version2(slots) =>
+        Grid.of(whole.at_level(level), packed.unpack(slots, level, whole.at_level(level)))
     }
   } catch _ {
     fail :bad_brick(brick)
   }
+}
+
+fn Volume.unpack_into(self, brick: Int, level: Level, edit cells: [Label], window: Window)
+    fails Damaged {
+  match @decoder {
+    :version1(_) => {
+      part = @unpack_brick(brick, level)
+      window.paste(edit cells, part.cells, Window.whole(part.shape))
+    }
+    :version2(slots) => {
+      packed = @checked_brick(brick)
+      packed.unpack_into(slots, level, edit cells, window) catch _ { fail :bad_brick(brick) }
+    }
+  }
+}
+
+fn Volume.checked_brick(self, brick: Int) -> Packed fails Damaged {
+  entry = @directory.entries[brick]
+  stream = @bytes[entry.stream.start..entry.stream.end]
+  if file.checksum(stream) != entry.checksum { fail :bad_brick(brick) }
+  Packed { labels: @labels(brick), stream }
 }
 
 // Unpacks the whole grid, or a preview of it, on all cores. Two bytes can stand for a whole brick,
@@ -204,7 +205,7 @@ fn Volume.join_bricks(self, level: Level) -> Grid fails Damaged {
       Region { origin, shape: whole } = @region(brick)
       corner = Point { x: origin.x >> level, y: origin.y >> level, z: 0 }
       window = Window.of(shape, Region { origin: corner, shape: whole.at_level(level) })
-      @unpack_into(brick, whole, level, edit slab, window)
+      @unpack_into(brick, level, edit slab, window)
     }
   })
 

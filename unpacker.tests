@@ -1,8 +1,9 @@
-import ./codebook { Codebook, Tally, Token, token }
-import ./draft { Draft }
+import ./codebook { Codebook, Tally, Token, gap_context, mask_context, patch_context, token }
+import ./draft { Draft, end_of_section, runs, skip }
 import ./grid { Grid, Point, Region, Shape }
 import ./packer { Packer }
 import ./plain
+import ./reader { run_starts }
 import ./samples { Sample, Texture }
 
 type Kept { shape: Shape, labels: List<Label>, stream: List<u8>, slots: Slots }
@@ -27,9 +28,7 @@ fn Kept.of(brick: Grid) -> Kept {
 
 fn Kept.unpack(self, level: Level) -> Grid {
   shape = @shape.at_level(level)
-  var cells = List.filled(shape.count_to_allocate(), Label(0))
-  unpack(@labels, @stream, @slots, level, edit cells, Window.whole(shape))
-  Grid.new(shape, cells)
+  Grid.new(shape, Packed { labels: @labels, stream: @stream }.unpack(@slots, level, shape))
 }
 
 fn expect_every_level(brick: Grid) {
@@ -44,6 +43,12 @@ test "a brick comes back exactly, and each preview has the majority labels" (sam
 
 test "so does a brick of any width" {
   expect_every_level(samples.textured(Shape { x: each(14..=64), y: 3, z: 4 }, :speckle, 2))
+}
+
+test "so do the largest bricks, whole or cut short" {
+  shape =
+    each(Shape { x: 32, y: 32, z: 32 }, Shape { x: 32, y: 6, z: 30 }, Shape { x: 64, y: 12, z: 4 })
+  expect_every_level(samples.textured(shape, each(Texture.all), 2))
 }
 
 test "a chip of one cell survives wherever it is" {

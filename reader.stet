@@ -1,0 +1,227 @@
+// Reads the labels, masks and patches in a brick's stream, and refuses any that the packer's rules
+// don't allow.
+
+import leb128
+import ./bits
+import ./codebook { Slots, gap_context, mask_context, patch_context }
+import ./cube { Window, parent, position }
+import ./draft { depth, end_of_section, runs, skip }
+import ./grid { Label, Level }
+import ./symmetry { Mask }
+import ./tier { split_below, unsplit }
+
+// The bytes aren't what the packer makes for a brick of this shape with these labels.
+pub data BadStream {}
+
+pub type Reader {
+  slots: read Slots,
+  labels: [Label],
+  label_width: bits.Width,
+  // For each label, whether it has been given to a cell.
+  is_given: List<Bool>,
+  // The stream, with slack after it.
+  buffer: List<u8>,
+  starts: Starts,
+  // The next bit of the arrivals.
+  arrival: Size,
+  // The next bit of each run, beginning with the run whose turn it is.
+  positions: [Size; runs],
+  symbols_read: Size = 0,
+}
+
+// Where the arrivals and each run start, in bytes, and then where the stream ends.
+type Starts = [Size; runs + 2]
+
+// The labels have to be in rising order.
+pub inline fn Reader.new(labels: [Label], stream: [u8], slots: read Slots) -> Reader
+    fails BadStream {
+  require labels.size > 0
+
+  starts = run_starts(stream) else fail BadStream {}
+  var buffer = List.filled(stream.size + bits.slack, u8(0))
+  buffer[..stream.size].copy_from(stream)
+  Reader {
+    slots,
+    labels,
+    label_width: bits.width_below(labels.size),
+    is_given: List.filled(labels.size, false),
+    buffer,
+    starts,
+    arrival: 8 * starts[0],
+    positions: [8 * starts[1], 8 * starts[2], 8 * starts[3], 8 * starts[4]],
+  }
+}
+
+pub fn run_starts(stream: [u8]) -> Starts? {
+  var header = 0, starts: Starts = [0; runs + 2]
+  for run in 1..=runs {
+    size = try leb128.read(stream, edit header)
+    if i128(size) > stream.size - header - starts[run - 1] { return none }
+    starts[run] = starts[run - 1] + Int(size)
+  }
+
+  for edit start in starts[..=runs] { start += header }
+  starts[runs + 1] = stream.size
+  starts
+}
+
+// Each run has to have stopped by its own end. At full detail, nothing may be left over.
+pub fn Reader.finish(self, level: Level) fails BadStream {
+  for run in 0..=runs {
+    reached = if run == 0 {
+      @arrival
+    } else {
+      @positions[(run - 1 - @symbols_read).floor_mod(runs)]
+    }
+
+    unread = @starts[run + 1] - reached.ceil_div(8)
+    if unread < 0 or (level == 0 and unread > 0) { fail BadStream {} }
+  }
+
+  if level == 0 and @is_given.has(false) { fail BadStream {} }
+}
+
+pub fn Reader.read_top(edit self) -> Label fails BadStream {
+  place = bits.low_bits(peek(@buffer, @arrival), @label_width)
+  @arrival += @label_width
+  if place >= @labels.size { fail BadStream {} }
+  @is_given[place] = true
+  @labels[place]
+}
+
+inline fn peek(buffer: [u8], at: Size) -> u64 fails BadStream {
+  bits.peek(buffer, at) else fail BadStream {}
+}
+
+// Reads the mask of each open cell into `splits`.
+pub simd fn Reader.read_masks(
+  edit self,
+  level: Level,
+  open: [u16],
+  faces: [u8],
+  edit splits: [Mask],
+) fails BadStream {
+  require faces.size == splits.size
+
+  var [a, b, c, d] = @positions
+  for round in 0..open.size / (runs * depth) {
+    dealt = open.chunk(round, runs * depth)
+    var next_a = peek_marked(@buffer, a), next_b = peek_marked(@buffer, b)
+    var next_c = peek_marked(@buffer, c), next_d = peek_marked(@buffer, d)
+    four_times(k => {
+      @read_mask(level, dealt[runs * k], faces, edit splits, edit next_a)
+      @read_mask(level, dealt[runs * k + 1], faces, edit splits, edit next_b)
+      @read_mask(level, dealt[runs * k + 2], faces, edit splits, edit next_c)
+      @read_mask(level, dealt[runs * k + 3], faces, edit splits, edit next_d)
+    })
+
+    (a, b) = (a + next_a.leading_zeros(), b + next_b.leading_zeros())
+    (c, d) = (c + next_c.leading_zeros(), d + next_d.leading_zeros())
+  }
+
+  for number in open.last_items(open.size % (runs * depth)) {
+    var next = peek_marked(@buffer, a)
+    @read_mask(level, number, faces, edit splits, edit next)
+    (a, b, c, d) = (b, c, d, a + next.leading_zeros())
+  }
+
+  @positions = [a, b, c, d]
+  @symbols_read += open.size
+}
+
+// This is a loop written out, which the compiler wouldn't do for so long a body.
+inline fn four_times(visit: fn(Int)) {
+  visit(0)
+  visit(1)
+  visit(2)
+  visit(3)
+}
+
+// The top bit is set, so that the zeros above it count the bits that have since been shifted out.
+inline fn peek_marked(buffer: [u8], at: Size) -> u64 fails BadStream {
+  peek(buffer, at) | (1 << 63)
+}
+
+inline fn Reader.read_mask(
+  self,
+  level: Level,
+  number: u16,
+  faces: [u8],
+  edit splits: [Mask],
+  edit next_bits: u64,
+) {
+  seen = faces[number]
+  slot = @slots.read(mask_context(level, symmetry.class_of(seen)), next_bits)
+  next_bits >>= slot.length
+  splits[number] = symmetry.unposed(seen, slot.symbol)
+}
+
+// Returns the children that a cell's split gives other labels to.
+pub inline fn taken_by(split: Mask) -> Mask {
+  if split == split_below { 0 } else { split }
+}
+
+// Reads a level's patches, and gives their labels to the children in `cells`.
+pub simd fn Reader.read_patches<side>(
+  edit self,
+  level: Level,
+  above: [Mask],
+  edit splits: [Mask],
+  edit cells: [Label],
+  fine: Window,
+) fails BadStream {
+  is_whole = fine.sides.fill(2 * side)
+  var [a, b, c, d] = @positions
+  var arrival = @arrival, number: Size = 0, symbols: Size = 0
+  (row, plane) = (fine.row, fine.plane)
+  offsets = [0, 1, row, row + 1, plane, plane + 1, plane + row, plane + row + 1]
+  loop {
+    gap = @slots.read(gap_context(level), peek(@buffer, a))
+    (a, b, c, d) = (b, c, d, a + gap.length)
+    if gap.symbol == end_of_section { break }
+    number += gap.symbol
+    if number >= side * side * side { fail BadStream {} }
+    if gap.symbol == skip {
+      symbols += 1
+      continue
+    }
+
+    symbols += 2
+    mask = @slots.read(patch_context(level), peek(@buffer, a))
+    (a, b, c, d) = (b, c, d, a + mask.length)
+    children = mask.symbol
+    if above[parent<side>(number)] == unsplit { fail BadStream {} }
+
+    present = if is_whole { 0xff } else { fine.sides.children_of(position<side>(number)) }
+    if children == 0 {
+      if splits[number] != unsplit or present == 0 { fail BadStream {} }
+      splits[number] = split_below
+      continue
+    }
+
+    // A patch may only take children that have their parent's label, and never the last of them.
+    taken = taken_by(splits[number])
+    heirs = present & ~taken
+    place = bits.low_bits(peek(@buffer, arrival), @label_width)
+    if children & ~heirs != 0 or children == heirs or place >= @labels.size { fail BadStream {} }
+
+    arrival += @label_width
+    splits[number] = taken | children
+    @is_given[place] = true
+    label = @labels[place]
+    first = fine.pairs(position<side>(number))[0]
+
+    // Most patches have one or two children, and those take no branch.
+    cells[first + offsets[children.trailing_zeros()]] = label
+    cells[first + offsets[children.bit_width() - 1]] = label
+    var rest = children & (children - 1)
+    while rest & (rest -% 1) != 0 {
+      cells[first + offsets[rest.trailing_zeros()]] = label
+      rest &= rest - 1
+    }
+  }
+
+  @positions = [a, b, c, d]
+  @arrival = arrival
+  @symbols_read += symbols + 1
+}
