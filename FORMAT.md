@@ -1,41 +1,43 @@
-# The packed format, version 1
+# The packed format, version 2
+`pack` writes version 2, unless a grid's bricks are very thin. Version 1 has a model in place of the codebook, and other streams, which version1/FORMAT.md describes.
+
 A *varint* is an unsigned LEB128 number. Fixed-size numbers are little-endian, and checksums are CRC-32C. Rising numbers are written as *gaps*: the first as itself, and each later one as its difference from the one before, less 1.
 
 ## The file
 | Part | Contents |
 |-|-|
-| Header | `FOSL`, a version byte of 1, and the directory's size in 8 bytes |
-| Directory | The shape, the depth, the model, and an entry for each brick |
+| Header | `FOSL`, a version byte, and the directory's size in 8 bytes |
+| Directory | The shape, the depth, the codebook, and an entry for each brick |
 | Checksum | 4 bytes, of the header and the directory |
 | Streams | One for each brick that has several labels, in order, and nothing after them |
 
 - **The shape** is three varints: the number of cells along x, y and z.
 - **The depth** is a byte from 1 to 6. A brick is 2^depth cells on a side, or fewer at a far edge. Bricks run along x first, then y, then z.
-- **The model** is a varint count of contexts. Each has four varints: its number as a gap, and the shares of symbols 1, 2 and 3, out of 4,096 slots. Symbol 0 has the rest, and in a context that isn't listed it has them all.
+- **The codebook** is a varint count of contexts. Each has its number as a varint gap, a varint count of symbols, and a varint for each symbol, which is 16 times its gap plus the length of its code. Symbols are 0 to 255, and lengths are 0 to 11. The lengths have to make a complete prefix code, so a lone symbol's is 0. In a context that isn't listed, every symbol is 0 and takes no bits.
 - **An entry** is a varint count of labels, and then the labels as varint gaps. If there are several, it ends with its stream's size as a varint, and that stream's checksum.
 
 ## A stream
-A stream is rANS-coded. It starts with a state of 4 bytes. To read from it, take `slot = state % 4096`, find the span of slots that has it, and set `state = size * (state / 4096) + slot - start`. If the state is then under 65,536, multiply it by 65,536 and add the next 2 bytes. At the end the state is 65,536, and no bytes are left.
+A stream has five parts: the *arrivals*, and then four *runs*. It starts with the sizes of the first four in bytes, as varints, and the last has the rest. Each part is read from the lowest bit of its first byte, and has no whole byte left over.
 
-- **A symbol** is read in a context, whose shares give the spans of symbols 0 to 3, in order.
-- **A number below n** has as many bits as n - 1 has. They come in pieces of up to 12, lowest first. A piece of w bits divides the slots into 2^w equal spans.
+- **An arrival** is a label, given by its place in the brick's list, lowest bit first. It has as many bits as the last place has.
+- **A symbol** is read in a context. The first comes from the first run, the next from the second, and so on in turn through the whole brick. Codes are canonical, as in DEFLATE: shorter ones come first, then lower symbols, and a code's highest bit is read first.
 
 ## A brick
-Level 0 is the brick's own cells. Each level above is half as long on each side, rounded up, until the top one is a single cell. A cell's *children* are numbered 0 to 7, where bits 0, 1 and 2 choose the far half along x, y and z. Those beyond the edge are skipped.
+Level 0 is the brick's own cells. Each level above is half as long on each side, rounded up, until the top one is a single cell. A cell's *children* are numbered 0 to 7, where bits 0, 1 and 2 choose the far half along x, y and z. A *mask* has bit k set for child k.
 
-The stream starts with the top cell's place in the label list, as a number below the list's size. The top cell is then *asked*. Each level is finished before the next, and its cells are asked in the order in which they were read. A child of a cell that isn't split has that cell's label, as does everything under it.
+A level that's n below the top has a side of s = 2^n, even if the brick is cut short, and a cell's *number* is `x + s * (y + s * z)`.
 
-**Asking a cell** reads a symbol, which is 1 if it's split and 0 if it isn't. If it is, each child's label follows, and the children will be asked in turn unless they're at level 0. The context is `64 * (level - 1) + 4 * near + far`:
-- `near` counts the labels that aren't the cell's own, among the twelve cells of the level below that touch its three near faces. One that's beyond a far edge is replaced by the last before that edge.
-- `far` counts the same among the three cells of its own level that touch its far faces.
+The first arrival is the top cell's label. Each level from the top down to 1 then has a section, which labels its cells' children. A child has its parent's label unless a mask or a patch gives it another. A section covers only the top cell, or the children of cells that are *split*. Its contexts below are for level 1, and are 11 higher at any level above.
 
-**A child** has six neighbors. The first three are the cells before it along x, y and z. The last three are the parents of the cells after it along x, y and z. Here and above, anything else that's outside the brick counts as having the parent's label. The child's context is `384 + 512 * coarse + 64 * child + differing`, where `coarse` is 0 if the child is at level 0 and otherwise 1, and bit k of `differing` is set if neighbor k's label isn't the parent's.
+**Masks** come first. A cell's six *faces* are near x, far x, near y, far y, near z and far z. A face is *open* if the cell across it is in the brick and has another label. Each covered cell with an open face has a symbol, in the order of their numbers.
+- Its context is `[0, 4, 7, 9][two] + one`, where `two` counts the axes with two open faces, and `one` those with one.
+- Symbol 0 says nothing. Any other says that the cell is split. Symbol 255 says no more, and the rest are masks of the children that take the label across the last open face. Bits for children beyond the edge are ignored.
+- The mask is in a *standard pose*. Sort the axes by their open faces, most first, keeping x, y and z in order in a tie. A child's bit in the symbol is the one whose number has the child's halves along those axes, from bit 0 up. Along an axis on which only the far face is open, the halves are swapped.
 
-| Symbol | The child's label |
-|-|-|
-| 0 | Its parent's |
-| 1 | The first among its neighbors that isn't its parent's |
-| 2 | The first among its neighbors that's neither of those |
-| 3 | A new one. Its place follows, as a number, in the label list with the parent's left out |
+**Patches** follow. Start at number 0, and read a symbol in context 10. Symbol 255 ends the section, and any other is added to the number. After 254, just read another. After a lower one, read a mask in context 0, which isn't posed. The cell with that number is split, and if the mask isn't 0, its children take the next arrival's label.
 
-A reader refuses a split cell in which no child has symbol 0. At full detail, it also refuses a list with a label that was neither the top cell's nor new.
+A reader refuses:
+- a patch for a cell that isn't covered, or for a child that's beyond the edge or has been given a label;
+- a patch with mask 0 for a cell that's already split;
+- a cell that leaves none of its children with its own label;
+- at full detail, a list with a label that never arrived.

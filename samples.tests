@@ -40,3 +40,15 @@ pub fn textured(shape: Shape, texture: Texture, seed: u32) -> Grid {
 fn Blob.has(self, at: Point) -> Bool {
   (at.x - @center.x).pow(2) + (at.y - @center.y).pow(2) + (at.z - @center.z).pow(2) < @radius.pow(2)
 }
+
+// The grid that's in each file in golden/.
+pub fn ball_stripe_and_chip() -> Grid {
+  Grid.filled_by(Shape { x: 10, y: 6, z: 5 }, at => {
+    if at == Point { x: 9, y: 0, z: 4 } { return 70_000 }
+    if (at.x - 3).pow(2) + (at.y - 3).pow(2) + (at.z - 2).pow(2) < 7 {
+      12
+    } else {
+      u32(Int(at.y == 4))
+    }
+  })
+}

@@ -194,16 +194,7 @@ test "so do those of the largest bricks" {
 const version_1: [u8] = embed "../golden/version1.fosl"
 
 test "a file from version 1 still reads the same" {
-  // A ball, a stripe and a chip, in asphalt.
-  grid = Grid.filled_by(Shape { x: 10, y: 6, z: 5 }, at => {
-    if at == Point { x: 9, y: 0, z: 4 } { return 70_000 }
-    if (at.x - 3).pow(2) + (at.y - 3).pow(2) + (at.z - 2).pow(2) < 7 {
-      12
-    } else {
-      u32(Int(at.y == 4))
-    }
-  })
-
+  grid = samples.ball_stripe_and_chip()
   expect fossil.open(version_1).unpack() == grid
   expect files.pack(grid, Layout.new(grid.shape, 8)) == version_1
 }
