@@ -59,8 +59,7 @@ fn expect_refused_or_consistent(volume: Volume) {
 
 type Changes = List<(u16, u8)> where 1 <= it.size <= 4
 
-test "a forged stream is refused or consistent" (texture: Texture, changes: Changes) {
-  good = small_file(texture)
+fn with_forged_streams(good: [u8], changes: Changes) -> List<u8> {
   directory = file.read_directory(good)
   var part = file.Part.new()
   for entry in directory.entries {
@@ -72,7 +71,23 @@ test "a forged stream is refused or consistent" (texture: Texture, changes: Chan
     part.add(directory.labels[entry.labels.start..entry.labels.end], stream)
   }
 
-  expect_refused_or_consistent(fossil.open(file.write(directory.layout, directory.coding, [part])))
+  file.write(directory.layout, directory.coding, [part])
+}
+
+test "a forged stream is refused or consistent" (texture: Texture, changes: Changes) {
+  expect_refused_or_consistent(fossil.open(with_forged_streams(small_file(texture), changes)))
+}
+
+// These have enough masks to be read in whole rounds, and their first brick is written in place.
+test "so is a forged stream of a larger brick" (texture: Texture, changes: Changes) {
+  good = fossil.pack(samples.textured(Shape { x: 37, y: 6, z: 4 }, texture, 3))
+  volume = fossil.open(with_forged_streams(good, changes))
+  expect_refused_or_consistent(volume)
+
+  whole = volume.unpack() catch _ { return }
+  for brick in 0..volume.brick_count() {
+    expect whole.crop(volume.region(brick)) == volume.unpack_brick(brick)
+  }
 }
 
 test "a forged directory is refused or consistent" (texture: Texture, changes: Changes) {

@@ -141,3 +141,17 @@ test "only a grid with very thin bricks is packed in version 1" {
   ].map(shape => pack(Grid.filled(shape, 0))[4])
   expect versions == [1, 2, 2]
 }
+
+test "bricks that are whole, cut short and in several batches match version 1" {
+  set_time_limit(120s)
+  original = samples.textured(Shape { x: 66, y: 38, z: 34 }, each(Texture.blobs, :chips), 6)
+  newer = open(pack(original))
+  older = open(old_files.pack(original, Layout.new(original.shape, 32)))
+  expect newer.unpack() == original
+  for level in 0..3 {
+    expect newer.unpack(level) == older.unpack(level)
+    for brick in 0..newer.brick_count() {
+      expect newer.unpack_brick(brick, level) == older.unpack_brick(brick, level)
+    }
+  }
+}
