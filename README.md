@@ -30,7 +30,7 @@ fn main() {
 |-|-|
 | `Grid.new(shape, cells)` | Makes a grid of any shape from 32-bit labels. It fails with `WrongCellCount` if they don't fill it. |
 | `pack(grid, brick_side: 32)` | Returns the packed bytes. The side is 2, 4, 8, 16, 32 or 64. Smaller bricks unpack sooner, and larger ones pack tighter. |
-| `open(bytes)` | Checks the directory, and returns a `Volume`. |
+| `open(bytes)` | Checks the directory, indexes its label lists, and returns a `Volume`. |
 | `volume.unpack(level: 0)` | Unpacks the whole grid. Each level above 0 is half as long on each side. For a stranger's file, also pass `max_cells`, and it fails with `TooLarge` instead of filling your memory. |
 | `volume.unpack_brick(brick, level: 0)` | Unpacks one brick. |
 | `volume.labels(brick)` | Returns the labels inside a brick, in rising order. |
@@ -38,33 +38,38 @@ fn main() {
 | `volume.brick_at(point)`, `volume.region(brick)` | Go from a cell to its brick, and from a brick to its cells. |
 | `volume.shape()`, `brick_side()`, `brick_count()` | Describe the volume. |
 
-`open` and the two unpacking calls fail with `Damaged`. A damaged brick doesn't stop the others from being unpacked. FORMAT.md describes the bytes.
+`open` and the two unpacking calls fail with `Damaged`. A damaged brick doesn't stop the others from being unpacked. FORMAT.md describes the bytes. `pack` writes version 2 of the format, or version 1 for a grid whose bricks are very thin, and `open` reads both.
 
 demo/main.stet draws a slice of a block at three levels, and finds a chip. To try it, run `stet build demo/main.stet -o tmp/demo && tmp/demo`.
 
 ## Speed and size
-These are from `stet build bench/main.stet -o tmp/bench && tmp/bench`, on four cores. Its block is made up, with 512 cells on a side (512 MiB) in bricks of 32. A real scan with rougher surfaces will be larger and slower.
+These are from `stet build bench/crowded/main.stet -o tmp/crowded && tmp/crowded`, on four cores with AVX-512. Its scan is made up. It has 750 by 690 by 600 cells (1.24 GB), a third of them in 40,000 rough bones and stones, and is packed in bricks of 32.
 
-| Packed size | Pack | Unpack | Preview at level 2 | One brick | Search |
-|-|-|-|-|-|-|
-| 398 KB | 56 ms | 42 ms | 3 ms | 20 µs | 30 µs |
+| Format | Packed size | Pack | Open | Previews at levels 3, 2 and 1 | Unpack | 10,000 bricks, half of them previews | 5,000 searches |
+|-|-|-|-|-|-|-|-|
+| Version 2 | 5.8 MB | 37 ms | 1 ms | 12 ms | 42 ms | 41 ms | 0.6 ms |
+| Version 1 | 4.9 MB | 410 ms | 1 ms | 85 ms | 270 ms | 440 ms | 0.6 ms |
 
-`pack` needs the whole grid in memory. Noise, in which every cell has its own label, grows to about 37 bits a cell.
+With only AVX2, version 2 takes about a fifth longer. A file of version 1 is read at that version's speed, so pack it again to speed it up. Version 2's files are larger: by 19% here, by 27% for the smooth block in bench/main.stet, and by up to about 55% for the flat grids that were tried. Noise, in which every cell has its own label, grows to about 41 bits a cell.
+
+`pack` needs the whole grid in memory, and about 50 MB more for this scan. An open volume keeps its bytes, and 16 more for each label in each brick's list.
 
 ## What's proved
-- A vote among eight labels picks one of the commonest, and the first of those in a tie. Gathering the eight is only tested.
-- A cell that's coded as its parent's or a neighbor's label reads back as that label, given the same neighbors. So does a new label's place in the brick's list.
-- Every symbol that was counted gets odds that can code it, and the arithmetic that reads one symbol undoes the arithmetic that wrote it. Whole streams are only tested.
-- A search returns every brick whose list names the label, and no other.
-- No bytes can make the reading of a directory panic, which is all that `open` does.
+- No bytes can make the reading of a directory panic. `open` then builds the search index and the code tables, and that's only tested.
+- The full vote among eight labels picks one of the commonest, and the first of those in a tie. Version 1 uses it for every mixed cell. Version 2 uses it only where a quicker count can't tell, and that count is only tested, as is gathering the eight.
+- In version 1, a cell that's coded as its parent's or a neighbor's label reads back as that label, given the same neighbors. So does a new label's place in the brick's list.
+- In version 1, every symbol that was counted gets odds that can code it, and the arithmetic that reads one symbol undoes the arithmetic that wrote it. Whole streams are only tested.
+
+Nothing is proved yet of how version 2 codes a brick.
 
 ## What's only tested
-These are tested on generated grids, against plain versions that include a second reader written from FORMAT.md.
+These are tested on generated grids, against plain versions that include a second reader for each version, written from its FORMAT.md. The two versions are also compared with each other.
 - The whole round trip: every cell comes back exactly, even a chip of one cell.
 - A cell is subdivided exactly if it covers more than one label.
 - Each brick's list names exactly the labels inside it.
+- A search returns every brick whose list names the label, and no other.
 - Previews have the majority labels, and a brick unpacks without any other.
-- Flipped bits are refused, and forged bricks don't cause a panic. The inner loops keep their run-time bounds checks.
+- Flipped bits are refused, and forged bricks don't cause a panic. The inner loops keep their run-time bounds checks, wherever the compiler hasn't shown that they can't fail.
 
 ## What's checked at run time
 The directory's checksum is checked by `open`, and a brick's each time that it's unpacked. A brick that's unpacked at full detail is also refused unless it has every label in its list.

@@ -95,7 +95,8 @@ pub type Volume {
 
 type Decoder = version1(Model) | version2(Slots)
 
-// Reads and checks the directory, and unpacks nothing. Each brick is checked when it's unpacked.
+// Reads, checks and indexes the directory. It unpacks nothing, and each brick is checked when it's
+// unpacked.
 pub fn open(take bytes: List<u8>) -> Volume fails Damaged {
   directory = file.read_directory(bytes)
   decoder: Decoder = match directory.coding {
@@ -128,7 +129,7 @@ pub fn Volume.labels(self, brick: Int) -> [Label] {
   @directory.labels[span.start..span.end]
 }
 
-// Returns the bricks that have a label, in order. It only reads their label lists.
+// Returns the bricks that have a label, in order. It only reads an index of their label lists.
 pub fn Volume.bricks_with(self, label: Label) -> List<Int> {
   tested claim every brick in 0..@brick_count() { result.has(brick) == @labels(brick).has(label) }
   tested claim every brick in result { 0 <= brick < @brick_count() }
