@@ -105,6 +105,8 @@ inline fn Votes.among(children: [Row; 8]) -> Votes {
 // A cell whose children agree is still mixed if one of them is. Otherwise a chip that lost the vote
 // below would never be reached.
 pub inline fn inherit_splits<side>(edit splits: [Mask], sides: Sides, below: [Mask]) {
+  require below.size >= 8 * side * side * side
+
   fine = Window.in_cube(sides, 2 * side, 0)
   each_row<side>(sides, number => {
     var either = [u8(0); 2 * lanes]

@@ -4,6 +4,8 @@ import ./samples { Sample, Texture }
 
 // Checks one level, given the splits of the one below, and returns its own.
 fn expect_plain_tier<side>(brick: Grid, level: Int, below: [Mask]) -> List<Mask> {
+  require level == 1 or below.size >= 8 * side * side * side
+
   lower = plain.preview(brick, level - 1)
   fine = Window.in_cube(Sides.of(lower.shape), 2 * side, 0)
   var cells = fine.sides.new_cube()
