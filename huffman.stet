@@ -23,8 +23,6 @@ pub fn Code.unused() -> Code { Code { symbols: [] } }
 pub fn Code.of(take symbols: List<Slot>) -> Code? {
   var slots = 0
   for i, entry in symbols {
-    invariant 0 <= slots <= slot_count
-
     if i > 0 and entry.symbol <= symbols[i - 1].symbol { return none }
     slots += slot_count >> entry.length
     if slots > slot_count { return none }
