@@ -194,13 +194,15 @@ fn expect_true_story(grid: Grid, depth: Depth) {
 
   for [x, y, z], story in read_stories(fossil.pack(grid, 1 << depth)) {
     brick = Grid.new(story.shape, plain.labels_in_cube(grid, Point { x, y, z }, 1 << depth))
+    var expected = copy brick
     for level in 0..=brick.shape.top_level() {
-      expected = plain.preview(brick, level)
       for index, label in expected.cells {
         at = expected.shape.point(index)
         expect story.label(level, [at.x, at.y, at.z]) == label
         expect story.splits.has((level, [at.x, at.y, at.z])) == plain.is_mixed(brick, at, level)
       }
+
+      expected = plain.preview(expected, 1)
     }
   }
 }
@@ -213,6 +215,17 @@ test "the bytes follow the format, and only mixed cells are split" (sample: Samp
 test "so do those of the largest bricks" {
   set_time_limit(120s)
   expect_true_story(samples.textured(Shape { x: 65, y: 8, z: 9 }, each(Texture.all), 4), 6)
+}
+
+test "so do those of a brick of any size" (depth: Depth, texture: Texture, seed: u32) {
+  set_time_limit(120s)
+  expect_true_story(samples.brick(depth, texture, seed), depth)
+}
+
+test "so do those of a whole brick of each side" {
+  set_time_limit(120s)
+  depth = each(1..=6)
+  expect_true_story(samples.cube_of(1 << depth, each(Texture.all)), depth)
 }
 
 const version_2: [u8] = embed "golden/version2.fosl"

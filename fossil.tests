@@ -58,6 +58,43 @@ test "a brick unpacks to its own part of the grid" (sample: Sample, depth: Depth
   }
 }
 
+// Checks a grid of one brick: its list, and each level by both ways of unpacking.
+fn expect_exact_brick(original: Grid, depth: Depth) {
+  volume = open(pack_version2(original, Layout { shape: original.shape, depth }))
+  expect volume.labels(0) == Set.of(original.cells).keys().sorted()
+
+  var expected = copy original
+  for level in 0..=depth {
+    expect volume.unpack(level) == expected and volume.unpack_brick(0, level) == expected
+    expected = plain.preview(expected, 1)
+  }
+}
+
+test "a brick of any size is exact at every level" (depth: Depth, texture: Texture, seed: u32) {
+  set_time_limit(120s)
+  expect_exact_brick(samples.brick(depth, texture, seed), depth)
+}
+
+test "so is a brick of each side that's whole, a cell short or just over half" {
+  set_time_limit(120s)
+  depth = each(1..=6)
+  side = 1 << depth
+  expect_exact_brick(samples.cube_of(each(side, side - 1, side / 2 + 1), each(Texture.all)), depth)
+}
+
+// A brick that's written in place could spill into the next one, and a lone brick wouldn't show it.
+test "so are bricks of each side among their neighbors" {
+  set_time_limit(120s)
+  side = each(8, 16, 32, 64)
+  shape = Shape { x: side + 3, y: side + each(2, 4, 7), z: side + 2 }
+  var expected = samples.textured(shape, each(Texture.blobs, :speckle), 9)
+  volume = open(pack(expected, side))
+  for level in 0..=6 {
+    expect volume.unpack(level) == expected
+    expected = plain.preview(expected, 1)
+  }
+}
+
 test "a brick unpacks even if every other is ruined" {
   volume = open(pack(blocks(), 4))
   for brick, entry in volume.directory.entries {

@@ -2,6 +2,7 @@
 
 import random
 import ./grid { Grid, Label, Point, Shape }
+import ./layout { Depth }
 
 // Blobs are like a real scan. Chips are lone cells, which lose every vote. Speckle has three labels
 // at random, so ties are common. In noise, nearly every cell has a label of its own.
@@ -15,6 +16,22 @@ data Blob { center: Point, radius: Int, label: Label }
 const awkward_labels: [Label; 6] = [0, 1, 127, 128, 0x8000_0000, 0xffff_ffff]
 
 pub fn Sample.grid(self) -> Grid { textured(Shape { x: @x, y: @y, z: @z }, @texture, @seed) }
+
+// The inner loops are compiled once for each side of cube, and a Sample only reaches the small
+// ones. This returns a brick that needs a cube of 2^depth, and that may be whole, flat or cut
+// anywhere.
+pub fn brick(depth: Depth, texture: Texture, seed: u32) -> Grid {
+  var rng = random.new(seed)
+  side = 1 << depth
+  var extents = List.filled_by(3, _ => [side, side - 1, 1 + rng.below(side)][rng.below(3)])
+  extents[0] = max(extents[0], side + 1 - extents[0])
+  rng.shuffle(edit extents)
+  textured(Shape { x: extents[0], y: extents[1], z: extents[2] }, texture, seed)
+}
+
+pub fn cube_of(side: Size, texture: Texture) -> Grid {
+  textured(Shape { x: side, y: side, z: side }, texture, 8)
+}
 
 pub fn textured(shape: Shape, texture: Texture, seed: u32) -> Grid {
   var rng = random.new(seed)
