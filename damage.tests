@@ -2,7 +2,7 @@
 
 import ./file
 import ./fossil { Shape, Volume }
-import ./layout { Layout }
+import ./layout { Depth, Layout }
 import ./samples { Texture }
 import ./version1/files as version1
 
@@ -46,18 +46,23 @@ test "a failure names the damaged brick" {
 // lists.
 fn expect_refused_or_consistent(volume: Volume) {
   for brick in 0..volume.brick_count() {
-    for level in 0..3 {
+    for level in 0..=max(2, volume.region(brick).shape.top_level()) {
       cells = volume.unpack_brick(brick, level) catch _ { continue }
       expect cells.shape == volume.region(brick).shape.at_level(level)
 
       found = Set.of(cells.cells)
-      expect found.all(label => volume.labels(brick).has(label))
+      expect Set.of(volume.labels(brick)).has_all(found)
       expect level > 0 or found.size == volume.labels(brick).size
     }
   }
+
+  whole = volume.unpack() catch _ { return }
+  for brick in 0..volume.brick_count() {
+    expect whole.crop(volume.region(brick)) == volume.unpack_brick(brick)
+  }
 }
 
-type Changes = List<(u16, u8)> where 1 <= it.size <= 4
+type Changes = List<(u32, u8)> where 1 <= it.size <= 4
 
 fn with_forged_streams(good: [u8], changes: Changes) -> List<u8> {
   directory = file.read_directory(good)
@@ -81,13 +86,36 @@ test "a forged stream is refused or consistent" (texture: Texture, changes: Chan
 // These have enough masks to be read in whole rounds, and their first brick is written in place.
 test "so is a forged stream of a larger brick" (texture: Texture, changes: Changes) {
   good = fossil.pack(samples.textured(Shape { x: 37, y: 6, z: 4 }, texture, 3))
-  volume = fossil.open(with_forged_streams(good, changes))
-  expect_refused_or_consistent(volume)
+  expect_refused_or_consistent(fossil.open(with_forged_streams(good, changes)))
+}
 
-  whole = volume.unpack() catch _ { return }
-  for brick in 0..volume.brick_count() {
-    expect whole.crop(volume.region(brick)) == volume.unpack_brick(brick)
+test "so is one of any size" (depth: Depth, texture: Texture, seed: u32, changes: Changes) {
+  set_time_limit(120s)
+  grid = samples.brick(depth, texture, seed)
+  for good in [fossil.pack(grid, 64), version1.pack(grid, Layout.new(grid.shape, 64))] {
+    expect_refused_or_consistent(fossil.open(with_forged_streams(good, changes)))
   }
+}
+
+test "so is one of a whole brick of 64, wherever it's changed" {
+  set_time_limit(120s)
+  good = fossil.pack(samples.cube_of(64, each(Texture.blobs, :chips, :speckle)), 64)
+  stream = file.read_directory(good).entries[0].stream
+  size = stream.end - stream.start
+  for at in 0..size by size / 20 {
+    changes: Changes = [(u32(at), good[stream.start + at] ^ 0x10)]
+    expect_refused_or_consistent(fossil.open(with_forged_streams(good, changes)))
+  }
+}
+
+test "so is a stream that's read as another shape" (depth: Depth, texture: Texture, seed: u32) {
+  set_time_limit(120s)
+  good = fossil.pack(samples.brick(depth, texture, seed), 64)
+  directory = file.read_directory(good)
+  var part = file.Part.new()
+  part.add(directory.labels, good[directory.entries[0].stream.start..])
+  other = Layout.new(samples.brick(depth, :chips, seed +% 1).shape, 64)
+  expect_refused_or_consistent(fossil.open(file.write(other, directory.coding, [part])))
 }
 
 test "a forged directory is refused or consistent" (texture: Texture, changes: Changes) {

@@ -1,6 +1,7 @@
 import ./codebook { Codebook, Tally, Token, gap_context, mask_context, patch_context, token }
 import ./draft { Draft, end_of_section, runs, skip }
 import ./grid { Grid, Point, Region, Shape }
+import ./layout { Depth }
 import ./packer { Packer }
 import ./plain
 import ./reader { run_starts }
@@ -100,6 +101,45 @@ test "a list with a label that no cell has is refused" {
   described = batch.draft(0)
   expect forged(block, described).unpack(0) succeeds
   expect forged(block, Draft { ..described, labels: [0, 1, 2, 77] }).unpack(0) fails BadStream {}
+}
+
+// A changed byte usually garbles all that follows it, and is soon refused. A changed symbol leaves
+// the rest readable, so these forgeries get further, and many are accepted.
+test "a forged symbol gives only listed labels, and loses none" (
+  depth: Depth,
+  texture: Texture,
+  seed: u32,
+  symbol: u8,
+) {
+  set_time_limit(120s)
+  brick = samples.brick(depth, texture, seed)
+  batch = packer_of(brick)
+  described = batch.draft(0)
+  if described.tokens.is_empty() { return }
+
+  var tokens = copy described.tokens
+  edit changed = tokens[(seed *% 0x9e37_79b9) % described.tokens.size]
+  changed = token(changed / 256, symbol)
+  kept = forged(brick.shape, Draft { ..described, tokens })
+  for level in 0..=depth {
+    found = Set.of(kept.unpack(level).cells) catch _ { continue }
+    expect Set.of(kept.labels).has_all(found)
+    expect level > 0 or found.size == kept.labels.size
+  }
+}
+
+test "codes that take no bits can't keep a reader going" {
+  // Each of these codes has one symbol, so the same gap and mask are read again and again.
+  var tally = Tally.new()
+  (gap, children) = (each(u8(0), 1, skip), each(u8(0), 0b10))
+  for level in 1..=2 {
+    tally.count([token(gap_context(level), gap), token(patch_context(level), children)])
+  }
+
+  described = Draft { labels: [1, 2], tokens: [], arrivals: [1] }
+  side = each(2, 64)
+  kept = Kept.written(described, Shape { x: side, y: side, z: side }, tally)
+  expect kept.unpack(0) fails BadStream {}
 }
 
 // A row of three cells, whose top cell is 1. The masks are for level 1.
