@@ -7,7 +7,7 @@ import leb128
 import ./codebook { Codebook }
 import ./grid { Label, Shape }
 import ./huffman { Code, Length, Slot }
-import ./layout { Depth, Layout }
+import ./layout { Depth, Layout, most_labels }
 import ./version1/family
 import ./version1/model { Model }
 import ./version1/rans { Odds }
@@ -66,6 +66,34 @@ pub type Coding = version1(Model) | version2(Codebook)
 
 pub data Directory { layout: Layout, coding: Coding, entries: List<Entry>, labels: List<Label> }
 
+// The entries divide the labels among them in order, and each has a rising list that isn't empty.
+pub spec fn are_lists(entries: [Entry], labels: [Label]) -> Bool {
+  list_start(entries, entries.size) == labels.size
+    and (every brick in 0..entries.size {
+      entries[brick].labels.start == list_start(entries, brick)
+    })
+    and every entry in entries { is_list(entry.labels, labels) }
+}
+
+pub spec fn is_list(span: Span, labels: [Label]) -> Bool {
+  span.start < span.end <= min(labels.size, span.start + most_labels)
+    and every j in span.start..span.end {
+      every i in span.start..j { labels[i] < labels[j] }
+    }
+}
+
+// Where the lists before a brick's end.
+pub spec fn list_start(entries: [Entry], brick: Int) -> Int {
+  if 0 < brick <= entries.size { entries[brick - 1].labels.end } else { 0 }
+}
+
+// There's an entry for each brick, with a list, and a stream that's inside the file.
+pub spec fn Directory.is_sound(self, file_size: Int) -> Bool {
+  @layout.bricks().cell_count() == @entries.size
+    and are_lists(@entries, @labels)
+    and every entry in @entries { entry.stream.start <= entry.stream.end <= file_size }
+}
+
 pub fn checksum(bytes: [u8]) -> u32 { crc.crc32c(0, bytes) }
 
 pub fn write(layout: Layout, coding: Coding, parts: [Part]) -> List<u8> {
@@ -89,6 +117,7 @@ pub fn write(layout: Layout, coding: Coding, parts: [Part]) -> List<u8> {
 // Checks everything but what's inside the streams.
 pub fn read_directory(bytes: [u8]) -> Directory fails Damaged {
   claim never panics
+  claim if succeeds { result.is_sound(bytes.size) }
 
   if not bytes.starts_with(magic) { fail :not_a_volume }
   version = bytes.get(magic.size) else fail :truncated
@@ -106,6 +135,8 @@ pub fn read_directory(bytes: [u8]) -> Directory fails Damaged {
 }
 
 fn read_fields(edit fields: Cursor, version: u8, first_stream: Size, file_size: Size) -> Directory {
+  claim if succeeds { result.is_sound(file_size) }
+
   shape = Shape { x: fields.varint_size(), y: fields.varint_size(), z: fields.varint_size() }
   layout = Layout { shape, depth: Depth.of(fields.u8()) else fail Damaged.bad_directory }
   coding: Coding = if version == 1 {
@@ -117,7 +148,10 @@ fn read_fields(edit fields: Cursor, version: u8, first_stream: Size, file_size: 
   // The lists grow only as fields are read, so a false count can't claim much memory.
   var entries = List<Entry>(), labels = List<Label>(), next_stream = first_stream
   brick_count = layout.bricks().cell_count() else fail Damaged.bad_directory
-  for _ in 0..brick_count {
+  for brick in 0..brick_count {
+    invariant entries.size == brick and are_lists(entries, labels)
+    invariant every entry in entries { entry.stream.start <= entry.stream.end <= file_size }
+
     count = fields.varint_size()
     if not (1 <= count <= 1 << (3 * layout.depth)) { fail Damaged.bad_directory }
 
@@ -152,8 +186,19 @@ fn write_labels(edit out: List<u8>, labels: [Label]) {
 }
 
 fn read_labels(edit fields: Cursor, count: Size, edit labels: List<Label>) {
+  claim (old labels).is_prefix_of(labels)
+  claim if succeeds { labels.size == old labels.size + count }
+  claim every j in old labels.size..labels.size {
+    every i in old labels.size..j { labels[i] < labels[j] }
+  }
+
   var next = 0
-  for _ in 0..count {
+  for done in 0..count {
+    invariant (old labels).is_prefix_of(labels) and labels.size == old labels.size + done
+    invariant every j in old labels.size..labels.size {
+      labels[j] < next and every i in old labels.size..j { labels[i] < labels[j] }
+    }
+
     label = u32.of(next + fields.varint_size()) else fail Damaged.bad_directory
     labels.push(label)
     next = Int(label) + 1

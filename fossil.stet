@@ -92,6 +92,8 @@ pub type Volume {
   index: search.Index,
   decoder: Decoder,
 }
+  claim @directory.is_sound(@bytes.size)
+  claim @index.is_of(@directory)
 
 type Decoder = version1(Model) | version2(Slots)
 
@@ -131,10 +133,16 @@ pub fn Volume.labels(self, brick: Int) -> [Label] {
 
 // Returns the bricks that have a label, in order. It only reads an index of their label lists.
 pub fn Volume.bricks_with(self, label: Label) -> List<Int> {
-  tested claim every brick in 0..@brick_count() { result.has(brick) == @labels(brick).has(label) }
-  tested claim every brick in result { 0 <= brick < @brick_count() }
+  claim never panics
+  claim every brick in 0..@brick_count() { result.has(brick) == @labels(brick).has(label) }
+  claim every brick in result { 0 <= brick < @brick_count() }
 
-  @index.bricks_with(label)
+  // They come in order, once each.
+  claim every j in 0..result.size {
+    every i in 0..j { result[i] < result[j] }
+  }
+
+  @index.bricks_with(label, proof_only(@directory))
 }
 
 // Unpacks one brick, and reads no other. Each level above 0 stops a step earlier, and gives a

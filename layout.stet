@@ -9,6 +9,9 @@ pub type BrickSide = Int where 2 <= it <= 64, it.is_power_of_two()
 // The level at which a whole brick is one cell.
 pub type Depth = Int where 1 <= it <= 6
 
+// One for each cell of the largest brick.
+pub const most_labels = 64 * 64 * 64
+
 pub data Layout { shape: Shape, depth: Depth }
 
 pub fn Layout.new(shape: Shape, side: BrickSide) -> Layout {

@@ -1,7 +1,9 @@
 // An index from a label to the bricks that have it, so that a search needn't read every list. It's
 // built when a volume is opened, and isn't part of the file.
 
-import ./file { Directory }
+part proofs/search
+
+import ./file { Directory, are_lists, list_start }
 import ./grid { Label }
 
 // Each label in each brick's list has a place here, in the bucket that it hashes to. Bucket b runs
@@ -15,34 +17,100 @@ pub type Index {
 
 type BucketBits = Int where 0 <= it <= 32
 
+// What a search would find by reading the lists of the first `count` bricks.
+pub spec fn plain_search(directory: Directory, label: Label, count: Int) -> [Int] {
+  require 0 <= count <= directory.entries.size
+  claim every brick in result { 0 <= brick < count }
+  claim every brick in 0..count { result.has(brick) == is_listed(directory, brick, label) }
+  claim every j in 0..result.size {
+    every i in 0..j { result[i] < result[j] }
+  }
+
+  if count == 0 { return [] }
+  earlier = plain_search(directory, label, count - 1)
+  if is_listed(directory, count - 1, label) { earlier + [count - 1] } else { earlier }
+}
+
+pub spec fn is_listed(directory: Directory, brick: Int, label: Label) -> Bool {
+  require 0 <= brick < directory.entries.size
+
+  span = directory.entries[brick].labels
+  span.start <= span.end <= directory.labels.size
+    and directory.labels[span.start..span.end].has(label)
+}
+
 // More buckets than bricks would save a search little, and make the index slower to build.
 pub fn Index.new(directory: Directory) -> Index {
-  bucket_bits: BucketBits = min(directory.entries.size.bit_width(), 32)
-  var starts = List<Size>.filled((1 << bucket_bits) + 1, 0)
-  for label in directory.labels { starts[bucket_of(label, bucket_bits)] += 1 }
-  for bucket in 1..starts.size { starts[bucket] += starts[bucket - 1] }
+  proved require are_lists(directory.entries, directory.labels)
+  claim never panics
+  claim result.is_of(directory)
+
+  all = directory.labels[..]
+  bits: BucketBits = min(directory.entries.size.bit_width(), 32)
+  var starts = bucket_ends(all, bits)
 
   // Each bucket fills from its end, which leaves its start behind.
-  var labels = List<Label>.filled(directory.labels.size, 0)
-  var bricks = List<Size>.filled(labels.size, 0)
+  var labels = List<Label>.filled(all.size, 0), bricks = List<Size>.filled(all.size, 0)
   for brick, entry in reverse directory.entries {
-    for label in directory.labels[entry.labels.start..entry.labels.end] {
-      edit start = starts[bucket_of(label, bucket_bits)]
+    invariant are_cursors(starts, all, bits, list_start(directory.entries, brick))
+    invariant are_placed(labels, bricks, directory, bits, list_start(directory.entries, brick))
+
+    for at in reverse entry.labels.start..entry.labels.end {
+      invariant are_cursors(starts, all, bits, at)
+      invariant are_placed(labels, bricks, directory, bits, at)
+
+      proof cursors_step(all, bits, at)
+      proof place_is_free(all, bits, at)
+      edit start = starts[bucket_of(all[at], bits)]
       start -= 1
-      (labels[start], bricks[start]) = (label, brick)
+      prove start == place(all, bits, at)
+      (labels[start], bricks[start]) = (all[at], brick)
     }
   }
 
-  Index { bucket_bits, starts, labels, bricks }
+  Index { bucket_bits: bits, starts, labels, bricks }
 }
 
-pub fn Index.bricks_with(self, label: Label) -> List<Int> {
+fn bucket_ends(all: [Label], bits: BucketBits) -> List<Size> {
+  claim never panics
+  claim are_cursors(result, all, bits, all.size)
+
+  var ends = List<Size>.filled((1 << bits) + 1, 0)
+  for at, label in all {
+    invariant ends.size == (1 << bits) + 1
+    invariant every bucket in 0..ends.size { ends[bucket] == count_in(all, bits, bucket, at) }
+
+    ends[bucket_of(label, bits)] += 1
+  }
+
+  for bucket in 1..ends.size {
+    invariant ends.size == (1 << bits) + 1
+    invariant every done in 0..bucket { ends[done] == cursor(all, bits, done, all.size) }
+    invariant every left in bucket..ends.size { ends[left] == count_in(all, bits, left, all.size) }
+
+    proof buckets_meet(all, bits, bucket - 1, all.size)
+    proof buckets_meet(all, bits, bucket, all.size)
+    ends[bucket] += ends[bucket - 1]
+  }
+
+  ends
+}
+
+pub fn Index.bricks_with(self, label: Label, directory: ProofOnly<Directory>) -> List<Int> {
+  proved require are_lists(directory.entries, directory.labels) and @is_of(directory)
+  claim never panics
+  claim result == plain_search(directory, label, directory.entries.size)
+
   bucket = bucket_of(label, @bucket_bits)
+  proof buckets_meet(directory.labels, @bucket_bits, bucket, directory.labels.size)
+  proof finds_each_brick(self, directory, label, directory.entries.size)
   (start, end) = (@starts[bucket], @starts[bucket + 1])
   labels = @labels[start..end]
   var found = List<Int>()
   found.reserve_exact(labels.count(other => other == label))
   for i, other in labels {
+    invariant found == @matches(label, start, start + i)
+
     if other == label { found.push(@bricks[start + i]) }
   }
 
@@ -50,4 +118,8 @@ pub fn Index.bricks_with(self, label: Label) -> List<Int> {
 }
 
 // Multiplying by the golden ratio spreads out labels that are numbered in steps of any size.
-fn bucket_of(label: Label, bits: BucketBits) -> Int { Int(label *% 0x9e37_79b9) >> (32 - bits) }
+fn bucket_of(label: Label, bits: BucketBits) -> Int {
+  claim 0 <= result < 1 << bits
+
+  Int(label *% 0x9e37_79b9) >> (32 - bits)
+}
