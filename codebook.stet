@@ -32,15 +32,23 @@ pub type Tally { counts: List<Size> } where counts.size == token_count
 
 pub fn Tally.new() -> Tally { Tally { counts: List.filled(token_count, 0) } }
 
+pub spec fn Tally.has(self, seen: Token) -> Bool { @counts[seen] > 0 }
+
 pub fn Tally.count(edit self, tokens: [Token]) {
+  claim every seen: Token { @has(seen) == ((old self).has(seen) or tokens.has(seen)) }
+
   for seen in tokens { @counts[seen] += 1 }
 }
 
 pub fn Tally.add(edit self, other: Tally) {
+  claim every seen: Token { @has(seen) == ((old self).has(seen) or other.has(seen)) }
+
   for seen, count in other.counts { @counts[seen] += count }
 }
 
 pub type Codebook { pub readonly codes: List<Code> } where codes.size == context_count
+
+pub spec fn Codebook.has(self, written: Token) -> Bool { @codes[written / 256].has(written % 256) }
 
 pub fn Codebook.unused() -> Codebook {
   Codebook { codes: List.filled(context_count, Code.unused()) }
@@ -49,15 +57,29 @@ pub fn Codebook.unused() -> Codebook {
 pub fn Codebook.set(edit self, context: Context, take code: Code) { @codes[context] = code }
 
 pub fn Codebook.fit(tally: Tally) -> Codebook {
+  claim every seen: Token {
+    if tally.has(seen) { result.has(seen) }
+  }
+
   Codebook { codes: List.filled_by(context_count, at => Code.fit(tally.counts.chunk(at, 256))) }
 }
 
 // The bits that each token is written as.
 pub type Words { words: List<Word> } where words.size == token_count
+  claim every word in @words { word.fits() }
 
 pub fn Codebook.words(self) -> Words {
+  claim never panics
+  claim every at, word in result.words { word == @codes[at / 256].words()[at % 256] }
+
   var words = List<Word>()
-  for code in @codes { words.extend(code.words()) }
+  for context, code in @codes {
+    invariant words.size == 256 * context
+    invariant every at, word in words { word == @codes[at / 256].words()[at % 256] }
+
+    words.extend(code.words())
+  }
+
   Words { words }
 }
 
@@ -66,9 +88,29 @@ pub inline fn Words.of(self, written: Token) -> Word { @words[written] }
 // The symbol that any bits start with in each context. In an unused one it's 0, and takes no bits.
 pub type Slots { tables: List<[Slot; slot_count]> } where tables.size == context_count
 
+// Whatever follows a token's word, reading in its context gives its symbol and the word's length.
+pub spec fn Slots.reads_back(self, words: Words, written: Token) -> Bool {
+  huffman.reads_back(@tables[written / 256], words.of(written), written % 256)
+}
+
 pub fn Codebook.slots(self) -> Slots {
+  claim never panics
+  claim every written: Token {
+    if @has(written) { result.reads_back(@words(), written) }
+  }
+
   var tables = List.filled(context_count, [Slot { symbol: 0, length: 0 }; slot_count])
-  for context in 0..context_count { @codes[context].fill(edit tables[context]) }
+  for context in 0..context_count {
+    invariant tables.size == context_count
+    invariant every done in 0..context {
+      every entry in @codes[done].symbols {
+        huffman.reads_back(tables[done], @codes[done].words()[entry.symbol], entry.symbol)
+      }
+    }
+
+    @codes[context].fill(edit tables[context])
+  }
+
   Slots { tables }
 }
 
