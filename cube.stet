@@ -15,14 +15,26 @@ pub type Side = Int where 1 <= it <= 64
 // A position along a side.
 pub type Offset = Int where 0 <= it < 64
 
+// How many cells the largest brick has on a side at some level.
+pub spec fn longest_side(level: Level) -> Int { max(1, 64 >> level) }
+
 pub inline fn Sides.of(shape: Shape) -> Sides { Sides { x: shape.x, y: shape.y, z: shape.z } }
+
+pub spec fn Sides.are(self, shape: Shape) -> Bool {
+  @x == shape.x and @y == shape.y and @z == shape.z
+}
 
 pub inline fn Sides.halved(self) -> Sides {
   Sides { x: (@x + 1) / 2, y: (@y + 1) / 2, z: (@z + 1) / 2 }
 }
 
 // Returns the side of the smallest cube that these fit in.
-pub inline fn Sides.cube(self) -> Side { 1 << (max(@x, max(@y, @z)) - 1).bit_width() }
+pub inline fn Sides.cube(self) -> Side {
+  claim result is 1 | 2 | 4 | 8 | 16 | 32 | 64
+  claim result / 2 < max(@x, max(@y, @z)) <= result
+
+  1 << (max(@x, max(@y, @z)) - 1).bit_width()
+}
 
 pub inline fn Sides.fill(self, side: Side) -> Bool { @x & @y & @z == side }
 
@@ -33,6 +45,9 @@ pub inline fn Sides.are_whole_rows(self) -> Bool {
 }
 
 pub inline fn Sides.are_even(self) -> Bool { (@x | @y | @z) & 1 == 0 }
+
+// Whether these are the children of cells in a cube of some side.
+pub spec fn Sides.are_under(self, side: Int) -> Bool { side < max(@x, max(@y, @z)) <= 2 * side }
 
 // Returns the children of a coarser cell that aren't beyond these sides.
 pub inline fn Sides.children_of(self, at: Position) -> Mask {
@@ -54,6 +69,13 @@ pub inline fn position<side>(number: Size) -> Position {
 pub inline fn parent<side>(number: Size) -> Size {
   at = position<side>(number)
   (at.z / 2 * (side / 2) + at.y / 2) * (side / 2) + at.x / 2
+}
+
+// Whether a row of lanes starts at a number, and has any of a brick's cells.
+pub spec fn is_row<side>(sides: Sides, number: Int) -> Bool {
+  0 <= number < side * side * min(side, sides.z)
+    and number % lanes == 0
+    and number / side % side < sides.y
 }
 
 // Visits the first number of each row of lanes that has any of a brick's cells. In a small cube, a
@@ -81,7 +103,34 @@ pub inline fn each_cell<side, T: Plain>(item: T) -> [T; side * side * side + lan
 // Where one level of a brick is in a list, which may hold a whole grid.
 pub data Window { sides: Sides, first: Size, row: Size, plane: Size }
 
+// Whether a list of some size has the first `x` by `y` by `z` cells from this window's corner.
+pub spec fn Window.spans(self, x: Int, y: Int, z: Int, size: Int) -> Bool {
+  @first + (z - 1) * @plane + (y - 1) * @row + x <= size
+}
+
+pub spec fn Window.fits(self, size: Int) -> Bool { @spans(@sides.x, @sides.y, @sides.z, size) }
+
+// Whether the list also has all the cells that are under these cells' parents' rows of lanes.
+pub spec fn Window.fits_rows(self, size: Int) -> Bool {
+  side = @sides.cube()
+  y = if side <= 8 {
+    side
+  } else if side == 16 {
+    (@sides.y + 3) / 4 * 4
+  } else {
+    (@sides.y + 1) / 2 * 2
+  }
+
+  @spans(side, y, if side <= 4 { side } else { (@sides.z + 1) / 2 * 2 }, size)
+}
+
 pub fn Window.of(whole: Shape, region: Region) -> Window {
+  proved require whole.contains(region)
+    and region.shape.is_brick()
+    and whole.cell_count() is not none
+  claim never panics
+  claim result.fits(whole.x * whole.y * whole.z)
+
   Window {
     sides: Sides.of(region.shape),
     first: whole.index(region.origin.x, region.origin.y, region.origin.z),
@@ -100,7 +149,14 @@ pub inline fn Window.in_cube(sides: Sides, side: Side, first: Size) -> Window {
 }
 
 // Returns room for these cells in their cube. The planes that no row of lanes reaches are left out.
-pub fn Sides.new_cube(self) -> List<Label> { List.filled(@cube() * @cube() * max(4, @z + 1), 0) }
+pub fn Sides.new_cube(self) -> List<Label> {
+  claim never panics
+  claim result.size == @cube() * @cube() * max(4, @z + 1)
+  claim Window.in_cube(self, @cube(), 0).fits(result.size)
+  claim Window.in_cube(self, @cube(), 0).fits_rows(result.size)
+
+  List.filled(@cube() * @cube() * max(4, @z + 1), 0)
+}
 
 pub inline fn Window.index(self, x: Offset, y: Offset, z: Offset) -> Int {
   @first + z * @plane + y * @row + x
@@ -110,6 +166,11 @@ pub inline fn Window.index(self, x: Offset, y: Offset, z: Offset) -> Int {
 pub inline fn Window.pairs(self, at: Position) -> [Int; 4] {
   start = @index(2 * at.x, 2 * at.y, 2 * at.z)
   [start, start + @row, start + @plane, start + @plane + @row]
+}
+
+// Returns how far each child is from child 0.
+pub inline fn Window.child_offsets(self) -> [Int; 8] {
+  [0, 1, @row, @row + 1, @plane, @plane + 1, @plane + @row, @plane + @row + 1]
 }
 
 pub inline fn Window.children(self, cells: [Label], at: Position) -> [Label; 8] {
@@ -124,6 +185,9 @@ pub inline fn Window.children(self, cells: [Label], at: Position) -> [Label; 8] 
 
 // Copies in the cells of another window with the same sides.
 pub simd fn Window.paste(self, edit cells: [Label], from: [Label], source: Window) {
+  proved require @sides == source.sides and @fits(cells.size) and source.fits(from.size)
+  claim never panics
+
   for z in 0..@sides.z {
     for y in 0..@sides.y {
       (to, start) = (@index(0, y, z), source.index(0, y, z))
@@ -135,6 +199,9 @@ pub simd fn Window.paste(self, edit cells: [Label], from: [Label], source: Windo
 }
 
 pub simd fn Window.fill(self, edit cells: [Label], label: Label) {
+  proved require @fits(cells.size)
+  claim never panics
+
   for z in 0..@sides.z {
     for y in 0..@sides.y {
       start = @index(0, y, z)
@@ -175,6 +242,10 @@ pub inline fn Window.each_line<side>(self, number: Size, pair: Int, visit: fn(In
 // comes next. This fetches what a row of lanes has in one of its two planes, in the brick that's
 // `ahead` along x. Callers fetch each plane in a different loop, so that memory is busy for longer.
 pub inline fn Window.prefetch<side>(self, cells: [Label], number: Size, plane: Int, ahead: Int) {
+  proved require @sides.are_under(side) and is_row<side>(@sides.halved(), number)
+  proved require 0 <= plane < 2 and 0 <= ahead < 2
+  claim never panics
+
   if side < lanes / 2 or @row <= 2 * side { return }
   for pair in 2 * plane..2 * plane + 2 {
     @each_line<side>(number, pair, (_, start) => {
@@ -186,3 +257,24 @@ pub inline fn Window.prefetch<side>(self, cells: [Label], number: Size, plane: I
 }
 
 pub inline fn line_size<side>() -> Int { 2 * min(side, lanes) }
+
+pub proof fn whole_rows_fit(window: Window, size: Int) {
+  require window.sides.are_whole_rows(), window.fits(size)
+  claim window.fits_rows(size)
+
+  side = window.sides.cube()
+  prove if window.sides.fill(side) {
+    window.sides.x == side and window.sides.y == side and window.sides.z == side
+  }
+}
+
+pub proof fn children_fit(window: Window, at: Position, size: Int) {
+  require window.fits(size), max(at.x, max(at.y, at.z)) < 32
+  claim every child in 0..8 {
+    if has_bit(window.sides.children_of(at), child) {
+      0 <= window.pairs(at)[0] + window.child_offsets()[child] < size
+    }
+  } by {
+    cases child
+  }
+}

@@ -50,6 +50,8 @@ pub fn pack(cells: Grid, brick_side: BrickSide = 32) -> List<u8> {
 }
 
 fn pack_version2(cells: Grid, tiling: Layout) -> List<u8> {
+  proved require tiling.shape == cells.shape
+
   count = tiling.bricks().count_to_allocate()
   batch_size = max(count.ceil_div(most_batches), fewest_cells_in_a_batch / tiling.side().pow(3))
   batches = parallel.filled_by(count.ceil_div(batch_size), number => {
@@ -152,6 +154,9 @@ pub fn Volume.bricks_with(self, label: Label) -> List<Int> {
 // preview that's half as long on each side, down to a single cell.
 pub fn Volume.unpack_brick(self, brick: Int, level: Level = 0) -> Grid fails Damaged {
   require 0 <= brick < @brick_count()
+  claim never panics except ["deep recursion"]
+  claim terminates
+  claim if succeeds { result.shape == @region(brick).shape.at_level(level) }
 
   packed = @checked_brick(brick)
   whole = @region(brick).shape
@@ -168,6 +173,10 @@ pub fn Volume.unpack_brick(self, brick: Int, level: Level = 0) -> Grid fails Dam
 
 fn Volume.unpack_into(self, brick: Int, level: Level, edit cells: [Label], window: Window)
     fails Damaged {
+  proved require 0 <= brick < @brick_count() and window.fits(cells.size)
+  proved require window.sides.are(@region(brick).shape.at_level(level))
+  claim never panics except ["deep recursion"]
+
   match @decoder {
     :version1(_) => {
       part = @unpack_brick(brick, level)
@@ -181,6 +190,8 @@ fn Volume.unpack_into(self, brick: Int, level: Level, edit cells: [Label], windo
 }
 
 fn Volume.checked_brick(self, brick: Int) -> Packed fails Damaged {
+  require 0 <= brick < @brick_count()
+
   entry = @directory.entries[brick]
   stream = @bytes[entry.stream.start..entry.stream.end]
   if file.checksum(stream) != entry.checksum { fail :bad_brick(brick) }
@@ -191,6 +202,9 @@ fn Volume.checked_brick(self, brick: Int) -> Packed fails Damaged {
 // so set `max_cells` if a stranger made the file.
 pub fn Volume.unpack(self, level: Level = 0, max_cells: Size = system.default_decode_limit) -> Grid
     fails Damaged | TooLarge {
+  claim never panics except ["deep recursion"]
+  claim terminates
+
   wanted = @shape().at_level(level)
   if not (wanted.cell_count() is some(count) and count <= max_cells) {
     fail TooLarge { shape: wanted, max_cells }
@@ -205,21 +219,31 @@ pub fn Volume.unpack(self, level: Level = 0, max_cells: Size = system.default_de
 
 // Each core fills a slab that's one brick thick.
 fn Volume.join_bricks(self, level: Level) -> Grid fails Damaged {
+  proved require level <= @directory.layout.depth
+    and @shape().at_level(level).cell_count() is not none
+  claim never panics except ["deep recursion"]
+
   shape = @shape().at_level(level)
   var cells = List.filled(shape.count_to_allocate(), Label(0))
   if cells.is_empty() { return Grid.of(shape, cells) }
 
-  bricks = @directory.layout.bricks()
-  slab_size = shape.x * shape.y * (@brick_side() >> level)
-  cells.parallel_chunks(slab_size, (start, edit slab) => {
-    first = bricks.index(0, 0, start / slab_size)
-    for brick in first..first + bricks.x * bricks.y {
-      Region { origin, shape: whole } = @region(brick)
-      corner = Point { x: origin.x >> level, y: origin.y >> level, z: 0 }
-      window = Window.of(shape, Region { origin: corner, shape: whole.at_level(level) })
-      @unpack_into(brick, level, edit slab, window)
-    }
-  })
+  slab_size = @directory.layout.whole_slab_size(level)
+  cells.parallel_chunks(slab_size, (start, edit slab) => @fill_slab(start, level, edit slab))
 
   Grid.of(shape, cells)
+}
+
+fn Volume.fill_slab(self, start: Size, level: Level, edit slab: [Label]) fails Damaged {
+  proved require @directory.layout.is_slab(start, level, slab.size)
+  claim never panics except ["deep recursion"]
+
+  tiling = @directory.layout
+  layer = start / tiling.whole_slab_size(level)
+  proof layout.slab_is_a_layer(tiling, level, start, slab.size)
+  bricks_in_layer = tiling.bricks().x * tiling.bricks().y
+  prove (layer + 1) * bricks_in_layer <= @brick_count()
+  for brick in layer * bricks_in_layer..(layer + 1) * bricks_in_layer {
+    prove brick / bricks_in_layer == layer
+    @unpack_into(brick, level, edit slab, tiling.window_on_slab(brick, level))
+  }
 }

@@ -31,11 +31,13 @@ WrongCellCount is Shown {
 
 // Returns none if there are too many cells to count in a Size.
 pub fn Shape.cell_count(self) -> Size? {
+  claim if result is some(count) { count == @x * @y * @z } else { @x * @y * @z > 1 << 56 }
+
   if @x == 0 or @y == 0 or @z == 0 { return 0 }
   Size.of(try (try @x.checked_mul(@y)).checked_mul(@z))
 }
 
-internal fn Shape.count_to_allocate(self) -> Size {
+internal inline fn Shape.count_to_allocate(self) -> Size {
   @cell_count() else panic("the grid has more cells than any memory can hold")
 }
 
@@ -47,18 +49,34 @@ pub fn Shape.at_level(self, level: Level) -> Shape {
 
 // Returns the first level at which no axis has more than one cell.
 pub fn Shape.top_level(self) -> Level {
-  longest = max(@x, max(@y, @z))
-  if longest == 0 { 0 } else { (longest - 1).bit_width() }
+  if @longest() == 0 { 0 } else { (@longest() - 1).bit_width() }
 }
+
+internal fn Shape.longest(self) -> Size { max(@x, max(@y, @z)) }
+
+// Whether this could be the shape of a brick.
+internal spec fn Shape.is_brick(self) -> Bool { min(@x, min(@y, @z)) > 0 and @longest() <= 64 }
 
 pub fn Shape.has(self, point: Point) -> Bool { point.x < @x and point.y < @y and point.z < @z }
 
+// Whether a region is inside this shape, and isn't empty.
+internal spec fn Shape.contains(self, region: Region) -> Bool {
+  Region { origin, shape } = region
+  0 < shape.x <= @x - origin.x and 0 < shape.y <= @y - origin.y and 0 < shape.z <= @z - origin.z
+}
+
 // Returns a cell's position in a list that runs along x first, then y, then z.
-internal fn Shape.index(self, x: Int, y: Int, z: Int) -> Int { (z * @y + y) * @x + x }
+internal inline fn Shape.index(self, x: Int, y: Int, z: Int) -> Int {
+  claim if 0 <= y < @y and 0 <= z < @z { x <= result <= @x * @y * @z - @x + x }
+
+  (z * @y + y) * @x + x
+}
 
 // Returns the position of the cell that has an index in a grid's `cells`.
 pub fn Shape.point(self, index: Size) -> Point {
   require @cell_count() is some(count) and index < count
+  claim never panics
+  claim @has(result) and result.z == index / (@x * @y)
 
   row = index / @x
   Point { x: index % @x, y: row % @y, z: row / @y }
@@ -90,6 +108,10 @@ pub fn Grid.get(self, point: Point) -> Label? {
 }
 
 internal fn Grid.row(self, y: Int, z: Int) -> [Label] {
+  proved require 0 <= y < @shape.y and 0 <= z < @shape.z and @shape.x > 0
+  claim never panics
+  claim result.size == @shape.x
+
   start = @shape.index(0, y, z)
   @cells[start..start + @shape.x]
 }
@@ -97,6 +119,8 @@ internal fn Grid.row(self, y: Int, z: Int) -> [Label] {
 // Returns the label that every cell of a region has, if there is one. The region has to be inside
 // the grid, and not empty.
 internal simd fn Grid.sole_label(self, region: Region) -> Label? {
+  claim if result is none { region.shape.longest() > 1 }
+
   Region { origin, shape } = region
   label = @cells[@shape.index(origin.x, origin.y, origin.z)]
   for z in origin.z..origin.z + shape.z {

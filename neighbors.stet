@@ -4,7 +4,7 @@
 import ./cube { Sides, margin, parent }
 import ./grid { Label }
 import ./rows { Row, lanes, row_of }
-import ./symmetry { Faces, Mask }
+import ./symmetry { Faces, Mask, are_faces }
 
 // Returns how far along the list the neighbor across each face is.
 pub inline fn steps<side>() -> [Int; 6] { [-1, 1, -side, side, -side * side, side * side] }
@@ -12,6 +12,10 @@ pub inline fn steps<side>() -> [Int; 6] { [-1, 1, -side, side, -side * side, sid
 // Gives each cell the faces that are inside the brick. Nothing outside it counts as a neighbor, so
 // that it can be unpacked alone. The faces have to start out empty.
 pub inline fn mark_inner_faces<side>(edit faces: [u8], sides: Sides) {
+  proved require sides.z <= side and side * side * side <= faces.size and are_faces(faces)
+  claim never panics
+  claim are_faces(faces)
+
   var line = [u8(0); side], plane = [u8(0); side * side]
   for x in 0..side { line[x] = along(x, sides.x, 1) }
   for y in 0..side {
@@ -35,6 +39,13 @@ inline fn along(at: Int, extent: Int, near: u8) -> u8 {
 // Returns the inner faces across which each cell of a row has another label. A cell whose parent
 // isn't split gets none, since nothing is coded for it.
 pub inline fn open_faces<side>(labels: [Label], inner: [u8], above: [Mask], number: Size) -> Row {
+  proved require number % lanes == 0 and number < side * side * side
+  proved require labels.size == side * side * side + 2 * margin<side>()
+  proved require inner.size == side * side * side + lanes
+  proved require above.size == side * side * side / 8 + lanes
+  claim never panics
+  claim every open in result { open < 64 }
+
   at = margin<side>() + number
   own = rows.load(labels, at)
   var faces = [u32(0); lanes]
@@ -52,6 +63,10 @@ pub inline fn open_faces<side>(labels: [Label], inner: [u8], above: [Mask], numb
 
 // Returns the label across the last of each cell's faces, or its own if it has none.
 pub inline fn labels_across<side>(labels: [Label], faces: Row, number: Size) -> Row {
+  proved require number % lanes == 0 and number < side * side * side
+  proved require labels.size == side * side * side + 2 * margin<side>()
+  claim never panics
+
   at = margin<side>() + number
   var others = rows.load(labels, at)
   for face in 0..6 {

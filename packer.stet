@@ -45,6 +45,9 @@ pub fn Packer.draft(self, brick: Size) -> Draft {
 
 // Adds the brick that's in a region of a grid.
 pub fn Packer.add(edit self, whole: Grid, region: Region) {
+  proved require whole.shape.contains(region) and region.shape.is_brick()
+  claim terminates
+
   // Much of a scan is bare asphalt, which needs no pyramid.
   if whole.sole_label(region) is some(label) {
     @labels.push(label)
@@ -59,6 +62,8 @@ pub fn Packer.add(edit self, whole: Grid, region: Region) {
 }
 
 fn Packer.describe(edit self, whole: Grid, region: Region) {
+  proved require whole.shape.contains(region) and 1 < region.shape.longest() <= 64
+
   window = Window.of(whole.shape, region)
   side = window.sides.cube()
   var splits = List.filled(side * side * side / 8 + lanes, unsplit)
@@ -83,6 +88,9 @@ fn Packer.describe_above(
   level: Level,
   edit splits: [Mask],
 ) {
+  proved require fine.sides.cube() > 1
+  decreases fine.sides.cube() + 1
+
   match fine.sides.cube() / 2 {
     1 => @describe_level<1>(cells, fine, below, level, edit splits)
     2 => @describe_level<2>(cells, fine, below, level, edit splits)
@@ -101,6 +109,9 @@ simd fn Packer.describe_level<side>(
   level: Level,
   edit all_splits: [Mask],
 ) {
+  proved require fine.sides.are_under(side)
+  decreases 2 * side
+
   sides = fine.sides.halved()
   edit splits = all_splits[..side * side * side + lanes]
   var voted = Tier.new<side>()
@@ -173,6 +184,8 @@ inline fn Packer.add_patches(
   children: [Label; 8],
   wanted: Mask,
 ) {
+  claim terminates
+
   var rest = wanted, gap = first_gap
   while gap >= skip {
     @tokens.push(token(gap_context(level), skip))
@@ -180,8 +193,11 @@ inline fn Packer.add_patches(
   }
 
   loop {
+    decreases rest
+
     label = children[rest.trailing_zeros() % 8]
     taken = having(children, label) & rest
+    prove rest == 0 or has_bit(taken, rest.trailing_zeros() % 8)
     @tokens.extend([token(gap_context(level), u8(gap)), token(patch_context(level), taken)])
     if taken != 0 { @arrivals.push(label) }
     gap = 0
@@ -191,6 +207,8 @@ inline fn Packer.add_patches(
 }
 
 inline fn having(children: [Label; 8], label: Label) -> Mask {
+  claim every child in 0..8 { has_bit(result, child) == (children[child] == label) }
+
   var found = u32(0)
   for child in 0..8 {
     found |= if children[child] == label { u32(1) << child } else { 0 }

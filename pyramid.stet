@@ -7,10 +7,21 @@ import ./grid { Grid, Label, Shape }
 // label, however few of them differ.
 pub data Tier { grid: Grid, is_mixed: List<Bool> }
 
+pub spec fn is_pyramid(base: Shape, tiers: [Tier]) -> Bool {
+  every below, tier in tiers {
+    tier.grid.shape == (if below == 0 { base } else { tiers[below - 1].grid.shape }).at_level(1)
+      and (tier.grid.shape.is_brick() or not base.is_brick())
+  }
+}
+
 // Returns the tiers from level 1 up to the first that has only one cell.
 pub fn build(grid: Grid) -> List<Tier> {
+  claim is_pyramid(grid.shape, result)
+
   var tiers = List<Tier>()
   for _ in 0..grid.shape.top_level() {
+    invariant is_pyramid(grid.shape, tiers)
+
     tier = if tiers.last() is some(below) { above_tier(below) } else { halve(grid) }
     tiers.push(tier)
   }
@@ -20,6 +31,9 @@ pub fn build(grid: Grid) -> List<Tier> {
 
 // Returns the tier above a grid. A cell is mixed if its children's labels differ.
 pub simd fn halve(grid: Grid) -> Tier {
+  claim never panics
+  claim result.grid.shape == grid.shape.at_level(1)
+
   fine = grid.shape
   shape = fine.at_level(1)
   count = shape.count_to_allocate()
@@ -43,6 +57,10 @@ pub simd fn halve(grid: Grid) -> Tier {
 
 // Few cells are mixed, so a vector pass finds those, and only they are put to a vote.
 inline fn halve_rows(rows: [[Label]; 4], edit labels: [Label], edit is_mixed: [Bool]) {
+  proved require every row in rows { row.size == rows[0].size }
+  proved require labels.size == is_mixed.size == (rows[0].size + 1) / 2
+  claim never panics
+
   [a, b, c, d] = rows
   pairs = a.size / 2
   var any_differences = u32(0)
@@ -108,6 +126,9 @@ fn above_tier(below: Tier) -> Tier {
 // Returns the cells one level below a grid, if each had its parent's label.
 pub simd fn inherited(coarse: Grid, fine: Shape) -> List<Label> {
   require fine.at_level(1) == coarse.shape, fine.x > 0
+  proved require fine.is_brick()
+  claim never panics
+  claim result.size == fine.x * fine.y * fine.z
 
   var cells = List.filled(fine.count_to_allocate(), Label(0))
   plane = fine.x * fine.y

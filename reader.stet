@@ -7,7 +7,7 @@ import ./codebook { Slots, gap_context, mask_context, patch_context }
 import ./cube { Window, parent, position }
 import ./draft { depth, end_of_section, runs, skip }
 import ./grid { Label, Level }
-import ./symmetry { Mask }
+import ./symmetry { Mask, are_faces }
 import ./tier { split_below, unsplit }
 
 // The bytes aren't what the packer makes for a brick of this shape with these labels.
@@ -26,8 +26,11 @@ pub type Reader {
   arrival: Size,
   // The next bit of each run, beginning with the run whose turn it is.
   positions: [Size; runs],
-  symbols_read: Size = 0,
+  turn: Run = 0,
 }
+  claim @is_given.size == @labels.size
+
+type Run = Int where 0 <= it < runs
 
 // Where the arrivals and each run start, in bytes, and then where the stream ends.
 type Starts = [Size; runs + 2]
@@ -36,6 +39,7 @@ type Starts = [Size; runs + 2]
 pub inline fn Reader.new(labels: [Label], stream: [u8], slots: read Slots) -> Reader
     fails BadStream {
   require labels.size > 0
+  claim never panics
 
   starts = run_starts(stream) else fail BadStream {}
   var buffer = List.filled(stream.size + bits.slack, u8(0))
@@ -53,6 +57,8 @@ pub inline fn Reader.new(labels: [Label], stream: [u8], slots: read Slots) -> Re
 }
 
 pub fn run_starts(stream: [u8]) -> Starts? {
+  claim never panics
+
   var header = 0, starts: Starts = [0; runs + 2]
   for run in 1..=runs {
     size = try leb128.read(stream, edit header)
@@ -67,12 +73,10 @@ pub fn run_starts(stream: [u8]) -> Starts? {
 
 // Each run has to have stopped by its own end. At full detail, nothing may be left over.
 pub fn Reader.finish(self, level: Level) fails BadStream {
+  claim never panics
+
   for run in 0..=runs {
-    reached = if run == 0 {
-      @arrival
-    } else {
-      @positions[(run - 1 - @symbols_read).floor_mod(runs)]
-    }
+    reached = if run == 0 { @arrival } else { @positions[(run - 1 - @turn).floor_mod(runs)] }
 
     unread = @starts[run + 1] - reached.ceil_div(8)
     if unread < 0 or (level == 0 and unread > 0) { fail BadStream {} }
@@ -102,6 +106,8 @@ pub simd fn Reader.read_masks(
   edit splits: [Mask],
 ) fails BadStream {
   require faces.size == splits.size
+  proved require are_faces(faces) and every number in open { number < faces.size }
+  claim never panics
 
   var [a, b, c, d] = @positions
   for round in 0..open.size / (runs * depth) {
@@ -126,7 +132,7 @@ pub simd fn Reader.read_masks(
   }
 
   @positions = [a, b, c, d]
-  @symbols_read += open.size
+  @turn = (@turn + open.size) % runs
 }
 
 // This is a loop written out, which the compiler wouldn't do for so long a body.
@@ -161,6 +167,16 @@ pub inline fn taken_by(split: Mask) -> Mask {
   if split == split_below { 0 } else { split }
 }
 
+// Codes can take no bits, so it isn't the stream's end that stops a section. Each patch has to move
+// on to a later cell, or split this one further.
+spec fn progress(split: Mask) -> Int {
+  opaque
+
+  claim 0 <= result < 256
+
+  if split == unsplit { 0 } else { 1 + taken_by(split) }
+}
+
 // Reads a level's patches, and gives their labels to the children in `cells`.
 pub simd fn Reader.read_patches<side>(
   edit self,
@@ -170,12 +186,19 @@ pub simd fn Reader.read_patches<side>(
   edit cells: [Label],
   fine: Window,
 ) fails BadStream {
+  proved require fine.sides.are_under(side) and fine.fits(cells.size)
+  proved require splits.size >= side * side * side and above.size > side * side * side / 8
+  claim never panics
+  claim terminates
+
   is_whole = fine.sides.fill(2 * side)
   var [a, b, c, d] = @positions
   var arrival = @arrival, number: Size = 0, symbols: Size = 0
-  (row, plane) = (fine.row, fine.plane)
-  offsets = [0, 1, row, row + 1, plane, plane + 1, plane + row, plane + row + 1]
+  offsets = fine.child_offsets()
   loop {
+    invariant number < side * side * side and symbols <= 512 * number + 2 * progress(splits[number])
+    decreases 512 * side * side * side - symbols
+
     gap = @slots.read(gap_context(level), peek(@buffer, a))
     (a, b, c, d) = (b, c, d, a + gap.length)
     if gap.symbol == end_of_section { break }
@@ -193,35 +216,61 @@ pub simd fn Reader.read_patches<side>(
     if above[parent<side>(number)] == unsplit { fail BadStream {} }
 
     present = if is_whole { 0xff } else { fine.sides.children_of(position<side>(number)) }
-    if children == 0 {
-      if splits[number] != unsplit or present == 0 { fail BadStream {} }
-      splits[number] = split_below
-      continue
-    }
+    prove present == fine.sides.children_of(position<side>(number))
+    splits[number] = patched(splits[number], present, children)
+    if children == 0 { continue }
 
-    // A patch may only take children that have their parent's label, and never the last of them.
-    taken = taken_by(splits[number])
-    heirs = present & ~taken
     place = bits.low_bits(peek(@buffer, arrival), @label_width)
-    if children & ~heirs != 0 or children == heirs or place >= @labels.size { fail BadStream {} }
-
+    if place >= @labels.size { fail BadStream {} }
     arrival += @label_width
-    splits[number] = taken | children
     @is_given[place] = true
-    label = @labels[place]
-    first = fine.pairs(position<side>(number))[0]
-
-    // Most patches have one or two children, and those take no branch.
-    cells[first + offsets[children.trailing_zeros()]] = label
-    cells[first + offsets[children.bit_width() - 1]] = label
-    var rest = children & (children - 1)
-    while rest & (rest -% 1) != 0 {
-      cells[first + offsets[rest.trailing_zeros()]] = label
-      rest &= rest - 1
-    }
+    proof cube.children_fit(fine, position<side>(number), cells.size)
+    give(edit cells, fine.pairs(position<side>(number))[0], offsets, children, @labels[place])
   }
 
   @positions = [a, b, c, d]
   @arrival = arrival
-  @symbols_read += symbols + 1
+  @turn = (@turn + symbols + 1) % runs
+}
+
+// Returns a cell's split once a patch has taken some of the children that are present. It may only
+// take those that have their parent's label, and never the last of them.
+inline fn patched(split: Mask, present: Mask, children: Mask) -> Mask fails BadStream {
+  claim if succeeds {
+    progress(split) < progress(result) and children & ~present == 0
+  }
+
+  if children == 0 {
+    if split != unsplit or present == 0 { fail BadStream {} }
+    return split_below
+  }
+
+  heirs = present & ~taken_by(split)
+  if children & ~heirs != 0 or children == heirs { fail BadStream {} }
+  taken_by(split) | children
+}
+
+// Gives a label to some children, of which child 0 is at `first`.
+inline fn give(edit cells: [Label], first: Int, offsets: [Int; 8], children: Mask, label: Label) {
+  proved require children != 0
+  proved require every child in 0..8 {
+    if has_bit(children, child) { 0 <= first + offsets[child] < cells.size }
+  }
+
+  claim never panics
+  claim terminates
+
+  // Most patches have one or two children, and those take no branch.
+  prove has_bit(children, children.trailing_zeros()) and has_bit(children, children.bit_width() - 1)
+  cells[first + offsets[children.trailing_zeros()]] = label
+  cells[first + offsets[children.bit_width() - 1]] = label
+  var rest = children & (children - 1)
+  while rest & (rest -% 1) != 0 {
+    invariant rest & ~children == 0
+    decreases rest
+
+    prove has_bit(children, rest.trailing_zeros())
+    cells[first + offsets[rest.trailing_zeros()]] = label
+    rest &= rest - 1
+  }
 }

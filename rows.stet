@@ -41,10 +41,12 @@ pub inline fn choose(flags: Row, bit: u32, set: Row, clear: Row) -> Row {
 }
 
 // For each byte, the positions of its set bits.
-const set_bits: [[u16; 8]; 256] = list_set_bits()
+const set_bits: [[BitPosition; 8]; 256] = list_set_bits()
 
-fn list_set_bits() -> [[u16; 8]; 256] {
-  var lists = [[u16(0); 8]; 256]
+type BitPosition = u16 where it < 8
+
+fn list_set_bits() -> [[BitPosition; 8]; 256] {
+  var lists: [[BitPosition; 8]; 256] = [[0; 8]; 256]
   for byte in 0..256 {
     for bit in 0..8 {
       if byte >> bit & 1 == 1 {
@@ -58,12 +60,16 @@ fn list_set_bits() -> [[u16; 8]; 256] {
 
 // A bit for each cell of a cube, for noting which ones need more work.
 pub type Marks<side> { bytes: [u8; (side * side * side + 63) / 64 * 8] }
+  // Nothing is marked beyond the last row.
+  claim every at in max(side * side * side, lanes) / 8..@bytes.size { @bytes[at] == 0 }
 
 pub inline fn Marks.new<side>() -> Marks<side> {
   Marks<side> { bytes: [0; (side * side * side + 63) / 64 * 8] }
 }
 
 pub inline fn Marks.set_row<side>(edit self, first: Size, is_marked: fn(Lane) -> Bool) {
+  proved require first % lanes == 0 and first < side * side * side
+
   @bytes.store_le16(first / 8, masks.bitmask_x16(is_marked))
 }
 
@@ -76,8 +82,16 @@ pub inline fn Marks.count<side>(self) -> Size {
 // Lists the marked cells' numbers in order, and returns how many there are. It has no branches on
 // the marks, and so the list needs room for a few more cells than the cube has.
 pub inline fn Marks.list<side>(self, edit numbers: [u16]) -> Size {
+  proved require numbers.size == side * side * side + lanes
+  proved require every number in numbers { number < numbers.size }
+  claim never panics
+  claim result <= numbers.size and every number in numbers { number < numbers.size }
+
   var count: Size = 0
   for word in 0..@bytes.size / 8 {
+    invariant count <= word * min(64, max(side * side * side, lanes))
+    invariant every number in numbers { number < numbers.size }
+
     marks = @bytes.load_le64(8 * word)
     var found = [[u16(0); 8]; 8]
     for byte in 0..min(8, (side * side * side + 7) / 8) {

@@ -6,6 +6,10 @@
 // along x, 2 and 3 along y, and 4 and 5 along z.
 pub type Faces = u8 where it < 64
 
+pub spec fn are_faces(bytes: [u8]) -> Bool {
+  every faces in bytes { faces < 64 }
+}
+
 // A set of a cell's children. Bit k is child k, and bits 0, 1 and 2 of k say whether it's in the
 // far half along x, y and z.
 pub type Mask = u8

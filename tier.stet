@@ -29,6 +29,8 @@ pub inline fn Tier.new<side>() -> Tier<side> {
 // A cell's split is the children that have the rival's label. If they have more than two labels,
 // it's only sure to be neither of the masks above.
 pub inline fn Tier.vote<side>(edit self, edit splits: [Mask], cells: [Label], fine: Window) {
+  proved require fine.sides.are_under(side)
+
   var unsure = rows.Marks.new<side>()
   each_row<side>(fine.sides.halved(), number => {
     fine.prefetch<side>(cells, number, 0, 1)

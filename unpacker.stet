@@ -1,12 +1,12 @@
 // Unpacks a brick from coarse to fine, and stops at the level that's wanted.
 
 import ./codebook { Slots }
-import ./cube { Sides, Window, each_row, line_size, margin, position }
+import ./cube { Sides, Window, each_row, is_row, line_size, longest_side, margin, position }
 import ./grid { Label, Level, Shape }
 import ./neighbors
 import ./reader { BadStream, Reader, taken_by }
 import ./rows { Row, lanes, row_of }
-import ./symmetry { Mask }
+import ./symmetry { Mask, are_faces }
 import ./tier { split_below, unsplit }
 
 // What the directory and the file have for one brick. The labels are in rising order.
@@ -16,6 +16,10 @@ pub data Packed { labels: [Label], stream: [u8] }
 pub fn Packed.unpack(self, slots: Slots, level: Level, shape: Shape) -> List<Label>
     fails BadStream {
   require @labels.size > 0
+  proved require shape.is_brick() and shape.longest() <= longest_side(level)
+  claim never panics except ["deep recursion"]
+  claim terminates
+  claim if succeeds { result.size == shape.x * shape.y * shape.z }
 
   window = Window.whole(shape)
   count = shape.x * shape.y * shape.z
@@ -39,6 +43,9 @@ pub fn Packed.unpack(self, slots: Slots, level: Level, shape: Shape) -> List<Lab
 pub fn Packed.unpack_into(self, slots: Slots, level: Level, edit cells: [Label], window: Window)
     fails BadStream {
   require @labels.size > 0
+  proved require window.sides.cube() <= longest_side(level) and window.fits(cells.size)
+  claim never panics except ["deep recursion"]
+  claim terminates
 
   if @labels.size == 1 { return window.fill(edit cells, @labels[0]) }
 
@@ -46,6 +53,7 @@ pub fn Packed.unpack_into(self, slots: Slots, level: Level, edit cells: [Label],
   var source = Reader.new(@labels, @stream, slots)
   var splits = List.filled(side * side * side / 8 + lanes, unsplit)
   if window.sides.are_whole_rows() {
+    proof cube.whole_rows_fit(window, cells.size)
     read_cells(edit source, level, edit cells, window, edit splits)
   } else {
     var spare = window.sides.new_cube()
@@ -66,6 +74,15 @@ fn read_cells(
   fine: Window,
   edit splits: [Mask],
 ) fails BadStream {
+  spec side = fine.sides.cube()
+  proved require side <= longest_side(level)
+    and fine.fits(cells.size)
+    and fine.fits_rows(cells.size)
+  proved require splits.size >= side * side * side / 8 + lanes
+  decreases 3 * fine.sides.cube() + 2
+  claim never panics except ["deep recursion"]
+  claim terminates
+
   match fine.sides.cube() / 2 {
     0 => {
       cells[fine.first] = source.read_top()
@@ -88,6 +105,12 @@ simd fn read_children<side>(
   fine: Window,
   edit all_splits: [Mask],
 ) fails BadStream {
+  proved require fine.sides.are_under(side) and side <= 64 >> level
+  proved require fine.fits(cells.size) and fine.fits_rows(cells.size)
+  proved require all_splits.size >= side * side * side + lanes
+  decreases 6 * side + 1
+  claim never panics except ["deep recursion"]
+
   edit splits = all_splits[..side * side * side + lanes]
   var parents = Parents.new<side>()
   parents.read(edit source, level, cells, fine, edit splits)
@@ -110,13 +133,23 @@ simd fn read_children<side>(
 // list in order. Clearing a list to write into would take as long as writing it.
 simd fn append_cells(edit source: Reader, level: Level, edit cells: List<Label>, fine: Window)
     fails BadStream {
+  proved require fine.sides.are_under(lanes) and lanes <= 64 >> level and cells.is_empty()
+  proved require fine.sides.x == 2 * lanes and fine.fits(fine.sides.x * fine.sides.y * fine.sides.z)
+  proved require fine.sides.y % 2 == 0 and fine.sides.z % 2 == 0
+  claim never panics except ["deep recursion"]
+  claim if succeeds { cells.size == fine.sides.x * fine.sides.y * fine.sides.z }
+
   var parents = Parents.new<lanes>(), splits = cube.each_cell<lanes, Mask>(unsplit)
   parents.read(edit source, level, cells, fine, edit splits)
 
   sides = fine.sides.halved()
   var others = [Label(0); lanes * lanes]
   for z in 0..sides.z {
+    invariant cells.size == 8 * lanes * z * sides.y
+
     for y in 0..sides.y {
+      invariant cells.size == 4 * lanes * (2 * z * sides.y + y)
+
       number = (z * lanes + y) * lanes
       across = parents.others(number)
       rows.store(edit others, y * lanes, across)
@@ -125,6 +158,8 @@ simd fn append_cells(edit source: Reader, level: Level, edit cells: List<Label>,
     }
 
     for y in 0..sides.y {
+      invariant cells.size == 4 * lanes * (2 * z * sides.y + sides.y + y)
+
       families = parents.families(rows.load(others, y * lanes), splits, (z * lanes + y) * lanes)
       for pair in 2..4 { cells.extend(families.children(pair)) }
     }
@@ -159,6 +194,11 @@ inline fn Parents.read<side>(
   fine: Window,
   edit splits: [Mask],
 ) fails BadStream {
+  proved require fine.sides.are_under(side) and side <= 64 >> level
+  proved require splits.size == @faces.size and are_faces(@faces)
+  decreases 6 * side
+  claim never panics except ["deep recursion"]
+
   sides = fine.sides.halved()
   read_cells(
     edit source,
@@ -172,6 +212,8 @@ inline fn Parents.read<side>(
   var marks = rows.Marks.new<side>()
   neighbors.mark_inner_faces<side>(edit @faces, sides)
   each_row<side>(sides, number => {
+    invariant are_faces(@faces)
+
     fine.prefetch<side>(cells, number, 1, 0)
     seen = neighbors.open_faces<side>(@labels, @faces, @above, number)
     rows.store_bytes(edit @faces, number, seen)

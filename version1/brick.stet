@@ -6,6 +6,7 @@
 
 import ./family { Cell, Family, ParentLevel, Source, View, each_child }
 import ../grid { Grid, Label, Level, Region, Shape }
+import ../layout { most_labels }
 import ./model { Model, Token }
 import ../pyramid
 import ./rans { BadStream }
@@ -38,6 +39,8 @@ pub fn Draft.new(whole: Grid, region: Region) -> Draft {
   var draft = Draft.starting_with(tiers[tiers.size - 1].grid.cells[0])
   var cells: List<Cell> = [top_cell]
   for below, tier in reverse tiers {
+    invariant below == 0 or every cell in cells { cell.is_in(tiers[below - 1].grid.shape) }
+
     fine = if below == 0 { view(brick) } else { view(tiers[below - 1].grid) }
     cells = draft.describe_level(below + 1, cells, tier, fine)
   }
@@ -62,9 +65,15 @@ fn Draft.describe_level(
   tier: pyramid.Tier,
   fine: View,
 ) -> List<Cell> {
+  proved require fine.is_whole() and tier.grid.shape == fine.shape.at_level(1)
+  proved require every cell in cells { cell.is_in(tier.grid.shape) }
+  claim every cell in result { cell.is_in(fine.shape) }
+
   coarse = view(tier.grid)
   var children = List<Cell>()
   for cell in cells {
+    invariant every found in children { found.is_in(fine.shape) }
+
     var family = Family.of(cell, coarse, fine)
     is_split = tier.is_mixed[coarse.shape.index(cell.x, cell.y, cell.z)]
     @tokens.push(Token(family.split_context(level), Int(is_split)))
@@ -131,25 +140,38 @@ pub proof fn a_new_label_reads_back(labels: [Label], label: Label, parent: Label
 pub fn unpack(shape: Shape, labels: [Label], stream: [u8], model: Model, level: Level) -> Grid
     fails BadStream {
   require labels.size > 0, shape.top_level() <= 6
+  proved require labels.size <= most_labels and shape.is_brick()
+  claim never panics
+  claim if succeeds { result.shape == shape.at_level(level) }
 
+  proof levels_halve(shape, level)
   if labels.size == 1 { return Grid.filled(shape.at_level(level), labels[0]) }
 
   var reader = rans.Reader.new(stream), is_named = List.filled(labels.size, false)
   top = reader.next_below(u32(labels.size))
   is_named[top] = true
 
+  proof levels_halve(shape, max(level, shape.top_level()))
   var grid = Grid.filled(Shape { x: 1, y: 1, z: 1 }, labels[top]), cells: List<Cell> = [top_cell]
   for below in reverse level..shape.top_level() {
+    invariant grid.shape == shape.at_level(below)
+    invariant every cell in cells { cell.is_in(grid.shape) }
+
     fine_shape = shape.at_level(below)
+    proof levels_halve(shape, below)
     var fine = pyramid.inherited(grid, fine_shape), children = List<Cell>()
     coarse = view(grid)
     for cell in cells {
+      invariant fine.size == fine_shape.x * fine_shape.y * fine_shape.z
+      invariant every found in children { found.is_in(fine_shape) }
+
       var family = Family.of(cell, coarse, View { shape: fine_shape, cells: fine })
       if reader.next(model.odds[family.split_context(below + 1)]) == 0 { continue }
 
       var has_heir = false
       each_child(child => {
         if not family.has(child) { return }
+        prove 0 <= family.index(child) < fine.size
         neighbors = family.neighbors(child)
         source = Source.all[reader.next(model.odds[neighbors.context(below + 1, child)])]
         label = neighbors.label_from(source) else {
@@ -174,4 +196,13 @@ pub fn unpack(shape: Shape, labels: [Label], stream: [u8], model: Model, level: 
 
   if level == 0 and (is_named.has(false) or not reader.is_finished()) { fail BadStream {} }
   grid
+}
+
+proof fn levels_halve(shape: Shape, level: Level) {
+  require shape.is_brick()
+
+  spec part = shape.at_level(level)
+  claim part.is_brick() and part.cell_count() is not none
+  claim if level < 6 { part.at_level(1) == shape.at_level(level + 1) }
+  claim if level >= shape.top_level() { part == Shape { x: 1, y: 1, z: 1 } }
 }

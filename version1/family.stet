@@ -20,12 +20,20 @@ pub type Child = Int where 0 <= it < 8
 // The position of a cell within one level of a brick.
 pub data Cell { x: u8, y: u8, z: u8 }
 
+pub spec fn Cell.is_in(self, shape: Shape) -> Bool {
+  @x < shape.x and @y < shape.y and @z < shape.z
+}
+
 // Where a child's label comes from. The first neighbor is the first whose label isn't the parent's,
 // and the second is the first whose label is neither of those.
 pub type Source = parent | first_neighbor | second_neighbor | new
 
 // One level of a brick.
 pub data View { shape: Shape, cells: [Label] }
+
+pub spec fn View.is_whole(self) -> Bool {
+  @shape.is_brick() and @cells.size == @shape.x * @shape.y * @shape.z
+}
 
 pub type Family {
   pub readonly parent: Label,
@@ -48,6 +56,16 @@ pub data Neighbors { parent: Label, labels: [Label; 6] }
 // Nothing outside the brick is read, so that it can be unpacked alone. The parent's label stands in
 // for a neighbor out there.
 pub inline fn Family.of(cell: Cell, coarse: View, fine: View) -> Family {
+  proved require coarse.is_whole() and fine.is_whole()
+  proved require coarse.shape == fine.shape.at_level(1) and cell.is_in(coarse.shape)
+  claim never panics
+  claim 0 <= result.first and every step in result.steps { 0 <= step <= 64 * 64 }
+  claim every child: Child {
+    if result.has(child) {
+      result.index(child) < fine.cells.size and cell.child(child).is_in(fine.shape)
+    }
+  }
+
   (x, y, z) = (Int(cell.x), Int(cell.y), Int(cell.z))
   at = coarse.shape.index(x, y, z)
   parent = coarse.cells[at]
@@ -67,6 +85,12 @@ pub inline fn Family.of(cell: Cell, coarse: View, fine: View) -> Family {
   step_x = if 2 * x + 1 < fine.shape.x { 1 } else { 0 }
   step_y = if 2 * y + 1 < fine.shape.y { row } else { 0 }
   step_z = if 2 * z + 1 < fine.shape.z { plane } else { 0 }
+  prove first + step_x + step_y + step_z == fine.shape.index(
+    min(2 * x + 1, fine.shape.x - 1),
+    min(2 * y + 1, fine.shape.y - 1),
+    min(2 * z + 1, fine.shape.z - 1),
+  )
+  prove first + step_x + step_y + step_z < fine.cells.size
   near = [
     if x > 0 { face(fine.cells, first - 1, step_y, step_z) } else { [parent; 4] },
     if y > 0 { face(fine.cells, first - row, step_x, step_z) } else { [parent; 4] },
@@ -134,7 +158,12 @@ pub inline fn Family.neighbors(self, child: Child) -> Neighbors {
 // The context for a child's source: which child it is, and which neighbors have other labels.
 pub inline fn Neighbors.context(self, level: ParentLevel, child: Child) -> Context {
   var differing = 0
-  for side in 0..6 { differing += Int(@labels[side] != @parent) << side }
+  for side in 0..6 {
+    invariant 0 <= differing < 1 << side
+
+    differing += Int(@labels[side] != @parent) << side
+  }
+
   split_contexts + Int(level > 1) * 512 + child * 64 + differing
 }
 

@@ -161,6 +161,8 @@ pub fn Reader.new(bytes: [u8]) -> Reader fails BadStream {
 }
 
 pub inline fn Reader.next(edit self, odds: Odds) -> Symbol fails BadStream {
+  claim never panics
+
   symbol = odds.owner(@state % slot_count)
   @skip(odds.span(symbol))
   symbol
@@ -168,6 +170,7 @@ pub inline fn Reader.next(edit self, odds: Odds) -> Symbol fails BadStream {
 
 pub inline fn Reader.next_below(edit self, count: u32) -> u32 fails BadStream {
   require count > 0
+  claim never panics
   claim if succeeds { result < count }
 
   width = (count - 1).bit_width()
