@@ -160,6 +160,8 @@ pub fn majority(children: [Label; 8]) -> Label {
     }
   }
 
+  claim is_majority(children, result)
+
   var winner = children[0], most = 0
   for label in children {
     count = children.count(child => child == label)
@@ -171,4 +173,11 @@ pub fn majority(children: [Label; 8]) -> Label {
 
 pub spec fn votes(children: [Label; 8], label: Label) -> Int {
   children.count(child => child == label)
+}
+
+// No label has more votes than the winner, and none that comes before it has as many.
+pub spec fn is_majority(children: [Label; 8], winner: Label) -> Bool {
+  every at in 0..8 {
+    votes(children, children[at]) < votes(children, winner) + Int(children[..=at].has(winner))
+  }
 }

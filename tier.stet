@@ -1,5 +1,7 @@
 // Builds the levels of a brick's pyramid for the packer, a row of cells at a time.
 
+part proofs/tier
+
 import ./cube { Sides, Window, each_row, line_size, margin, position }
 import ./grid { Label }
 import ./pyramid
@@ -21,6 +23,22 @@ pub data Tier<side> {
 
 pub inline fn Tier.new<side>() -> Tier<side> {
   Tier<side> { labels: cube.labels<side>(), rivals: cube.each_cell<side, Label>(0) }
+}
+
+// What a vote says of a cell, given its children.
+pub spec fn is_vote(children: [Label; 8], winner: Label, rival: Label, split: Mask) -> Bool {
+  opaque
+
+  pyramid.is_majority(children, winner)
+    and is_split_of(children, split)
+    and (rival == winner or every child in 0..8 {
+      children[child] == if has_bit(split, child) { rival } else { winner }
+    })
+}
+
+// A cell is unsplit exactly if its children agree.
+pub spec fn is_split_of(children: [Label; 8], split: Mask) -> Bool {
+  split != split_below and (split == unsplit) == every child in children { child == children[0] }
 }
 
 // Gives each cell the majority label of its children, which are in a window on a cube that's padded
@@ -72,12 +90,27 @@ data Votes { winners: Row, rivals: Row, splits: Row }
 // Nearly all families have at most two labels, so each child is only compared with the first and
 // with one rival. The first wins if it has four votes, whatever the others have.
 inline fn Votes.among(children: [Row; 8]) -> Votes {
+  claim every lane in 0..lanes {
+    is_quick_vote(
+      family(children, lane),
+      result.winners[lane],
+      result.rivals[lane],
+      result.splits[lane],
+    )
+  }
+
   // A lane of the tally has a mask of the children that differ from the first, and above it a
   // count.
   first = children[0]
   var other = first, tally = [u32(0); lanes], third = [u32(0); lanes]
   for child in 1..8 {
+    invariant every k in 0..lanes { is_counted(family(children, k), child, other[k], tally[k]) }
+
     for lane in 0..lanes {
+      invariant every k in 0..lanes {
+        is_counted(family(children, k), child + Int(k < lane), other[k], tally[k])
+      }
+
       differs = children[child][lane] != first[lane]
       other[lane] = if differs { children[child][lane] } else { other[lane] }
       tally[lane] = if differs { tally[lane] +% (256 + (u32(1) << child)) } else { tally[lane] }
@@ -85,7 +118,13 @@ inline fn Votes.among(children: [Row; 8]) -> Votes {
   }
 
   for child in 1..7 {
+    invariant every k in 0..lanes { third[k] == third_of(family(children, k), other[k], child) }
+
     for lane in 0..lanes {
+      invariant every k in 0..lanes {
+        third[k] == third_of(family(children, k), other[k], child + Int(k < lane))
+      }
+
       label = children[child][lane]
       third[lane] |= if label != first[lane] { label ^ other[lane] } else { 0 }
     }
@@ -93,15 +132,27 @@ inline fn Votes.among(children: [Row; 8]) -> Votes {
 
   var votes = Votes { winners: first, rivals: first, splits: first }
   for lane in 0..lanes {
-    has_lost = tally[lane] >= 5 * 256
-    mask = tally[lane] & 0xff
-    votes.winners[lane] = if has_lost { other[lane] } else { first[lane] }
-    votes.rivals[lane] = if has_lost | (third[lane] != 0) { first[lane] } else { other[lane] }
-    flip = if third[lane] != 0 { is_unsure } else { 0xff }
-    votes.splits[lane] = if has_lost { mask ^ flip } else { mask }
+    invariant every k in 0..lane {
+      is_quick_vote(family(children, k), votes.winners[k], votes.rivals[k], votes.splits[k])
+    }
+
+    proof count_decides(family(children, lane), other[lane], tally[lane], third[lane])
+    (votes.winners[lane], votes.rivals[lane], votes.splits[lane]) =
+      decide(first[lane], other[lane], tally[lane], third[lane])
   }
 
   votes
+}
+
+// Returns one lane's winner, rival and split.
+inline fn decide(first: Label, other: Label, tally: u32, third: u32) -> (Label, Label, u32) {
+  has_lost = tally >= 5 * 256
+  flip = if third != 0 { is_unsure } else { 0xff }
+  (
+    if has_lost { other } else { first },
+    if has_lost | (third != 0) { first } else { other },
+    if has_lost { (tally & 0xff) ^ flip } else { tally & 0xff },
+  )
 }
 
 // A cell whose children agree is still mixed if one of them is. Otherwise a chip that lost the vote
