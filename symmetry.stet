@@ -20,12 +20,27 @@ pub type Class = u8 where it < class_count
 pub const class_count = 10
 
 pub inline fn class_of(faces: Faces) -> Class { tables.classes[faces] }
-pub inline fn posed(faces: Faces, mask: Mask) -> Mask { tables.posed[faces][mask] }
+
+pub inline fn posed(faces: Faces, mask: Mask) -> Mask {
+  claim unposed(faces, result) == mask
+
+  // The build has tried every entry of the tables.
+  prove poses_are_undone
+  tables.posed[faces][mask]
+}
+
 pub inline fn unposed(faces: Faces, mask: Mask) -> Mask { tables.unposed[faces][mask] }
 
 data Tables { classes: [Class; 64], posed: [[Mask; 256]; 64], unposed: [[Mask; 256]; 64] }
 
 const tables = Tables.new()
+const poses_are_undone: Bool = tables.undo_each_other()
+
+fn Tables.undo_each_other(self) -> Bool {
+  every faces in 0..64 {
+    every mask in 0..256 { @unposed[faces][@posed[faces][mask]] == mask }
+  }
+}
 
 fn Tables.new() -> Tables {
   var made = Tables { classes: [0; 64], posed: [[0; 256]; 64], unposed: [[0; 256]; 64] }
