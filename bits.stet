@@ -1,5 +1,7 @@
 // Streams of bits, in which each byte's lowest bit comes first.
 
+import cursor/low_bits as stream { bit_at }
+
 // How many bits can be written between flushes, or taken from one peek.
 pub const burst = 56
 
@@ -17,30 +19,124 @@ pub inline fn width_below(count: Size) -> Width {
 
 pub inline fn low_bits(word: u64, width: Width) -> Size { Int(word & ((u64(1) << width) - 1)) }
 
+// The bits that a value is written as.
+pub spec fn spelled(value: u64, width: Width) -> [Bool] {
+  opaque
+
+  claim result.size == width and every k in 0..width { result[k] == has_bit(value, k) }
+
+  range_list(0, width).map(k => has_bit(value, k))
+}
+
+// Whether a buffer has some bits, starting at a position.
+pub spec fn holds(buffer: [u8], position: Int, written: [Bool]) -> Bool {
+  0 <= position <= 8 * buffer.size - written.size
+    and every k in 0..written.size { bit_at(buffer, position + k) == Int(written[k]) }
+}
+
 // Returns at least a burst of bits from a position, or none past the end of the buffer.
 pub inline fn peek(buffer: [u8], position: Size) -> u64? {
+  claim (result is not none) == (position / 8 + slack <= buffer.size)
+  claim if result is some(word) { stream.word_matches(word, buffer, position, 0, burst) }
+
+  proof if position / 8 + slack <= buffer.size { stream.shifted_load_matches(buffer, position) }
   (try buffer.le64(position >> 3)) >> (position & 7)
 }
 
 // Writes into a buffer that has room enough.
-pub type Writer { whole_bytes: Size = 0, pending: u64 = 0, pending_bits: PendingBits = 0 }
+pub type Writer {
+  whole_bytes: Size = 0,
+  pending: u64 = 0,
+  pending_bits: PendingBits = 0,
+  pub readonly written: ProofOnly<List<Bool>> = proof_only([]),
+}
+  claim @written.size == 8 * @whole_bytes + @pending_bits
+  claim every k in 0..64 {
+    has_bit(@pending, k) == (k < @pending_bits and @written[8 * @whole_bytes + k])
+  }
+
 type PendingBits = Int where 0 <= it < 64
 
 pub inline fn Writer.new() -> Writer { Writer {} }
 
-// Returns how many bytes have been started.
-pub inline fn Writer.size(self) -> Size { @whole_bytes + (@pending_bits + 7) / 8 }
+// Whether a buffer has all that's been written and isn't still pending.
+pub spec fn Writer.is_in(self, buffer: [u8]) -> Bool {
+  holds(buffer, 0, @written[..8 * @whole_bytes])
+}
 
-// The value has to fit in the width.
+// Returns how many bytes have been started.
+pub inline fn Writer.size(self) -> Size {
+  claim result == (@written.size + 7) / 8
+
+  @whole_bytes + (@pending_bits + 7) / 8
+}
+
 pub inline fn Writer.put(edit self, value: u64, width: Width) {
+  proved require value >> width == 0
+  claim @written == old @written + spelled(value, width)
+
+  proof bits_are_added(@pending, @pending_bits, value, width)
   @pending |= value <<% @pending_bits
   @pending_bits += width
+  @written = proof_only(@written + spelled(value, width))
 }
 
 // Stores all that was put. A last byte that isn't full ends in zeros.
 pub inline fn Writer.flush(edit self, edit buffer: [u8]) {
+  proved require @is_in(buffer)
+  claim holds(buffer, 0, @written) and @is_in(buffer)
+
   buffer.store_le64(@whole_bytes, @pending)
+  proof stream.stored_word_matches(@pending, buffer, @whole_bytes)
+  prove every k in 0..8 * @whole_bytes { bit_at(buffer, k) == bit_at(old buffer, k) }
+  prove every k in 8 * @whole_bytes..@written.size {
+    bit_at(buffer, k) == Int(has_bit(@pending, k - 8 * @whole_bytes))
+  }
+
+  proof bits_are_dropped(@pending, @pending_bits & 56)
   @whole_bytes += @pending_bits >> 3
   @pending >>= @pending_bits & 56
   @pending_bits &= 7
+}
+
+proof fn bits_are_added(pending: u64, count: PendingBits, value: u64, width: Width) {
+  require value >> width == 0
+  claim every k in 0..64 {
+    has_bit(pending | (value <<% count), k)
+      == (has_bit(pending, k) or (count <= k < count + width and has_bit(value, k - count)))
+  } by bits
+}
+
+proof fn bits_are_dropped(word: u64, count: PendingBits) {
+  claim every k in 0..64 { has_bit(word >> count, k) == has_bit(word, k + count) } by bits
+}
+
+// Whatever is around it, a value that was written is the low bits of a word that's read there.
+pub proof fn a_value_reads_back(buffer: [u8], position: Int, value: u64, width: Width, word: u64) {
+  require value >> width == 0, holds(buffer, position, spelled(value, width))
+  require stream.word_matches(word, buffer, position, 0, width)
+  claim low_bits(word, width) == value
+
+  prove every k in 0..width { has_bit(word, k) == spelled(value, width)[k] }
+
+  low_bits_agree(word, value, width)
+}
+
+pub proof fn low_bits_agree(a: u64, b: u64, width: Width) {
+  require every k in 0..width { has_bit(a, k) == has_bit(b, k) }
+  decreases width
+  claim low_bits(a, width) == low_bits(b, width)
+
+  if width > 0 {
+    low_bits_agree(a, b, width - 1)
+    prove has_bit(a, width - 1) == has_bit(b, width - 1)
+  }
+}
+
+pub proof fn holds_each_part(buffer: [u8], position: Int, first: [Bool], rest: [Bool]) {
+  require holds(buffer, position, first + rest)
+  claim holds(buffer, position, first) and holds(buffer, position + first.size, rest)
+
+  prove every k in 0..first.size { first[k] == (first + rest)[k] }
+  prove every k in 0..rest.size { rest[k] == (first + rest)[first.size + k] }
 }

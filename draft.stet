@@ -54,12 +54,53 @@ pub simd fn Draft.write(self, words: Words, edit buffer: List<u8>) -> (Size, Siz
   (start, end)
 }
 
+// Returns a label's place in a rising list.
+pub inline fn place_of(labels: [Label], label: Label) -> Size {
+  require labels.size > 0
+  claim result < labels.size
+  claim if is_rising(labels) and labels.has(label) { labels[result] == label }
+
+  labels[..labels.size - 1].partition_point(other => other < label)
+}
+
+pub spec fn is_rising(labels: [Label]) -> Bool {
+  every j in 0..labels.size {
+    every i in 0..j { labels[i] < labels[j] }
+  }
+}
+
+// The bits of the arrivals from one of them on.
+pub spec fn Draft.arrival_bits(self, at: Int) -> [Bool] {
+  decreases @arrivals.size - at
+
+  if not (0 <= at < @arrivals.size) or @labels.is_empty() { return [] }
+  bits.spelled(u64(place_of(@labels, @arrivals[at])), bits.width_below(@labels.size))
+    + @arrival_bits(at + 1)
+}
+
+// The bits of a token and of every fourth one after it.
+pub spec fn run_bits(words: Words, tokens: [Token], at: Int) -> [Bool] {
+  decreases tokens.size - at + runs
+
+  if not (0 <= at < tokens.size) { return [] }
+  token_bits(words, tokens[at]) + run_bits(words, tokens, at + runs)
+}
+
+pub spec fn token_bits(words: Words, written: Token) -> [Bool] {
+  bits.spelled(words.of(written).bits, words.of(written).length)
+}
+
 // Writes each one's place in the list, and returns how many bytes that took.
 inline fn Draft.write_arrivals(self, edit buffer: [u8]) -> Size {
+  claim bits.holds(buffer, 0, @arrival_bits(0)) and result == (@arrival_bits(0).size + 7) / 8
+
   var writer = Writer.new()
   width = bits.width_below(@labels.size)
-  for label in @arrivals {
-    writer.put(u64(@labels.partition_point(other => other < label)), width)
+  for at, label in @arrivals {
+    invariant writer.written + @arrival_bits(at) == @arrival_bits(0)
+    invariant writer.is_in(buffer) and bits.holds(buffer, 0, writer.written)
+
+    writer.put(u64(place_of(@labels, label)), width)
     writer.flush(edit buffer)
   }
 
@@ -68,15 +109,31 @@ inline fn Draft.write_arrivals(self, edit buffer: [u8]) -> Size {
 
 // Writes the first token and every fourth one after it, and returns how many bytes that took.
 inline fn write_run(edit buffer: [u8], words: Words, tokens: [Token]) -> Size {
+  spec all = run_bits(words, tokens, 0)
+  claim bits.holds(buffer, 0, all) and result == (all.size + 7) / 8
+
   var writer = Writer.new()
-  for round in 0..tokens.size / (runs * depth) {
+  rounds = tokens.size / (runs * depth)
+  for round in 0..rounds {
+    invariant writer.written + run_bits(words, tokens, round * runs * depth) == all
+    invariant writer.is_in(buffer)
+
     dealt = tokens.chunk(round, runs * depth)
-    for k in 0..depth { put(edit writer, words, dealt[k * runs]) }
+    for k in 0..depth {
+      invariant writer.written + run_bits(words, tokens, (round * depth + k) * runs) == all
+      invariant writer.is_in(buffer)
+
+      put(edit writer, words, dealt[k * runs])
+    }
+
     writer.flush(edit buffer)
   }
 
-  for at in tokens.size / (runs * depth) * runs * depth..tokens.size by runs {
-    put(edit writer, words, tokens[at])
+  for turn in rounds * depth..(tokens.size + runs - 1) / runs {
+    invariant writer.written + run_bits(words, tokens, turn * runs) == all
+    invariant writer.is_in(buffer)
+
+    put(edit writer, words, tokens[turn * runs])
   }
 
   writer.flush(edit buffer)
@@ -84,6 +141,8 @@ inline fn write_run(edit buffer: [u8], words: Words, tokens: [Token]) -> Size {
 }
 
 inline fn put(edit writer: Writer, words: Words, written: Token) {
+  claim writer.written == old writer.written + token_bits(words, written)
+
   word = words.of(written)
   writer.put(word.bits, word.length)
 }
