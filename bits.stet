@@ -107,7 +107,7 @@ proof fn bits_are_added(pending: u64, count: PendingBits, value: u64, width: Wid
   } by bits
 }
 
-proof fn bits_are_dropped(word: u64, count: PendingBits) {
+pub proof fn bits_are_dropped(word: u64, count: PendingBits) {
   claim every k in 0..64 { has_bit(word >> count, k) == has_bit(word, k + count) } by bits
 }
 

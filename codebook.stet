@@ -3,7 +3,7 @@
 
 import ./grid { Level }
 import ./huffman { Code, Slot, Word, slot_count }
-import ./symmetry { Class, class_count }
+import ./symmetry { Class, Faces, Mask, class_count }
 
 // A context says what a symbol is about, and so which code it's written in.
 pub type Context = Int where 0 <= it < context_count
@@ -26,6 +26,10 @@ pub type Token = u16 where it < token_count
 const token_count = 256 * context_count
 
 pub inline fn token(context: Context, symbol: u8) -> Token { u16(256 * context + symbol) }
+
+pub inline fn mask_token(level: Level, faces: Faces, mask: Mask) -> Token {
+  token(mask_context(level, symmetry.class_of(faces)), symmetry.posed(faces, mask))
+}
 
 // How often each token has come up.
 pub type Tally { counts: List<Size> } where counts.size == token_count

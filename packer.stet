@@ -1,6 +1,6 @@
 // Describes bricks from coarse to fine. A cell is split only if it's mixed.
 
-import ./codebook { Tally, Token, gap_context, mask_context, patch_context, token }
+import ./codebook { Tally, Token, gap_context, mask_token, patch_context, token }
 import ./cube { Window, each_row, margin, position }
 import ./draft { Draft, end_of_section, skip }
 import ./grid { Grid, Label, Level, Region }
@@ -169,9 +169,7 @@ simd fn Packer.describe_level<side>(
   open_count = open.list(edit numbers)
   edit added = @tokens[first_mask..first_mask + open_count]
   for i, number in numbers[..open_count] {
-    seen = faces[number]
-    added[i] =
-      token(mask_context(level, symmetry.class_of(seen)), symmetry.posed(seen, takers[number]))
+    added[i] = mask_token(level, faces[number], takers[number])
   }
 }
 

@@ -1,4 +1,4 @@
-import ./codebook { Codebook }
+import ./codebook { Codebook, mask_context }
 import ./grid { Point, Shape }
 import ./samples { Sample }
 

@@ -1,12 +1,16 @@
 // Reads the labels, masks and patches in a brick's stream, and refuses any that the packer's rules
 // don't allow.
 
+part proofs/reader
+
 import leb128
+import cursor/low_bits
 import ./bits
-import ./codebook { Slots, gap_context, mask_context, patch_context }
+import ./codebook { Context, Slots, Token, Words, gap_context, mask_context, patch_context, token }
 import ./cube { Window, parent, position }
-import ./draft { depth, end_of_section, runs, skip }
+import ./draft { depth, end_of_section, run_bits, runs, skip }
 import ./grid { Label, Level }
+import ./huffman { Slot, max_length }
 import ./symmetry { Mask, are_faces }
 import ./tier { split_below, unsplit }
 
@@ -109,25 +113,55 @@ pub simd fn Reader.read_masks(
   proved require are_faces(faces) and every number in open { number < faces.size }
   claim never panics
 
+  spec section = Section {
+    slots: old @slots,
+    buffer: old @buffer,
+    starts: old @positions,
+    level,
+    open,
+    faces,
+  }
+
+  claim if succeeds { section.is_read(splits, open.size) }
+  claim if succeeds {
+    every run in 0..runs { @positions[run] == section.position(open.size + run) }
+  }
+
   var [a, b, c, d] = @positions
-  for round in 0..open.size / (runs * depth) {
+  rounds = open.size / (runs * depth)
+  for round in 0..rounds {
+    invariant section.is_read(splits, round * runs * depth)
+    invariant section.are_next([a, b, c, d], round * runs * depth)
+
     dealt = open.chunk(round, runs * depth)
     var next_a = peek_marked(@buffer, a), next_b = peek_marked(@buffer, b)
     var next_c = peek_marked(@buffer, c), next_d = peek_marked(@buffer, d)
     four_times(k => {
+      spec at = (round * depth + k) * runs
+      proof {
+        reads_next(section, at, next_a, a, k)
+        reads_next(section, at + 1, next_b, b, k)
+        reads_next(section, at + 2, next_c, c, k)
+        reads_next(section, at + 3, next_d, d, k)
+      }
+
       @read_mask(level, dealt[runs * k], faces, edit splits, edit next_a)
       @read_mask(level, dealt[runs * k + 1], faces, edit splits, edit next_b)
       @read_mask(level, dealt[runs * k + 2], faces, edit splits, edit next_c)
       @read_mask(level, dealt[runs * k + 3], faces, edit splits, edit next_d)
+      prove section.is_read(splits, at + runs)
     })
 
     (a, b) = (a + next_a.leading_zeros(), b + next_b.leading_zeros())
     (c, d) = (c + next_c.leading_zeros(), d + next_d.leading_zeros())
   }
 
-  for number in open.last_items(open.size % (runs * depth)) {
+  for at in rounds * runs * depth..open.size {
+    invariant section.is_read(splits, at) and section.are_next([a, b, c, d], at)
+
     var next = peek_marked(@buffer, a)
-    @read_mask(level, number, faces, edit splits, edit next)
+    proof reads_next(section, at, next, a, 0)
+    @read_mask(level, open[at], faces, edit splits, edit next)
     (a, b, c, d) = (b, c, d, a + next.leading_zeros())
   }
 
@@ -145,6 +179,9 @@ inline fn four_times(visit: fn(Int)) {
 
 // The top bit is set, so that the zeros above it count the bits that have since been shifted out.
 inline fn peek_marked(buffer: [u8], at: Size) -> u64 fails BadStream {
+  claim if succeeds { is_marked(result, buffer, at, 0) }
+
+  proof if bits.peek(buffer, at) is some(word) { mark_is_unseen(word) }
   peek(buffer, at) | (1 << 63)
 }
 
