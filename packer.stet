@@ -1,10 +1,13 @@
 // Describes bricks from coarse to fine. A cell is split only if it's mixed.
 
+part proofs/packer
+
 import ./codebook { Tally, Token, gap_context, mask_token, patch_context, token }
 import ./cube { Window, each_row, margin, position }
 import ./draft { Draft, end_of_section, skip }
 import ./grid { Grid, Label, Level, Region }
 import ./neighbors
+import ./reader { masked_label, taken_by }
 import ./rows { lanes, row_of }
 import ./symmetry { Mask }
 import ./tier { Tier, split_below, unsplit }
@@ -138,11 +141,7 @@ simd fn Packer.describe_level<side>(
     others = neighbors.labels_across<side>(voted.labels, seen, number)
     split = rows.load_bytes(splits, number)
     rivals = rows.load(voted.rivals, number)
-    taken = row_of(lane => {
-      is_told = (rivals[lane] == others[lane]) | (split[lane] == split_below)
-      if is_told & (seen[lane] != 0) { split[lane] } else { unsplit }
-    })
-
+    taken = row_of(lane => quick_mask(split[lane], rivals[lane], others[lane], seen[lane]))
     rows.store_bytes(edit faces, number, seen)
     rows.store_bytes(edit takers, number, taken)
     open.set_row(number, lane => seen[lane] != 0)
@@ -157,10 +156,10 @@ simd fn Packer.describe_level<side>(
   for number in numbers[..odd_count] {
     at = position<side>(number)
     children = fine.children(cells, at)
-    heirs = having(children, voted.labels[margin<side>() + number])
+    own = voted.labels[margin<side>() + number]
     other = neighbors.label_across<side>(voted.labels, faces[number], number)
-    takers[number] = having(children, other) & ~heirs
-    rest = fine.sides.children_of(at) & ~(heirs | takers[number])
+    (mask, rest) = full_mask(children, own, other, fine.sides.children_of(at))
+    takers[number] = mask
     @add_patches(level, number - previous, children, rest)
     previous = number
   }
@@ -171,6 +170,47 @@ simd fn Packer.describe_level<side>(
   for i, number in numbers[..open_count] {
     added[i] = mask_token(level, faces[number], takers[number])
   }
+}
+
+// Returns a cell's split if that says all there is to say about its children, and otherwise no
+// mask.
+inline fn quick_mask(split: u32, rival: Label, across: Label, faces: u32) -> u32 {
+  spec mask = u8.wrap(split)
+  claim every children: [Label; 8] {
+    every own: Label {
+      if result == split
+          and tier.is_vote(children, own, rival, taken_by(mask))
+          and (faces == 0 or across != own) {
+        every child in 0..8 { masked_label(own, across, mask, child) == children[child] }
+      }
+    }
+  }
+
+  is_told = (rival == across) | (split == split_below)
+  if is_told & (faces != 0) { split } else { unsplit }
+}
+
+// Returns a cell's mask, and those of the children that are present whose labels it gets wrong.
+inline fn full_mask(
+  children: [Label; 8],
+  own: Label,
+  across: Label,
+  present: Mask,
+) -> (Mask, Mask) {
+  claim if children.has(own) {
+    every child in 0..8 {
+      has_bit(result.1, child)
+        == (has_bit(present, child)
+          and masked_label(own, across, result.0, child) != children[child])
+    }
+  }
+
+  // A cell with no open face gets no mask, so it mustn't need one.
+  claim if across == own { result.0 == unsplit }
+
+  heirs = having(children, own)
+  takers = having(children, across) & ~heirs
+  (takers, present & ~(heirs | takers))
 }
 
 // Gives a cell a patch for each label among some of its children. If there are none, an empty patch
@@ -184,24 +224,62 @@ inline fn Packer.add_patches(
 ) {
   claim terminates
 
+  // Read as the format says, they give the wanted children their labels, and touch nothing else.
+  claim (old @tokens).is_prefix_of(@tokens) and (old @arrivals).is_prefix_of(@arrivals)
+  claim every distance: Size {
+    every child in 0..8 {
+      patched_label(
+        level,
+        @tokens[old @tokens.size..],
+        @arrivals[old @arrivals.size..],
+        distance,
+        child,
+      ) == if distance == first_gap and has_bit(wanted, child) { children[child] } else { none }
+    }
+  } by {
+    patches_read_back(level, first_gap, children, wanted, distance, child)
+  }
+
+  spec tokens = @tokens + patch_tokens(level, first_gap, children, wanted)
+  spec arrivals = @arrivals + patch_arrivals(children, wanted)
   var rest = wanted, gap = first_gap
   while gap >= skip {
+    invariant @tokens + patch_tokens(level, gap, children, rest) == tokens
+
     @tokens.push(token(gap_context(level), skip))
     gap -= skip
   }
 
   loop {
+    invariant gap < skip and @tokens + patch_tokens(level, gap, children, rest) == tokens
+    invariant @arrivals + patch_arrivals(children, rest) == arrivals
     decreases rest
 
-    label = children[rest.trailing_zeros() % 8]
-    taken = having(children, label) & rest
-    prove rest == 0 or has_bit(taken, rest.trailing_zeros() % 8)
+    (label, taken) = first_patch(children, rest)
     @tokens.extend([token(gap_context(level), u8(gap)), token(patch_context(level), taken)])
     if taken != 0 { @arrivals.push(label) }
     gap = 0
     rest &= ~taken
     if rest == 0 { break }
   }
+
+  prove @tokens == tokens and @arrivals == arrivals
+  prove @tokens[old @tokens.size..] == patch_tokens(level, first_gap, children, wanted)
+  prove @arrivals[old @arrivals.size..] == patch_arrivals(children, wanted)
+}
+
+// Returns the label of the first of some children, and all of those that have it.
+inline fn first_patch(children: [Label; 8], wanted: Mask) -> (Label, Mask) {
+  claim every child in 0..8 {
+    has_bit(result.1, child) == (has_bit(wanted, child) and children[child] == result.0)
+  }
+
+  claim if wanted == 0 { result.1 == 0 } else { wanted & ~result.1 < wanted }
+
+  label = children[wanted.trailing_zeros() % 8]
+  taken = having(children, label) & wanted
+  prove wanted == 0 or has_bit(taken, wanted.trailing_zeros() % 8)
+  (label, taken)
 }
 
 inline fn having(children: [Label; 8], label: Label) -> Mask {

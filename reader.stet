@@ -204,6 +204,11 @@ pub inline fn taken_by(split: Mask) -> Mask {
   if split == split_below { 0 } else { split }
 }
 
+// The label that a mask gives a child, from its parent's own and the one across the last open face.
+pub spec fn masked_label(own: Label, across: Label, mask: Mask, child: Int) -> Label {
+  if mask != split_below and has_bit(mask, child) { across } else { own }
+}
+
 // Codes can take no bits, so it isn't the stream's end that stops a section. Each patch has to move
 // on to a later cell, or split this one further.
 spec fn progress(split: Mask) -> Int {
@@ -296,6 +301,14 @@ inline fn give(edit cells: [Label], first: Int, offsets: [Int; 8], children: Mas
 
   claim never panics
   claim terminates
+  claim every child in 0..8 {
+    if has_bit(children, child) { cells[first + offsets[child]] == label }
+  }
+
+  // No other cell changes.
+  claim every at in 0..cells.size {
+    cells[at] == (old cells)[at] or is_among(at - first, offsets, children)
+  }
 
   // Most patches have one or two children, and those take no branch.
   prove has_bit(children, children.trailing_zeros()) and has_bit(children, children.bit_width() - 1)
@@ -304,10 +317,24 @@ inline fn give(edit cells: [Label], first: Int, offsets: [Int; 8], children: Mas
   var rest = children & (children - 1)
   while rest & (rest -% 1) != 0 {
     invariant rest & ~children == 0
+    invariant every child in 0..8 {
+      if has_bit(children, child) and (not has_bit(rest, child) or rest >> child == 1) {
+        cells[first + offsets[child]] == label
+      }
+    }
+
+    invariant every at in 0..cells.size {
+      cells[at] == (old cells)[at] or is_among(at - first, offsets, children)
+    }
+
     decreases rest
 
     prove has_bit(children, rest.trailing_zeros())
     cells[first + offsets[rest.trailing_zeros()]] = label
     rest &= rest - 1
   }
+}
+
+spec fn is_among(offset: Int, offsets: [Int; 8], children: Mask) -> Bool {
+  any child in 0..8 { has_bit(children, child) and offsets[child] == offset }
 }

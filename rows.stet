@@ -15,11 +15,17 @@ pub inline fn row_of(item: fn(Lane) -> u32) -> Row {
 }
 
 pub inline fn load(cells: [u32], at: Int) -> Row {
+  claim 0 <= at <= cells.size - lanes
+    and every lane in 0..lanes { result[lane] == cells[at + lane] }
+
   part = cells[at..at + lanes]
   row_of(lane => part[lane])
 }
 
 pub inline fn load_bytes(bytes: [u8], at: Int) -> Row {
+  claim 0 <= at <= bytes.size - lanes
+    and every lane in 0..lanes { result[lane] == bytes[at + lane] }
+
   part = bytes[at..at + lanes]
   row_of(lane => part[lane])
 }

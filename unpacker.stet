@@ -4,7 +4,7 @@ import ./codebook { Slots }
 import ./cube { Sides, Window, each_row, is_row, line_size, longest_side, margin, position }
 import ./grid { Label, Level, Shape }
 import ./neighbors
-import ./reader { BadStream, Reader, taken_by }
+import ./reader { BadStream, Reader, masked_label, taken_by }
 import ./rows { Row, lanes, row_of }
 import ./symmetry { Mask, are_faces }
 import ./tier { split_below, unsplit }
@@ -244,6 +244,18 @@ data Families { own: Pairs, others: Pairs, takers: Pairs }
 type Pairs = [u32; 2 * lanes]
 
 inline fn Parents.families<side>(self, others: Row, splits: [Mask], number: Size) -> Families {
+  claim every pair in 0..4 {
+    every k in 0..2 * lanes {
+      cell = number + k / 2
+      result.children(pair)[k] == masked_label(
+        @labels[margin<side>() + cell],
+        others[k / 2],
+        splits[cell],
+        2 * pair + k % 2,
+      )
+    }
+  }
+
   split = rows.load_bytes(splits, number)
   Families {
     own: twice(rows.load(@labels, margin<side>() + number)),
@@ -253,6 +265,8 @@ inline fn Parents.families<side>(self, others: Row, splits: [Mask], number: Size
 }
 
 inline fn twice(row: Row) -> Pairs {
+  claim every k in 0..2 * lanes { result[k] == row[k / 2] }
+
   var both = [u32(0); 2 * lanes]
   for k in 0..2 * lanes { both[k] = row[k / 2] }
   both
@@ -262,6 +276,9 @@ inline fn twice(row: Row) -> Pairs {
 // in the mask.
 inline fn Families.children(self, pair: Int) -> Pairs {
   require 0 <= pair < 4
+  claim every k in 0..2 * lanes {
+    result[k] == if has_bit(@takers[k], 2 * pair + k % 2) { @others[k] } else { @own[k] }
+  }
 
   var both = [Label(0); 2 * lanes]
   for k in 0..2 * lanes {
