@@ -116,24 +116,68 @@ internal fn Grid.row(self, y: Int, z: Int) -> [Label] {
   @cells[start..start + @shape.x]
 }
 
+// Whether every cell of a region has one label.
+internal spec fn Grid.is_all(self, region: Region, label: Label) -> Bool {
+  every z in region.origin.z..region.origin.z + region.shape.z {
+    every y in region.origin.y..region.origin.y + region.shape.y {
+      @line_is_all(region, y, z, label)
+    }
+  }
+}
+
+spec fn Grid.line_is_all(self, region: Region, y: Int, z: Int, label: Label) -> Bool {
+  opaque
+
+  start = region.origin.x + @shape.x * (y + @shape.y * z)
+  0 <= start <= @cells.size - region.shape.x
+    and every cell in @cells[start..start + region.shape.x] { cell == label }
+}
+
 // Returns the label that every cell of a region has, if there is one. The region has to be inside
 // the grid, and not empty.
 internal simd fn Grid.sole_label(self, region: Region) -> Label? {
+  proved require @shape.contains(region)
+  claim every label: Label { (result == label) == @is_all(region, label) }
   claim if result is none { region.shape.longest() > 1 }
 
   Region { origin, shape } = region
   label = @cells[@shape.index(origin.x, origin.y, origin.z)]
+  prove every other: Label {
+    if @is_all(region, other) {
+      @line_is_all(region, origin.y, origin.z, other) and other == label
+    }
+  }
+
   for z in origin.z..origin.z + shape.z {
+    invariant every k in origin.z..z {
+      every j in origin.y..origin.y + shape.y { @line_is_all(region, j, k, label) }
+    }
+
     for y in origin.y..origin.y + shape.y {
+      invariant every j in origin.y..y { @line_is_all(region, j, z, label) }
+
       start = @shape.index(origin.x, y, z)
       @prefetch_next_plane(start, shape.x)
-      var differences = u32(0)
-      for cell in @cells[start..start + shape.x] { differences |= cell ^ label }
-      if differences != 0 { return none }
+      is_uniform = are_all(@cells[start..start + shape.x], label)
+      prove is_uniform == @line_is_all(region, y, z, label)
+      if not is_uniform { return none }
     }
   }
 
   label
+}
+
+inline fn are_all(cells: [Label], label: Label) -> Bool {
+  claim result == every cell in cells { cell == label }
+
+  var differences = u32(0)
+  for at, cell in cells {
+    invariant (differences == 0) == every seen in cells[..at] { seen == label }
+
+    differences |= cell ^ label
+  }
+
+  differences == 0
 }
 
 // Returns a copy of the cells in a region, which has to be inside the grid.

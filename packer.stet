@@ -51,6 +51,13 @@ pub fn Packer.add(edit self, whole: Grid, region: Region) {
   proved require whole.shape.contains(region) and region.shape.is_brick()
   claim terminates
 
+  // A brick that's all one label lists just that, and has no description.
+  claim every label: Label {
+    if whole.is_all(region, label) {
+      @labels == old @labels + [label] and @tokens == old @tokens and @arrivals == old @arrivals
+    }
+  }
+
   // Much of a scan is bare asphalt, which needs no pyramid.
   if whole.sole_label(region) is some(label) {
     @labels.push(label)
@@ -58,7 +65,7 @@ pub fn Packer.add(edit self, whole: Grid, region: Region) {
     start = @starts[@brick_count()]
     @describe(whole, region)
     @tally.count(@tokens[start.token..])
-    list_labels(@arrivals[start.arrival..], edit @labels)
+    @labels.extend(list_labels(@arrivals[start.arrival..]))
   }
 
   @starts.push(Start { label: @labels.size, token: @tokens.size, arrival: @arrivals.size })
@@ -295,18 +302,29 @@ inline fn having(children: [Label; 8], label: Label) -> Mask {
 
 // Every other label in the pyramid is a copy of one of these, and each of these won a vote among
 // the brick's cells. So this lists them all, and no others, without another look at the cells.
-fn list_labels(arrivals: [Label], edit labels: List<Label>) {
+fn list_labels(arrivals: [Label]) -> List<Label> {
+  claim draft.is_rising(result)
+  claim every label: Label { result.has(label) == arrivals.has(label) }
+
   // Most of them are repeats, and a small cache keeps those out of the sort.
   var found = copy arrivals, count = 1, recent = [arrivals[0]; 64]
-  for label in arrivals[1..] {
+  for at in 1..arrivals.size {
+    invariant 0 < count <= at and found.size == arrivals.size
+    invariant every other: Label { found[..count].has(other) == arrivals[..at].has(other) }
+    invariant every other in recent { arrivals[..at].has(other) }
+
+    spec listed = found[..count]
+    label = arrivals[at]
     edit slot = recent[(label *% 0x9e37_79b9) >> 26]
     found[count] = label
     count += Int(slot != label)
+    prove found[..count] == if slot != label { listed + [label] } else { listed }
+    prove arrivals[..at + 1] == arrivals[..at] + [label]
     slot = label
   }
 
   found.truncate(count)
   found.sort_by_int(label => label)
   found.dedup()
-  labels.extend(found)
+  found
 }

@@ -30,6 +30,12 @@ fn view(grid: Grid) -> View { View { shape: grid.shape, cells: grid.cells } }
 // Describes the brick that's in a region of a grid.
 pub fn Draft.new(whole: Grid, region: Region) -> Draft {
   require region.shape.cell_count() != 0, region.shape.top_level() <= 6
+  proved require whole.shape.contains(region)
+
+  // A brick that's all one label lists just that, and has no description.
+  claim every label: Label {
+    if whole.is_all(region, label) { result.labels == [label] and result.tokens.is_empty() }
+  }
 
   // Much of a scan is bare asphalt, which needs no copy and no pyramid.
   if whole.sole_label(region) is some(label) { return Draft.starting_with(label) }

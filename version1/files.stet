@@ -8,6 +8,8 @@ import ./brick { Draft }
 import ./model { Model, Tally }
 
 pub fn pack(cells: Grid, tiling: Layout) -> List<u8> {
+  proved require tiling.shape == cells.shape
+
   drafts = parallel.filled_by(
     tiling.bricks().count_to_allocate(),
     brick => Draft.new(cells, tiling.region(brick)),
