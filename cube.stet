@@ -78,15 +78,25 @@ pub spec fn is_row<side>(sides: Sides, number: Int) -> Bool {
     and number / side % side < sides.y
 }
 
+pub spec fn is_in_row<side>(sides: Sides, number: Int) -> Bool {
+  number < side * side * side and is_row<side>(sides, number - number % lanes)
+}
+
 // Visits the first number of each row of lanes that has any of a brick's cells. In a small cube, a
 // row of lanes covers several lines of cells.
 pub inline fn each_row<side>(sides: Sides, visit: fn(Size)) {
   require sides.y <= side, sides.z <= side
 
-  for z in 0..if side * side < lanes { 1 } else { sides.z } {
-    for row in 0..(sides.y * side + lanes - 1) / lanes { visit(z * side * side + row * lanes) }
+  for z in 0..plane_count<side>(sides) {
+    for row in 0..rows_in_plane<side>(sides) { visit(z * side * side + row * lanes) }
   }
 }
+
+pub inline fn plane_count<side>(sides: Sides) -> Int {
+  if side * side < lanes { 1 } else { sides.z }
+}
+
+pub inline fn rows_in_plane<side>(sides: Sides) -> Int { (sides.y * side + lanes - 1) / lanes }
 
 // A cube's labels have a margin before and after them, so that any row's neighbors can be loaded.
 pub inline fn margin<side>() -> Size { side * side + lanes }
@@ -168,14 +178,48 @@ pub inline fn Window.pairs(self, at: Position) -> [Int; 4] {
   [start, start + @row, start + @plane, start + @plane + @row]
 }
 
+// Where a child is, given the number of its parent in the cube above.
+pub spec fn Window.child_index<side>(self, number: Int, child: Int) -> Int {
+  opaque
+
+  x = 2 * (number % side) + child % 2
+  y = 2 * (number / side % side) + child / 2 % 2
+  z = 2 * (number / (side * side)) + child / 4
+  @first + z * @plane + y * @row + x
+}
+
+pub spec fn Window.family<side>(self, cells: [Label], number: Int) -> [Label; 8] {
+  opaque
+
+  claim every child in 0..8 {
+    result[child] == (cells.get(@child_index<side>(number, child)) else 0)
+  }
+
+  var children = [Label(0); 8]
+  for child in 0..8 {
+    children[child] = cells.get(@child_index<side>(number, child)) else 0
+  }
+
+  children
+}
+
 // Returns how far each child is from child 0.
 pub inline fn Window.child_offsets(self) -> [Int; 8] {
   [0, 1, @row, @row + 1, @plane, @plane + 1, @plane + @row, @plane + @row + 1]
 }
 
-pub inline fn Window.children(self, cells: [Label], at: Position) -> [Label; 8] {
+pub inline fn Window.children<side>(self, cells: [Label], number: Size) -> [Label; 8] {
+  claim result == @family<side>(cells, number)
+
   var children = [Label(0); 8]
-  for pair, start in @pairs(at) {
+  for pair, start in @pairs(position<side>(number)) {
+    invariant every child in 0..2 * pair { children[child] == @family<side>(cells, number)[child] }
+
+    prove start == @child_index<side>(number, 2 * pair)
+        and start + 1 == @child_index<side>(number, 2 * pair + 1) by {
+      cases pair
+    }
+
     both = cells[start..start + 2]
     (children[2 * pair], children[2 * pair + 1]) = (both[0], both[1])
   }
@@ -233,9 +277,48 @@ pub fn Window.pad_to_even(self, edit cells: [Label]) {
 // that's together in the window, with its place among the 32, and its place in the window.
 pub inline fn Window.each_line<side>(self, number: Size, pair: Int, visit: fn(Int, Int)) {
   start = @pairs(position<side>(number))[pair]
-  for line in 0..min(side * side, max(lanes / side, 1)) {
-    visit(2 * side * line, start + 2 * (line % side) * @row + 2 * (line / side) * @plane)
+  for line in 0..line_count<side>() { visit(2 * side * line, start + @line_offset<side>(line)) }
+}
+
+inline fn line_count<side>() -> Int { min(side * side, max(lanes / side, 1)) }
+
+inline fn Window.line_offset<side>(self, line: Int) -> Int {
+  2 * (line % side) * @row + 2 * (line / side) * @plane
+}
+
+// Returns one of those pairs. In a cube with fewer cells than lanes, the rest are blank.
+pub inline fn Window.load_pair<side, T: Plain + Equal>(
+  self,
+  cells: [T],
+  number: Size,
+  pair: Int,
+  blank: T,
+) -> [T; 2 * lanes] {
+  proved require number % lanes == 0 and number < side * side * side and 0 <= pair < 4
+  claim every k in 0..2 * min(lanes, side * side * side) {
+    cells.get(@child_index<side>(number + k / 2, 2 * pair + k % 2)) == result[k]
   }
+
+  var both = [blank; 2 * lanes]
+  first = @pairs(position<side>(number))[pair]
+  for line in 0..line_count<side>() {
+    invariant every k in 0..line * line_size<side>() {
+      cells.get(@child_index<side>(number + k / 2, 2 * pair + k % 2)) == both[k]
+    }
+
+    (place, start) = (line * line_size<side>(), first + @line_offset<side>(line))
+    prove every k in place..place + line_size<side>() {
+      @child_index<side>(number + k / 2, 2 * pair + k % 2) == start + k - place
+    } by {
+      cases pair
+      cases line
+    }
+
+    part = cells[start..start + line_size<side>()]
+    for k in 0..line_size<side>() { both[place + k] = part[k] }
+  }
+
+  both
 }
 
 // In a whole grid, a brick's lines are short and far apart, so the processor can't guess which

@@ -122,6 +122,16 @@ simd fn Packer.describe_level<side>(
   proved require fine.sides.are_under(side)
   decreases 2 * side
 
+  // A cell is split exactly if its children's labels differ, or one of them is split.
+  claim every number in 0..side * side * side {
+    if cube.is_in_row<side>(fine.sides.halved(), number) {
+      children = fine.family<side>(cells, number)
+      (all_splits[number] != unsplit)
+        == ((any child in children { child != children[0] })
+          or (level > 1 and tier.has_split_child<side>(below, fine.sides.halved(), number)))
+    }
+  }
+
   sides = fine.sides.halved()
   edit splits = all_splits[..side * side * side + lanes]
   var voted = Tier.new<side>()
@@ -162,7 +172,7 @@ simd fn Packer.describe_level<side>(
   odd_count = odd.list(edit numbers)
   for number in numbers[..odd_count] {
     at = position<side>(number)
-    children = fine.children(cells, at)
+    children = fine.children<side>(cells, number)
     own = voted.labels[margin<side>() + number]
     other = neighbors.label_across<side>(voted.labels, faces[number], number)
     (mask, rest) = full_mask(children, own, other, fine.sides.children_of(at))

@@ -11,6 +11,8 @@ pub type Lane = masks.Lane16
 pub type Row = [u32; lanes]
 
 pub inline fn row_of(item: fn(Lane) -> u32) -> Row {
+  claim every lane in 0..lanes { result[lane] == item(lane) }
+
   var row = [u32(0); lanes]
   for lane in 0..lanes { row[lane] = item(lane) }
   row
@@ -183,15 +185,4 @@ inline fn ones_below(marks: u64, end: masks.Lane64) -> Size {
 
   proof ones_are_counted(marks, end)
   (marks & ((u64(1) << end) - 1)).count_ones()
-}
-
-// Visits the marked cells in order. This is quicker than a list if there are very few.
-pub inline fn Marks.each<side>(self, visit: fn(Size)) {
-  for word in 0..@bytes.size / 8 {
-    var marks = @bytes.load_le64(8 * word)
-    while marks != 0 {
-      visit(64 * word + masks.first_set_bit(marks))
-      marks = masks.clear_first_set_bit(marks)
-    }
-  }
 }

@@ -20,7 +20,7 @@ fn expect_plain_tier<side>(brick: Grid, level: Int, below: [Mask]) -> List<Mask>
 
   expected = plain.preview(brick, level)
   for number in 0..side * side * expected.shape.z {
-    at = position<side>(number)
+    at = cube.position<side>(number)
     point = Point { x: at.x, y: at.y, z: at.z }
     label = expected.get(point) else {
       expect splits[number] == unsplit
@@ -33,7 +33,7 @@ fn expect_plain_tier<side>(brick: Grid, level: Int, below: [Mask]) -> List<Mask>
     kinds = Set.of(plain.labels_in_cube(lower, point, 2)).size
     expect [unsplit, split_below].has(splits[number]) == (kinds == 1)
     expect (tier.rivals[number] != label) == (kinds == 2)
-    for child, found in fine.children(cells, at) {
+    for child, found in fine.children<side>(cells, number) {
       is_rival = splits[number] >> child & 1 == 1
       expect kinds != 2 or found == if is_rival { tier.rivals[number] } else { label }
     }

@@ -18,6 +18,23 @@ spec fn is_quick_vote(children: [Label; 8], winner: Label, rival: Label, split: 
     and (split >= is_unsure or is_vote(children, winner, rival, u8.wrap(split)))
 }
 
+// The cells before `end` have been voted on, and the unsure ones before `recounted` are settled.
+spec fn Tier.has_votes<side>(
+  self,
+  splits: [Mask],
+  cells: [Label],
+  fine: Window,
+  unsure: Marks<side>,
+  recounted: Int,
+  end: Int,
+) -> Bool {
+  every number in 0..end {
+    if is_in_row<side>(fine.sides.halved(), number) {
+      @has_vote(splits, cells, fine, number, number >= recounted and unsure.has(number))
+    }
+  }
+}
+
 // These three say what a lane holds once the children before `end` have been looked at.
 spec fn other_of(children: [Label; 8], end: Int) -> Label {
   if not (1 < end <= 8) { return children[0] }
