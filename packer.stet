@@ -153,6 +153,10 @@ simd fn Packer.describe_level<side>(
   var open = rows.Marks.new<side>(), odd = rows.Marks.new<side>()
   neighbors.mark_inner_faces<side>(edit faces, sides)
   each_row<side>(sides, number => {
+    invariant every cell in 0..splits.size {
+      if splits[cell] == unsplit { takers[cell] == unsplit and not odd.has(cell) }
+    }
+
     fine.prefetch<side>(cells, number, 1, 1)
     seen = neighbors.open_faces<side>(voted.labels, faces, above, number)
     others = neighbors.labels_across<side>(voted.labels, seen, number)
@@ -171,6 +175,12 @@ simd fn Packer.describe_level<side>(
   @tokens.grow_by(open.count(), 0)
   odd_count = odd.list(edit numbers)
   for number in numbers[..odd_count] {
+    invariant every cell in 0..splits.size {
+      if splits[cell] == unsplit { takers[cell] == unsplit }
+    }
+
+    // A uniform cell is never subdivided: it gets no patch here, and no mask but 0 below.
+    prove odd.has(number) and splits.get(number) != unsplit
     at = position<side>(number)
     children = fine.children<side>(cells, number)
     own = voted.labels[margin<side>() + number]
@@ -186,6 +196,9 @@ simd fn Packer.describe_level<side>(
   edit added = @tokens[first_mask..first_mask + open_count]
   for i, number in numbers[..open_count] {
     added[i] = mask_token(level, faces[number], takers[number])
+
+    // Symbol 0 is the only one that doesn't split a cell.
+    prove if splits[number] == unsplit { added[i] % 256 == 0 }
   }
 }
 

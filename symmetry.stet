@@ -23,6 +23,7 @@ pub inline fn class_of(faces: Faces) -> Class { tables.classes[faces] }
 
 pub inline fn posed(faces: Faces, mask: Mask) -> Mask {
   claim unposed(faces, result) == mask
+  claim if mask is 0 | 0xff { result == mask }
 
   // The build has tried every entry of the tables.
   prove poses_are_undone
@@ -38,7 +39,9 @@ const poses_are_undone: Bool = tables.undo_each_other()
 
 fn Tables.undo_each_other(self) -> Bool {
   every faces in 0..64 {
-    every mask in 0..256 { @unposed[faces][@posed[faces][mask]] == mask }
+    @posed[faces][0] == 0
+      and @posed[faces][0xff] == 0xff
+      and every mask in 0..256 { @unposed[faces][@posed[faces][mask]] == mask }
   }
 }
 
