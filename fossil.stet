@@ -7,6 +7,7 @@ import parallel
 import system
 import ./codebook { Codebook, Slots, Tally }
 import ./cube { Window }
+import ./draft
 import ./file
 import ./grid
 import ./layout { Layout }
@@ -71,9 +72,9 @@ fn pack_version2(cells: Grid, tiling: Layout) -> List<u8> {
   parts = parallel.map(batches, batch => {
     var part = file.Part.new(), buffer = List<u8>()
     for brick in 0..batch.brick_count() {
-      draft = batch.draft(brick)
-      (start, end) = draft.write(words, edit buffer)
-      part.add(draft.labels, buffer[start..end])
+      described = batch.draft(brick)
+      (start, end) = described.write(words, edit buffer)
+      part.add(described.labels, buffer[start..end])
     }
 
     part
@@ -119,11 +120,16 @@ pub fn Volume.brick_side(self) -> Size { @directory.layout.side() }
 pub fn Volume.brick_count(self) -> Size { @directory.entries.size }
 
 // Returns the brick that has a full-detail cell, or none if the point is outside the grid.
-pub fn Volume.brick_at(self, point: Point) -> Size? { @directory.layout.brick_at(point) }
+pub fn Volume.brick_at(self, point: Point) -> Size? {
+  claim never panics
+
+  @directory.layout.brick_at(point)
+}
 
 // Returns the full-detail cells that a brick covers. A brick at a far edge is cut short.
 pub fn Volume.region(self, brick: Int) -> Region {
   require 0 <= brick < @brick_count()
+  claim never panics
 
   @directory.layout.region(brick)
 }
@@ -131,6 +137,8 @@ pub fn Volume.region(self, brick: Int) -> Region {
 // Returns exactly the labels inside a brick, once each and in rising order. It unpacks nothing.
 pub fn Volume.labels(self, brick: Int) -> [Label] {
   require 0 <= brick < @brick_count()
+  claim never panics
+  claim result.size > 0 and draft.is_rising(result)
 
   span = @directory.entries[brick].labels
   @directory.labels[span.start..span.end]
@@ -157,6 +165,17 @@ pub fn Volume.unpack_brick(self, brick: Int, level: Level = 0) -> Grid fails Dam
   claim never panics except ["deep recursion"]
   claim terminates
   claim if succeeds { result.shape == @region(brick).shape.at_level(level) }
+
+  // No level is shown of a brick whose bytes don't match their checksum.
+  spec entry = @directory.entries[brick]
+  claim if succeeds {
+    file.checksum(@bytes[entry.stream.start..entry.stream.end]) == entry.checksum
+  }
+
+  // A brick that lists one label is all that label.
+  claim if succeeds and @labels(brick).size == 1 {
+    every cell in result.cells { cell == @labels(brick)[0] }
+  }
 
   packed = @checked_brick(brick)
   whole = @region(brick).shape

@@ -114,8 +114,13 @@ pub fn Layout.window_on_slab(self, brick: Size, level: Level) -> Window {
 
 // Returns the brick that has a cell, or none if the point is outside the grid.
 pub fn Layout.brick_at(self, point: Point) -> Size? {
+  proved require @bricks().cell_count() is not none
+  claim never panics
+
   if not @shape.has(point) { return none }
-  @bricks().index(point.x >> @depth, point.y >> @depth, point.z >> @depth)
+  at = Point { x: point.x >> @depth, y: point.y >> @depth, z: point.z >> @depth }
+  prove @bricks().has(at) by { cases @depth }
+  @bricks().index(at.x, at.y, at.z)
 }
 
 // Along one axis, a brick's part of a coarser level is the coarser level of its part.
