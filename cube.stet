@@ -321,6 +321,23 @@ pub inline fn Window.load_pair<side, T: Plain + Equal>(
   both
 }
 
+pub inline fn Window.store_pair<side>(
+  self,
+  edit cells: [Label],
+  number: Size,
+  pair: Int,
+  both: [Label; 2 * lanes],
+) {
+  proved require @sides.are_under(side) and is_row<side>(@sides.halved(), number)
+  proved require 0 <= pair < 4 and @fits_rows(cells.size)
+  claim never panics
+
+  @each_line<side>(number, pair, (place, start) => {
+    edit line = cells[start..start + line_size<side>()]
+    for k in 0..line_size<side>() { line[k] = both[place + k] }
+  })
+}
+
 // In a whole grid, a brick's lines are short and far apart, so the processor can't guess which
 // comes next. This fetches what a row of lanes has in one of its two planes, in the brick that's
 // `ahead` along x. Callers fetch each plane in a different loop, so that memory is busy for longer.

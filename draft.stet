@@ -74,8 +74,13 @@ pub spec fn Draft.arrival_bits(self, at: Int) -> [Bool] {
   decreases @arrivals.size - at
 
   if not (0 <= at < @arrivals.size) or @labels.is_empty() { return [] }
-  bits.spelled(u64(place_of(@labels, @arrivals[at])), bits.width_below(@labels.size))
-    + @arrival_bits(at + 1)
+  label_bits(@labels, @arrivals[at]) + @arrival_bits(at + 1)
+}
+
+pub spec fn label_bits(labels: [Label], label: Label) -> [Bool] {
+  require labels.size > 0
+
+  bits.spelled(u64(place_of(labels, label)), bits.width_below(labels.size))
 }
 
 // The bits of a token and of every fourth one after it.

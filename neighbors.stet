@@ -45,11 +45,23 @@ pub inline fn open_faces<side>(labels: [Label], inner: [u8], above: [Mask], numb
   proved require above.size == side * side * side / 8 + lanes
   claim never panics
   claim every open in result { open < 64 }
+  claim every lane in 0..lanes {
+    every face in 0..6 {
+      cell = margin<side>() + number + lane
+      if has_bit(result[lane], face) { labels[cell + steps<side>()[face]] != labels[cell] }
+    }
+  }
 
   at = margin<side>() + number
   own = rows.load(labels, at)
   var faces = [u32(0); lanes]
   for face in 0..6 {
+    invariant every k in 0..lanes {
+      every open in 0..6 {
+        if has_bit(faces[k], open) { labels[at + k + steps<side>()[open]] != labels[at + k] }
+      }
+    }
+
     across = rows.load(labels, at + steps<side>()[face])
     for lane in 0..lanes {
       faces[lane] |= if across[lane] != own[lane] { u32(1) << face } else { 0 }
@@ -66,10 +78,18 @@ pub inline fn labels_across<side>(labels: [Label], faces: Row, number: Size) -> 
   proved require number % lanes == 0 and number < side * side * side
   proved require labels.size == side * side * side + 2 * margin<side>()
   claim never panics
+  claim every lane in 0..lanes {
+    result[lane] == label_across<side>(labels, u8(faces[lane] & 63), number + lane)
+  }
 
   at = margin<side>() + number
   var others = rows.load(labels, at)
   for face in 0..6 {
+    invariant every lane in 0..lanes {
+      others[lane]
+        == label_across<side>(labels, u8(faces[lane] & ((u32(1) << face) - 1)), number + lane)
+    }
+
     others = rows.choose(faces, u32(1) << face, rows.load(labels, at + steps<side>()[face]), others)
   }
 

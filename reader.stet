@@ -32,7 +32,8 @@ pub type Reader {
   positions: [Size; runs],
   turn: Run = 0,
 }
-  claim @is_given.size == @labels.size
+  claim @is_given.size == @labels.size > 0
+  claim @label_width == bits.width_below(@labels.size)
 
 type Run = Int where 0 <= it < runs
 
@@ -90,8 +91,32 @@ pub fn Reader.finish(self, level: Level) fails BadStream {
 }
 
 pub fn Reader.read_top(edit self) -> Label fails BadStream {
-  place = bits.low_bits(peek(@buffer, @arrival), @label_width)
+  label = @label_at(@arrival)
   @arrival += @label_width
+  label
+}
+
+// Reads the arrival that starts at some bit.
+inline fn Reader.label_at(edit self, arrival: Size) -> Label fails BadStream {
+  claim never panics
+  claim if succeeds { @labels.has(result) and arrival / 8 < @buffer.size }
+
+  // If a label's place was written there, that label is read.
+  claim every label in @labels {
+    if draft.is_rising(@labels) and @has_arrival(arrival, label) { succeeds and result == label }
+  } by {
+    if bits.peek(@buffer, arrival) is some(word) {
+      bits.a_value_reads_back(
+        @buffer,
+        arrival,
+        u64(draft.place_of(@labels, label)),
+        @label_width,
+        word,
+      )
+    }
+  }
+
+  place = bits.low_bits(peek(@buffer, arrival), @label_width)
   if place >= @labels.size { fail BadStream {} }
   @is_given[place] = true
   @labels[place]
@@ -262,12 +287,10 @@ pub simd fn Reader.read_patches<side>(
     splits[number] = patched(splits[number], present, children)
     if children == 0 { continue }
 
-    place = bits.low_bits(peek(@buffer, arrival), @label_width)
-    if place >= @labels.size { fail BadStream {} }
+    label = @label_at(arrival)
     arrival += @label_width
-    @is_given[place] = true
     proof cube.children_fit(fine, position<side>(number), cells.size)
-    give(edit cells, fine.pairs(position<side>(number))[0], offsets, children, @labels[place])
+    give(edit cells, fine.pairs(position<side>(number))[0], offsets, children, label)
   }
 
   @positions = [a, b, c, d]

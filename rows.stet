@@ -55,6 +55,10 @@ pub inline fn store_bytes(edit bytes: [u8], at: Int, row: Row) {
 
 // Takes each lane from `set` if that lane of `flags` has a bit, and otherwise from `clear`.
 pub inline fn choose(flags: Row, bit: u32, set: Row, clear: Row) -> Row {
+  claim every lane in 0..lanes {
+    result[lane] == if flags[lane] & bit != 0 { set[lane] } else { clear[lane] }
+  }
+
   row_of(lane => if flags[lane] & bit != 0 { set[lane] } else { clear[lane] })
 }
 

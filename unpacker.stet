@@ -1,7 +1,7 @@
 // Unpacks a brick from coarse to fine, and stops at the level that's wanted.
 
 import ./codebook { Slots }
-import ./cube { Sides, Window, each_row, is_row, line_size, longest_side, margin, position }
+import ./cube { Sides, Window, each_row, longest_side, margin, position }
 import ./grid { Label, Level, Shape }
 import ./neighbors
 import ./reader { BadStream, Reader, masked_label, taken_by }
@@ -118,11 +118,7 @@ simd fn read_children<side>(
     fine.prefetch<side>(cells, number, 0, 1)
     families = parents.families(parents.others(number), splits, number)
     for pair in 0..4 {
-      children = families.children(pair)
-      fine.each_line<side>(number, pair, (place, start) => {
-        edit line = cells[start..start + line_size<side>()]
-        for k in 0..line_size<side>() { line[k] = children[place + k] }
-      })
+      fine.store_pair<side>(edit cells, number, pair, families.children(pair))
     }
   })
 
@@ -236,6 +232,9 @@ inline fn Parents.read<side>(
 }
 
 inline fn Parents.others<side>(self, number: Size) -> Row {
+  proved require number % lanes == 0 and number < side * side * side
+  claim never panics
+
   neighbors.labels_across<side>(@labels, rows.load_bytes(@faces, number), number)
 }
 
@@ -244,6 +243,8 @@ data Families { own: Pairs, others: Pairs, takers: Pairs }
 type Pairs = [u32; 2 * lanes]
 
 inline fn Parents.families<side>(self, others: Row, splits: [Mask], number: Size) -> Families {
+  proved require number < side * side * side and splits.size == @faces.size
+  claim never panics
   claim every pair in 0..4 {
     every k in 0..2 * lanes {
       cell = number + k / 2

@@ -3,8 +3,13 @@
 
 part of reader
 
+spec fn Reader.has_arrival(self, first_bit: Size, label: Label) -> Bool {
+  first_bit / 8 + bits.slack <= @buffer.size
+    and bits.holds(@buffer, first_bit, draft.label_bits(@labels, label))
+}
+
 // The masks of one level, and where in a buffer each run of them starts.
-spec data Section {
+pub spec data Section {
   slots: Slots,
   buffer: List<u8>,
   starts: [Size; runs],
@@ -152,7 +157,7 @@ spec fn Section.is_written(self, words: Words, tokens: [Token], masks: [Mask]) -
     }
 }
 
-proof fn a_mask_reads_back(
+pub proof fn a_mask_reads_back(
   section: Section,
   words: Words,
   tokens: [Token],
