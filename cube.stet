@@ -47,7 +47,7 @@ pub inline fn Sides.are_whole_rows(self) -> Bool {
 pub inline fn Sides.are_even(self) -> Bool { (@x | @y | @z) & 1 == 0 }
 
 // Whether these are the children of cells in a cube of some side.
-pub spec fn Sides.are_under(self, side: Int) -> Bool { side < max(@x, max(@y, @z)) <= 2 * side }
+pub fn Sides.are_under(self, side: Side) -> Bool { side < max(@x, max(@y, @z)) <= 2 * side }
 
 // Returns the children of a coarser cell that aren't beyond these sides.
 pub inline fn Sides.children_of(self, at: Position) -> Mask {

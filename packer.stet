@@ -119,7 +119,7 @@ simd fn Packer.describe_level<side>(
   level: Level,
   edit all_splits: [Mask],
 ) {
-  proved require fine.sides.are_under(side)
+  require fine.sides.are_under(side)
   decreases 2 * side
 
   // A cell is split exactly if its children's labels differ, or one of them is split.

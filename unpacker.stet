@@ -190,8 +190,8 @@ inline fn Parents.read<side>(
   fine: Window,
   edit splits: [Mask],
 ) fails BadStream {
-  proved require fine.sides.are_under(side) and side <= 64 >> level
-  proved require splits.size == @faces.size and are_faces(@faces)
+  require fine.sides.are_under(side)
+  proved require side <= 64 >> level and splits.size == @faces.size and are_faces(@faces)
   decreases 6 * side
   claim never panics except ["deep recursion"]
 
