@@ -55,21 +55,44 @@ With only AVX2, version 2 takes about a fifth longer. A file of version 1 is rea
 `pack` needs the whole grid in memory, and about 50 MB more for this scan. An open volume keeps its bytes, and 16 more for each label in each brick's list.
 
 ## What's proved
-- No bytes can make the reading of a directory panic. `open` then builds the search index and the code tables, and that's only tested.
-- The full vote among eight labels picks one of the commonest, and the first of those in a tie. Version 1 uses it for every mixed cell. Version 2 uses it only where a quicker count can't tell, and that count is only tested, as is gathering the eight.
-- In version 1, a cell that's coded as its parent's or a neighbor's label reads back as that label, given the same neighbors. So does a new label's place in the brick's list.
-- In version 1, every symbol that was counted gets odds that can code it, and the arithmetic that reads one symbol undoes the arithmetic that wrote it. Whole streams are only tested.
+`stet prove --list-claims` lists the claims, and the longer lemmas are in proofs/.
 
-Nothing is proved yet of how version 2 codes a brick.
+**Reading any bytes at all,** in either version, even forged ones with good checksums:
+- `open`, `unpack` and `unpack_brick` always end, and never panic. Nor do `labels`, `region`, `brick_at` or `bricks_with` panic. That leaves out a brick number that the volume doesn't have, and running out of memory or stack. Version 2 recurses once for each of a brick's levels, of which there are at most six.
+- A search returns every brick whose list names the label and no other, in order and once each.
+- A brick's list is in rising order and isn't empty. If it has one label, every cell that's unpacked from that brick by `unpack_brick` has that label.
+- `unpack_brick` returns a grid of the right shape, and only if the brick's bytes match their checksum.
+
+None of that says that a good file is accepted, which is only tested.
+
+**Packing:**
+- A brick that's all one label lists just that label and has no description, in either version.
+- The full vote among eight labels picks one of the commonest, and the first of those in a tie.
+- In version 2, at each level, every cell gets the winner of that vote among its eight children, even where the quick count decides. It's marked as split exactly if they differ or one of them is split. A cell that isn't split gets no patch, and no mask but the empty one. Copying a brick that's cut short, padding its edges and handing one level to the next are only tested.
+- Version 2's recursion over a brick's levels ends.
+
+**Version 2's coding,** a step at a time:
+- *Masks.* A cell's mask gives each child its own label, but for just those that are left to patches. The unpacker's rows apply a mask by that same rule. Across an open face there's another label, and one cell and a whole row find the same neighbor. That every such face is found is only tested.
+- *Patches.* Read as FORMAT.md says, a cell's patches give those children their labels and touch no other. The unpacker stores a patch's label in just the children that it names. Its loop from one patch to the next is only tested.
+- *Poses.* Every mask comes back from its pose.
+- *Codes.* Every symbol that was counted gets a code, and the tables read that code as that symbol, whatever bits follow. That the codes are as short as they can be is only tested, on a few examples.
+- *Bits.* Each run, and the arrivals, are written bit for bit. From such bits, a symbol reads back, and so does an arrival's label. So do all of a level's masks, across the four runs, given the same open cells and faces. Joining the five parts into a stream, and writing the directory, are only tested.
+
+**Version 1's coding:**
+- A cell that's coded as its parent's or a neighbor's label reads back as that label, given the same neighbors. So does a new label's place in the brick's list.
+- Every symbol that was counted gets odds that can code it, and the arithmetic that reads one symbol undoes the arithmetic that wrote it. Whole streams are only tested.
 
 ## What's only tested
-These are tested on generated grids, against plain versions that include a second reader for each version, written from its FORMAT.md. The two versions are also compared with each other.
+No proof joins those steps from `pack` through to `unpack`. So these are tested against plain versions, which include a second reader for each version, written from its FORMAT.md. The two versions are also compared with each other.
 - The whole round trip: every cell comes back exactly, even a chip of one cell.
-- A cell is subdivided exactly if it covers more than one label.
-- Each brick's list names exactly the labels inside it.
-- A search returns every brick whose list names the label, and no other.
+- In a packed file, a cell is subdivided exactly if it covers more than one label.
+- In a packed file, each brick's list names exactly the labels inside it.
 - Previews have the majority labels, and a brick unpacks without any other.
-- Flipped bits are refused, and forged bricks don't cause a panic. The inner loops keep their run-time bounds checks, wherever the compiler hasn't shown that they can't fail.
+
+For version 2, those run on generated bricks of any shape up to 64 on a side, and on whole bricks of each side, at every level. These are only tested too:
+- Flipped bits are refused. A forged brick, up to a whole one of 64, is either refused or has just the labels in its list.
+- A grid packs to the same bytes on 1, 2, 3, 4 and 7 cores (test/cores.sh).
+- `pack` doesn't panic.
 
 ## What's checked at run time
-The directory's checksum is checked by `open`, and a brick's each time that it's unpacked. A brick that's unpacked at full detail is also refused unless it has every label in its list.
+The directory's checksum is checked by `open`, and a brick's each time that it's unpacked. A brick that's unpacked at full detail is also refused unless it has every label in its list. Each Huffman code is checked to be complete: `open` refuses one that isn't, and `pack` would panic. The inner loops keep their bounds checks, wherever the compiler hasn't removed them.
