@@ -4,6 +4,8 @@
 // up one corner of it. The inner loops are compiled once for each side, so that every neighbor is
 // at a fixed distance, and none of them has to ask where the brick ends.
 
+part proofs/cube
+
 import ./grid { Label, Level, Region, Shape }
 import ./rows { Row, lanes }
 import ./symmetry { Mask }
@@ -59,6 +61,8 @@ inline fn present(cells_left: Int, near_half: Mask) -> Mask {
 }
 
 pub data Position { x: Offset, y: Offset, z: Offset }
+
+pub spec fn Sides.has(self, at: Position) -> Bool { at.x < @x and at.y < @y and at.z < @z }
 
 // A cube's cells are numbered along x first, then y, then z.
 pub inline fn position<side>(number: Size) -> Position {
@@ -132,6 +136,30 @@ pub spec fn Window.fits_rows(self, size: Int) -> Bool {
   }
 
   @spans(side, y, if side <= 4 { side } else { (@sides.z + 1) / 2 * 2 }, size)
+}
+
+pub spec fn Window.cell(self, cells: [Label], x: Int, y: Int, z: Int) -> Label? {
+  cells.get(@line(y, z) + x)
+}
+
+spec fn Window.line(self, y: Int, z: Int) -> Int { @first + z * @plane + y * @row }
+
+// Whether none of a window's cells has a label.
+pub spec fn Window.lacks(self, cells: [Label], label: Label) -> Bool {
+  every at: Position {
+    not @sides.has(at) or @cell(cells, at.x, at.y, at.z) != label
+  }
+}
+
+// Whether this is the corner of a cube, so that no two of its lines overlap.
+pub spec fn Window.is_in_cube(self) -> Bool {
+  @plane == @row * @row and @row % 2 == 0 and max(@sides.x, max(@sides.y, @sides.z)) <= @row <= 64
+}
+
+// The same window, with the cells just beyond each odd side.
+pub spec fn Window.padded(self) -> Window {
+  Sides { x, y, z } = @sides
+  Window { ..self, sides: Sides { x: x + x % 2, y: y + y % 2, z: z + z % 2 } }
 }
 
 pub fn Window.of(whole: Shape, region: Region) -> Window {
@@ -231,9 +259,15 @@ pub inline fn Window.children<side>(self, cells: [Label], number: Size) -> [Labe
 pub simd fn Window.paste(self, edit cells: [Label], from: [Label], source: Window) {
   proved require @sides == source.sides and @fits(cells.size) and source.fits(from.size)
   claim never panics
+  claim if @is_in_cube() { @is_pasted(cells, from, source, 0, @sides.z) }
 
   for z in 0..@sides.z {
+    invariant if @is_in_cube() { @is_pasted(cells, from, source, 0, z) }
+
     for y in 0..@sides.y {
+      invariant if @is_in_cube() { @is_pasted(cells, from, source, y, z) }
+
+      proof if @is_in_cube() { lines_are_apart(self, y, z) }
       (to, start) = (@index(0, y, z), source.index(0, y, z))
       cells.prefetch(to + 2 * @plane + @sides.x - 1)
       from.prefetch(start + 2 * source.plane + @sides.x - 1)
@@ -257,19 +291,73 @@ pub simd fn Window.fill(self, edit cells: [Label], label: Label) {
 // Along each odd side, copies the last cells to the ones just beyond them. That doubles every vote
 // there, so it changes neither the winner nor which label comes first.
 pub fn Window.pad_to_even(self, edit cells: [Label]) {
-  Sides { x, y, z } = @sides
-  if x % 2 == 1 {
-    for k in 0..z {
-      for j in 0..y { cells[@index(x, j, k)] = cells[@index(x - 1, j, k)] }
+  proved require @is_in_cube()
+  claim every at: Position {
+    if @sides.has(at) {
+      @cell(cells, at.x, at.y, at.z) == @cell(old cells, at.x, at.y, at.z)
     }
   }
 
-  if y % 2 == 1 {
-    for k in 0..z { cells.copy_items(@index(0, y - 1, k), @index(0, y, k), @row) }
+  claim every label: Label {
+    if @lacks(old cells, label) { @padded().lacks(cells, label) }
   }
 
+  Sides { x, y, z } = @sides
+  if x % 2 == 1 { @pad_lines(edit cells) }
+
+  spec wide = cells
+  if y % 2 == 1 { @pad_planes(edit cells) }
+
+  spec deep = cells
   if z % 2 == 1 {
     cells.copy_items(@index(0, 0, z - 1), @index(0, 0, z), @plane)
+  }
+
+  prove every at: Position {
+    if @padded().sides.has(at) {
+      from = @sides.nearest(at)
+      @sides.has(from)
+        and @cell(cells, at.x, at.y, at.z) == @cell(old cells, from.x, from.y, from.z)
+    }
+  } by {
+    near = @sides.nearest(at)
+    prove at.y * @row + at.x < @plane
+    prove @cell(cells, at.x, at.y, at.z) == @cell(deep, at.x, at.y, near.z)
+    prove @cell(deep, at.x, at.y, near.z) == @cell(wide, at.x, near.y, near.z)
+    prove @cell(wide, at.x, near.y, near.z) == @cell(old cells, near.x, near.y, near.z)
+  }
+}
+
+inline fn Window.pad_lines(self, edit cells: [Label]) {
+  proved require @is_in_cube() and @sides.x < @row
+  claim @has_padded_lines(old cells, cells, 0, @sides.z)
+
+  for z in 0..@sides.z {
+    invariant @has_padded_lines(old cells, cells, 0, z)
+
+    for y in 0..@sides.y {
+      invariant @has_padded_lines(old cells, cells, y, z)
+
+      proof lines_are_apart(self, y, z)
+      prove @cell(cells, @sides.x - 1, y, z) == @cell(old cells, @sides.x - 1, y, z)
+      cells[@index(@sides.x, y, z)] = cells[@index(@sides.x - 1, y, z)]
+    }
+  }
+}
+
+inline fn Window.pad_planes(self, edit cells: [Label]) {
+  proved require @is_in_cube() and @sides.y < @row
+  claim @has_padded_planes(old cells, cells, @sides.z)
+
+  for z in 0..@sides.z {
+    invariant @has_padded_planes(old cells, cells, z)
+
+    proof lines_are_apart(self, @sides.y, z)
+    prove every x in 0..@row {
+      @cell(cells, x, @sides.y - 1, z) == @cell(old cells, x, @sides.y - 1, z)
+    }
+
+    cells.copy_items(@index(0, @sides.y - 1, z), @index(0, @sides.y, z), @row)
   }
 }
 
@@ -357,24 +445,3 @@ pub inline fn Window.prefetch<side>(self, cells: [Label], number: Size, plane: I
 }
 
 pub inline fn line_size<side>() -> Int { 2 * min(side, lanes) }
-
-pub proof fn whole_rows_fit(window: Window, size: Int) {
-  require window.sides.are_whole_rows(), window.fits(size)
-  claim window.fits_rows(size)
-
-  side = window.sides.cube()
-  prove if window.sides.fill(side) {
-    window.sides.x == side and window.sides.y == side and window.sides.z == side
-  }
-}
-
-pub proof fn children_fit(window: Window, at: Position, size: Int) {
-  require window.fits(size), max(at.x, max(at.y, at.z)) < 32
-  claim every child in 0..8 {
-    if has_bit(window.sides.children_of(at), child) {
-      0 <= window.pairs(at)[0] + window.child_offsets()[child] < size
-    }
-  } by {
-    cases child
-  }
-}
