@@ -69,6 +69,10 @@ pub inline fn position<side>(number: Size) -> Position {
   Position { x: number % side, y: number / side % side, z: number / (side * side) }
 }
 
+pub spec fn is_cell<side>(sides: Sides, number: Int) -> Bool {
+  0 <= number < side * side * side and sides.has(position<side>(number))
+}
+
 // Returns the number of a cell's parent, in the cube above.
 pub inline fn parent<side>(number: Size) -> Size {
   at = position<side>(number)

@@ -9,21 +9,49 @@ import ./symmetry { Faces, Mask, are_faces }
 // Returns how far along the list the neighbor across each face is.
 pub inline fn steps<side>() -> [Int; 6] { [-1, 1, -side, side, -side * side, side * side] }
 
+// Whether there's a cell of the brick across each of some faces.
+pub spec fn are_inner<side>(sides: Sides, number: Int, faces: u8) -> Bool {
+  opaque
+
+  every face in 0..6 {
+    if has_bit(faces, face) { cube.is_cell<side>(sides, number + steps<side>()[face]) }
+  }
+}
+
+spec fn inner_faces<side>(sides: Sides, number: Size) -> u8 {
+  along(number % side, sides.x, 1)
+    & along(number / side % side, sides.y, 4)
+    & along(number / (side * side), sides.z, 16)
+}
+
 // Gives each cell the faces that are inside the brick. Nothing outside it counts as a neighbor, so
 // that it can be unpacked alone. The faces have to start out empty.
 pub inline fn mark_inner_faces<side>(edit faces: [u8], sides: Sides) {
-  proved require sides.z <= side and side * side * side <= faces.size and are_faces(faces)
+  proved require max(sides.x, max(sides.y, sides.z)) <= side and side * side * side <= faces.size
+  proved require every empty in faces { empty == 0 }
   claim never panics
   claim are_faces(faces)
+  claim every number, inner in faces { are_inner<side>(sides, number, inner) } by {
+    inner_faces_are_inner<side>(sides, number)
+  }
 
   var line = [u8(0); side], plane = [u8(0); side * side]
   for x in 0..side { line[x] = along(x, sides.x, 1) }
   for y in 0..side {
+    invariant every k in 0..y * side {
+      plane[k] == along(k % side, sides.x, 1) & along(k / side, sides.y, 4)
+    }
+
     mask = along(y, sides.y, 4)
-    for x in 0..side { plane[y * side + x] = line[x] & mask }
+    edit part = plane[y * side..(y + 1) * side]
+    for x in 0..side { part[x] = line[x] & mask }
   }
 
   for z in 0..sides.z {
+    invariant every number, inner in faces {
+      inner == if number < z * side * side { inner_faces<side>(sides, number) } else { 0 }
+    }
+
     mask = along(z, sides.z, 16)
     edit part = faces[z * plane.size..(z + 1) * plane.size]
     for k in 0..plane.size { part[k] = plane[k] & mask }
@@ -45,6 +73,7 @@ pub inline fn open_faces<side>(labels: [Label], inner: [u8], above: [Mask], numb
   proved require above.size == side * side * side / 8 + lanes
   claim never panics
   claim every open in result { open < 64 }
+  claim every lane, open in result { open & ~u32(inner[number + lane]) == 0 }
   claim every lane in 0..lanes {
     every face in 0..6 {
       cell = margin<side>() + number + lane
@@ -101,4 +130,17 @@ pub inline fn label_across<side>(labels: [Label], faces: Faces, number: Size) ->
   labels[
     margin<side>() + number + [0, -1, 1, -side, side, -side * side, side * side][faces.bit_width()]
   ]
+}
+
+proof fn inner_faces_are_inner<side>(sides: Sides, number: Size) {
+  require max(sides.x, max(sides.y, sides.z)) <= side
+  claim are_inner<side>(sides, number, inner_faces<side>(sides, number))
+
+  prove every face in 0..6 {
+    if has_bit(inner_faces<side>(sides, number), face) {
+      cube.is_cell<side>(sides, number + steps<side>()[face])
+    }
+  } by {
+    cases face
+  }
 }

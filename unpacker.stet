@@ -191,7 +191,8 @@ inline fn Parents.read<side>(
   edit splits: [Mask],
 ) fails BadStream {
   require fine.sides.are_under(side)
-  proved require side <= 64 >> level and splits.size == @faces.size and are_faces(@faces)
+  proved require side <= 64 >> level and splits.size == @faces.size
+  proved require every empty in @faces { empty == 0 }
   decreases 6 * side
   claim never panics except ["deep recursion"]
 
