@@ -116,6 +116,16 @@ internal fn Grid.row(self, y: Int, z: Int) -> [Label] {
   @cells[start..start + @shape.x]
 }
 
+// Whether any cell of a region has a label.
+internal spec fn Grid.has_label(self, region: Region, label: Label) -> Bool {
+  any at: Point { region.shape.has(at) and @cell_in(region, at) == label }
+}
+
+internal spec fn Grid.cell_in(self, region: Region, at: Point) -> Label? {
+  origin = region.origin
+  @cells.get(origin.x + at.x + @shape.x * (origin.y + at.y + @shape.y * (origin.z + at.z)))
+}
+
 // Whether every cell of a region has one label.
 internal spec fn Grid.is_all(self, region: Region, label: Label) -> Bool {
   every z in region.origin.z..region.origin.z + region.shape.z {
@@ -203,4 +213,18 @@ internal fn Grid.crop(self, region: Region) -> Grid {
 // A brick's rows are short and far apart, so the processor can't guess which comes next.
 inline fn Grid.prefetch_next_plane(self, start: Int, width: Size) {
   for x in 0..width by 16 { @cells.prefetch(start + @shape.x * @shape.y + x) }
+}
+
+internal proof fn uniform_region_has_one_label(whole: Grid, region: Region, label: Label) {
+  require whole.shape.contains(region), whole.is_all(region, label)
+  claim every other: Label { whole.has_label(region, other) == (other == label) }
+
+  prove every at: Point {
+    if region.shape.has(at) { whole.cell_in(region, at) == label }
+  } by {
+    prove whole.line_is_all(region, region.origin.y + at.y, region.origin.z + at.z, label)
+  }
+
+  corner = Point { x: 0, y: 0, z: 0 }
+  prove region.shape.has(corner) and whole.cell_in(region, corner) == label
 }

@@ -1,14 +1,14 @@
 // Describes bricks from coarse to fine. A cell is split only if it's mixed.
 
-part proofs/packer
+part proofs/labels, proofs/packer
 
 import ./codebook { Tally, Token, gap_context, mask_token, patch_context, token }
-import ./cube { Window, each_row, margin, position }
+import ./cube { Position, Sides, Window, is_cell, margin, plane_count, position, rows_in_plane }
 import ./draft { Draft, end_of_section, skip }
-import ./grid { Grid, Label, Level, Region }
+import ./grid { Grid, Label, Level, Point, Region }
 import ./neighbors
 import ./reader { masked_label, taken_by }
-import ./rows { lanes, row_of }
+import ./rows { Marks, lanes, row_of }
 import ./symmetry { Mask }
 import ./tier { Tier, split_below, unsplit }
 
@@ -51,6 +51,12 @@ pub fn Packer.add(edit self, whole: Grid, region: Region) {
   proved require whole.shape.contains(region) and region.shape.is_brick()
   claim terminates
 
+  // The brick's list names exactly the labels inside it, in rising order.
+  claim (old @labels).is_prefix_of(@labels) and draft.is_rising(@labels[old @labels.size..])
+  claim every label: Label {
+    @labels[old @labels.size..].has(label) == whole.has_label(region, label)
+  }
+
   // A brick that's all one label lists just that, and has no description.
   claim every label: Label {
     if whole.is_all(region, label) {
@@ -60,12 +66,13 @@ pub fn Packer.add(edit self, whole: Grid, region: Region) {
 
   // Much of a scan is bare asphalt, which needs no pyramid.
   if whole.sole_label(region) is some(label) {
+    proof grid.uniform_region_has_one_label(whole, region, label)
     @labels.push(label)
   } else {
-    start = @starts[@brick_count()]
+    (first_token, first_arrival) = (@tokens.size, @arrivals.size)
     @describe(whole, region)
-    @tally.count(@tokens[start.token..])
-    @labels.extend(list_labels(@arrivals[start.arrival..]))
+    @tally.count(@tokens[first_token..])
+    @labels.extend(list_labels(@arrivals[first_arrival..]))
   }
 
   @starts.push(Start { label: @labels.size, token: @tokens.size, arrival: @arrivals.size })
@@ -73,17 +80,32 @@ pub fn Packer.add(edit self, whole: Grid, region: Region) {
 
 fn Packer.describe(edit self, whole: Grid, region: Region) {
   proved require whole.shape.contains(region) and 1 < region.shape.longest() <= 64
+  claim (old @arrivals).is_prefix_of(@arrivals)
+  claim every label: Label {
+    @arrivals[old @arrivals.size..].has(label) == whole.has_label(region, label)
+  } by {
+    window_has_region(whole, region, label)
+  }
 
   window = Window.of(whole.shape, region)
   side = window.sides.cube()
   var splits = List.filled(side * side * side / 8 + lanes, unsplit)
   if window.sides.are_whole_rows() {
+    prove window.padded() == window
     @describe_above(whole.cells, window, [], 1, edit splits)
   } else {
     var cells = window.sides.new_cube()
     padded = Window.in_cube(window.sides, side, 0)
     padded.paste(edit cells, whole.cells, window)
+    prove every label: Label {
+      padded.lacks(cells, label) == window.lacks(whole.cells, label)
+    }
+
     padded.pad_to_even(edit cells)
+    prove every label: Label {
+      padded.lacks(cells, label) == window.lacks(whole.cells, label)
+    }
+
     @describe_above(cells, padded, [], 1, edit splits)
   }
 }
@@ -98,8 +120,9 @@ fn Packer.describe_above(
   level: Level,
   edit splits: [Mask],
 ) {
-  proved require fine.sides.cube() > 1
-  decreases fine.sides.cube() + 1
+  proved require fine.sides.cube() > 1 and fine.padded().fits(cells.size)
+  decreases 3 * fine.sides.cube() + 1
+  claim have_arrived(old @arrivals, @arrivals, cells, fine)
 
   match fine.sides.cube() / 2 {
     1 => @describe_level<1>(cells, fine, below, level, edit splits)
@@ -120,7 +143,10 @@ simd fn Packer.describe_level<side>(
   edit all_splits: [Mask],
 ) {
   require fine.sides.are_under(side)
-  decreases 2 * side
+  proved require fine.padded().fits(cells.size)
+  decreases 6 * side
+
+  claim have_arrived(old @arrivals, @arrivals, cells, fine)
 
   // A cell is split exactly if its children's labels differ, or one of them is split.
   claim every number in 0..side * side * side {
@@ -139,67 +165,224 @@ simd fn Packer.describe_level<side>(
   voted.vote(edit splits, cells, fine)
   if level > 1 { tier.inherit_splits<side>(edit splits, sides, below) }
 
+  prove every number in 0..side * side * side {
+    if is_cell<side>(sides, number) { cube.is_in_row<side>(sides, number) }
+  }
+
+  @describe_parents<side>(edit voted.labels, sides, splits, level, edit above)
+  prove has_votes(voted, splits, cells, fine)
+  spec inherited = @arrivals
+
+  // The masks come first, but an odd cell's isn't known until its children have been looked at.
+  var section = Section.new<side>(), numbers = cube.each_cell<side, u16>(0)
+  section.find_quick_masks(voted, splits, above, cells, fine)
+  first_mask = @tokens.size
+  @tokens.grow_by(section.open.count(), 0)
+  odd_count = section.odd.list(edit numbers)
+  @patch_odd_cells<side>(
+    edit section.takers,
+    numbers[..odd_count],
+    section.faces,
+    voted.labels,
+    proof_only(splits),
+    cells,
+    fine,
+    level,
+  )
+  proof level_has_arrived(voted, splits, cells, fine, old @arrivals, inherited, @arrivals)
+
+  open_count = section.open.list(edit numbers)
+  edit added = @tokens[first_mask..first_mask + open_count]
+  for i, number in numbers[..open_count] {
+    added[i] = mask_token(level, section.faces[number], section.takers[number])
+
+    // A uniform cell gets symbol 0, which is the only one that doesn't split it.
+    prove if splits[number] == unsplit { added[i] % 256 == 0 }
+  }
+}
+
+// Describes the levels down to one that has just been voted on, and leaves their splits in `above`.
+inline fn Packer.describe_parents<side>(
+  edit self,
+  edit labels: cube.Labels<side>,
+  sides: Sides,
+  splits: [Mask],
+  level: Level,
+  edit above: [Mask],
+) {
+  require sides.cube() == side
+  decreases 3 * side + 2
+
+  claim every number in 0..side * side * side {
+    if is_cell<side>(sides, number) {
+      labels[margin<side>() + number] == (old labels)[margin<side>() + number]
+    }
+  } by {
+    number_is_position<side>(labels, sides, number)
+    number_is_position<side>(old labels, sides, number)
+  }
+
+  claim (old @arrivals).is_prefix_of(@arrivals)
+  claim every label: Label {
+    @arrivals[old @arrivals.size..].has(label) == has_label<side>(labels, sides, label)
+  } by {
+    window_has_cube<side>(labels, sides, label)
+  }
+
   if side == 1 {
-    @arrivals.push(voted.labels[margin<side>()])
+    prove is_cell<side>(sides, 0)
+    @arrivals.push(labels[margin<side>()])
     above[0] = split_below
   } else {
     window = Window.in_cube(sides, side, margin<side>())
-    if not sides.are_even() { window.pad_to_even(edit voted.labels) }
-    @describe_above(voted.labels, window, splits, level + 1, edit above)
+    if not sides.are_even() { window.pad_to_even(edit labels) }
+    prove every label: Label {
+      window.lacks(labels, label) == window.lacks(old labels, label)
+    }
+
+    prove if sides.are_even() { window.padded() == window }
+    @describe_above(labels, window, splits, level + 1, edit above)
+  }
+}
+
+// What's known of a level's cells while its section is written. A cell is open if it gets a mask. A
+// split cell is odd unless its vote says all there is to say.
+data Section<side> {
+  faces: [u8; side * side * side + lanes],
+  takers: [Mask; side * side * side + lanes],
+  open: Marks<side>,
+  odd: Marks<side>,
+}
+
+inline fn Section.new<side>() -> Section<side> {
+  Section<side> {
+    faces: cube.each_cell<side, u8>(0),
+    takers: cube.each_cell<side, Mask>(unsplit),
+    open: Marks.new<side>(),
+    odd: Marks.new<side>(),
+  }
+}
+
+inline fn Section.find_quick_masks<side>(
+  edit self,
+  voted: Tier<side>,
+  splits: [Mask],
+  above: [Mask],
+  cells: [Label],
+  fine: Window,
+) {
+  proved require has_votes(voted, splits, cells, fine)
+    and above.size == side * side * side / 8 + lanes
+  proved require @spares_uniform_cells(splits) and every empty in @faces { empty == 0 }
+  claim @is_found(voted, splits, cells, fine, side * side * side)
+
+  sides = fine.sides.halved()
+  neighbors.mark_inner_faces<side>(edit @faces, sides)
+  for z in 0..plane_count<side>(sides) {
+    invariant @is_found(voted, splits, cells, fine, z * max(side * side, lanes))
+
+    for row in 0..rows_in_plane<side>(sides) {
+      invariant @is_found(voted, splits, cells, fine, z * side * side + row * lanes)
+
+      @find_in_row(voted, splits, above, cells, fine, z * side * side + row * lanes)
+    }
+  }
+}
+
+inline fn Section.find_in_row<side>(
+  edit self,
+  voted: Tier<side>,
+  splits: [Mask],
+  above: [Mask],
+  cells: [Label],
+  fine: Window,
+  first: Size,
+) {
+  proved require has_votes(voted, splits, cells, fine)
+    and above.size == side * side * side / 8 + lanes
+  proved require cube.is_row<side>(fine.sides.halved(), first)
+  proved require @is_found(voted, splits, cells, fine, first)
+  claim @is_found(voted, splits, cells, fine, first + lanes)
+
+  fine.prefetch<side>(cells, first, 1, 1)
+  seen = neighbors.open_faces<side>(voted.labels, @faces, above, first)
+  others = neighbors.labels_across<side>(voted.labels, seen, first)
+  split = rows.load_bytes(splits, first)
+  rivals = rows.load(voted.rivals, first)
+  taken = row_of(lane => quick_mask(split[lane], rivals[lane], others[lane], seen[lane]))
+  prove every number in first..first + lanes {
+    neighbors.are_inner<side>(fine.sides.halved(), number, u8.wrap(seen[number - first]))
+      and (taken[number - first] != split[number - first]
+        or is_told<side>(voted.labels, [], cells, fine, number))
+  } by {
+    quick_mask_tells(voted, splits, cells, fine, number, @faces[number], seen[number - first])
   }
 
-  // A cell is open if it gets a mask. A split cell is odd unless its mask says all there is to say.
-  var faces = cube.each_cell<side, u8>(0), takers = cube.each_cell<side, Mask>(unsplit)
-  var open = rows.Marks.new<side>(), odd = rows.Marks.new<side>()
-  neighbors.mark_inner_faces<side>(edit faces, sides)
-  each_row<side>(sides, number => {
-    invariant every cell in 0..splits.size {
-      if splits[cell] == unsplit { takers[cell] == unsplit and not odd.has(cell) }
+  rows.store_bytes(edit @faces, first, seen)
+  rows.store_bytes(edit @takers, first, taken)
+  @open.set_row(first, lane => seen[lane] != 0)
+  @odd.set_row(first, lane => taken[lane] != split[lane])
+}
+
+// Works out each odd cell's mask, and adds the section's patches.
+inline fn Packer.patch_odd_cells<side>(
+  edit self,
+  edit takers: [Mask],
+  odd: [u16],
+  faces: [u8],
+  labels: cube.Labels<side>,
+  splits: ProofOnly<List<Mask>>,
+  cells: [Label],
+  fine: Window,
+  level: Level,
+) {
+  // A uniform cell gets no patch.
+  proved require every number in odd { splits.get(number) != unsplit }
+  proved require every number, open in faces {
+    neighbors.are_inner<side>(fine.sides.halved(), number, open)
+  }
+
+  proved require fine.padded().fits(cells.size) and fine.sides.are_under(side)
+  claim every number, mask in takers {
+    splits.get(number) != unsplit or mask == (old takers)[number]
+  }
+
+  claim are_patched<side>(old @arrivals, @arrivals, labels, cells, fine, odd)
+
+  var previous = u16(0)
+  for done, number in odd {
+    invariant every cell, mask in takers {
+      splits.get(cell) != unsplit or mask == (old takers)[cell]
     }
 
-    fine.prefetch<side>(cells, number, 1, 1)
-    seen = neighbors.open_faces<side>(voted.labels, faces, above, number)
-    others = neighbors.labels_across<side>(voted.labels, seen, number)
-    split = rows.load_bytes(splits, number)
-    rivals = rows.load(voted.rivals, number)
-    taken = row_of(lane => quick_mask(split[lane], rivals[lane], others[lane], seen[lane]))
-    rows.store_bytes(edit faces, number, seen)
-    rows.store_bytes(edit takers, number, taken)
-    open.set_row(number, lane => seen[lane] != 0)
-    odd.set_row(number, lane => taken[lane] != split[lane])
-  })
+    invariant are_patched<side>(old @arrivals, @arrivals, labels, cells, fine, odd[..done])
 
-  // The masks come first, but an odd cell's isn't known until its children have been looked at.
-  var numbers = cube.each_cell<side, u16>(0), previous = u16(0)
-  first_mask = @tokens.size
-  @tokens.grow_by(open.count(), 0)
-  odd_count = odd.list(edit numbers)
-  for number in numbers[..odd_count] {
-    invariant every cell in 0..splits.size {
-      if splits[cell] == unsplit { takers[cell] == unsplit }
-    }
-
-    // A uniform cell is never subdivided: it gets no patch here, and no mask but 0 below.
-    prove odd.has(number) and splits.get(number) != unsplit
-    at = position<side>(number)
+    spec earlier = @arrivals
     children = fine.children<side>(cells, number)
-    own = voted.labels[margin<side>() + number]
-    other = neighbors.label_across<side>(voted.labels, faces[number], number)
-    (mask, rest) = full_mask(children, own, other, fine.sides.children_of(at))
+    across = neighbors.label_across<side>(labels, faces[number], number)
+    present = fine.sides.children_of(position<side>(number))
+    (mask, rest) = full_mask(children, labels[margin<side>() + number], across, present)
     takers[number] = mask
     @add_patches(level, number - previous, children, rest)
     previous = number
+    proof {
+      patches_tell<side>(labels, cells, fine, number, faces[number], rest)
+      one_more_is_patched<side>(
+        old @arrivals,
+        earlier,
+        patch_arrivals(children, rest),
+        labels,
+        cells,
+        fine,
+        odd[..done],
+        number,
+      )
+    }
+
+    prove odd[..done + 1] == odd[..done] + [number]
   }
 
   @tokens.push(token(gap_context(level), end_of_section))
-  open_count = open.list(edit numbers)
-  edit added = @tokens[first_mask..first_mask + open_count]
-  for i, number in numbers[..open_count] {
-    added[i] = mask_token(level, faces[number], takers[number])
-
-    // Symbol 0 is the only one that doesn't split a cell.
-    prove if splits[number] == unsplit { added[i] % 256 == 0 }
-  }
 }
 
 // Returns a cell's split if that says all there is to say about its children, and otherwise no
@@ -235,6 +418,11 @@ inline fn full_mask(
     }
   }
 
+  claim every child in 0..8 {
+    has_bit(result.1, child)
+      == (has_bit(present, child) and children[child] != own and children[child] != across)
+  }
+
   // A cell with no open face gets no mask, so it mustn't need one.
   claim if across == own { result.0 == unsplit }
 
@@ -253,6 +441,7 @@ inline fn Packer.add_patches(
   wanted: Mask,
 ) {
   claim terminates
+  claim @arrivals == old @arrivals + patch_arrivals(children, wanted)
 
   // Read as the format says, they give the wanted children their labels, and touch nothing else.
   claim (old @tokens).is_prefix_of(@tokens) and (old @arrivals).is_prefix_of(@arrivals)

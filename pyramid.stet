@@ -181,3 +181,10 @@ pub spec fn is_majority(children: [Label; 8], winner: Label) -> Bool {
     votes(children, children[at]) < votes(children, winner) + Int(children[..=at].has(winner))
   }
 }
+
+pub proof fn winner_has_a_vote(children: [Label; 8], winner: Label) {
+  require is_majority(children, winner)
+  claim children.has(winner)
+
+  prove 0 < votes(children, children[0]) <= votes(children, winner)
+}

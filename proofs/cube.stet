@@ -88,3 +88,11 @@ pub proof fn children_fit(window: Window, at: Position, size: Int) {
     cases child
   }
 }
+
+pub proof fn window_has_cell(window: Window, cells: [Label], at: Position, label: Label) {
+  require window.sides.has(at)
+
+  spec cell = window.cell(cells, at.x, at.y, at.z)
+  claim if cell == label { not window.lacks(cells, label) }
+  claim if window.fits(cells.size) { cell is not none }
+}

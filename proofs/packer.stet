@@ -48,6 +48,13 @@ spec fn patch_tokens(level: Level, gap: u16, children: [Label; 8], wanted: Mask)
 
 spec fn patch_arrivals(children: [Label; 8], wanted: Mask) -> [Label] {
   decreases wanted
+  claim every child in 0..8 {
+    if has_bit(wanted, child) { result.has(children[child]) }
+  }
+
+  claim every found in result {
+    any child in 0..8 { has_bit(wanted, child) and children[child] == found }
+  }
 
   if wanted == 0 { return [] }
   (label, taken) = first_patch(children, wanted)
