@@ -66,13 +66,14 @@ With only AVX2, version 2 takes about a fifth longer. A file of version 1 is rea
 None of that says that a good file is accepted, which is only tested.
 
 **Packing:**
+- The list that version 2 makes for a brick names exactly the labels inside it, whatever its shape. Carrying that list into the file and back is only tested, as are version 1's lists of several labels.
 - A brick that's all one label lists just that label and has no description, in either version.
 - The full vote among eight labels picks one of the commonest, and the first of those in a tie.
-- In version 2, at each level, every cell gets the winner of that vote among its eight children, even where the quick count decides. It's marked as split exactly if they differ or one of them is split. A cell that isn't split gets no patch, and no mask but the empty one. Copying a brick that's cut short, padding its edges and handing one level to the next are only tested.
+- In version 2, at each level, every cell gets the winner of that vote among its eight children, even where the quick count decides. It's marked as split exactly if they differ or one of them is split. A cell that isn't split gets no patch, and no mask but the empty one. That each level is handed the right splits and cells, and that padding an edge changes no vote, are only tested.
 - Version 2's recursion over a brick's levels ends.
 
 **Version 2's coding,** a step at a time:
-- *Masks.* A cell's mask gives each child its own label, but for just those that are left to patches. The unpacker's rows apply a mask by that same rule. Across an open face there's another label, and one cell and a whole row find the same neighbor. That every such face is found is only tested.
+- *Masks.* A cell's mask gives each child its own label, but for just those that are left to patches. The unpacker's rows apply a mask by that same rule. Across an open face there's a cell of the same brick with another label, and one cell and a whole row find the same neighbor. That every such face is found is only tested.
 - *Patches.* Read as FORMAT.md says, a cell's patches give those children their labels and touch no other. The unpacker stores a patch's label in just the children that it names. Its loop from one patch to the next is only tested.
 - *Poses.* Every mask comes back from its pose.
 - *Codes.* Every symbol that was counted gets a code, and the tables read that code as that symbol, whatever bits follow. That the codes are as short as they can be is only tested, on a few examples.
