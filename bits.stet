@@ -75,7 +75,6 @@ pub inline fn Writer.put(edit self, value: u64, width: Width) {
   proved require value >> width == 0
   claim @written == old @written + spelled(value, width)
 
-  proof bits_are_added(@pending, @pending_bits, value, width)
   @pending |= value <<% @pending_bits
   @pending_bits += width
   @written = proof_only(@written + spelled(value, width))
@@ -88,23 +87,9 @@ pub inline fn Writer.flush(edit self, edit buffer: [u8]) {
 
   buffer.store_le64(@whole_bytes, @pending)
   proof stream.stored_word_matches(@pending, buffer, @whole_bytes)
-  prove every k in 0..8 * @whole_bytes { bit_at(buffer, k) == bit_at(old buffer, k) }
-  prove every k in 8 * @whole_bytes..@written.size {
-    bit_at(buffer, k) == Int(has_bit(@pending, k - 8 * @whole_bytes))
-  }
-
-  proof bits_are_dropped(@pending, @pending_bits & 56)
   @whole_bytes += @pending_bits >> 3
   @pending >>= @pending_bits & 56
   @pending_bits &= 7
-}
-
-proof fn bits_are_added(pending: u64, count: PendingBits, value: u64, width: Width) {
-  require value >> width == 0
-  claim every k in 0..64 {
-    has_bit(pending | (value <<% count), k)
-      == (has_bit(pending, k) or (count <= k < count + width and has_bit(value, k - count)))
-  } by bits
 }
 
 pub proof fn bits_are_dropped(word: u64, count: PendingBits) {
@@ -116,10 +101,6 @@ pub proof fn a_value_reads_back(buffer: [u8], position: Int, value: u64, width: 
   require value >> width == 0, holds(buffer, position, spelled(value, width))
   require stream.word_matches(word, buffer, position, 0, width)
   claim low_bits(word, width) == value
-
-  prove every k in 0..width { has_bit(word, k) == spelled(value, width)[k] }
-
-  low_bits_agree(word, value, width)
 }
 
 pub proof fn low_bits_agree(a: u64, b: u64, width: Width) {
@@ -127,16 +108,5 @@ pub proof fn low_bits_agree(a: u64, b: u64, width: Width) {
   decreases width
   claim low_bits(a, width) == low_bits(b, width)
 
-  if width > 0 {
-    low_bits_agree(a, b, width - 1)
-    prove has_bit(a, width - 1) == has_bit(b, width - 1)
-  }
-}
-
-pub proof fn holds_each_part(buffer: [u8], position: Int, first: [Bool], rest: [Bool]) {
-  require holds(buffer, position, first + rest)
-  claim holds(buffer, position, first) and holds(buffer, position + first.size, rest)
-
-  prove every k in 0..first.size { first[k] == (first + rest)[k] }
-  prove every k in 0..rest.size { rest[k] == (first + rest)[first.size + k] }
+  if width > 0 { low_bits_agree(a, b, width - 1) }
 }

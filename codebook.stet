@@ -77,12 +77,7 @@ pub fn Codebook.words(self) -> Words {
   claim every at, word in result.words { word == @codes[at / 256].words()[at % 256] }
 
   var words = List<Word>()
-  for context, code in @codes {
-    invariant words.size == 256 * context
-    invariant every at, word in words { word == @codes[at / 256].words()[at % 256] }
-
-    words.extend(code.words())
-  }
+  for code in @codes { words.extend(code.words()) }
 
   Words { words }
 }
@@ -104,16 +99,7 @@ pub fn Codebook.slots(self) -> Slots {
   }
 
   var tables = List.filled(context_count, [Slot { symbol: 0, length: 0 }; slot_count])
-  for context in 0..context_count {
-    invariant tables.size == context_count
-    invariant every done in 0..context {
-      every entry in @codes[done].symbols {
-        huffman.reads_back(tables[done], @codes[done].words()[entry.symbol], entry.symbol)
-      }
-    }
-
-    @codes[context].fill(edit tables[context])
-  }
+  for context in 0..context_count { @codes[context].fill(edit tables[context]) }
 
   Slots { tables }
 }

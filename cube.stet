@@ -245,13 +245,6 @@ pub inline fn Window.children<side>(self, cells: [Label], number: Size) -> [Labe
 
   var children = [Label(0); 8]
   for pair, start in @pairs(position<side>(number)) {
-    invariant every child in 0..2 * pair { children[child] == @family<side>(cells, number)[child] }
-
-    prove start == @child_index<side>(number, 2 * pair)
-        and start + 1 == @child_index<side>(number, 2 * pair + 1) by {
-      cases pair
-    }
-
     both = cells[start..start + 2]
     (children[2 * pair], children[2 * pair + 1]) = (both[0], both[1])
   }
@@ -309,7 +302,6 @@ pub fn Window.pad_to_even(self, edit cells: [Label]) {
   Sides { x, y, z } = @sides
   if x % 2 == 1 { @pad_lines(edit cells) }
 
-  spec wide = cells
   if y % 2 == 1 { @pad_planes(edit cells) }
 
   spec deep = cells
@@ -327,8 +319,6 @@ pub fn Window.pad_to_even(self, edit cells: [Label]) {
     near = @sides.nearest(at)
     prove at.y * @row + at.x < @plane
     prove @cell(cells, at.x, at.y, at.z) == @cell(deep, at.x, at.y, near.z)
-    prove @cell(deep, at.x, at.y, near.z) == @cell(wide, at.x, near.y, near.z)
-    prove @cell(wide, at.x, near.y, near.z) == @cell(old cells, near.x, near.y, near.z)
   }
 }
 
@@ -401,9 +391,6 @@ pub inline fn Window.load_pair<side, T: Plain + Equal>(
     (place, start) = (line * line_size<side>(), first + @line_offset<side>(line))
     prove every k in place..place + line_size<side>() {
       @child_index<side>(number + k / 2, 2 * pair + k % 2) == start + k - place
-    } by {
-      cases pair
-      cases line
     }
 
     part = cells[start..start + line_size<side>()]

@@ -120,13 +120,9 @@ inline fn write_run(edit buffer: [u8], words: Words, tokens: [Token]) -> Size {
   var writer = Writer.new()
   rounds = tokens.size / (runs * depth)
   for round in 0..rounds {
-    invariant writer.written + run_bits(words, tokens, round * runs * depth) == all
-    invariant writer.is_in(buffer)
-
     dealt = tokens.chunk(round, runs * depth)
     for k in 0..depth {
       invariant writer.written + run_bits(words, tokens, (round * depth + k) * runs) == all
-      invariant writer.is_in(buffer)
 
       put(edit writer, words, dealt[k * runs])
     }
@@ -136,7 +132,6 @@ inline fn write_run(edit buffer: [u8], words: Words, tokens: [Token]) -> Size {
 
   for turn in rounds * depth..(tokens.size + runs - 1) / runs {
     invariant writer.written + run_bits(words, tokens, turn * runs) == all
-    invariant writer.is_in(buffer)
 
     put(edit writer, words, tokens[turn * runs])
   }

@@ -159,10 +159,6 @@ internal simd fn Grid.sole_label(self, region: Region) -> Label? {
   }
 
   for z in origin.z..origin.z + shape.z {
-    invariant every k in origin.z..z {
-      every j in origin.y..origin.y + shape.y { @line_is_all(region, j, k, label) }
-    }
-
     for y in origin.y..origin.y + shape.y {
       invariant every j in origin.y..y { @line_is_all(region, j, z, label) }
 
@@ -181,12 +177,7 @@ inline fn are_all(cells: [Label], label: Label) -> Bool {
   claim result == every cell in cells { cell == label }
 
   var differences = u32(0)
-  for at, cell in cells {
-    invariant (differences == 0) == every seen in cells[..at] { seen == label }
-
-    differences |= cell ^ label
-  }
-
+  for cell in cells { differences |= cell ^ label }
   differences == 0
 }
 

@@ -40,11 +40,6 @@ pub fn Code.of(take symbols: List<Slot>) -> Code? {
 
   var slots = 0
   for i, entry in symbols {
-    invariant slots == slots_below(symbols, max_length + 1, i)
-    invariant every later in 0..i {
-      every earlier in 0..later { symbols[earlier].symbol < symbols[later].symbol }
-    }
-
     if i > 0 and entry.symbol <= symbols[i - 1].symbol { return none }
     slots += share(entry.length)
     if slots > slot_count { return none }
@@ -127,7 +122,6 @@ pub fn Code.words(self) -> [Word; 256] {
   var next = first_slots(@symbols), words = [Word { bits: 0, length: 0 }; 256]
   for at, entry in @symbols {
     invariant every length in 0..=max_length { next[length] == next_slot(@symbols, length, at) }
-    invariant every word in words { word.fits() }
     invariant every i in 0..at { is_word_of(@symbols, i, words[@symbols[i].symbol]) }
 
     proof slot_is_in_table(@symbols, at)
@@ -159,7 +153,6 @@ fn first_slots(symbols: [Slot]) -> [Int; max_length + 2] {
     invariant every k in 0..length { first[k] == slots_below(symbols, k, symbols.size) }
     invariant every k in length..first.size { first[k] == slots_of(symbols, k - 1, symbols.size) }
 
-    proof lengths_meet(symbols, length - 1, symbols.size)
     first[length] += first[length - 1]
   }
 
@@ -191,25 +184,18 @@ pub fn Code.fill(self, edit slots: [Slot; slot_count]) {
   // The table for each length starts as two copies of the one before.
   words = @words()
   by_length = @symbols.sorted_by(entry => entry.length)
-  prove every entry in by_length { words[entry.symbol].length == entry.length }
-  prove are_prefix_free(by_length, words)
   var filled: Length = 0
   for at, entry in by_length {
-    invariant every left in at..by_length.size { filled <= by_length[left].length }
     invariant every done in 0..at {
       is_filled(slots, filled, words[by_length[done].symbol], by_length[done])
     }
 
     repeat(edit slots, filled, entry.length)
     filled = entry.length
-    prove words[entry.symbol].fits() and words[entry.symbol].length == filled
-    proof word_starts_itself(words[entry.symbol])
     slots[words[entry.symbol].bits] = entry
   }
 
   repeat(edit slots, filled, max_length)
-  prove every entry in by_length { is_filled(slots, max_length, words[entry.symbol], entry) }
-  prove every entry in by_length { reads_back(slots, words[entry.symbol], entry.symbol) }
 }
 
 fn repeat(edit slots: [Slot; slot_count], from_length: Length, to_length: Length) {
@@ -217,11 +203,5 @@ fn repeat(edit slots: [Slot; slot_count], from_length: Length, to_length: Length
   claim never panics
   claim keeps_filled(old slots, from_length, slots, to_length)
 
-  for length in from_length..to_length {
-    invariant keeps_filled(old slots, from_length, slots, length)
-
-    spec half = slots
-    slots.copy_items(0, 1 << length, 1 << length)
-    proof doubling_keeps_filled(half, slots, length)
-  }
+  for length in from_length..to_length { slots.copy_items(0, 1 << length, 1 << length) }
 }

@@ -75,7 +75,6 @@ pub fn Layout.whole_slab_size(self, level: Level) -> Int {
   claim result > 0
 
   whole = @shape.at_level(level)
-  prove 0 < whole.x * whole.y <= 1 << 56
   whole.x * whole.y * (@side() >> level)
 }
 
@@ -119,7 +118,7 @@ pub fn Layout.brick_at(self, point: Point) -> Size? {
 
   if not @shape.has(point) { return none }
   at = Point { x: point.x >> @depth, y: point.y >> @depth, z: point.z >> @depth }
-  prove @bricks().has(at) by { cases @depth }
+  prove @bricks().has(at)
   @bricks().index(at.x, at.y, at.z)
 }
 
@@ -130,15 +129,9 @@ proof fn bricks_halve_evenly(extent: Size, at: Size, depth: Depth, level: Level)
   spec origin = at * (1 << depth)
   spec side = (1 << depth) >> level
   spec part = (min(1 << depth, extent - origin) + (1 << level) - 1) >> level
-  claim origin >> level == at * side by {
-    cases depth
-    cases level
-  }
+  claim origin >> level == at * side by { cases level }
 
-  claim 0 < part == min(side, ((extent + (1 << level) - 1) >> level) - at * side) by {
-    cases depth
-    cases level
-  }
+  claim 0 < part == min(side, ((extent + (1 << level) - 1) >> level) - at * side)
 }
 
 pub proof fn slab_is_a_layer(tiling: Layout, level: Level, start: Size, size: Size) {
@@ -150,8 +143,5 @@ pub proof fn slab_is_a_layer(tiling: Layout, level: Level, start: Size, size: Si
   whole = tiling.shape.at_level(level)
   prove start == whole.x * whole.y * (layer * (tiling.side() >> level))
   prove layer * (tiling.side() >> level) < whole.z
-  prove layer < tiling.bricks().z by {
-    cases tiling.depth
-    cases level
-  }
+  prove layer < tiling.bricks().z
 }

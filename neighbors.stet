@@ -85,12 +85,6 @@ pub inline fn open_faces<side>(labels: [Label], inner: [u8], above: [Mask], numb
   own = rows.load(labels, at)
   var faces = [u32(0); lanes]
   for face in 0..6 {
-    invariant every k in 0..lanes {
-      every open in 0..6 {
-        if has_bit(faces[k], open) { labels[at + k + steps<side>()[open]] != labels[at + k] }
-      }
-    }
-
     across = rows.load(labels, at + steps<side>()[face])
     for lane in 0..lanes {
       faces[lane] |= if across[lane] != own[lane] { u32(1) << face } else { 0 }
@@ -114,11 +108,6 @@ pub inline fn labels_across<side>(labels: [Label], faces: Row, number: Size) -> 
   at = margin<side>() + number
   var others = rows.load(labels, at)
   for face in 0..6 {
-    invariant every lane in 0..lanes {
-      others[lane]
-        == label_across<side>(labels, u8(faces[lane] & ((u32(1) << face) - 1)), number + lane)
-    }
-
     others = rows.choose(faces, u32(1) << face, rows.load(labels, at + steps<side>()[face]), others)
   }
 
@@ -135,12 +124,4 @@ pub inline fn label_across<side>(labels: [Label], faces: Faces, number: Size) ->
 proof fn inner_faces_are_inner<side>(sides: Sides, number: Size) {
   require max(sides.x, max(sides.y, sides.z)) <= side
   claim are_inner<side>(sides, number, inner_faces<side>(sides, number))
-
-  prove every face in 0..6 {
-    if has_bit(inner_faces<side>(sides, number), face) {
-      cube.is_cell<side>(sides, number + steps<side>()[face])
-    }
-  } by {
-    cases face
-  }
 }

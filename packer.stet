@@ -97,15 +97,7 @@ fn Packer.describe(edit self, whole: Grid, region: Region) {
     var cells = window.sides.new_cube()
     padded = Window.in_cube(window.sides, side, 0)
     padded.paste(edit cells, whole.cells, window)
-    prove every label: Label {
-      padded.lacks(cells, label) == window.lacks(whole.cells, label)
-    }
-
     padded.pad_to_even(edit cells)
-    prove every label: Label {
-      padded.lacks(cells, label) == window.lacks(whole.cells, label)
-    }
-
     @describe_above(cells, padded, [], 1, edit splits)
   }
 }
@@ -217,28 +209,19 @@ inline fn Packer.describe_parents<side>(
     if is_cell<side>(sides, number) {
       labels[margin<side>() + number] == (old labels)[margin<side>() + number]
     }
-  } by {
-    number_is_position<side>(labels, sides, number)
-    number_is_position<side>(old labels, sides, number)
   }
 
   claim (old @arrivals).is_prefix_of(@arrivals)
   claim every label: Label {
     @arrivals[old @arrivals.size..].has(label) == has_label<side>(labels, sides, label)
-  } by {
-    window_has_cube<side>(labels, sides, label)
   }
 
   if side == 1 {
-    prove is_cell<side>(sides, 0)
     @arrivals.push(labels[margin<side>()])
     above[0] = split_below
   } else {
     window = Window.in_cube(sides, side, margin<side>())
     if not sides.are_even() { window.pad_to_even(edit labels) }
-    prove every label: Label {
-      window.lacks(labels, label) == window.lacks(old labels, label)
-    }
 
     prove if sides.are_even() { window.padded() == window }
     @describe_above(labels, window, splits, level + 1, edit above)
@@ -282,8 +265,6 @@ inline fn Section.find_quick_masks<side>(
     invariant @is_found(voted, splits, cells, fine, z * max(side * side, lanes))
 
     for row in 0..rows_in_plane<side>(sides) {
-      invariant @is_found(voted, splits, cells, fine, z * side * side + row * lanes)
-
       @find_in_row(voted, splits, above, cells, fine, z * side * side + row * lanes)
     }
   }
@@ -351,10 +332,7 @@ inline fn Packer.patch_odd_cells<side>(
 
   var previous = u16(0)
   for done, number in odd {
-    invariant every cell, mask in takers {
-      splits.get(cell) != unsplit or mask == (old takers)[cell]
-    }
-
+    // The children of the cells so far have labels that are a parent's, or have just arrived.
     invariant are_patched<side>(old @arrivals, @arrivals, labels, cells, fine, odd[..done])
 
     spec earlier = @arrivals
@@ -378,8 +356,6 @@ inline fn Packer.patch_odd_cells<side>(
         number,
       )
     }
-
-    prove odd[..done + 1] == odd[..done] + [number]
   }
 
   @tokens.push(token(gap_context(level), end_of_section))
@@ -497,7 +473,6 @@ inline fn first_patch(children: [Label; 8], wanted: Mask) -> (Label, Mask) {
 
   label = children[wanted.trailing_zeros() % 8]
   taken = having(children, label) & wanted
-  prove wanted == 0 or has_bit(taken, wanted.trailing_zeros() % 8)
   (label, taken)
 }
 
@@ -525,12 +500,10 @@ fn list_labels(arrivals: [Label]) -> List<Label> {
     invariant every other: Label { found[..count].has(other) == arrivals[..at].has(other) }
     invariant every other in recent { arrivals[..at].has(other) }
 
-    spec listed = found[..count]
     label = arrivals[at]
     edit slot = recent[(label *% 0x9e37_79b9) >> 26]
     found[count] = label
     count += Int(slot != label)
-    prove found[..count] == if slot != label { listed + [label] } else { listed }
     prove arrivals[..at + 1] == arrivals[..at] + [label]
     slot = label
   }

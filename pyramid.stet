@@ -185,6 +185,4 @@ pub spec fn is_majority(children: [Label; 8], winner: Label) -> Bool {
 pub proof fn winner_has_a_vote(children: [Label; 8], winner: Label) {
   require is_majority(children, winner)
   claim children.has(winner)
-
-  prove 0 < votes(children, children[0]) <= votes(children, winner)
 }

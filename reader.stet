@@ -174,7 +174,6 @@ pub simd fn Reader.read_masks(
       @read_mask(level, dealt[runs * k + 1], faces, edit splits, edit next_b)
       @read_mask(level, dealt[runs * k + 2], faces, edit splits, edit next_c)
       @read_mask(level, dealt[runs * k + 3], faces, edit splits, edit next_d)
-      prove section.is_read(splits, at + runs)
     })
 
     (a, b) = (a + next_a.leading_zeros(), b + next_b.leading_zeros())
@@ -206,7 +205,6 @@ inline fn four_times(visit: fn(Int)) {
 inline fn peek_marked(buffer: [u8], at: Size) -> u64 fails BadStream {
   claim if succeeds { is_marked(result, buffer, at, 0) }
 
-  proof if bits.peek(buffer, at) is some(word) { mark_is_unseen(word) }
   peek(buffer, at) | (1 << 63)
 }
 
@@ -346,13 +344,8 @@ inline fn give(edit cells: [Label], first: Int, offsets: [Int; 8], children: Mas
       }
     }
 
-    invariant every at in 0..cells.size {
-      cells[at] == (old cells)[at] or is_among(at - first, offsets, children)
-    }
-
     decreases rest
 
-    prove has_bit(children, rest.trailing_zeros())
     cells[first + offsets[rest.trailing_zeros()]] = label
     rest &= rest - 1
   }

@@ -130,7 +130,6 @@ pub inline fn Marks.list<side>(self, edit numbers: [u16]) -> Size {
   var count: Size = 0
   for word in 0..@bytes.size / 8 {
     invariant count <= word * min(64, max(side * side * side, lanes))
-    invariant every number in numbers { number < numbers.size }
     invariant numbers[..count] == set_before(@bytes, 64 * word)
 
     marks = @word(word)
@@ -173,9 +172,6 @@ inline fn list_word<side>(marks: u64, first: u16, edit room: [u16]) {
   }
 
   for byte in 0..marks_in_word<side>() / 8 {
-    invariant are_listed(marks, first, room, 8 * byte)
-    invariant every i in 0..room.size { room[i] == (old room)[i] or room[i] < first + room.size }
-
     spec earlier = room
     before = ones_below(marks, 8 * byte)
     edit part = room[before..before + 8]

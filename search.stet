@@ -63,6 +63,8 @@ pub fn Index.new(directory: Directory) -> Index {
       proof place_is_free(all, bits, at)
       edit start = starts[bucket_of(all[at], bits)]
       start -= 1
+
+      // This is the label's own place, so nothing that's been placed is written over.
       prove start == place(all, bits, at)
       (labels[start], bricks[start]) = (all[at], brick)
     }
@@ -76,20 +78,12 @@ fn bucket_ends(all: [Label], bits: BucketBits) -> List<Size> {
   claim are_cursors(result, all, bits, all.size)
 
   var ends = List<Size>.filled((1 << bits) + 1, 0)
-  for at, label in all {
-    invariant ends.size == (1 << bits) + 1
-    invariant every bucket in 0..ends.size { ends[bucket] == count_in(all, bits, bucket, at) }
-
-    ends[bucket_of(label, bits)] += 1
-  }
+  for label in all { ends[bucket_of(label, bits)] += 1 }
 
   for bucket in 1..ends.size {
-    invariant ends.size == (1 << bits) + 1
     invariant every done in 0..bucket { ends[done] == cursor(all, bits, done, all.size) }
     invariant every left in bucket..ends.size { ends[left] == count_in(all, bits, left, all.size) }
 
-    proof buckets_meet(all, bits, bucket - 1, all.size)
-    proof buckets_meet(all, bits, bucket, all.size)
     ends[bucket] += ends[bucket - 1]
   }
 

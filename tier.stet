@@ -151,9 +151,6 @@ inline fn Tier.recount<side>(
       }
 
       number = 64 * word + masks.first_set_bit(marks)
-      prove every other in 64 * word + done..number {
-        not has_bit(marks, other - 64 * word) and not unsure.has(other)
-      }
 
       winner = pyramid.majority(fine.children<side>(cells, number))
       @labels[margin<side>() + number] = winner
@@ -164,10 +161,6 @@ inline fn Tier.recount<side>(
 
       spec done = masks.first_set_bit(marks) + 1
       marks = masks.clear_first_set_bit(marks)
-    }
-
-    prove every other in 64 * word + done..64 * word + 64 {
-      not has_bit(marks, other - 64 * word) and not unsure.has(other)
     }
   }
 }
@@ -327,11 +320,6 @@ inline fn inherit_in_row<side>(edit splits: [Mask], sides: Sides, below: [Mask],
 
     both = fine.load_pair<side, Mask>(below, first, pair, unsplit)
     for k in 0..2 * lanes { either[k] |= both[k] }
-  }
-
-  prove every lane in 0..min(lanes, side * side * side) {
-    (either[2 * lane] != 0 or either[2 * lane + 1] != 0)
-      == has_split_child<side>(below, sides, first + lane)
   }
 
   edit own = splits[first..first + lanes]

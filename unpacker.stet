@@ -209,8 +209,6 @@ inline fn Parents.read<side>(
   var marks = rows.Marks.new<side>()
   neighbors.mark_inner_faces<side>(edit @faces, sides)
   each_row<side>(sides, number => {
-    invariant are_faces(@faces)
-
     fine.prefetch<side>(cells, number, 1, 0)
     seen = neighbors.open_faces<side>(@labels, @faces, @above, number)
     rows.store_bytes(edit @faces, number, seen)

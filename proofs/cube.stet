@@ -84,8 +84,6 @@ pub proof fn children_fit(window: Window, at: Position, size: Int) {
     if has_bit(window.sides.children_of(at), child) {
       0 <= window.pairs(at)[0] + window.child_offsets()[child] < size
     }
-  } by {
-    cases child
   }
 }
 

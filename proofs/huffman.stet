@@ -72,11 +72,6 @@ spec fn keeps_filled(
   }
 }
 
-proof fn lengths_meet(symbols: [Slot], length: Int, end: Int) {
-  claim slots_below(symbols, length, end) + slots_of(symbols, length, end)
-    == slots_below(symbols, length + 1, end)
-}
-
 proof fn lengths_are_apart(symbols: [Slot], short: Int, long: Int, end: Int) {
   claim if short < long {
     slots_below(symbols, short, end) + slots_of(symbols, short, end)
@@ -100,26 +95,12 @@ spec fn is_aligned(slot: Int, length: Length) -> Bool {
   slot % share(length) == 0
 }
 
-proof fn share_keeps_alignment(slot: Int, short: Length, length: Length) {
-  require 0 <= slot, short <= length, is_aligned(slot, length)
-  claim is_aligned(slot + share(short), length)
-
-  prove share(short) % share(length) == 0 by { cases length }
-  prove (slot + share(short)) % share(length) == 0 by { cases length }
-}
-
 proof fn slots_below_are_aligned(symbols: [Slot], length: Length, end: Int) {
   require 0 <= end <= symbols.size
   decreases end
   claim is_aligned(slots_below(symbols, length, end), length)
 
-  if end > 0 {
-    slots_below_are_aligned(symbols, length, end - 1)
-    last = symbols[end - 1].length
-    if last < length {
-      share_keeps_alignment(slots_below(symbols, length, end - 1), last, length)
-    }
-  }
+  if end > 0 { slots_below_are_aligned(symbols, length, end - 1) }
 }
 
 proof fn next_slot_is_aligned(symbols: [Slot], length: Length, at: Int) {
@@ -131,7 +112,6 @@ proof fn next_slot_is_aligned(symbols: [Slot], length: Length, at: Int) {
     slots_below_are_aligned(symbols, length, symbols.size)
   } else {
     next_slot_is_aligned(symbols, length, at - 1)
-    share_keeps_alignment(next_slot(symbols, length, at - 1), length, length)
   }
 }
 
@@ -149,13 +129,13 @@ proof fn slot_is_in_table(symbols: [Slot], at: Int) {
 
 proof fn aligned_word_fits(slot: u16, length: Length) {
   require slot < slot_count, is_aligned(slot, length)
-  claim reversed(slot) >> length == 0 by { cases length }
+  claim reversed(slot) >> length == 0
 }
 
 proof fn prefix_is_in_stretch(slot: u16, length: Length, other: u16) {
   require slot < slot_count, other < slot_count
   require Word { bits: reversed(slot), length }.starts(reversed(other))
-  claim slot <= other < slot + share(length) by { cases length }
+  claim slot <= other < slot + share(length)
 }
 
 proof fn words_differ(symbols: [Slot], words: [Word; 256], i: Int, j: Int) {
@@ -185,57 +165,5 @@ proof fn words_are_prefix_free(symbols: [Slot], words: [Word; 256]) {
     }
   } by {
     words_differ(symbols, words, i, j)
-  }
-}
-
-proof fn word_starts_itself(word: Word) {
-  require word.fits()
-  claim word.bits < 1 << word.length <= slot_count
-  claim every next_bits in 0..1 << word.length {
-    word.starts(next_bits) == (next_bits == word.bits)
-  }
-}
-
-proof fn high_bit_is_ignored(word: Word, next_bits: Int, length: Length) {
-  require word.length <= length, 1 << length <= next_bits
-  claim word.starts(next_bits) == word.starts(next_bits - (1 << length))
-
-  prove (1 << length) % (1 << word.length) == 0 by { cases word.length }
-  prove word.starts(next_bits) == word.starts(next_bits - (1 << length)) by { cases word.length }
-}
-
-spec fn is_doubled(half: [Slot; slot_count], both: [Slot; slot_count], length: Length) -> Bool {
-  length < max_length
-    and (every at in 0..1 << length { both[at] == half[at] })
-    and every at in 1 << length..2 << length { both[at] == half[at - (1 << length)] }
-}
-
-proof fn doubling_keeps_word(
-  half: [Slot; slot_count],
-  both: [Slot; slot_count],
-  length: Length,
-  word: Word,
-  entry: Slot,
-) {
-  require is_doubled(half, both, length), is_filled(half, length, word, entry)
-  claim is_filled(both, length + 1, word, entry)
-
-  prove every at in 1 << length..2 << length {
-    if word.starts(at) { both[at] == entry }
-  } by {
-    high_bit_is_ignored(word, at, length)
-  }
-}
-
-proof fn doubling_keeps_filled(half: [Slot; slot_count], both: [Slot; slot_count], length: Length) {
-  require is_doubled(half, both, length)
-  claim keeps_filled(half, length, both, length + 1)
-
-  prove every word: Word {
-    every entry: Slot {
-      if is_filled(half, length, word, entry) { is_filled(both, length + 1, word, entry) }
-    }
-  } by {
-    doubling_keeps_word(half, both, length, word, entry)
   }
 }

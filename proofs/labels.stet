@@ -126,46 +126,12 @@ proof fn window_has_region(whole: Grid, region: Region, label: Label) {
   }
 }
 
-proof fn number_is_position<side>(labels: cube.Labels<side>, sides: Sides, number: Size) {
-  require number < side * side * side
-
-  spec at = position<side>(number)
-  claim Window.in_cube(sides, side, margin<side>()).cell(labels, at.x, at.y, at.z)
-    == labels[margin<side>() + number]
-}
-
-proof fn window_has_cube<side>(labels: cube.Labels<side>, sides: Sides, label: Label) {
-  require sides.cube() == side
-
-  spec window = Window.in_cube(sides, side, margin<side>())
-  claim window.lacks(labels, label) != has_label<side>(labels, sides, label)
-
-  prove every number in 0..side * side * side {
-    if is_cell<side>(sides, number) and labels[margin<side>() + number] == label {
-      not window.lacks(labels, label)
-    }
-  } by {
-    cube.window_has_cell(window, labels, position<side>(number), label)
-  }
-
-  prove every at: Position {
-    if sides.has(at) and window.cell(labels, at.x, at.y, at.z) == label {
-      has_label<side>(labels, sides, label)
-    }
-  } by {
-    number = at.x + side * (at.y + side * at.z)
-    prove is_cell<side>(sides, number) and labels[margin<side>() + number] == label
-  }
-}
-
 proof fn child_is_in_window<side>(cells: [Label], fine: Window, number: Size, child: Int) {
   require is_cell<side>(fine.sides.halved(), number), 0 <= child < 8, fine.padded().fits(cells.size)
 
   spec at = child_position<side>(number, child)
   spec label = fine.family<side>(cells, number)[child]
-  claim has_bit(fine.sides.children_of(position<side>(number)), child) == fine.sides.has(at) by {
-    cases child
-  }
+  claim has_bit(fine.sides.children_of(position<side>(number)), child) == fine.sides.has(at)
 
   claim fine.cell(cells, at.x, at.y, at.z) == label
   claim not fine.padded().lacks(cells, label)
@@ -175,7 +141,6 @@ proof fn child_is_in_window<side>(cells: [Label], fine: Window, number: Size, ch
     == fine.first + at.z * fine.plane + at.y * fine.row + at.x
   prove fine.padded().sides.has(at)
   cube.window_has_cell(fine.padded(), cells, at, label)
-  if fine.sides.has(at) { cube.window_has_cell(fine, cells, at, label) }
 }
 
 proof fn neighbor_is_in_level<side>(
@@ -188,12 +153,7 @@ proof fn neighbor_is_in_level<side>(
   claim has_label<side>(labels, sides, labels[margin<side>() + number])
   claim has_label<side>(labels, sides, neighbors.label_across<side>(labels, faces, number))
 
-  if faces != 0 {
-    prove has_bit(faces, faces.bit_width() - 1)
-    neighbor = number + neighbors.steps<side>()[faces.bit_width() - 1]
-    prove is_cell<side>(sides, neighbor)
-    prove labels[margin<side>() + neighbor] == neighbors.label_across<side>(labels, faces, number)
-  }
+  if faces != 0 { prove has_bit(faces, faces.bit_width() - 1) }
 }
 
 proof fn quick_mask_tells<side>(
@@ -295,10 +255,7 @@ proof fn one_more_is_patched<side>(
     added.has(label) == (after[before.size..].has(label) or more.has(label))
   }
 
-  prove is_told<side>(labels, added, cells, fine, number)
-  prove every done in odd { is_told<side>(labels, added, cells, fine, done) } by {
-    prove is_told<side>(labels, after[before.size..], cells, fine, done)
-  }
+  prove every done in odd { is_told<side>(labels, added, cells, fine, done) }
 }
 
 proof fn level_has_arrived<side>(
@@ -352,7 +309,6 @@ proof fn level_has_arrived<side>(
     number = u16(at.x / 2 + side * (at.y / 2 + side * (at.z / 2)))
     child = at.x % 2 + 2 * (at.y % 2) + 4 * (at.z % 2)
     prove is_cell<side>(sides, number) and child_position<side>(number, child) == at
-    prove is_told<side>(voted.labels, after[inherited.size..], cells, fine, number)
     child_is_in_window<side>(cells, fine, number, child)
   }
 

@@ -79,11 +79,9 @@ proof fn patches_read_back(
 
   if gap >= skip {
     patches_read_back(level, gap - skip, children, wanted, distance - skip, child)
-    prove tokens[1..] == patch_tokens(level, gap - skip, children, wanted)
   } else {
     (label, taken) = first_patch(children, wanted)
     rest = wanted & ~taken
-    prove has_bit(rest, child) == (has_bit(wanted, child) and not has_bit(taken, child))
     prove tokens[0] % 256 == gap and tokens[1] % 256 == taken
     prove wanted == 0 or (arrivals[0] == label and arrivals[1..] == patch_arrivals(children, rest))
     if rest != 0 {

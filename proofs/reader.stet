@@ -76,10 +76,6 @@ spec fn is_marked(word: u64, buffer: [u8], start: Int, used: Int) -> Bool {
     and low_bits.word_matches(word, buffer, start + used, 0, bits.burst - used)
 }
 
-proof fn mark_is_unseen(word: u64) {
-  claim every k in 0..63 { has_bit(word | (1 << 63), k) == has_bit(word, k) } by bits
-}
-
 proof fn shift_keeps_mark(word: u64, buffer: [u8], start: Int, used: Int, length: huffman.Length) {
   require is_marked(word, buffer, start, used), used + length <= bits.burst
   claim is_marked(word >> length, buffer, start, used + length)
@@ -111,7 +107,6 @@ proof fn reads_next(section: Section, at: Int, word: u64, start: Int, given: Int
   claim is_marked(word >> slot.length, section.buffer, start, section.position(at + runs) - start)
 
   same_bits_give_same_slot(word, section.buffer, section.position(at))
-  prove seen == section.faces_of(at) and slot == section.slot(at, section.position(at))
   shift_keeps_mark(word, section.buffer, start, section.position(at) - start, slot.length)
 }
 
@@ -135,14 +130,8 @@ pub proof fn a_token_reads_back(
   claim bits.holds(buffer, first_bit + slot.length, run_bits(words, tokens, at + runs))
 
   written = words.of(tokens[at])
-  bits.holds_each_part(
-    buffer,
-    first_bit,
-    draft.token_bits(words, tokens[at]),
-    run_bits(words, tokens, at + runs),
-  )
   bits.a_value_reads_back(buffer, first_bit, written.bits, written.length, word)
-  prove written.starts(Int(word % huffman.slot_count)) by { cases written.length }
+  prove written.starts(Int(word % huffman.slot_count))
 }
 
 // Whether the runs start with these masks, as the packer poses them, whatever tokens come after.
@@ -174,6 +163,4 @@ pub proof fn a_mask_reads_back(
   low_bits.word_at_matches(section.buffer, start)
   word = low_bits.word_at(section.buffer, start)
   a_token_reads_back(section.slots, words, tokens, at, section.buffer, start, word)
-  prove tokens[at] / 256 == section.context(at)
-  prove section.slot(at, start).symbol == symmetry.posed(section.faces_of(at), masks[at])
 }

@@ -65,11 +65,6 @@ proof fn row_is_stored(before: [u8], after: [u8], at: Size, row: u16) {
         is_set(before, number)
       }
   }
-
-  prove every k in 0..8 {
-    has_bit(u8.wrap(row), k) == has_bit(row, k)
-      and has_bit(u8.wrap(row >> 8), k) == has_bit(row, k + 8)
-  } by bits
 }
 
 proof fn byte_has_bits(marks: u64, byte: Int) {
@@ -84,11 +79,8 @@ proof fn word_is_loaded(bytes: [u8], word: Size) {
 
   spec marks = bytes.load_le64(8 * word)
   claim every k in 0..64 { has_bit(marks, k) == is_set(bytes, 64 * word + k) } by {
-    byte_has_bits(marks, k / 8)
     prove byte_of(marks, k / 8) == bytes[8 * word + k / 8]
   }
-
-  loaded_word_has_bytes(bytes, 8 * word)
 }
 
 proof fn ones_are_counted(marks: u64, end: Int) {
@@ -99,19 +91,8 @@ proof fn ones_are_counted(marks: u64, end: Int) {
   if end > 0 {
     ones_are_counted(marks, end - 1)
     prove (marks & ((u64(1) <<% end) -% 1)).count_ones()
-        == (marks & ((u64(1) <<% (end - 1)) -% 1)).count_ones() + Int(has_bit(marks, end - 1)) by {
-      cases end
-    }
+      == (marks & ((u64(1) <<% (end - 1)) -% 1)).count_ones() + Int(has_bit(marks, end - 1))
   }
-}
-
-proof fn ranks_grow(marks: u64, low: Size, high: Size) {
-  decreases high
-  claim if low < high {
-    rank(marks, low) + Int(has_bit(marks, low)) <= rank(marks, high)
-  }
-
-  if low + 1 < high { ranks_grow(marks, low, high - 1) }
 }
 
 proof fn ranks_add(marks: u64, byte: Int, bit: Int) {
@@ -158,9 +139,7 @@ proof fn byte_is_listed(
       rank(marks, k) < after.size and after[rank(marks, k)] == first + k
     }
   } by {
-    ranks_grow(marks, k, 8 * byte)
     if k >= 8 * byte {
-      byte_has_bits(marks, byte)
       ranks_add(marks, byte, k - 8 * byte)
       table_has_bit(u8.wrap(marks >> (8 * byte)), k - 8 * byte)
     }

@@ -153,8 +153,6 @@ proof fn finds_one_label(index: Index, directory: Directory, label: Label, brick
   if found != brick {
     lists_are_apart(directory, min(found, brick), max(found, brick))
   }
-
-  prove found == brick
 }
 
 // A list has no label twice, so it gives its brick at most once.
@@ -172,10 +170,6 @@ proof fn finds_one_brick(index: Index, directory: Directory, label: Label, brick
   if start < at {
     finds_one_brick(index, directory, label, brick, at - 1)
     finds_one_label(index, directory, label, brick, at - 1)
-    prove file.is_list(directory.entries[brick].labels, directory.labels)
-    prove not directory.labels[start..at - 1].has(directory.labels[at - 1])
-    prove directory.labels[start..at]
-      == directory.labels[start..at - 1] + [directory.labels[at - 1]]
   }
 }
 

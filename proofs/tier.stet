@@ -66,8 +66,6 @@ proof fn tally_counts(children: [Label; 8]) {
   spec tally = tally_of(children, 8)
   claim tally / 256 == 8 - pyramid.votes(children, children[0])
   claim every child in 0..8 { has_bit(tally, child) == (children[child] != children[0]) }
-
-  unfold tally_of(children, 8) 8
 }
 
 proof fn third_is_found(children: [Label; 8], other: Label, end: Int) {
@@ -82,10 +80,6 @@ proof fn third_is_found(children: [Label; 8], other: Label, end: Int) {
 proof fn half_wins(children: [Label; 8], winner: Label) {
   require pyramid.votes(children, winner) + Int(children[0] == winner) > 4
   claim pyramid.is_majority(children, winner)
-
-  prove every label in children {
-    label == winner or pyramid.votes(children, label) + pyramid.votes(children, winner) <= 8
-  }
 }
 
 proof fn count_decides(children: [Label; 8], other: Label, tally: u32, third: u32) {

@@ -78,8 +78,6 @@ fn Draft.describe_level(
   coarse = view(tier.grid)
   var children = List<Cell>()
   for cell in cells {
-    invariant every found in children { found.is_in(fine.shape) }
-
     var family = Family.of(cell, coarse, fine)
     is_split = tier.is_mixed[coarse.shape.index(cell.x, cell.y, cell.z)]
     @tokens.push(Token(family.split_context(level), Int(is_split)))
@@ -161,14 +159,12 @@ pub fn unpack(shape: Shape, labels: [Label], stream: [u8], model: Model, level: 
   var grid = Grid.filled(Shape { x: 1, y: 1, z: 1 }, labels[top]), cells: List<Cell> = [top_cell]
   for below in reverse level..shape.top_level() {
     invariant grid.shape == shape.at_level(below)
-    invariant every cell in cells { cell.is_in(grid.shape) }
 
     fine_shape = shape.at_level(below)
     proof levels_halve(shape, below)
     var fine = pyramid.inherited(grid, fine_shape), children = List<Cell>()
     coarse = view(grid)
     for cell in cells {
-      invariant fine.size == fine_shape.x * fine_shape.y * fine_shape.z
       invariant every found in children { found.is_in(fine_shape) }
 
       var family = Family.of(cell, coarse, View { shape: fine_shape, cells: fine })

@@ -85,11 +85,6 @@ pub inline fn Family.of(cell: Cell, coarse: View, fine: View) -> Family {
   step_x = if 2 * x + 1 < fine.shape.x { 1 } else { 0 }
   step_y = if 2 * y + 1 < fine.shape.y { row } else { 0 }
   step_z = if 2 * z + 1 < fine.shape.z { plane } else { 0 }
-  prove first + step_x + step_y + step_z == fine.shape.index(
-    min(2 * x + 1, fine.shape.x - 1),
-    min(2 * y + 1, fine.shape.y - 1),
-    min(2 * z + 1, fine.shape.z - 1),
-  )
   prove first + step_x + step_y + step_z < fine.cells.size
   near = [
     if x > 0 { face(fine.cells, first - 1, step_y, step_z) } else { [parent; 4] },
