@@ -162,7 +162,7 @@ pub fn Volume.bricks_with(self, label: Label) -> List<Int> {
 // preview that's half as long on each side, down to a single cell.
 pub fn Volume.unpack_brick(self, brick: Int, level: Level = 0) -> Grid fails Damaged {
   require 0 <= brick < @brick_count()
-  claim never panics except ["deep recursion"]
+  claim never panics
   claim terminates
   claim if succeeds { result.shape == @region(brick).shape.at_level(level) }
 
@@ -194,7 +194,7 @@ fn Volume.unpack_into(self, brick: Int, level: Level, edit cells: [Label], windo
     fails Damaged {
   proved require 0 <= brick < @brick_count() and window.fits(cells.size)
   proved require window.sides.are(@region(brick).shape.at_level(level))
-  claim never panics except ["deep recursion"]
+  claim never panics
 
   match @decoder {
     :version1(_) => {
@@ -221,7 +221,7 @@ fn Volume.checked_brick(self, brick: Int) -> Packed fails Damaged {
 // so set `max_cells` if a stranger made the file.
 pub fn Volume.unpack(self, level: Level = 0, max_cells: Size = system.default_decode_limit) -> Grid
     fails Damaged | TooLarge {
-  claim never panics except ["deep recursion"]
+  claim never panics
   claim terminates
 
   wanted = @shape().at_level(level)
@@ -240,7 +240,7 @@ pub fn Volume.unpack(self, level: Level = 0, max_cells: Size = system.default_de
 fn Volume.join_bricks(self, level: Level) -> Grid fails Damaged {
   proved require level <= @directory.layout.depth
     and @shape().at_level(level).cell_count() is not none
-  claim never panics except ["deep recursion"]
+  claim never panics
 
   shape = @shape().at_level(level)
   var cells = List.filled(shape.count_to_allocate(), Label(0))
@@ -254,7 +254,7 @@ fn Volume.join_bricks(self, level: Level) -> Grid fails Damaged {
 
 fn Volume.fill_slab(self, start: Size, level: Level, edit slab: [Label]) fails Damaged {
   proved require @directory.layout.is_slab(start, level, slab.size)
-  claim never panics except ["deep recursion"]
+  claim never panics
 
   tiling = @directory.layout
   layer = start / tiling.whole_slab_size(level)

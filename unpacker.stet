@@ -17,7 +17,7 @@ pub fn Packed.unpack(self, slots: Slots, level: Level, shape: Shape) -> List<Lab
     fails BadStream {
   require @labels.size > 0
   proved require shape.is_brick() and shape.longest() <= longest_side(level)
-  claim never panics except ["deep recursion"]
+  claim never panics
   claim terminates
   claim if succeeds { result.size == shape.x * shape.y * shape.z }
 
@@ -44,7 +44,7 @@ pub fn Packed.unpack_into(self, slots: Slots, level: Level, edit cells: [Label],
     fails BadStream {
   require @labels.size > 0
   proved require window.sides.cube() <= longest_side(level) and window.fits(cells.size)
-  claim never panics except ["deep recursion"]
+  claim never panics
   claim terminates
 
   if @labels.size == 1 { return window.fill(edit cells, @labels[0]) }
@@ -80,7 +80,7 @@ fn read_cells(
     and fine.fits_rows(cells.size)
   proved require splits.size >= side * side * side / 8 + lanes
   decreases 3 * fine.sides.cube() + 2
-  claim never panics except ["deep recursion"]
+  claim never panics
   claim terminates
 
   match fine.sides.cube() / 2 {
@@ -109,7 +109,7 @@ simd fn read_children<side>(
   proved require fine.fits(cells.size) and fine.fits_rows(cells.size)
   proved require all_splits.size >= side * side * side + lanes
   decreases 6 * side + 1
-  claim never panics except ["deep recursion"]
+  claim never panics
 
   edit splits = all_splits[..side * side * side + lanes]
   var parents = Parents.new<side>()
@@ -132,7 +132,7 @@ simd fn append_cells(edit source: Reader, level: Level, edit cells: List<Label>,
   proved require fine.sides.are_under(lanes) and lanes <= 64 >> level and cells.is_empty()
   proved require fine.sides.x == 2 * lanes and fine.fits(fine.sides.x * fine.sides.y * fine.sides.z)
   proved require fine.sides.y % 2 == 0 and fine.sides.z % 2 == 0
-  claim never panics except ["deep recursion"]
+  claim never panics
   claim if succeeds { cells.size == fine.sides.x * fine.sides.y * fine.sides.z }
 
   var parents = Parents.new<lanes>(), splits = cube.each_cell<lanes, Mask>(unsplit)
@@ -194,7 +194,7 @@ inline fn Parents.read<side>(
   proved require side <= 64 >> level and splits.size == @faces.size
   proved require every empty in @faces { empty == 0 }
   decreases 6 * side
-  claim never panics except ["deep recursion"]
+  claim never panics
 
   sides = fine.sides.halved()
   read_cells(
