@@ -54,11 +54,13 @@ With only AVX2, version 2 takes about a fifth longer. A file of version 1 is rea
 
 `pack` needs the whole grid in memory, and about 50 MB more for this scan. An open volume keeps its bytes, and 16 more for each label in each brick's list.
 
+A call takes up to 600 KiB of stack. That only matters if your program is a library that another language calls, on threads of its own.
+
 ## What's proved
 `stet prove --list-claims` lists the claims, and the longer lemmas are in proofs/.
 
 **Reading any bytes at all,** in either version, even forged ones with good checksums:
-- `open`, `unpack` and `unpack_brick` always end, and never panic. Nor do `labels`, `region`, `brick_at` or `bricks_with` panic. That leaves out a brick number that the volume doesn't have, and running out of memory or stack. Version 2 recurses once for each of a brick's levels, of which there are at most six.
+- `open`, `unpack` and `unpack_brick` always end, and never panic. Nor do `labels`, `region`, `brick_at` or `bricks_with` panic. That leaves out a brick number that the volume doesn't have, running out of memory, and a thread with less stack than the build asks for.
 - A search returns every brick whose list names the label and no other, in order and once each.
 - A brick's list is in rising order and isn't empty. If it has one label, every cell that's unpacked from that brick by `unpack_brick` has that label.
 - `unpack_brick` returns a grid of the right shape, and only if the brick's bytes match their checksum.
@@ -70,7 +72,7 @@ None of that says that a good file is accepted, which is only tested.
 - A brick that's all one label lists just that label and has no description, in either version.
 - The full vote among eight labels picks one of the commonest, and the first of those in a tie.
 - In version 2, at each level, every cell gets the winner of that vote among its eight children, even where the quick count decides. It's marked as split exactly if they differ or one of them is split. A cell that isn't split gets no patch, and no mask but the empty one. That each level is handed the right splits and cells, and that padding an edge changes no vote, are only tested.
-- Version 2's recursion over a brick's levels ends.
+- Version 2 always finishes describing a brick.
 
 **Version 2's coding,** a step at a time:
 - *Masks.* A cell's mask gives each child its own label, but for just those that are left to patches. The unpacker's rows apply a mask by that same rule. Across an open face there's a cell of the same brick with another label, and one cell and a whole row find the same neighbor. That every such face is found is only tested.
@@ -94,6 +96,7 @@ For version 2, those run on generated bricks of any shape up to 64 on a side, an
 - Flipped bits are refused. A forged brick, up to a whole one of 64, is either refused or has just the labels in its list.
 - A grid packs to the same bytes on 1, 2, 3, 4 and 7 cores (test/cores.sh).
 - `pack` doesn't panic.
+- A brick of each side packs and unpacks in the stack that a C library's header asks for (test/stack.sh).
 
 ## What's checked at run time
 The directory's checksum is checked by `open`, and a brick's each time that it's unpacked. A brick that's unpacked at full detail is also refused unless it has every label in its list. Each Huffman code is checked to be complete: `open` refuses one that isn't, and `pack` would panic. The inner loops keep their bounds checks, wherever the compiler hasn't removed them.

@@ -2,7 +2,9 @@
 //
 // Each level is laid out as a cube whose side is a power of two, and a brick that's cut short takes
 // up one corner of it. The inner loops are compiled once for each side, so that every neighbor is
-// at a fixed distance, and none of them has to ask where the brick ends.
+// at a fixed distance, and none of them has to ask where the brick ends. The code for one side
+// calls that for half the side directly, so it isn't a recursion, and a build knows how much stack
+// it takes.
 
 part proofs/cube
 

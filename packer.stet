@@ -88,44 +88,37 @@ fn Packer.describe(edit self, whole: Grid, region: Region) {
   }
 
   window = Window.of(whole.shape, region)
-  side = window.sides.cube()
-  var splits = List.filled(side * side * side / 8 + lanes, unsplit)
   if window.sides.are_whole_rows() {
     prove window.padded() == window
-    @describe_above(whole.cells, window, [], 1, edit splits)
+    @describe_cells(whole.cells, window)
   } else {
     var cells = window.sides.new_cube()
-    padded = Window.in_cube(window.sides, side, 0)
+    padded = Window.in_cube(window.sides, window.sides.cube(), 0)
     padded.paste(edit cells, whole.cells, window)
     padded.pad_to_even(edit cells)
-    @describe_above(cells, padded, [], 1, edit splits)
+    @describe_cells(cells, padded)
+  }
+}
+
+// Describes a brick's own cells, with the code for the side of their parents' cube.
+fn Packer.describe_cells(edit self, cells: [Label], fine: Window) {
+  proved require fine.sides.cube() > 1 and fine.padded().fits(cells.size)
+  claim have_arrived(old @arrivals, @arrivals, cells, fine)
+
+  side = fine.sides.cube() / 2
+  var splits = List.filled(side * side * side + lanes, unsplit)
+  match side {
+    1 => @describe_level<1>(cells, fine, [], 1, edit splits)
+    2 => @describe_level<2>(cells, fine, [], 1, edit splits)
+    4 => @describe_level<4>(cells, fine, [], 1, edit splits)
+    8 => @describe_level<8>(cells, fine, [], 1, edit splits)
+    16 => @describe_level<16>(cells, fine, [], 1, edit splits)
+    else => @describe_level<32>(cells, fine, [], 1, edit splits)
   }
 }
 
 // Builds the pyramid above some cells, and describes it down to them. `below` has their own splits,
-// unless they're at level 0. It leaves their parents' in `splits`.
-fn Packer.describe_above(
-  edit self,
-  cells: [Label],
-  fine: Window,
-  below: [Mask],
-  level: Level,
-  edit splits: [Mask],
-) {
-  proved require fine.sides.cube() > 1 and fine.padded().fits(cells.size)
-  decreases 3 * fine.sides.cube() + 1
-  claim have_arrived(old @arrivals, @arrivals, cells, fine)
-
-  match fine.sides.cube() / 2 {
-    1 => @describe_level<1>(cells, fine, below, level, edit splits)
-    2 => @describe_level<2>(cells, fine, below, level, edit splits)
-    4 => @describe_level<4>(cells, fine, below, level, edit splits)
-    8 => @describe_level<8>(cells, fine, below, level, edit splits)
-    16 => @describe_level<16>(cells, fine, below, level, edit splits)
-    else => @describe_level<32>(cells, fine, below, level, edit splits)
-  }
-}
-
+// unless they're at level 0. It leaves their parents' in `all_splits`.
 simd fn Packer.describe_level<side>(
   edit self,
   cells: [Label],
@@ -136,8 +129,6 @@ simd fn Packer.describe_level<side>(
 ) {
   require fine.sides.are_under(side)
   proved require fine.padded().fits(cells.size)
-  decreases 6 * side
-
   claim have_arrived(old @arrivals, @arrivals, cells, fine)
 
   // A cell is split exactly if its children's labels differ, or one of them is split.
@@ -203,8 +194,6 @@ inline fn Packer.describe_parents<side>(
   edit above: [Mask],
 ) {
   require sides.cube() == side
-  decreases 3 * side + 2
-
   claim every number in 0..side * side * side {
     if is_cell<side>(sides, number) {
       labels[margin<side>() + number] == (old labels)[margin<side>() + number]
@@ -224,7 +213,7 @@ inline fn Packer.describe_parents<side>(
     if not sides.are_even() { window.pad_to_even(edit labels) }
 
     prove if sides.are_even() { window.padded() == window }
-    @describe_above(labels, window, splits, level + 1, edit above)
+    @describe_level<side / 2>(labels, window, splits, level + 1, edit above)
   }
 }
 

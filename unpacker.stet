@@ -49,45 +49,33 @@ pub fn Packed.unpack_into(self, slots: Slots, level: Level, edit cells: [Label],
 
   if @labels.size == 1 { return window.fill(edit cells, @labels[0]) }
 
-  side = window.sides.cube()
   var source = Reader.new(@labels, @stream, slots)
-  var splits = List.filled(side * side * side / 8 + lanes, unsplit)
   if window.sides.are_whole_rows() {
     proof cube.whole_rows_fit(window, cells.size)
-    read_cells(edit source, level, edit cells, window, edit splits)
+    read_cells(edit source, level, edit cells, window)
   } else {
     var spare = window.sides.new_cube()
-    whole = Window.in_cube(window.sides, side, 0)
-    read_cells(edit source, level, edit spare, whole, edit splits)
+    whole = Window.in_cube(window.sides, window.sides.cube(), 0)
+    read_cells(edit source, level, edit spare, whole)
     window.paste(edit cells, spare, whole)
   }
 
   source.finish(level)
 }
 
-// Reads the description down to a level, whose cells go in a window on their cube. It leaves their
-// parents' splits in `splits`, which have to start out unsplit.
-fn read_cells(
-  edit source: Reader,
-  level: Level,
-  edit cells: [Label],
-  fine: Window,
-  edit splits: [Mask],
-) fails BadStream {
-  spec side = fine.sides.cube()
-  proved require side <= longest_side(level)
+// Reads the description down to a level, whose cells go in a window on their cube.
+fn read_cells(edit source: Reader, level: Level, edit cells: [Label], fine: Window)
+    fails BadStream {
+  proved require fine.sides.cube() <= longest_side(level)
     and fine.fits(cells.size)
     and fine.fits_rows(cells.size)
-  proved require splits.size >= side * side * side / 8 + lanes
-  decreases 3 * fine.sides.cube() + 2
   claim never panics
   claim terminates
 
-  match fine.sides.cube() / 2 {
-    0 => {
-      cells[fine.first] = source.read_top()
-      splits[0] = split_below
-    }
+  side = fine.sides.cube() / 2
+  var splits = List.filled(side * side * side + lanes, unsplit)
+  match side {
+    0 => cells[fine.first] = source.read_top()
     1 => read_children<1>(edit source, level + 1, edit cells, fine, edit splits)
     2 => read_children<2>(edit source, level + 1, edit cells, fine, edit splits)
     4 => read_children<4>(edit source, level + 1, edit cells, fine, edit splits)
@@ -97,7 +85,8 @@ fn read_cells(
   }
 }
 
-// Reads the children of the cells at a level.
+// Reads the children of the cells at a level. It leaves those cells' splits in `all_splits`, which
+// have to start out unsplit.
 simd fn read_children<side>(
   edit source: Reader,
   level: Level,
@@ -108,20 +97,12 @@ simd fn read_children<side>(
   proved require fine.sides.are_under(side) and side <= 64 >> level
   proved require fine.fits(cells.size) and fine.fits_rows(cells.size)
   proved require all_splits.size >= side * side * side + lanes
-  decreases 6 * side + 1
   claim never panics
 
   edit splits = all_splits[..side * side * side + lanes]
   var parents = Parents.new<side>()
   parents.read(edit source, level, cells, fine, edit splits)
-  each_row<side>(fine.sides.halved(), number => {
-    fine.prefetch<side>(cells, number, 0, 1)
-    families = parents.families(parents.others(number), splits, number)
-    for pair in 0..4 {
-      fine.store_pair<side>(edit cells, number, pair, families.children(pair))
-    }
-  })
-
+  parents.store_children(splits, edit cells, fine)
   source.read_patches<side>(level, parents.above, edit splits, edit cells, fine)
 }
 
@@ -193,17 +174,16 @@ inline fn Parents.read<side>(
   require fine.sides.are_under(side)
   proved require side <= 64 >> level and splits.size == @faces.size
   proved require every empty in @faces { empty == 0 }
-  decreases 6 * side
   claim never panics
 
   sides = fine.sides.halved()
-  read_cells(
-    edit source,
-    level,
-    edit @labels,
-    Window.in_cube(sides, side, margin<side>()),
-    edit @above,
-  )
+  if side == 1 {
+    @labels[margin<side>()] = source.read_top()
+    @above[0] = split_below
+  } else {
+    window = Window.in_cube(sides, side, margin<side>())
+    read_children<side / 2>(edit source, level + 1, edit @labels, window, edit @above)
+  }
 
   // A cell is open if it gets a mask.
   var marks = rows.Marks.new<side>()
@@ -228,6 +208,21 @@ inline fn Parents.read<side>(
       }
     }
   }
+}
+
+// Gives each child the label that its parent's mask says.
+simd fn Parents.store_children<side>(self, splits: [Mask], edit cells: [Label], fine: Window) {
+  proved require fine.sides.are_under(side) and fine.fits_rows(cells.size)
+  proved require splits.size == @faces.size
+  claim never panics
+
+  each_row<side>(fine.sides.halved(), number => {
+    fine.prefetch<side>(cells, number, 0, 1)
+    families = @families(@others(number), splits, number)
+    for pair in 0..4 {
+      fine.store_pair<side>(edit cells, number, pair, families.children(pair))
+    }
+  })
 }
 
 inline fn Parents.others<side>(self, number: Size) -> Row {
