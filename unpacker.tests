@@ -1,3 +1,4 @@
+import leb128
 import ./codebook { Codebook, Tally, Token, gap_context, mask_context, patch_context, token }
 import ./draft { Draft, end_of_section, runs, skip }
 import ./grid { Grid, Point, Region, Shape }
@@ -83,10 +84,32 @@ test "a stream whose runs don't fit in it is refused" {
   expect run_starts([0, 0, 0]) is none
 }
 
-test "a stream with bytes left over is refused" {
+// Changes the size of one of the stream's five parts, by cutting it short or adding zeros.
+fn Kept.resize_part(edit self, part: Int, size: fn(Size) -> Size) {
+  starts = run_starts(@stream) else never
+  var parts = List.filled_by(runs + 1, at => copy @stream[starts[at]..starts[at + 1]])
+  wanted = size(parts[part].size)
+  parts[part].grow_to(wanted, 0)
+  parts[part].truncate(wanted)
+
+  @stream.clear()
+  for bytes in parts[..runs] { leb128.put(edit @stream, u64(bytes.size)) }
+  for bytes in parts { @stream.extend(bytes) }
+}
+
+test "a stream with bytes left over in any part is refused" {
   var kept = Kept.of(samples.textured(block, :speckle, 1))
-  kept.stream.push(0)
+  part = each(0..=runs)
+  kept.resize_part(part, size => size)
+  expect kept.unpack(0) succeeds
+  kept.resize_part(part, size => size + 1)
   expect kept.unpack(0) fails BadStream {}
+}
+
+test "a preview is refused if it reads past the end of a part" {
+  var kept = Kept.of(Grid.filled_by(block, at => u32(Int(at.x >= 3))))
+  kept.resize_part(0, _ => 0)
+  expect kept.unpack(each(0..=3)) fails BadStream {}
 }
 
 // Writes any description at all, in codes that have every symbol.
@@ -142,14 +165,19 @@ test "codes that take no bits can't keep a reader going" {
   expect kept.unpack(0) fails BadStream {}
 }
 
-// A row of three cells, whose top cell is 1. The masks are for level 1.
-fn row_of_three(top_patches: List<Patch>, masks: List<Mask>, patches: List<Patch>) -> Grid {
+// A row of three cells, or of three layers, whose top cell is 1. The masks are for level 1.
+fn row_of_three(
+  top_patches: List<Patch>,
+  masks: List<Mask>,
+  patches: List<Patch>,
+  shape: Shape = Shape { x: 3, y: 1, z: 1 },
+) -> Grid {
   tokens = section(2, top_patches)
     + masks.map(mask => token(mask_context(1, 1), mask))
     + section(1, patches)
   var arrivals: List<Label> = [1]
   arrivals.grow_by((top_patches + patches).count(found => found.children != 0), 2)
-  forged(Shape { x: 3, y: 1, z: 1 }, Draft { labels: [1, 2], tokens, arrivals }).unpack(0)
+  forged(shape, Draft { labels: [1, 2], tokens, arrivals }).unpack(0)
 }
 
 fn section(level: Level, patches: [Patch]) -> List<Token> {
@@ -180,6 +208,18 @@ test "a parent whose label no child has is refused" {
   // A mask takes one child, and a patch takes the other.
   expect row_of_three([patch(0, 0b10)], [0b01, 0], []).cells == [1, 2, 2]
   expect row_of_three([patch(0, 0b10)], [0b01, 0], [patch(0, 0b01)]) fails BadStream {}
+}
+
+test "so is one at an odd edge along any axis, when the other two are even" {
+  // The top cell's far children along that axis are 2, and then some of them take 1 by a mask.
+  (shape, far) = each(
+    (Shape { x: 3, y: 2, z: 2 }, u8(0b10)),
+    (Shape { x: 2, y: 3, z: 2 }, u8(0b100)),
+    (Shape { x: 2, y: 2, z: 3 }, u8(0b1_0000)),
+  )
+
+  expect row_of_three([patch(0, far)], [0, 0x15], [], shape).cells.count(cell => cell == 2) == 1
+  expect row_of_three([patch(0, far)], [0, 0x55], [], shape) fails BadStream {}
 }
 
 test "a patch has to be for children that are there, and haven't been taken" {
