@@ -78,7 +78,7 @@ None of that says that a good file is accepted, which is only tested.
 - *Masks.* A cell's mask gives each child its own label, but for just those that are left to patches. The unpacker's rows apply a mask by that same rule. Across an open face there's a cell of the same brick with another label, and one cell and a whole row find the same neighbor. That every such face is found is only tested.
 - *Patches.* Read as FORMAT.md says, a cell's patches give those children their labels and touch no other. The unpacker stores a patch's label in just the children that it names. Its loop from one patch to the next is only tested.
 - *Poses.* Every mask comes back from its pose.
-- *Codes.* Every symbol that was counted gets a code, and the tables read that code as that symbol, whatever bits follow. That the codes are as short as they can be is only tested, on a few examples.
+- *Codes.* Every symbol that was counted gets a code, and the tables read that code as that symbol, whatever bits follow. That the codes are as short as they can be is only tested.
 - *Bits.* Each run, and the arrivals, are written bit for bit. From such bits, a symbol reads back, and so does an arrival's label. So do all of a level's masks, across the four runs, given the same open cells and faces. Joining the five parts into a stream, and writing the directory, are only tested.
 
 **Version 1's coding:**

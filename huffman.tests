@@ -1,3 +1,5 @@
+import random
+
 fn counts_of(seen: [(u8, Size)]) -> [Size; 256] {
   var counts: [Size; 256] = [0; 256]
   for (symbol, count) in seen { counts[symbol] = count }
@@ -34,6 +36,37 @@ test "so do all 256, however skewed their counts are" {
 test "commoner symbols get shorter codes" {
   expect lengths([(3, 10), (5, 1), (8, 4), (9, 2)]) == [1, 3, 2, 3]
   expect lengths([(0, 1), (255, 1000)]) == [1, 1]
+}
+
+// The fewest bits for some falling counts, given the words of one length that are still free. Each
+// word either goes to the commonest symbol that's left, or they all get a bit longer.
+fn fewest_bits(
+  counts: [Int],
+  free: Int,
+  length: Int,
+  edit known: Map<(Int, Int, Int), Int?>,
+) -> Int? {
+  if counts.is_empty() { return 0 }
+  if free == 0 or length > max_length { return none }
+  key = (counts.size, free, length)
+  if known.get(key) is some(found) { return found }
+
+  given = fewest_bits(counts[1..], free - 1, length, edit known).map(n => n + counts[0] * length)
+  longer = fewest_bits(counts, min(2 * free, counts.size), length + 1, edit known)
+  best = [given, longer].filter_map(bits => bits).min()
+  known[key] = best
+  best
+}
+
+type SymbolCount = Int where 1 <= it <= 40
+
+// Counts of very different sizes make codes that reach the limit.
+test "no code within the limit takes fewer bits" (symbols: SymbolCount, seed: u32) {
+  var rng = random.new(seed), known = Map<(Int, Int, Int), Int?>()
+  counts = List.filled_by(symbols, _ => 1 + rng.below(2 << rng.below(24)))
+  fitted = lengths(List.filled_by(symbols, at => (u8(at), Size(counts[at]))))
+  bits = List.filled_by(symbols, at => counts[at] * fitted[at]).sum()
+  expect fewest_bits(counts.sorted().reversed(), 1, 0, edit known) == bits
 }
 
 test "a symbol that's certain costs nothing" {
