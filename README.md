@@ -62,6 +62,7 @@ A call takes up to 600 KiB of stack. That only matters if your program is a libr
 **Reading any bytes at all,** in either version, even forged ones with good checksums:
 - `open`, `unpack` and `unpack_brick` always end, and never panic. Nor do `labels`, `region`, `brick_at` or `bricks_with` panic. That leaves out a brick number that the volume doesn't have, running out of memory, and a thread with less stack than the build asks for.
 - A search returns every brick whose list names the label and no other, in order and once each.
+- Each cell of the grid is in exactly one brick's `region`, and `brick_at` returns that brick.
 - A brick's list is in rising order and isn't empty. If it has one label, every cell that's unpacked from that brick by `unpack_brick` has that label.
 - `unpack_brick` returns a grid of the right shape, and only if the brick's bytes match their checksum.
 

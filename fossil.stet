@@ -123,6 +123,10 @@ pub fn Volume.brick_count(self) -> Size { @directory.entries.size }
 pub fn Volume.brick_at(self, point: Point) -> Size? {
   claim never panics
 
+  // Each cell of the grid is in exactly one brick's region, and this is that brick.
+  claim if result is some(brick) { brick < @brick_count() } else { not @shape().has(point) }
+  claim every brick in 0..@brick_count() { (result == brick) == @region(brick).has(point) }
+
   @directory.layout.brick_at(point)
 }
 

@@ -65,6 +65,12 @@ internal spec fn Shape.contains(self, region: Region) -> Bool {
   0 < shape.x <= @x - origin.x and 0 < shape.y <= @y - origin.y and 0 < shape.z <= @z - origin.z
 }
 
+pub spec fn Region.has(self, point: Point) -> Bool {
+  0 <= point.x - @origin.x < @shape.x
+    and 0 <= point.y - @origin.y < @shape.y
+    and 0 <= point.z - @origin.z < @shape.z
+}
+
 // Returns a cell's position in a list that runs along x first, then y, then z.
 internal inline fn Shape.index(self, x: Int, y: Int, z: Int) -> Int {
   claim if 0 <= y < @y and 0 <= z < @z { x <= result <= @x * @y * @z - @x + x }
@@ -77,6 +83,7 @@ pub fn Shape.point(self, index: Size) -> Point {
   require @cell_count() is some(count) and index < count
   claim never panics
   claim @has(result) and result.z == index / (@x * @y)
+  claim @index(result.x, result.y, result.z) == index
 
   row = index / @x
   Point { x: index % @x, y: row % @y, z: row / @y }
@@ -218,4 +225,13 @@ internal proof fn uniform_region_has_one_label(whole: Grid, region: Region, labe
 
   corner = Point { x: 0, y: 0, z: 0 }
   prove region.shape.has(corner) and whole.cell_in(region, corner) == label
+}
+
+internal proof fn index_is_undone(shape: Shape, at: Point) {
+  require shape.cell_count() is not none, shape.has(at)
+  claim shape.point(shape.index(at.x, at.y, at.z)) == at
+
+  row = at.z * shape.y + at.y
+  prove (row * shape.x + at.x) / shape.x == row
+  prove row / shape.y == at.z
 }

@@ -35,12 +35,20 @@ pub fn Layout.has_thin_bricks(self) -> Bool {
   64 * largest.x * largest.y * largest.z <= 1 << (3 * largest.top_level())
 }
 
+// The position of a cell's brick, counted in bricks.
+spec fn Layout.brick_of(self, point: Point) -> Point {
+  Point { x: point.x >> @depth, y: point.y >> @depth, z: point.z >> @depth }
+}
+
 // Returns the cells that a brick covers. A brick at a far edge is cut short.
 pub fn Layout.region(self, brick: Size) -> Region {
   proved require @bricks().cell_count() is some(count) and brick < count
   claim never panics
   claim @shape.contains(result)
   claim result.shape.longest() <= @side()
+  claim every point: Point {
+    result.has(point) == (@shape.has(point) and @brick_of(point) == @bricks().point(brick))
+  }
 
   at = @bricks().point(brick)
   proof {
@@ -115,10 +123,16 @@ pub fn Layout.window_on_slab(self, brick: Size, level: Level) -> Window {
 pub fn Layout.brick_at(self, point: Point) -> Size? {
   proved require @bricks().cell_count() is not none
   claim never panics
+  claim (result is not none) == @shape.has(point)
+  claim if result is some(brick) { brick < (@bricks().cell_count() else 0) }
+  claim every brick in 0..(@bricks().cell_count() else 0) {
+    (result == brick) == @region(brick).has(point)
+  }
 
   if not @shape.has(point) { return none }
   at = Point { x: point.x >> @depth, y: point.y >> @depth, z: point.z >> @depth }
   prove @bricks().has(at)
+  proof grid.index_is_undone(@bricks(), at)
   @bricks().index(at.x, at.y, at.z)
 }
 
