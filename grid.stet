@@ -233,5 +233,4 @@ internal proof fn index_is_undone(shape: Shape, at: Point) {
 
   row = at.z * shape.y + at.y
   prove (row * shape.x + at.x) / shape.x == row
-  prove row / shape.y == at.z
 }

@@ -150,6 +150,7 @@ fn first_slots(symbols: [Slot]) -> [Int; max_length + 2] {
   }
 
   for length in 1..first.size {
+    // The entries so far are running totals, and the rest still count one length each.
     invariant every k in 0..length { first[k] == slots_below(symbols, k, symbols.size) }
     invariant every k in length..first.size { first[k] == slots_of(symbols, k - 1, symbols.size) }
 

@@ -131,7 +131,6 @@ pub fn Layout.brick_at(self, point: Point) -> Size? {
 
   if not @shape.has(point) { return none }
   at = Point { x: point.x >> @depth, y: point.y >> @depth, z: point.z >> @depth }
-  prove @bricks().has(at)
   proof grid.index_is_undone(@bricks(), at)
   @bricks().index(at.x, at.y, at.z)
 }

@@ -137,9 +137,6 @@ proof fn child_is_in_window<side>(cells: [Label], fine: Window, number: Size, ch
   claim not fine.padded().lacks(cells, label)
     and not (fine.sides.has(at) and fine.lacks(cells, label))
 
-  prove fine.child_index<side>(number, child)
-    == fine.first + at.z * fine.plane + at.y * fine.row + at.x
-  prove fine.padded().sides.has(at)
   cube.window_has_cell(fine.padded(), cells, at, label)
 }
 
@@ -254,8 +251,6 @@ proof fn one_more_is_patched<side>(
   prove every label: Label {
     added.has(label) == (after[before.size..].has(label) or more.has(label))
   }
-
-  prove every done in odd { is_told<side>(labels, added, cells, fine, done) }
 }
 
 proof fn level_has_arrived<side>(

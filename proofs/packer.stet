@@ -86,7 +86,6 @@ proof fn patches_read_back(
     prove wanted == 0 or (arrivals[0] == label and arrivals[1..] == patch_arrivals(children, rest))
     if rest != 0 {
       patches_read_back(level, 0, children, rest, distance - gap, child)
-      prove tokens[2..] == patch_tokens(level, 0, children, rest)
     }
   }
 }

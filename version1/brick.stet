@@ -155,7 +155,6 @@ pub fn unpack(shape: Shape, labels: [Label], stream: [u8], model: Model, level: 
   top = reader.next_below(u32(labels.size))
   is_named[top] = true
 
-  proof levels_halve(shape, max(level, shape.top_level()))
   var grid = Grid.filled(Shape { x: 1, y: 1, z: 1 }, labels[top]), cells: List<Cell> = [top_cell]
   for below in reverse level..shape.top_level() {
     invariant grid.shape == shape.at_level(below)
