@@ -38,7 +38,9 @@ fn main() {
 | `volume.brick_at(point)`, `volume.region(brick)` | Go from a cell to its brick, and from a brick to its cells. |
 | `volume.shape()`, `brick_side()`, `brick_count()` | Describe the volume. |
 
-`open` and the two unpacking calls fail with `Damaged`. A damaged brick doesn't stop the others from being unpacked. FORMAT.md describes the bytes. `pack` writes version 2 of the format, or version 1 for a grid whose bricks are very thin, and `open` reads both.
+`open` and the two unpacking calls fail with `Damaged`. A damaged brick doesn't stop the others from being unpacked by `unpack_brick`. Checksums catch accidents, and not forgery: a search or a preview believes a forged list. FORMAT.md describes the bytes. `pack` writes version 2 of the format, or version 1 for a grid whose bricks are very thin, and `open` reads both.
+
+Each cell of a preview has the commonest label of the eight cells just under it. From level 2 up, that may not be the commonest of all the full-detail cells that it covers, so count labels at level 0.
 
 demo/main.stet draws a slice of a block at three levels, and finds a chip. To try it, run `stet build demo/main.stet -o tmp/demo && tmp/demo`.
 
@@ -52,7 +54,7 @@ These are from `stet build bench/crowded/main.stet -o tmp/crowded && tmp/crowded
 
 With only AVX2, version 2 takes about a fifth longer. A file of version 1 is read at that version's speed, so pack it again to speed it up. Version 2's files are larger: by 19% here, by 27% for the smooth block in bench/main.stet, and by up to about 55% for the flat grids that were tried. Noise, in which every cell has its own label, grows to about 41 bits a cell.
 
-`pack` needs the whole grid in memory, and about 50 MB more for this scan. An open volume keeps its bytes, and 16 more for each label in each brick's list.
+`pack` needs the whole grid in memory, and about 50 MB more for this scan. An open volume keeps its bytes, about 55 more for each brick, and 16 for each label in each brick's list. With bricks of 2, that's more than twice the unpacked grid. `open` has no limit of its own, and can take about 40 times a file's size, so limit the size of a stranger's file.
 
 A call takes up to 600 KiB of stack. That only matters if your program is a library that another language calls, on threads of its own.
 
@@ -66,7 +68,7 @@ A call takes up to 600 KiB of stack. That only matters if your program is a libr
 - A brick's list is in rising order and isn't empty. If it has one label, every cell that's unpacked from that brick by `unpack_brick` has that label.
 - `unpack_brick` returns a grid of the right shape, and only if the brick's bytes match their checksum.
 
-None of that says that a good file is accepted, which is only tested.
+None of that says that a good file is accepted, which is only tested. So is that `unpack` of the whole grid checks each brick's checksum, has the right shape and keeps to `max_cells`.
 
 **Packing:**
 - The list that version 2 makes for a brick names exactly the labels inside it, whatever its shape. Carrying that list into the file and back is only tested, as are version 1's lists of several labels.
