@@ -1,10 +1,7 @@
 # Notes
 
 ## Open questions about the spec
-- **How much size is speed worth?** The spec sets no size, and the tuning ticket puts time first. Version 2 of the format packs and unpacks the ticket's scan about ten times as fast as version 1, in a file that's 19% larger. Smoother scans grow more. To go back, have `pack` always take its branch for version 1.
-- **Whose majority?** The spec asks for "a pyramid of majority labels". Here a coarse cell takes the commonest label of the eight cells just under it, and not of all the full-detail cells that it covers. The two can differ from level 2 up: a cube of 4 whose first layer is bone and whose other three are asphalt shows as bone. In a crowded scan of 256 a side, they differ in 2% of the cells at level 2, and 7% at level 4. Counting every cell would take a new version of the format, since a parent's label could then be none of its children's. Either way, full detail is exact.
-- **Should `unpack` have a limit by default?** It has none, like Stet's own decoders, since the spec gives no largest scan. So unless the caller passes `max_cells`, a valid file of 2 KB can take 1 GB, and one of 2 MB asks for 1 TB. A default would stop that, and would refuse any real scan that's larger.
-- **How large is a label?** The spec says only "the number". Here it's any 32-bit unsigned number, and none is special, not even 0.
+None.
 
 ## Rules that must always hold
 1. At full detail I get back every cell's exact label, even a bone chip one cell wide.
@@ -13,13 +10,26 @@
 4. I can unpack one brick without unpacking any other.
 5. If I stop early, each cell of the preview has the commonest label of the eight cells just under it, and never a label from somewhere else.
 6. A damaged file is refused. It doesn't crash my viewer or show me wrong labels.
+7. A corrected file is byte for byte what I'd get by packing the corrected grid.
+8. A cut shows exactly what unpacking the whole grid shows there, at every level.
+9. Correcting never passes off a damaged brick as a good one.
 
 ## Other rules
+- A label is any 32-bit unsigned number, and none is special, not even 0.
+- A preview keeps the vote of the eight cells just under it, even where counting every full-detail cell would give another label.
+- There's no limit on cells unless the caller gives one. A cut's limit counts the box's cells, and not those of the bricks under it.
 - A tie for the majority goes to the label whose cell comes first, counting along x, then y, then z.
 - A grid can have any shape, even an empty one. Bricks at its far edges are cut short, and what's beyond the edge has no vote.
 - A preview is the same whatever the bricks' size. Above the level at which a brick is one cell, the whole grid's preview goes on by votes among bricks, and a single brick's stays one cell.
 - Packing the same grid with the same brick side always gives the same bytes, on any number of cores. They aren't the bytes that the package gave before version 2 of the format, and a copy of the package from then refuses them as an unknown version.
-- A file of version 1 still opens, with the same answers.
+- Version 2 is the default, since its speed is worth its size. A file of version 1 still opens, with the same answers.
 - A grid is packed in version 1 if its largest brick fills at most a 64th of the smallest power-of-two cube around it, as a line of cells does.
 - A preview of a brick is refused if any of that brick's bytes are damaged, even those of finer levels. A file that's cut short is refused whole.
 - Asking for a brick number that the volume doesn't have is the caller's mistake, and panics.
+- A box or a correction is inside if, along each axis, its origin plus its length is at most the grid's length at that level. One that isn't is refused before any other failure, and nothing is clipped. If several corrections are outside, the failure gives the first.
+- An empty box that's inside is allowed, and touches no brick.
+- A cut unpacks only the bricks under its box, and fails as damaged only if one of those is.
+- Where corrections overlap, the later one wins. No label is see-through.
+- A corrected file keeps its shape and brick side. Its version is the one that packing picks, whatever the old file's was.
+- A damaged brick is repaired if one call's corrections, taken together, replace every one of its cells. Any other damaged brick, touched or not, fails the call, which names the one with the lowest number.
+- A blank scan has the bytes that packing a grid full of its label gives. Asking for one with more bricks than memory can hold stops the program, as making such a grid does.
