@@ -183,6 +183,11 @@ pub fn Window.of(whole: Shape, region: Region) -> Window {
   }
 }
 
+// For a list that has the cells of one region, of which these are a part.
+pub inline fn Window.on_part(whole: Region, part: Region) -> Window {
+  Window.of(whole.shape, whole.locate(part))
+}
+
 // For a list that has just these cells.
 pub fn Window.whole(shape: Shape) -> Window {
   Window { sides: Sides.of(shape), first: 0, row: shape.x, plane: shape.x * shape.y }

@@ -194,24 +194,6 @@ pub fn Volume.unpack_brick(self, brick: Int, level: Level = 0) -> Grid fails Dam
   }
 }
 
-fn Volume.unpack_into(self, brick: Int, level: Level, edit cells: [Label], window: Window)
-    fails Damaged {
-  proved require 0 <= brick < @brick_count() and window.fits(cells.size)
-  proved require window.sides.are(@region(brick).shape.at_level(level))
-  claim never panics
-
-  match @decoder {
-    :version1(_) => {
-      part = @unpack_brick(brick, level)
-      window.paste(edit cells, part.cells, Window.whole(part.shape))
-    }
-    :version2(slots) => {
-      packed = @checked_brick(brick)
-      packed.unpack_into(slots, level, edit cells, window) catch _ { fail :bad_brick(brick) }
-    }
-  }
-}
-
 fn Volume.checked_brick(self, brick: Int) -> Packed fails Damaged {
   require 0 <= brick < @brick_count()
 
@@ -235,38 +217,56 @@ pub fn Volume.unpack(self, level: Level = 0, max_cells: Size = system.default_de
 
   // Once each brick is one cell, the pyramid goes on by votes among the bricks.
   brick_level = min(level, @directory.layout.depth)
-  var whole = @join_bricks(brick_level)
+  var whole = @join_bricks(Region.whole(@shape().at_level(brick_level)), brick_level)
   for _ in brick_level..level { whole = pyramid.halve(whole).grid }
   whole
 }
 
-// Each core fills a slab that's one brick thick.
-fn Volume.join_bricks(self, level: Level) -> Grid fails Damaged {
-  proved require level <= @directory.layout.depth
-    and @shape().at_level(level).cell_count() is not none
+// Returns a box's cells, at a level where a brick is still whole cells. Each core fills a slab
+// that's one brick thick.
+fn Volume.join_bricks(self, box: Region, level: Level) -> Grid fails Damaged {
   claim never panics
 
-  shape = @shape().at_level(level)
-  var cells = List.filled(shape.count_to_allocate(), Label(0))
-  if cells.is_empty() { return Grid.of(shape, cells) }
-
-  slab_size = @directory.layout.whole_slab_size(level)
-  cells.parallel_chunks(slab_size, (start, edit slab) => @fill_slab(start, level, edit slab))
-
-  Grid.of(shape, cells)
-}
-
-fn Volume.fill_slab(self, start: Size, level: Level, edit slab: [Label]) fails Damaged {
-  proved require @directory.layout.is_slab(start, level, slab.size)
-  claim never panics
+  var cells = List.filled(box.shape.count_to_allocate(), Label(0))
+  if cells.is_empty() { return Grid.of(box.shape, cells) }
 
   tiling = @directory.layout
-  layer = start / tiling.whole_slab_size(level)
-  proof layout.slab_is_a_layer(tiling, level, start, slab.size)
-  bricks_in_layer = tiling.bricks().x * tiling.bricks().y
-  prove (layer + 1) * bricks_in_layer <= @brick_count()
-  for brick in layer * bricks_in_layer..(layer + 1) * bricks_in_layer {
-    prove brick / bricks_in_layer == layer
-    @unpack_into(brick, level, edit slab, tiling.window_on_slab(brick, level))
+  bounds = List.filled_by(
+    tiling.bricks_under(box, level).shape.z + 1,
+    slab => box.shape.x * box.shape.y * tiling.planes_before(box, level, slab),
+  )
+
+  parallel.parts(edit cells, bounds, (number, edit part) => {
+    slab = tiling.slab(box, level, number)
+    tiling.each_brick_under(slab, level, (brick, region) => {
+      @fill_from(brick, level, region, edit part, slab)
+    })
+  })
+
+  Grid.of(box.shape, cells)
+}
+
+// Gives a box's cells the labels that one brick has for them. The region is the brick's, at a
+// level.
+inline fn Volume.fill_from(
+  self,
+  brick: Int,
+  level: Level,
+  region: Region,
+  edit cells: [Label],
+  box: Region,
+) fails Damaged {
+  claim never panics
+
+  shared = region.overlap(box)
+  window = Window.on_part(box, shared)
+  if @labels(brick).size == 1 { return window.fill(edit cells, @labels(brick)[0]) }
+
+  // Version 2 can write a whole brick in place.
+  if @decoder is :version2(slots) and shared == region {
+    packed = @checked_brick(brick)
+    packed.unpack_into(slots, level, edit cells, window) catch _ { fail :bad_brick(brick) }
+  } else {
+    window.paste(edit cells, @unpack_brick(brick, level).cells, Window.on_part(region, shared))
   }
 }

@@ -192,3 +192,11 @@ test "bricks that are whole, cut short and in several batches match version 1" {
     }
   }
 }
+
+test "a box's bricks join into its cells, wherever it starts and ends" {
+  original = blocks()
+  volume = open(pack(original, each(2, 4)))
+  origin = Point { x: each(0, 3), y: each(1, 4), z: each(0, 3) }
+  box = Region { origin, shape: Shape { x: each(1, 9), y: each(3, 5), z: each(1, 4) } }
+  expect volume.join_bricks(box, 0) == original.crop(box)
+}

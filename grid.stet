@@ -71,6 +71,67 @@ pub spec fn Region.has(self, point: Point) -> Bool {
     and 0 <= point.z - @origin.z < @shape.z
 }
 
+internal fn Region.whole(shape: Shape) -> Region {
+  Region { origin: Point { x: 0, y: 0, z: 0 }, shape }
+}
+
+internal inline fn Region.cell(origin: Point) -> Region {
+  Region { origin, shape: Shape { x: 1, y: 1, z: 1 } }
+}
+
+// Returns the point just past a region along every axis.
+inline fn Region.end(self) -> Point {
+  Point { x: @origin.x + @shape.x, y: @origin.y + @shape.y, z: @origin.z + @shape.z }
+}
+
+inline fn Region.between(origin: Point, end: Point) -> Region {
+  Region { origin, shape: Shape { x: end.x - origin.x, y: end.y - origin.y, z: end.z - origin.z } }
+}
+
+// Returns the cells that two regions share. They have to meet.
+internal inline fn Region.overlap(self, other: Region) -> Region {
+  (a, b) = (@origin, other.origin)
+  (c, d) = (@end(), other.end())
+  Region.between(
+    Point { x: max(a.x, b.x), y: max(a.y, b.y), z: max(a.z, b.z) },
+    Point { x: min(c.x, d.x), y: min(c.y, d.y), z: min(c.z, d.z) },
+  )
+}
+
+// Returns the coarser cells that cover a region, which mustn't be empty.
+internal inline fn Region.at_level(self, level: Level) -> Region {
+  (end, round_up) = (@end(), (1 << level) - 1)
+  Region.between(
+    Point { x: @origin.x >> level, y: @origin.y >> level, z: @origin.z >> level },
+    Point {
+      x: (end.x + round_up) >> level,
+      y: (end.y + round_up) >> level,
+      z: (end.z + round_up) >> level,
+    },
+  )
+}
+
+// Returns this shape's cells that are under a region of a coarser level.
+internal inline fn Shape.under(self, coarse: Region, level: Level) -> Region {
+  (origin, end) = (coarse.origin, coarse.end())
+  Region.between(
+    Point { x: origin.x << level, y: origin.y << level, z: origin.z << level },
+    Point { x: min(end.x << level, @x), y: min(end.y << level, @y), z: min(end.z << level, @z) },
+  )
+}
+
+// Returns a part of a region, counted from the region's own origin.
+internal inline fn Region.locate(self, part: Region) -> Region {
+  Region {
+    ..part,
+    origin: Point {
+      x: part.origin.x - @origin.x,
+      y: part.origin.y - @origin.y,
+      z: part.origin.z - @origin.z,
+    },
+  }
+}
+
 // Returns a cell's position in a list that runs along x first, then y, then z.
 internal inline fn Shape.index(self, x: Int, y: Int, z: Int) -> Int {
   claim if 0 <= y < @y and 0 <= z < @z { x <= result <= @x * @y * @z - @x + x }

@@ -1,6 +1,5 @@
 // How a grid is divided into bricks. They're numbered along x first, then y, then z.
 
-import ./cube { Window }
 import ./grid { Level, Point, Region, Shape }
 
 // The number of cells along a brick's edge. Smaller bricks are quicker to unpack one at a time, and
@@ -68,55 +67,42 @@ pub fn Layout.region(self, brick: Size) -> Region {
   Region { origin, shape }
 }
 
-// A slab is the cells of one layer of bricks, at a level where a brick is still whole cells.
-pub spec fn Layout.slab_size(self, layer: Int, level: Level) -> Int {
-  whole = @shape.at_level(level)
-  whole.x * whole.y * min(@side() >> level, whole.z - layer * (@side() >> level))
+// Returns the positions of the bricks under a box, at a level where a brick is still whole cells.
+pub inline fn Layout.bricks_under(self, box: Region, level: Level) -> Region {
+  box.at_level(@depth - level)
 }
 
-// Returns the size of each slab but the last, which may be thinner.
-pub fn Layout.whole_slab_size(self, level: Level) -> Int {
-  proved require level <= @depth
-    and @shape.at_level(level).cell_count() is some(count)
-    and count > 0
-  claim never panics
-  claim result > 0
-
-  whole = @shape.at_level(level)
-  whole.x * whole.y * (@side() >> level)
-}
-
-// Whether a slab starts at some index of the cells, and has some size.
-pub spec fn Layout.is_slab(self, start: Size, level: Level, size: Int) -> Bool {
-  level <= @depth
-    and @shape.at_level(level).cell_count() is some(count)
-    and start < count
-    and start % @whole_slab_size(level) == 0
-    and size == min(@whole_slab_size(level), count - start)
-}
-
-// Returns where a brick's cells go in its slab.
-pub fn Layout.window_on_slab(self, brick: Size, level: Level) -> Window {
-  proved require @bricks().cell_count() is some(count) and brick < count
-
-  spec size = @slab_size(brick / (@bricks().x * @bricks().y), level)
-  proved require level <= @depth and size <= 1 << 56
-  claim never panics
-  claim result.sides.are(@region(brick).shape.at_level(level)) and result.fits(size)
-
-  spec at = @bricks().point(brick)
-  proof {
-    bricks_halve_evenly(@shape.x, at.x, @depth, level)
-    bricks_halve_evenly(@shape.y, at.y, @depth, level)
-    bricks_halve_evenly(@shape.z, at.z, @depth, level)
+// Visits those bricks in order, with each one's number and the cells that it has at that level.
+pub inline fn Layout.each_brick_under<E>(
+  self,
+  box: Region,
+  level: Level,
+  visit: fn(Size, Region) fails E,
+) fails E {
+  Region { origin, shape } = @bricks_under(box, level)
+  (bricks, whole) = (@bricks(), @shape.at_level(level))
+  for z in origin.z..origin.z + shape.z {
+    for y in origin.y..origin.y + shape.y {
+      for x in origin.x..origin.x + shape.x {
+        visit(bricks.index(x, y, z), whole.under(Region.cell(Point { x, y, z }), @depth - level))
+      }
+    }
   }
+}
 
-  Region { origin, shape } = @region(brick)
-  corner = Point { x: origin.x >> level, y: origin.y >> level, z: 0 }
-  part = shape.at_level(level)
-  slab = Shape { ..@shape.at_level(level), z: part.z }
-  prove slab.x * slab.y * slab.z == size
-  Window.of(slab, Region { origin: corner, shape: part })
+// A slab is a box's part of one layer of bricks. This returns how many of the box's planes come
+// before a slab.
+pub inline fn Layout.planes_before(self, box: Region, level: Level, slab: Size) -> Size {
+  layer = @bricks_under(box, level).origin.z + slab
+  ((layer << (@depth - level)) - box.origin.z).clamp(0, box.shape.z)
+}
+
+pub inline fn Layout.slab(self, box: Region, level: Level, slab: Size) -> Region {
+  (start, end) = (@planes_before(box, level, slab), @planes_before(box, level, slab + 1))
+  Region {
+    origin: Point { ..box.origin, z: box.origin.z + start },
+    shape: Shape { ..box.shape, z: end - start },
+  }
 }
 
 // Returns the brick that has a cell, or none if the point is outside the grid.
@@ -145,16 +131,4 @@ proof fn bricks_halve_evenly(extent: Size, at: Size, depth: Depth, level: Level)
   claim origin >> level == at * side by { cases level }
 
   claim 0 < part == min(side, ((extent + (1 << level) - 1) >> level) - at * side)
-}
-
-pub proof fn slab_is_a_layer(tiling: Layout, level: Level, start: Size, size: Size) {
-  require tiling.is_slab(start, level, size)
-
-  spec layer = start / tiling.whole_slab_size(level)
-  claim layer < tiling.bricks().z and size == tiling.slab_size(layer, level)
-
-  whole = tiling.shape.at_level(level)
-  prove start == whole.x * whole.y * (layer * (tiling.side() >> level))
-  prove layer * (tiling.side() >> level) < whole.z
-  prove layer < tiling.bricks().z
 }
