@@ -135,4 +135,6 @@ test "a failure reads as a sentence" {
   expect "{fossil.WrongCellCount { shape, given: 5 }}" == "5 cells don't make a grid of 2 by 3 by 4"
   expect "{fossil.TooLarge { shape, max_cells: 9 }}"
     == "a grid of 2 by 3 by 4 has more cells than max_cells, 9"
+  expect "{fossil.Outside { box: samples.box((7, 8, 9), (1, 5, 6)), within: shape }}"
+    == "a box of 1 by 5 by 6 at (7, 8, 9) isn't inside a grid of 2 by 3 by 4"
 }

@@ -38,6 +38,17 @@ TooLarge is Shown {
   }
 }
 
+// A box or a correction goes past the edge of the grid, whose shape at the box's level is `within`.
+pub data Outside { box: Region, within: Shape }
+
+Outside is Shown {
+  fn text(self) -> Text {
+    Region { origin, shape } = @box
+    "a box of {shape.x} by {shape.y} by {shape.z} at ({origin.x}, {origin.y}, {origin.z})"
+      + " isn't inside a grid of {@within.x} by {@within.y} by {@within.z}"
+  }
+}
+
 // Packs a grid, on all cores. The same grid and side always give the same bytes.
 pub fn pack(cells: Grid, brick_side: BrickSide = 32) -> List<u8> {
   tiling = Layout.new(cells.shape, brick_side)
@@ -210,16 +221,37 @@ pub fn Volume.unpack(self, level: Level = 0, max_cells: Size = system.default_de
   claim never panics
   claim terminates
 
-  wanted = @shape().at_level(level)
-  if not (wanted.cell_count() is some(count) and count <= max_cells) {
-    fail TooLarge { shape: wanted, max_cells }
+  @unpack_box(Region.whole(@shape().at_level(level)), level, max_cells)
+}
+
+// Returns one box of what `unpack` gives at a level, and unpacks only the bricks under it. The box
+// is counted in that level's cells, and so is `max_cells`.
+pub fn Volume.cut(
+  self,
+  box: Region,
+  level: Level = 0,
+  max_cells: Size = system.default_decode_limit,
+) -> Grid fails Outside | TooLarge | Damaged {
+  within = @shape().at_level(level)
+  if not within.encloses(box) { fail Outside { box, within } }
+  @unpack_box(box, level, max_cells)
+}
+
+fn Volume.unpack_box(self, box: Region, level: Level, max_cells: Size) -> Grid
+    fails TooLarge | Damaged {
+  if not (box.shape.cell_count() is some(count) and count <= max_cells) {
+    fail TooLarge { shape: box.shape, max_cells }
   }
 
-  // Once each brick is one cell, the pyramid goes on by votes among the bricks.
+  if box.shape.is_empty() { return Grid.of(box.shape, []) }
+
+  // Once each brick is one cell, the pyramid goes on by votes among the bricks. The cells under the
+  // box are whole families, so they vote as they would in the whole grid.
   brick_level = min(level, @directory.layout.depth)
-  var whole = @join_bricks(Region.whole(@shape().at_level(brick_level)), brick_level)
-  for _ in brick_level..level { whole = pyramid.halve(whole).grid }
-  whole
+  below = @shape().at_level(brick_level).under(box, level - brick_level)
+  var cells = @join_bricks(below, brick_level)
+  for _ in brick_level..level { cells = pyramid.halve(cells).grid }
+  cells
 }
 
 // Returns a box's cells, at a level where a brick is still whole cells. Each core fills a slab
@@ -228,8 +260,6 @@ fn Volume.join_bricks(self, box: Region, level: Level) -> Grid fails Damaged {
   claim never panics
 
   var cells = List.filled(box.shape.count_to_allocate(), Label(0))
-  if cells.is_empty() { return Grid.of(box.shape, cells) }
-
   tiling = @directory.layout
   bounds = List.filled_by(
     tiling.bricks_under(box, level).shape.z + 1,

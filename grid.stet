@@ -59,6 +59,14 @@ internal spec fn Shape.is_brick(self) -> Bool { min(@x, min(@y, @z)) > 0 and @lo
 
 pub fn Shape.has(self, point: Point) -> Bool { point.x < @x and point.y < @y and point.z < @z }
 
+internal fn Shape.is_empty(self) -> Bool { @x == 0 or @y == 0 or @z == 0 }
+
+// Whether a region is inside this shape. An empty one may be at the far edge, but not beyond it.
+internal fn Shape.encloses(self, region: Region) -> Bool {
+  Region { origin, shape } = region
+  origin.x + shape.x <= @x and origin.y + shape.y <= @y and origin.z + shape.z <= @z
+}
+
 // Whether a region is inside this shape, and isn't empty.
 internal spec fn Shape.contains(self, region: Region) -> Bool {
   Region { origin, shape } = region

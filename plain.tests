@@ -1,6 +1,6 @@
 // Slow, obvious answers, written from the spec's words. Nothing here calls the coder.
 
-import ./grid { Grid, Label, Point, Shape }
+import ./grid { Grid, Label, Point, Region, Shape }
 
 // Returns the labels in the cube of a given side at a position that's counted in such cubes. Cells
 // beyond the grid's edge are left out.
@@ -15,6 +15,13 @@ pub fn labels_in_cube(grid: Grid, at: Point, side: Size) -> List<Label> {
   }
 
   labels
+}
+
+pub fn cut(grid: Grid, box: Region) -> Grid {
+  Grid.filled_by(box.shape, at => {
+    point = Point { x: box.origin.x + at.x, y: box.origin.y + at.y, z: box.origin.z + at.z }
+    grid.get(point) else panic("the box is inside the grid")
+  })
 }
 
 pub fn is_mixed(grid: Grid, at: Point, level: Int) -> Bool {

@@ -1,7 +1,8 @@
 // Grids for the tests to work on.
 
-import random
-import ./grid { Grid, Label, Point, Shape }
+import arrays
+import random { Rng }
+import ./grid { Grid, Label, Point, Region, Shape }
 import ./layout { Depth }
 
 // Blobs are like a real scan. Chips are lone cells, which lose every vote. Speckle has three labels
@@ -56,6 +57,28 @@ pub fn textured(shape: Shape, texture: Texture, seed: u32) -> Grid {
 
 fn Blob.has(self, at: Point) -> Bool {
   (at.x - @center.x).pow(2) + (at.y - @center.y).pow(2) + (at.z - @center.z).pow(2) < @radius.pow(2)
+}
+
+pub fn box(origin: (Size, Size, Size), shape: (Size, Size, Size)) -> Region {
+  Region {
+    origin: Point { x: origin.0, y: origin.1, z: origin.2 },
+    shape: Shape { x: shape.0, y: shape.1, z: shape.2 },
+  }
+}
+
+// Returns a box that's inside a shape. It often reaches an edge, and is sometimes empty.
+pub fn box_in(edit rng: Rng, shape: Shape) -> Region {
+  [x, y, z] = arrays.map([shape.x, shape.y, shape.z], extent => {
+    start = [0, rng.below(extent + 1)][rng.below(2)]
+    (start, [extent - start, min(1 + rng.below(extent - start + 1), extent - start)][rng.below(2)])
+  })
+
+  box((x.0, y.0, z.0), (x.1, y.1, z.1))
+}
+
+// Each label spells out its cell's position, as the digits z, y and x.
+pub fn scan_a() -> Grid {
+  Grid.filled_by(Shape { x: 5, y: 4, z: 3 }, at => u32(at.x + 10 * at.y + 100 * at.z))
 }
 
 // The grid that's in each file in golden/.
