@@ -75,7 +75,7 @@ test "a cut is that part of the whole grid, at every level" (sample: Sample, dep
 
 test "so is a cut of a file of version 1" (sample: Sample, depth: Depth) {
   original = sample.grid()
-  bytes = version1.pack(original, Layout { shape: original.shape, depth })
+  bytes = samples.in_version1(original, 1 << depth)
   expect_true_cuts(fossil.open(bytes), original, sample.seed)
 }
 

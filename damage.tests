@@ -9,11 +9,7 @@ import ./version1/files as version1
 // Each test runs on a file of each version.
 fn small_file(texture: Texture) -> List<u8> {
   grid = samples.textured(Shape { x: 7, y: 4, z: 3 }, texture, 3)
-  if each(1, 2) == 1 {
-    version1.pack(grid, Layout.new(grid.shape, 4))
-  } else {
-    fossil.pack(grid, 4)
-  }
+  if each(1, 2) == 1 { samples.in_version1(grid, 4) } else { fossil.pack(grid, 4) }
 }
 
 test "every flipped bit is caught, even by a preview" {
@@ -92,7 +88,7 @@ test "so is a forged stream of a larger brick" (texture: Texture, changes: Chang
 test "so is one of any size" (depth: Depth, texture: Texture, seed: u32, changes: Changes) {
   set_time_limit(120s)
   grid = samples.brick(depth, texture, seed)
-  for good in [fossil.pack(grid, 64), version1.pack(grid, Layout.new(grid.shape, 64))] {
+  for good in [fossil.pack(grid, 64), samples.in_version1(grid, 64)] {
     expect_refused_or_consistent(fossil.open(with_forged_streams(good, changes)))
   }
 }

@@ -9,7 +9,7 @@ import ./codebook { Codebook, Slots, Tally }
 import ./cube { Window }
 import ./draft
 import ./file
-import ./grid
+import ./grid { Cells }
 import ./layout { Layout }
 import ./packer { Packer }
 import ./pyramid
@@ -52,24 +52,35 @@ Outside is Shown {
 // Packs a grid, on all cores. The same grid and side always give the same bytes.
 pub fn pack(cells: Grid, brick_side: BrickSide = 32) -> List<u8> {
   tiling = Layout.new(cells.shape, brick_side)
+  pack_bricks(tiling, brick => :part_of(cells, tiling.region(brick)))
+}
 
+// Returns the bytes that packing a grid full of one label gives, without making the grid.
+pub fn blank(shape: Shape, label: Label, brick_side: BrickSide = 32) -> List<u8> {
+  pack_bricks(Layout.new(shape, brick_side), _ => :all(label))
+}
+
+// Every file is made here, so the same cells give the same bytes wherever they come from. It asks
+// for each brick once, and keeps only its description.
+fn pack_bricks<E>(tiling: Layout, cells_of: pure fn(Size) -> Cells fails E) -> List<u8> fails E {
   // Version 2 works on each brick's whole cube, which is wasted on very thin ones.
   if tiling.has_thin_bricks() {
-    old_files.pack(cells, tiling)
+    old_files.pack_bricks(tiling, cells_of)
   } else {
-    pack_version2(cells, tiling)
+    pack_version2(tiling, cells_of)
   }
 }
 
-fn pack_version2(cells: Grid, tiling: Layout) -> List<u8> {
-  proved require tiling.shape == cells.shape
-
+fn pack_version2<E>(tiling: Layout, cells_of: pure fn(Size) -> Cells fails E) -> List<u8> fails E {
   count = tiling.bricks().count_to_allocate()
   batch_size = max(count.ceil_div(most_batches), fewest_cells_in_a_batch / tiling.side().pow(3))
   batches = parallel.filled_by(count.ceil_div(batch_size), number => {
     var batch = Packer.new()
     for brick in number * batch_size..min((number + 1) * batch_size, count) {
-      batch.add(cells, tiling.region(brick))
+      match cells_of(brick) {
+        :all(label) => batch.add_uniform(label)
+        :part_of(whole, region) => batch.add(whole, region)
+      }
     }
 
     batch.shrink()

@@ -4,6 +4,12 @@ import ./samples { Sample, Texture }
 
 fn blocks() -> Grid { samples.textured(Shape { x: 12, y: 9, z: 7 }, :blobs, 3) }
 
+// Packs a grid in version 2, even if its bricks are very thin.
+fn in_version2(original: Grid, side: BrickSide) -> List<u8> {
+  tiling = Layout.new(original.shape, side)
+  pack_version2(tiling, brick => :part_of(original, tiling.region(brick)))
+}
+
 // Returns the brick's position, counted in bricks.
 fn Volume.position(self, brick: Int) -> Point {
   origin = @region(brick).origin
@@ -60,7 +66,7 @@ test "a brick unpacks to its own part of the grid" (sample: Sample, depth: Depth
 
 // Checks a grid of one brick: its list, and each level by both ways of unpacking.
 fn expect_exact_brick(original: Grid, depth: Depth) {
-  volume = open(pack_version2(original, Layout { shape: original.shape, depth }))
+  volume = open(in_version2(original, 1 << depth))
   expect volume.labels(0) == Set.of(original.cells).keys().sorted()
 
   var expected = copy original
@@ -161,8 +167,8 @@ test "a search agrees with reading every list" (sample: Sample, depth: Depth, ab
 
 test "a file of version 1 gives the same answers" (sample: Sample, depth: Depth, level: Depth) {
   original = sample.grid()
-  tiling = Layout { shape: original.shape, depth }
-  (older, newer) = (open(old_files.pack(original, tiling)), open(pack_version2(original, tiling)))
+  older = open(samples.in_version1(original, 1 << depth))
+  newer = open(in_version2(original, 1 << depth))
   expect older.unpack() == original and older.unpack(level) == newer.unpack(level)
   for brick in 0..newer.brick_count() {
     expect older.labels(brick) == newer.labels(brick)
@@ -183,7 +189,7 @@ test "bricks that are whole, cut short and in several batches match version 1" {
   set_time_limit(120s)
   original = samples.textured(Shape { x: 66, y: 38, z: 34 }, each(Texture.blobs, :chips), 6)
   newer = open(pack(original))
-  older = open(old_files.pack(original, Layout.new(original.shape, 32)))
+  older = open(samples.in_version1(original, 32))
   expect newer.unpack() == original
   for level in 0..3 {
     expect newer.unpack(level) == older.unpack(level)
@@ -199,4 +205,19 @@ test "a box's bricks join into its cells, wherever it starts and ends" {
   origin = Point { x: each(0, 3), y: each(1, 4), z: each(0, 3) }
   box = Region { origin, shape: Shape { x: each(1, 9), y: each(3, 5), z: each(1, 4) } }
   expect volume.join_bricks(box, 0) == original.crop(box)
+}
+
+test "a blank scan is a packed grid of one label" (sample: Sample, depth: Depth, label: Label) {
+  shape = Shape { x: sample.x, y: sample.y, z: sample.z }
+  expect blank(shape, label, 1 << depth) == pack(Grid.filled(shape, label), 1 << depth)
+}
+
+test "so is one that's thin, in several batches, or empty with vast sides" {
+  shape = each(
+    Shape { x: 200, y: 1, z: 1 },
+    Shape { x: 130, y: 70, z: 33 },
+    Shape { x: 1 << 56, y: 0, z: 1 << 56 },
+  )
+
+  expect blank(shape, 3) == pack(Grid.filled(shape, 3), 32)
 }

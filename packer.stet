@@ -67,14 +67,23 @@ pub fn Packer.add(edit self, whole: Grid, region: Region) {
   // Much of a scan is bare asphalt, which needs no pyramid.
   if whole.sole_label(region) is some(label) {
     proof grid.uniform_region_has_one_label(whole, region, label)
-    @labels.push(label)
+    @add_uniform(label)
   } else {
     (first_token, first_arrival) = (@tokens.size, @arrivals.size)
     @describe(whole, region)
     @tally.count(@tokens[first_token..])
     @labels.extend(list_labels(@arrivals[first_arrival..]))
+    @end_brick()
   }
+}
 
+// Adds a brick that's all one label.
+pub fn Packer.add_uniform(edit self, label: Label) {
+  @labels.push(label)
+  @end_brick()
+}
+
+inline fn Packer.end_brick(edit self) {
   @starts.push(Start { label: @labels.size, token: @tokens.size, arrival: @arrivals.size })
 }
 

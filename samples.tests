@@ -3,7 +3,8 @@
 import arrays
 import random { Rng }
 import ./grid { Grid, Label, Point, Region, Shape }
-import ./layout { Depth }
+import ./layout { BrickSide, Depth, Layout }
+import ./version1/files as version1
 
 // Blobs are like a real scan. Chips are lone cells, which lose every vote. Speckle has three labels
 // at random, so ties are common. In noise, nearly every cell has a label of its own.
@@ -57,6 +58,12 @@ pub fn textured(shape: Shape, texture: Texture, seed: u32) -> Grid {
 
 fn Blob.has(self, at: Point) -> Bool {
   (at.x - @center.x).pow(2) + (at.y - @center.y).pow(2) + (at.z - @center.z).pow(2) < @radius.pow(2)
+}
+
+// Packs a grid in version 1, whatever its shape.
+pub fn in_version1(grid: Grid, side: BrickSide) -> List<u8> {
+  tiling = Layout.new(grid.shape, side)
+  version1.pack_bricks(tiling, brick => :part_of(grid, tiling.region(brick)))
 }
 
 pub fn box(origin: (Size, Size, Size), shape: (Size, Size, Size)) -> Region {

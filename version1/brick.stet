@@ -38,11 +38,11 @@ pub fn Draft.new(whole: Grid, region: Region) -> Draft {
   }
 
   // Much of a scan is bare asphalt, which needs no copy and no pyramid.
-  if whole.sole_label(region) is some(label) { return Draft.starting_with(label) }
+  if whole.sole_label(region) is some(label) { return Draft.uniform(label) }
 
   brick = whole.crop(region)
   tiers = pyramid.build(brick)
-  var draft = Draft.starting_with(tiers[tiers.size - 1].grid.cells[0])
+  var draft = Draft.uniform(tiers[tiers.size - 1].grid.cells[0])
   var cells: List<Cell> = [top_cell]
   for below, tier in reverse tiers {
     invariant below == 0 or every cell in cells { cell.is_in(tiers[below - 1].grid.shape) }
@@ -59,9 +59,8 @@ pub fn Draft.new(whole: Grid, region: Region) -> Draft {
   draft
 }
 
-fn Draft.starting_with(top: Label) -> Draft {
-  Draft { labels: [top], tokens: [], top, arrivals: [] }
-}
+// Describes a brick that's all one label. Any other's description starts the same way.
+pub fn Draft.uniform(top: Label) -> Draft { Draft { labels: [top], tokens: [], top, arrivals: [] } }
 
 // Describes some cells of a tier, and returns those of their children that could be split in turn.
 fn Draft.describe_level(

@@ -2,18 +2,17 @@
 
 import parallel
 import ../file
-import ../grid { Grid }
+import ../grid { Cells }
 import ../layout { Layout }
 import ./brick { Draft }
 import ./model { Model, Tally }
 
-pub fn pack(cells: Grid, tiling: Layout) -> List<u8> {
-  proved require tiling.shape == cells.shape
-
-  drafts = parallel.filled_by(
-    tiling.bricks().count_to_allocate(),
-    brick => Draft.new(cells, tiling.region(brick)),
-  )
+pub fn pack_bricks<E>(tiling: Layout, cells_of: pure fn(Size) -> Cells fails E) -> List<u8>
+    fails E {
+  drafts = parallel.filled_by(tiling.bricks().count_to_allocate(), brick => match cells_of(brick) {
+    :all(label) => Draft.uniform(label)
+    :part_of(whole, region) => Draft.new(whole, region)
+  })
 
   var tally = Tally.new()
   for draft in drafts { tally.add(draft.tokens) }

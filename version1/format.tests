@@ -168,7 +168,7 @@ fn read_stories(bytes: [u8]) -> Map<Position, Story> {
 }
 
 fn expect_true_story(grid: Grid, depth: Depth) {
-  for (x, y, z), story in read_stories(files.pack(grid, Layout { shape: grid.shape, depth })) {
+  for (x, y, z), story in read_stories(samples.in_version1(grid, 1 << depth)) {
     brick = Grid.new(story.shape, plain.labels_in_cube(grid, Point { x, y, z }, 1 << depth))
     for level in 0..=brick.shape.top_level() {
       expected = plain.preview(brick, level)
@@ -196,5 +196,5 @@ const version_1: [u8] = embed "../golden/version1.fosl"
 test "a file from version 1 still reads the same" {
   grid = samples.ball_stripe_and_chip()
   expect fossil.open(version_1).unpack() == grid
-  expect files.pack(grid, Layout.new(grid.shape, 8)) == version_1
+  expect samples.in_version1(grid, 8) == version_1
 }
