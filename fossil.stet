@@ -6,6 +6,7 @@ pub module
 import parallel
 import system
 import ./codebook { Codebook, Slots, Tally }
+import ./correction
 import ./cube { Window }
 import ./draft
 import ./file
@@ -25,6 +26,7 @@ pub type Shape = grid.Shape
 pub type Point = grid.Point
 pub type Region = grid.Region
 pub type Grid = grid.Grid
+pub type Correction = correction.Correction
 pub type WrongCellCount = grid.WrongCellCount
 pub type BrickSide = layout.BrickSide
 pub type Damaged = file.Damaged
@@ -79,6 +81,7 @@ fn pack_version2<E>(tiling: Layout, cells_of: pure fn(Size) -> Cells fails E) ->
     for brick in number * batch_size..min((number + 1) * batch_size, count) {
       match cells_of(brick) {
         :all(label) => batch.add_uniform(label)
+        :whole(cells) => batch.add(cells, Region.whole(cells.shape))
         :part_of(whole, region) => batch.add(whole, region)
       }
     }
@@ -310,4 +313,29 @@ inline fn Volume.fill_from(
   } else {
     window.paste(edit cells, @unpack_brick(brick, level).cells, Window.on_part(region, shared))
   }
+}
+
+// Returns the bytes that packing the corrected grid would give, on all cores and without making
+// that grid. Where corrections overlap, the later one wins. This volume doesn't change.
+pub fn Volume.correct(self, corrections: [Correction]) -> List<u8> fails Outside | Damaged {
+  for change in corrections {
+    if not @shape().encloses(change.box()) { fail Outside { box: change.box(), within: @shape() } }
+  }
+
+  // No stream can be kept as it is, since one change may alter the codes that all bricks share.
+  touching = correction.by_brick(corrections, @directory.layout)
+  pack_bricks(@directory.layout, brick => {
+    if touching.get(brick) is some(places) {
+      :whole(@corrected_brick(brick, corrections, places))
+    } else if @labels(brick) is [label] {
+      :all(label)
+    } else {
+      :whole(@unpack_brick(brick))
+    }
+  })
+}
+
+fn Volume.corrected_brick(self, brick: Int, corrections: [Correction], places: [Size]) -> Grid
+    fails Damaged {
+  correction.overlaid(@unpack_brick(brick).cells, @region(brick), corrections, places)
 }

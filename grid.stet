@@ -21,7 +21,7 @@ pub type Grid { pub readonly shape: Shape, pub readonly cells: List<Label> }
   where shape.cell_count() == cells.size
 
 // A brick's cells, as they're handed over to be packed. One that's known to be uniform needs none.
-internal type Cells = all(Label) | part_of(read Grid, Region)
+internal type Cells = all(Label) | whole(Grid) | part_of(read Grid, Region)
 
 // The number of cells that were given isn't the number that the shape has.
 pub data WrongCellCount { shape: Shape, given: Size }

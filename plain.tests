@@ -1,5 +1,6 @@
 // Slow, obvious answers, written from the spec's words. Nothing here calls the coder.
 
+import ./correction { Correction }
 import ./grid { Grid, Label, Point, Region, Shape }
 
 // Returns the labels in the cube of a given side at a position that's counted in such cubes. Cells
@@ -21,6 +22,17 @@ pub fn cut(grid: Grid, box: Region) -> Grid {
   Grid.filled_by(box.shape, at => {
     point = Point { x: box.origin.x + at.x, y: box.origin.y + at.y, z: box.origin.z + at.z }
     grid.get(point) else panic("the box is inside the grid")
+  })
+}
+
+pub fn corrected(grid: Grid, corrections: [Correction]) -> Grid {
+  Grid.filled_by(grid.shape, at => {
+    for Correction { origin, grid: labels } in reverse corrections {
+      (x, y, z) = (at.x - origin.x, at.y - origin.y, at.z - origin.z)
+      if min(x, min(y, z)) >= 0 and labels.get(Point { x, y, z }) is some(label) { return label }
+    }
+
+    grid.get(at) else never
   })
 }
 

@@ -2,7 +2,7 @@
 
 import parallel
 import ../file
-import ../grid { Cells }
+import ../grid { Cells, Region }
 import ../layout { Layout }
 import ./brick { Draft }
 import ./model { Model, Tally }
@@ -11,6 +11,7 @@ pub fn pack_bricks<E>(tiling: Layout, cells_of: pure fn(Size) -> Cells fails E) 
     fails E {
   drafts = parallel.filled_by(tiling.bricks().count_to_allocate(), brick => match cells_of(brick) {
     :all(label) => Draft.uniform(label)
+    :whole(cells) => Draft.new(cells, Region.whole(cells.shape))
     :part_of(whole, region) => Draft.new(whole, region)
   })
 

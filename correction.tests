@@ -1,0 +1,134 @@
+import random
+import ./file
+import ./fossil { Outside, Shape }
+import ./layout { Depth }
+import ./plain
+import ./samples { Sample, Texture, box, scan_a }
+
+fn correction(origin: (Size, Size, Size), shape: (Size, Size, Size), cells: [Label]) -> Correction {
+  region = box(origin, shape)
+  Correction { origin: region.origin, grid: Grid.of(region.shape, cells) }
+}
+
+fn one_cell(origin: (Size, Size, Size), label: Label) -> Correction {
+  correction(origin, (1, 1, 1), [label])
+}
+
+// Some are all one label, so that they can leave a brick uniform.
+fn random_corrections(shape: Shape, seed: u32) -> List<Correction> {
+  var rng = random.new(seed)
+  List.filled_by(rng.below(6), _ => {
+    region = samples.box_in(edit rng, shape)
+    texture = Texture.all[rng.below(4)]
+    Correction {
+      origin: region.origin,
+      grid: samples.textured(region.shape, texture, u32.wrap(rng.next())),
+    }
+  })
+}
+
+test "marking and erasing leaves a blank scan's bytes" {
+  bytes = fossil.blank(Shape { x: 64, y: 64, z: 64 }, 0)
+  blank = fossil.open(bytes)
+  marked = fossil.open(blank.correct([correction((31, 0, 0), (2, 1, 1), [7, 7])]))
+  expect marked.bricks_with(7) == [0, 1] and blank.bricks_with(7).is_empty()
+
+  half = fossil.open(marked.correct([one_cell((31, 0, 0), 0)]))
+  expect half.bricks_with(7) == [1] and half.labels(0) == [0]
+  expect half.correct([one_cell((32, 0, 0), 0)]) == bytes
+}
+
+test "where corrections overlap, the later one wins" {
+  blank = fossil.open(fossil.blank(Shape { x: 4, y: 2, z: 2 }, 0, 2))
+  fives = correction((0, 0, 0), (3, 2, 2), [5; 12])
+  nines = correction((1, 0, 0), (2, 2, 1), [9; 4])
+
+  volume = fossil.open(blank.correct([fives, nines]))
+  expect volume.unpack().cells == [5, 9, 9, 0, 5, 9, 9, 0, 5, 5, 5, 0, 5, 5, 5, 0]
+  expect volume.unpack(1).cells == [5, 0]
+  expect volume.labels(0) == [5, 9] and volume.labels(1) == [0, 5, 9]
+
+  reversed = fossil.open(blank.correct([nines, fives]))
+  expect reversed.bricks_with(9).is_empty() and reversed.unpack(1).cells == [5, 5]
+}
+
+test "a corrected file has the version that packing picks" {
+  expect fossil.open(samples.in_version1(scan_a(), 2)).correct([]) == fossil.pack(scan_a(), 2)
+
+  line = Shape { x: 200, y: 1, z: 1 }
+  bytes =
+    fossil.open(fossil.blank(line, 3, 64)).correct([correction((63, 0, 0), (2, 1, 1), [8, 8])])
+  expect bytes == fossil.pack(Grid.filled_by(line, at => if at.x is 63 | 64 { 8 } else { 3 }), 64)
+  expect bytes[4] == 1 and fossil.open(bytes).bricks_with(8) == [0, 1]
+}
+
+fn expect_same_as_packing(original: Grid, side: fossil.BrickSide, corrections: [Correction]) {
+  expected = fossil.pack(plain.corrected(original, corrections), side)
+  for bytes in [fossil.pack(original, side), samples.in_version1(original, side)] {
+    expect fossil.open(bytes).correct(corrections) == expected
+  }
+}
+
+test "a corrected file is the corrected grid, packed" (sample: Sample, depth: Depth, seed: u32) {
+  original = sample.grid()
+  expect_same_as_packing(original, 1 << depth, random_corrections(original.shape, seed))
+}
+
+// `pack` describes some shapes of brick in place, with their neighbors around them.
+test "so it is with larger bricks, and with thin ones" {
+  set_time_limit(120s)
+  side = each(8, 16, 32, 64)
+  shape = each(
+    Shape { x: side + 3, y: side + 4, z: side + 2 },
+    Shape { x: 2 * side, y: side + 7, z: 1 },
+    Shape { x: 1, y: 1, z: 3 * side + 1 },
+  )
+
+  original = samples.textured(shape, each(Texture.blobs, :speckle), 9)
+  expect_same_as_packing(original, side, [])
+  expect_same_as_packing(
+    original,
+    side,
+    random_corrections(shape, u32(side)) + [one_cell((0, 0, 0), 4)],
+  )
+}
+
+fn damaged_scan_a() -> fossil.Volume {
+  var bytes = fossil.pack(scan_a(), 2)
+  bytes[bytes.size - 1] ^= 1
+  fossil.open(bytes)
+}
+
+test "a correction that goes past an edge is refused before anything else" {
+  vast = 1 << 56
+  wrong = each(
+    correction((4, 0, 0), (2, 1, 1), [1, 2]),
+    correction((0, 3, 0), (1, 2, 1), [1, 2]),
+    correction((0, 0, 2), (1, 1, 2), [1, 2]),
+    correction((6, 0, 0), (0, 4, 3), []),
+    correction((vast, vast, vast), (vast, 0, vast), []),
+  )
+
+  corrections = [one_cell((4, 2, 2), 1), wrong, one_cell((9, 9, 9), 1)]
+  _ = damaged_scan_a().correct(corrections) catch Outside(failure) {
+    expect failure == Outside { box: wrong.box(), within: scan_a().shape }
+    return
+  }
+
+  panic("the corrections were made")
+}
+
+test "an empty correction that's inside changes nothing" {
+  bytes = fossil.pack(scan_a(), 2)
+  expect fossil.open(bytes).correct([correction((each(1, 5), 0, 0), (0, 4, 3), [])]) == bytes
+
+  vast = fossil.blank(Shape { x: 0, y: 1 << 56, z: 1 << 56 }, 0)
+  expect fossil.open(vast).correct([correction((0, 0, 0), (0, 1 << 56, 1 << 56), [])]) == vast
+}
+
+test "a damaged brick fails the call, whether it's touched or not" {
+  volume = damaged_scan_a()
+  expect volume.correct([]) fails file.Damaged.bad_brick(11)
+  expect volume.correct([one_cell((0, 0, 0), 1)]) fails file.Damaged.bad_brick(11)
+  expect volume.correct([one_cell((4, 2, 2), 224)]) fails file.Damaged.bad_brick(11)
+}
