@@ -38,3 +38,12 @@ pub fn overlaid(
 
   Grid.of(brick.shape, cells)
 }
+
+// Returns a brick's cells if those corrections replace every one of them.
+pub fn replacement(brick: Region, corrections: [Correction], places: [Size]) -> Grid? {
+  // No label is special, so none can mark a gap. But a gap shows whichever label was under it.
+  count = brick.shape.count_to_allocate()
+  over_zeros = overlaid(List.filled(count, 0), brick, corrections, places)
+  over_ones = overlaid(List.filled(count, 1), brick, corrections, places)
+  if over_zeros.cells == over_ones.cells { over_zeros } else { none }
+}

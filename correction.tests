@@ -132,3 +132,57 @@ test "a damaged brick fails the call, whether it's touched or not" {
   expect volume.correct([one_cell((0, 0, 0), 1)]) fails file.Damaged.bad_brick(11)
   expect volume.correct([one_cell((4, 2, 2), 224)]) fails file.Damaged.bad_brick(11)
 }
+
+test "a damaged brick is repaired by corrections that replace it between them" {
+  volume = damaged_scan_a()
+  (near, far) = (one_cell((4, 2, 2), 224), one_cell((4, 3, 2), 234))
+  expect volume.correct([near, far]) == fossil.pack(scan_a(), 2)
+  expect volume.unpack_brick(11) fails file.Damaged.bad_brick(11)
+
+  // As many cells as the brick has aren't enough, if they're the same one.
+  expect volume.correct([near, near]) fails file.Damaged.bad_brick(11)
+}
+
+test "a repair can use any label, and leave the brick uniform" {
+  label = each(Label(0), 1, 0xffff_ffff)
+  whole_brick = [correction((4, 2, 2), (1, 2, 1), [label, label])]
+  expect damaged_scan_a().correct(whole_brick)
+    == fossil.pack(plain.corrected(scan_a(), whole_brick), 2)
+}
+
+// Ruins some bricks' streams. A forged one is made empty, and has a checksum to match.
+fn with_damage(good: [u8], bricks: [Int], is_forged: Bool) -> List<u8> {
+  directory = file.read_directory(good)
+  var flipped = copy good, forged = file.Part.new()
+  for brick, entry in directory.entries {
+    if bricks.has(brick) { flipped[entry.stream.start] ^= 1 }
+    end = if bricks.has(brick) { entry.stream.start } else { entry.stream.end }
+    forged.add(
+      directory.labels[entry.labels.start..entry.labels.end],
+      good[entry.stream.start..end],
+    )
+  }
+
+  if is_forged { file.write(directory.layout, directory.coding, [forged]) } else { flipped }
+}
+
+test "a call fails exactly if it leaves a cell of a damaged brick" (seed: u32, is_forged: Bool) {
+  original = samples.textured(Shape { x: 6, y: 5, z: 4 }, :noise, seed)
+  side = each(2, 4)
+  good = each(fossil.pack(original, side), samples.in_version1(original, side))
+  intact = fossil.open(good)
+  var rng = random.new(seed +% 1)
+  damaged = List.filled_by(1 + rng.below(2), _ => rng.below(intact.brick_count()))
+  volume = fossil.open(with_damage(good, damaged, is_forged))
+
+  corrections = random_corrections(original.shape, seed) + random_corrections(original.shape, ~seed)
+  marks =
+    corrections.map(change => Correction { ..change, grid: Grid.filled(change.grid.shape, 1) })
+  replaced = plain.corrected(Grid.filled(original.shape, 0), marks)
+  left = damaged.filter(brick => plain.cut(replaced, intact.region(brick)).cells.has(0))
+  if left.min() is some(first) {
+    expect volume.correct(corrections) fails file.Damaged.bad_brick(brick) and brick == first
+  } else {
+    expect volume.correct(corrections) == fossil.pack(plain.corrected(original, corrections), side)
+  }
+}

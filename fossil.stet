@@ -316,7 +316,8 @@ inline fn Volume.fill_from(
 }
 
 // Returns the bytes that packing the corrected grid would give, on all cores and without making
-// that grid. Where corrections overlap, the later one wins. This volume doesn't change.
+// that grid. Where corrections overlap, the later one wins. A damaged brick is repaired if they
+// replace all of its cells, and otherwise fails the call. This volume doesn't change.
 pub fn Volume.correct(self, corrections: [Correction]) -> List<u8> fails Outside | Damaged {
   for change in corrections {
     if not @shape().encloses(change.box()) { fail Outside { box: change.box(), within: @shape() } }
@@ -337,5 +338,10 @@ pub fn Volume.correct(self, corrections: [Correction]) -> List<u8> fails Outside
 
 fn Volume.corrected_brick(self, brick: Int, corrections: [Correction], places: [Size]) -> Grid
     fails Damaged {
-  correction.overlaid(@unpack_brick(brick).cells, @region(brick), corrections, places)
+  region = @region(brick)
+  before = @unpack_brick(brick) catch damage {
+    return correction.replacement(region, corrections, places) else fail damage
+  }
+
+  correction.overlaid(before.cells, region, corrections, places)
 }
