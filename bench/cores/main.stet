@@ -1,7 +1,8 @@
 // Packs some scans and writes the files to standard output, so that test/cores.sh can compare what
-// different numbers of cores give. It fails if a scan doesn't come back.
+// different numbers of cores give. It fails if a scan doesn't come back, or if cutting out a box
+// and putting it back changes the file.
 
-import fossil { Grid, Shape }
+import fossil { Correction, Grid, Point, Region, Shape }
 import io
 import ../crowded/scan
 
@@ -9,7 +10,13 @@ data Mismatch {}
 
 fn write_packed(grid: Grid, side: fossil.BrickSide, version: u8) {
   bytes = fossil.pack(grid, side)
-  if bytes[4] != version or fossil.open(bytes).unpack() != grid { fail Mismatch {} }
+  volume = fossil.open(bytes)
+  if bytes[4] != version or volume.unpack() != grid { fail Mismatch {} }
+
+  origin = Point { x: 1, y: 1, z: 1 }
+  shape = Shape { x: grid.shape.x / 2, y: grid.shape.y / 2, z: grid.shape.z / 2 }
+  same = Correction { origin, grid: volume.cut(Region { origin, shape }) }
+  if volume.correct([same]) != bytes { fail Mismatch {} }
   io.write_stdout(bytes)
 }
 

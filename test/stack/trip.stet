@@ -1,13 +1,22 @@
 // A library that imports the package, for host.c to call.
 
-import fossil { BrickSide, Grid, Shape }
+import fossil { BrickSide, Correction, Grid, Point, Region, Shape }
 
-// Whether a grid of one whole brick comes back, by both ways of unpacking.
+// Whether a grid of one whole brick comes back, by each way of unpacking, and by correcting a blank
+// one.
 export fn comes_back(side: BrickSide) -> Bool {
   grid = Grid.filled_by(Shape { x: side, y: side, z: side }, at => u32((at.x + at.y * at.z) % 3))
   {
-    volume = fossil.open(fossil.pack(grid, side))
-    volume.unpack() == grid and volume.unpack_brick(0) == grid
+    bytes = fossil.pack(grid, side)
+    volume = fossil.open(bytes)
+    blank = fossil.open(fossil.blank(grid.shape, 0, side))
+    origin = Point { x: 0, y: 0, z: 0 }
+    line = Region { origin, shape: Shape { x: side, y: 1, z: 1 } }
+    volume.unpack() == grid
+      and volume.unpack_brick(0) == grid
+      and volume.cut(line).cells == grid.cells[..side]
+      and volume.correct([]) == bytes
+      and blank.correct([Correction { origin, grid }]) == bytes
   } catch _ {
     false
   }
