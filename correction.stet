@@ -9,12 +9,30 @@ pub data Correction { origin: Point, grid: Grid }
 
 pub fn Correction.box(self) -> Region { Region { origin: @origin, shape: @grid.shape } }
 
-// Returns the bricks that some corrections touch. Each has its corrections' places, in order.
-pub fn by_brick(corrections: [Correction], tiling: Layout) -> Map<Size, List<Size>> {
-  var touching = Map<Size, List<Size>>()
+// Whether the corrections at some places all have cells in a brick.
+pub spec fn are_over(corrections: [Correction], places: [Int], brick: Region) -> Bool {
+  every place in places {
+    0 <= place < corrections.size and corrections[place].box().meets(brick)
+  }
+}
+
+// The bricks that some corrections touch. Each has its corrections' places in their list, in order.
+pub type ByBrick = Map<Int, List<Int>>
+
+pub fn by_brick(corrections: [Correction], tiling: Layout) -> ByBrick {
+  proved require tiling.bricks().cell_count() is not none
+  proved require every correction in corrections { tiling.shape.encloses(correction.box()) }
+  claim never panics
+  claim is_index(result, corrections, tiling)
+
+  var touching = ByBrick()
   for place, correction in corrections {
+    invariant is_index(touching, corrections, tiling)
+
     if correction.grid.shape.is_empty() { continue }
     tiling.each_brick_under(correction.box(), 0, (brick, _) => {
+      invariant is_index(touching, corrections, tiling)
+
       touching.get_or_insert(brick, []).push(place)
     })
   }
@@ -22,13 +40,25 @@ pub fn by_brick(corrections: [Correction], tiling: Layout) -> Map<Size, List<Siz
   touching
 }
 
+pub spec fn is_index(touching: ByBrick, corrections: [Correction], tiling: Layout) -> Bool {
+  every brick, places in touching {
+    0 <= brick < (tiling.bricks().cell_count() else 0)
+      and are_over(corrections, places, tiling.region(brick))
+  }
+}
+
 // Returns a brick's cells with the corrections at some places laid over them, one after another.
 pub fn overlaid(
   take cells: List<Label>,
   brick: Region,
   corrections: [Correction],
-  places: [Size],
+  places: [Int],
 ) -> Grid {
+  proved require brick.shape.is_brick() and are_over(corrections, places, brick)
+  proved require brick.shape.cell_count() == cells.size and brick.has_end()
+  claim never panics
+  claim result.shape == brick.shape
+
   for place in places {
     correction = corrections[place]
     shared = brick.overlap(correction.box())
@@ -40,7 +70,11 @@ pub fn overlaid(
 }
 
 // Returns a brick's cells if those corrections replace every one of them.
-pub fn replacement(brick: Region, corrections: [Correction], places: [Size]) -> Grid? {
+pub fn replacement(brick: Region, corrections: [Correction], places: [Int]) -> Grid? {
+  proved require brick.shape.is_brick() and are_over(corrections, places, brick) and brick.has_end()
+  claim never panics
+  claim if result is some(cells) { cells.shape == brick.shape }
+
   // No label is special, so none can mark a gap. But a gap shows whichever label was under it.
   count = brick.shape.count_to_allocate()
   over_zeros = overlaid(List.filled(count, 0), brick, corrections, places)

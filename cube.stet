@@ -184,7 +184,13 @@ pub fn Window.of(whole: Shape, region: Region) -> Window {
 }
 
 // For a list that has the cells of one region, of which these are a part.
-pub inline fn Window.on_part(whole: Region, part: Region) -> Window {
+pub fn Window.on_part(whole: Region, part: Region) -> Window {
+  proved require whole.contains(part)
+    and part.shape.is_brick()
+    and whole.shape.cell_count() is not none
+  claim never panics
+  claim result.sides.are(part.shape) and result.fits(whole.shape.x * whole.shape.y * whole.shape.z)
+
   Window.of(whole.shape, whole.locate(part))
 }
 

@@ -10,7 +10,7 @@ import ./correction
 import ./cube { Window }
 import ./draft
 import ./file
-import ./grid { Cells }
+import ./grid
 import ./layout { Layout }
 import ./packer { Packer }
 import ./pyramid
@@ -62,12 +62,19 @@ pub fn blank(shape: Shape, label: Label, brick_side: BrickSide = 32) -> List<u8>
   pack_bricks(Layout.new(shape, brick_side), _ => :all(label))
 }
 
+// A brick's cells, as they're handed over to be packed. One that's known to be uniform needs none.
+type Cells = all(Label) | whole(Grid) | part_of(read Grid, Region)
+
 // Every file is made here, so the same cells give the same bytes wherever they come from. It asks
 // for each brick once, and keeps only its description.
 fn pack_bricks<E>(tiling: Layout, cells_of: pure fn(Size) -> Cells fails E) -> List<u8> fails E {
   // Version 2 works on each brick's whole cube, which is wasted on very thin ones.
   if tiling.has_thin_bricks() {
-    old_files.pack_bricks(tiling, cells_of)
+    old_files.pack(tiling, brick => match cells_of(brick) {
+      :all(label) => old_bricks.Draft.uniform(label)
+      :whole(cells) => old_bricks.Draft.new(cells, Region.whole(cells.shape))
+      :part_of(whole, region) => old_bricks.Draft.new(whole, region)
+    })
   } else {
     pack_version2(tiling, cells_of)
   }
@@ -246,6 +253,14 @@ pub fn Volume.cut(
   level: Level = 0,
   max_cells: Size = system.default_decode_limit,
 ) -> Grid fails Outside | TooLarge | Damaged {
+  claim never panics
+  claim terminates
+  claim if succeeds { result.shape == box.shape }
+
+  spec is_outside = box.sticks_out_of(@shape().at_level(level))
+  claim (fails Outside) == is_outside
+  claim (fails TooLarge) == (not is_outside and box.shape.x * box.shape.y * box.shape.z > max_cells)
+
   within = @shape().at_level(level)
   if not within.encloses(box) { fail Outside { box, within } }
   @unpack_box(box, level, max_cells)
@@ -253,6 +268,11 @@ pub fn Volume.cut(
 
 fn Volume.unpack_box(self, box: Region, level: Level, max_cells: Size) -> Grid
     fails TooLarge | Damaged {
+  proved require @shape().at_level(level).encloses(box)
+  claim never panics
+  claim if succeeds { result.shape == box.shape }
+  claim (fails TooLarge) == (box.shape.x * box.shape.y * box.shape.z > max_cells)
+
   if not (box.shape.cell_count() is some(count) and count <= max_cells) {
     fail TooLarge { shape: box.shape, max_cells }
   }
@@ -262,37 +282,70 @@ fn Volume.unpack_box(self, box: Region, level: Level, max_cells: Size) -> Grid
   // Once each brick is one cell, the pyramid goes on by votes among the bricks. The cells under the
   // box are whole families, so they vote as they would in the whole grid.
   brick_level = min(level, @directory.layout.depth)
+  proof grid.levels_add_up(@shape(), brick_level, level - brick_level)
   below = @shape().at_level(brick_level).under(box, level - brick_level)
+  prove below.shape.cell_count() is not none by {
+    if level == brick_level {
+      prove below.shape == box.shape
+    } else {
+      grid.part_has_fewer_cells(@directory.layout.bricks(), below)
+    }
+  }
+
   var cells = @join_bricks(below, brick_level)
-  for _ in brick_level..level { cells = pyramid.halve(cells).grid }
+  for done in 0..level - brick_level {
+    invariant cells.shape == below.shape.at_level(done)
+
+    proof grid.levels_add_up(below.shape, done, 1)
+    cells = pyramid.halve(cells).grid
+  }
+
   cells
 }
 
 // Returns a box's cells, at a level where a brick is still whole cells. Each core fills a slab
 // that's one brick thick.
 fn Volume.join_bricks(self, box: Region, level: Level) -> Grid fails Damaged {
+  proved require level <= @directory.layout.depth and @shape().at_level(level).contains(box)
+  proved require box.shape.cell_count() is not none
   claim never panics
+  claim if succeeds { result.shape == box.shape }
 
   var cells = List.filled(box.shape.count_to_allocate(), Label(0))
-  tiling = @directory.layout
-  bounds = List.filled_by(
-    tiling.bricks_under(box, level).shape.z + 1,
-    slab => box.shape.x * box.shape.y * tiling.planes_before(box, level, slab),
-  )
+  plane = box.shape.x * box.shape.y
+  thickness = @brick_side() >> level
 
-  parallel.parts(edit cells, bounds, (number, edit part) => {
-    slab = tiling.slab(box, level, number)
-    tiling.each_brick_under(slab, level, (brick, region) => {
-      @fill_from(brick, level, region, edit part, slab)
-    })
+  // If the box starts partway through a layer of bricks, the rest of that layer comes first.
+  head = min((-box.origin.z).floor_mod(thickness) * plane, cells.size)
+  @fill_slab(box, 0, level, edit cells[..head])
+  cells[head..].parallel_chunks(thickness * plane, (start, edit slab) => {
+    @fill_slab(box, head + start, level, edit slab)
   })
 
   Grid.of(box.shape, cells)
 }
 
+// Fills in some whole planes of a box, which begin at `start` among its cells.
+fn Volume.fill_slab(self, box: Region, start: Size, level: Level, edit cells: [Label])
+    fails Damaged {
+  proved require level <= @directory.layout.depth and @shape().at_level(level).contains(box)
+  proved require start + cells.size <= box.shape.x * box.shape.y * box.shape.z <= 1 << 56
+  claim never panics
+
+  plane = box.shape.x * box.shape.y
+  proof grid.planes_fit(plane, box.shape.z, start, cells.size)
+  slab = box.planes(start / plane, cells.size / plane)
+  if slab.shape.is_empty() { return }
+  prove @shape().at_level(level).contains(slab)
+  prove slab.shape.x * slab.shape.y * slab.shape.z <= cells.size
+  @directory.layout.each_brick_under(slab, level, (brick, region) => {
+    @fill_from(brick, level, region, edit cells, slab)
+  })
+}
+
 // Gives a box's cells the labels that one brick has for them. The region is the brick's, at a
 // level.
-inline fn Volume.fill_from(
+fn Volume.fill_from(
   self,
   brick: Int,
   level: Level,
@@ -300,8 +353,13 @@ inline fn Volume.fill_from(
   edit cells: [Label],
   box: Region,
 ) fails Damaged {
+  // So no brick is unpacked, or found to be damaged, unless it's under the box.
+  proved require @directory.layout.is_under(box, level, brick, region)
+  proved require @shape().at_level(level).contains(box)
+  proved require box.shape.x * box.shape.y * box.shape.z <= cells.size
   claim never panics
 
+  proof layout.brick_shrinks(@region(brick).shape, level)
   shared = region.overlap(box)
   window = Window.on_part(box, shared)
   if @labels(brick).size == 1 { return window.fill(edit cells, @labels(brick)[0]) }
@@ -319,29 +377,49 @@ inline fn Volume.fill_from(
 // that grid. Where corrections overlap, the later one wins. A damaged brick is repaired if they
 // replace all of its cells, and otherwise fails the call. This volume doesn't change.
 pub fn Volume.correct(self, corrections: [Correction]) -> List<u8> fails Outside | Damaged {
+  claim (fails Outside) == any change in corrections { change.box().sticks_out_of(@shape()) }
+
   for change in corrections {
     if not @shape().encloses(change.box()) { fail Outside { box: change.box(), within: @shape() } }
   }
 
-  // No stream can be kept as it is, since one change may alter the codes that all bricks share.
-  touching = correction.by_brick(corrections, @directory.layout)
-  pack_bricks(@directory.layout, brick => {
-    if touching.get(brick) is some(places) {
-      :whole(@corrected_brick(brick, corrections, places))
-    } else if @labels(brick) is [label] {
-      :all(label)
-    } else {
-      :whole(@unpack_brick(brick))
-    }
-  })
+  @repack(corrections)
 }
 
-fn Volume.corrected_brick(self, brick: Int, corrections: [Correction], places: [Size]) -> Grid
-    fails Damaged {
-  region = @region(brick)
-  before = @unpack_brick(brick) catch damage {
-    return correction.replacement(region, corrections, places) else fail damage
+// No stream can be kept as it is, since one change may alter the codes that all bricks share.
+fn Volume.repack(self, corrections: [Correction]) -> List<u8> fails Damaged {
+  proved require every change in corrections { @shape().encloses(change.box()) }
+
+  touching = correction.by_brick(corrections, @directory.layout)
+  pack_bricks(@directory.layout, brick => @corrected_brick(brick, corrections, touching))
+}
+
+// Returns a brick's cells once the corrections have been made.
+fn Volume.corrected_brick(
+  self,
+  brick: Int,
+  corrections: [Correction],
+  touching: correction.ByBrick,
+) -> Cells fails Damaged {
+  proved require 0 <= brick < @brick_count()
+  proved require correction.is_index(touching, corrections, @directory.layout)
+  claim never panics
+  claim if succeeds {
+    match result {
+      :all(_) => true
+      :whole(cells) => cells.shape == @region(brick).shape
+      :part_of(_, _) => false
+    }
   }
 
-  correction.overlaid(before.cells, region, corrections, places)
+  places = touching.get(brick) else {
+    return if @labels(brick) is [label] { :all(label) } else { :whole(@unpack_brick(brick)) }
+  }
+
+  region = @region(brick)
+  before = @unpack_brick(brick) catch damage {
+    return :whole(correction.replacement(region, corrections, places) else fail damage)
+  }
+
+  :whole(correction.overlaid(before.cells, region, corrections, places))
 }

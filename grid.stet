@@ -20,9 +20,6 @@ pub data Region { origin: Point, shape: Shape }
 pub type Grid { pub readonly shape: Shape, pub readonly cells: List<Label> }
   where shape.cell_count() == cells.size
 
-// A brick's cells, as they're handed over to be packed. One that's known to be uniform needs none.
-internal type Cells = all(Label) | whole(Grid) | part_of(read Grid, Region)
-
 // The number of cells that were given isn't the number that the shape has.
 pub data WrongCellCount { shape: Shape, given: Size }
 
@@ -76,10 +73,35 @@ internal spec fn Shape.contains(self, region: Region) -> Bool {
   0 < shape.x <= @x - origin.x and 0 < shape.y <= @y - origin.y and 0 < shape.z <= @z - origin.z
 }
 
+internal spec fn Region.sticks_out_of(self, whole: Shape) -> Bool {
+  @origin.x + @shape.x > whole.x or @origin.y + @shape.y > whole.y or @origin.z + @shape.z > whole.z
+}
+
 pub spec fn Region.has(self, point: Point) -> Bool {
   0 <= point.x - @origin.x < @shape.x
     and 0 <= point.y - @origin.y < @shape.y
     and 0 <= point.z - @origin.z < @shape.z
+}
+
+// Whether a region could be part of some grid.
+internal spec fn Region.has_end(self) -> Bool {
+  max(@origin.x + @shape.x, max(@origin.y + @shape.y, @origin.z + @shape.z)) <= 1 << 56
+}
+
+// Whether a part is inside a region, and isn't empty.
+internal spec fn Region.contains(self, part: Region) -> Bool {
+  Region { origin, shape } = part
+  @origin.x <= origin.x < origin.x + shape.x <= @origin.x + @shape.x
+    and @origin.y <= origin.y < origin.y + shape.y <= @origin.y + @shape.y
+    and @origin.z <= origin.z < origin.z + shape.z <= @origin.z + @shape.z
+}
+
+// Whether two regions have a cell in common.
+internal spec fn Region.meets(self, other: Region) -> Bool {
+  (a, b) = (@origin, other.origin)
+  max(a.x, b.x) < min(a.x + @shape.x, b.x + other.shape.x)
+    and max(a.y, b.y) < min(a.y + @shape.y, b.y + other.shape.y)
+    and max(a.z, b.z) < min(a.z + @shape.z, b.z + other.shape.z)
 }
 
 internal fn Region.whole(shape: Shape) -> Region {
@@ -101,11 +123,14 @@ inline fn Region.between(origin: Point, end: Point) -> Region {
 
 // Returns the cells that two regions share. They have to meet.
 internal inline fn Region.overlap(self, other: Region) -> Region {
-  (a, b) = (@origin, other.origin)
-  (c, d) = (@end(), other.end())
+  (a, b, end) = (@origin, other.origin, @end())
   Region.between(
     Point { x: max(a.x, b.x), y: max(a.y, b.y), z: max(a.z, b.z) },
-    Point { x: min(c.x, d.x), y: min(c.y, d.y), z: min(c.z, d.z) },
+    Point {
+      x: min(end.x, b.x + other.shape.x),
+      y: min(end.y, b.y + other.shape.y),
+      z: min(end.z, b.z + other.shape.z),
+    },
   )
 }
 
@@ -123,12 +148,27 @@ internal inline fn Region.at_level(self, level: Level) -> Region {
 }
 
 // Returns this shape's cells that are under a region of a coarser level.
-internal inline fn Shape.under(self, coarse: Region, level: Level) -> Region {
+internal fn Shape.under(self, coarse: Region, level: Level) -> Region {
+  proved require @at_level(level).contains(coarse)
+  claim never panics
+  claim @contains(result) and result.shape.at_level(level) == coarse.shape
+
+  proof {
+    span_is_under(@x, coarse.origin.x, coarse.shape.x, level)
+    span_is_under(@y, coarse.origin.y, coarse.shape.y, level)
+    span_is_under(@z, coarse.origin.z, coarse.shape.z, level)
+  }
+
   (origin, end) = (coarse.origin, coarse.end())
   Region.between(
     Point { x: origin.x << level, y: origin.y << level, z: origin.z << level },
     Point { x: min(end.x << level, @x), y: min(end.y << level, @y), z: min(end.z << level, @z) },
   )
+}
+
+// Returns some of a region's planes along z.
+internal inline fn Region.planes(self, first: Size, count: Size) -> Region {
+  Region { origin: Point { ..@origin, z: @origin.z + first }, shape: Shape { ..@shape, z: count } }
 }
 
 // Returns a part of a region, counted from the region's own origin.
@@ -305,4 +345,40 @@ internal proof fn index_is_undone(shape: Shape, at: Point) {
 
   row = at.z * shape.y + at.y
   prove (row * shape.x + at.x) / shape.x == row
+}
+
+// Along one axis, the cells under some coarse ones halve to just those.
+proof fn span_is_under(extent: Size, start: Size, count: Size, level: Level) {
+  require 0 < count <= ((extent + (1 << level) - 1) >> level) - start
+
+  spec size = min((start + count) << level, extent) - (start << level)
+  claim size > 0 and (start + count) << level < 1 << 58 by { cases level }
+  claim (size + (1 << level) - 1) >> level == count by { cases level }
+}
+
+internal proof fn levels_add_up(shape: Shape, first: Level, more: Level) {
+  require first + more <= 56
+  claim shape.at_level(first).at_level(more) == shape.at_level(first + more)
+
+  halvings_add_up(shape.x, first, more)
+  halvings_add_up(shape.y, first, more)
+  halvings_add_up(shape.z, first, more)
+}
+
+proof fn halvings_add_up(extent: Size, first: Level, more: Level) {
+  require first + more <= 56
+  claim (((extent + (1 << first) - 1) >> first) + (1 << more) - 1) >> more
+    == (extent + (1 << (first + more)) - 1) >> (first + more)
+}
+
+internal proof fn part_has_fewer_cells(whole: Shape, part: Region) {
+  require whole.contains(part), whole.cell_count() is not none
+  claim part.shape.cell_count() is not none
+
+  prove part.shape.x * part.shape.y <= whole.x * whole.y
+}
+
+internal proof fn planes_fit(plane: Int, count: Size, start: Size, size: Size) {
+  require plane > 0, start + size <= plane * count
+  claim start / plane + size / plane <= count and plane * (size / plane) <= size
 }

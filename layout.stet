@@ -67,42 +67,59 @@ pub fn Layout.region(self, brick: Size) -> Region {
   Region { origin, shape }
 }
 
-// Returns the positions of the bricks under a box, at a level where a brick is still whole cells.
-pub inline fn Layout.bricks_under(self, box: Region, level: Level) -> Region {
-  box.at_level(@depth - level)
+// Whether a brick has some of a box's cells at a level, where its own cells are `region`.
+pub spec fn Layout.is_under(self, box: Region, level: Level, brick: Int, region: Region) -> Bool {
+  0 <= brick < (@bricks().cell_count() else 0)
+    and region.shape == @region(brick).shape.at_level(level)
+    and region.origin.x == @region(brick).origin.x >> level
+    and region.origin.y == @region(brick).origin.y >> level
+    and region.origin.z == @region(brick).origin.z >> level
+    and @shape.at_level(level).contains(region)
+    and region.meets(box)
 }
 
-// Visits those bricks in order, with each one's number and the cells that it has at that level.
+// Visits the bricks under a box in order, at a level where a brick is still whole cells. Each comes
+// with its number, and the cells that it has at that level.
 pub inline fn Layout.each_brick_under<E>(
   self,
   box: Region,
   level: Level,
   visit: fn(Size, Region) fails E,
 ) fails E {
-  Region { origin, shape } = @bricks_under(box, level)
-  (bricks, whole) = (@bricks(), @shape.at_level(level))
+  proved require @bricks().cell_count() is not none and level <= @depth
+  proved require @shape.at_level(level).contains(box)
+
+  Region { origin, shape } = box.at_level(@depth - level)
   for z in origin.z..origin.z + shape.z {
     for y in origin.y..origin.y + shape.y {
       for x in origin.x..origin.x + shape.x {
-        visit(bricks.index(x, y, z), whole.under(Region.cell(Point { x, y, z }), @depth - level))
+        (brick, region) = @brick_under(proof_only(box), level, Point { x, y, z })
+        visit(brick, region)
       }
     }
   }
 }
 
-// A slab is a box's part of one layer of bricks. This returns how many of the box's planes come
-// before a slab.
-pub inline fn Layout.planes_before(self, box: Region, level: Level, slab: Size) -> Size {
-  layer = @bricks_under(box, level).origin.z + slab
-  ((layer << (@depth - level)) - box.origin.z).clamp(0, box.shape.z)
-}
+// Returns the number and the cells of the brick at a position, which is counted in bricks.
+fn Layout.brick_under(self, box: ProofOnly<Region>, level: Level, at: Point) -> (Size, Region) {
+  proved require @bricks().cell_count() is not none and level <= @depth
+  proved require @shape.at_level(level).contains(box) and box.at_level(@depth - level).has(at)
+  claim never panics
+  claim @is_under(box, level, result.0, result.1)
 
-pub inline fn Layout.slab(self, box: Region, level: Level, slab: Size) -> Region {
-  (start, end) = (@planes_before(box, level, slab), @planes_before(box, level, slab + 1))
-  Region {
-    origin: Point { ..box.origin, z: box.origin.z + start },
-    shape: Shape { ..box.shape, z: end - start },
+  (whole, steps) = (@shape.at_level(level), @depth - level)
+  proof {
+    grid.levels_add_up(@shape, level, steps)
+    span_meets_brick(whole.x, box.origin.x, box.shape.x, at.x, steps)
+    span_meets_brick(whole.y, box.origin.y, box.shape.y, at.y, steps)
+    span_meets_brick(whole.z, box.origin.z, box.shape.z, at.z, steps)
+    grid.index_is_undone(@bricks(), at)
+    bricks_halve_evenly(@shape.x, at.x, @depth, level)
+    bricks_halve_evenly(@shape.y, at.y, @depth, level)
+    bricks_halve_evenly(@shape.z, at.z, @depth, level)
   }
+
+  (@bricks().index(at.x, at.y, at.z), whole.under(Region.cell(at), steps))
 }
 
 // Returns the brick that has a cell, or none if the point is outside the grid.
@@ -131,4 +148,16 @@ proof fn bricks_halve_evenly(extent: Size, at: Size, depth: Depth, level: Level)
   claim origin >> level == at * side by { cases level }
 
   claim 0 < part == min(side, ((extent + (1 << level) - 1) >> level) - at * side)
+}
+
+proof fn span_meets_brick(extent: Size, start: Size, count: Size, at: Size, steps: Level) {
+  require steps <= 6, 0 < count <= extent - start
+  require start >> steps <= at < (start + count + (1 << steps) - 1) >> steps
+  claim at < (extent + (1 << steps) - 1) >> steps by { cases steps }
+  claim at << steps < start + count and start < (at + 1) << steps by { cases steps }
+}
+
+pub proof fn brick_shrinks(shape: Shape, level: Level) {
+  require shape.is_brick()
+  claim shape.at_level(level).is_brick() and shape.at_level(level).longest() <= max(1, 64 >> level)
 }

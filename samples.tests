@@ -4,6 +4,7 @@ import arrays
 import random { Rng }
 import ./grid { Grid, Label, Point, Region, Shape }
 import ./layout { BrickSide, Depth, Layout }
+import ./version1/brick as old_bricks { Draft }
 import ./version1/files as version1
 
 // Blobs are like a real scan. Chips are lone cells, which lose every vote. Speckle has three labels
@@ -63,7 +64,7 @@ fn Blob.has(self, at: Point) -> Bool {
 // Packs a grid in version 1, whatever its shape.
 pub fn in_version1(grid: Grid, side: BrickSide) -> List<u8> {
   tiling = Layout.new(grid.shape, side)
-  version1.pack_bricks(tiling, brick => :part_of(grid, tiling.region(brick)))
+  version1.pack(tiling, brick => Draft.new(grid, tiling.region(brick)))
 }
 
 pub fn box(origin: (Size, Size, Size), shape: (Size, Size, Size)) -> Region {

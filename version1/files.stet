@@ -2,18 +2,12 @@
 
 import parallel
 import ../file
-import ../grid { Cells, Region }
 import ../layout { Layout }
 import ./brick { Draft }
 import ./model { Model, Tally }
 
-pub fn pack_bricks<E>(tiling: Layout, cells_of: pure fn(Size) -> Cells fails E) -> List<u8>
-    fails E {
-  drafts = parallel.filled_by(tiling.bricks().count_to_allocate(), brick => match cells_of(brick) {
-    :all(label) => Draft.uniform(label)
-    :whole(cells) => Draft.new(cells, Region.whole(cells.shape))
-    :part_of(whole, region) => Draft.new(whole, region)
-  })
+pub fn pack<E>(tiling: Layout, describe: pure fn(Size) -> Draft fails E) -> List<u8> fails E {
+  drafts = parallel.filled_by(tiling.bricks().count_to_allocate(), brick => describe(brick))
 
   var tally = Tally.new()
   for draft in drafts { tally.add(draft.tokens) }
