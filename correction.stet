@@ -1,6 +1,6 @@
 // Laying corrections over a volume's bricks.
 
-import ./cube { Window }
+import ./cube
 import ./grid { Grid, Label, Point, Region }
 import ./layout { Layout }
 
@@ -47,6 +47,37 @@ pub spec fn is_index(touching: ByBrick, corrections: [Correction], tiling: Layou
   }
 }
 
+// The last of the corrections at some places that has a cell.
+pub spec fn latest(corrections: [Correction], places: [Int], point: Point) -> Int? {
+  claim if result is some(place) {
+    0 <= place < corrections.size and corrections[place].box().has(point)
+  }
+
+  place = try places.last()
+  if 0 <= place < corrections.size and corrections[place].box().has(point) { return place }
+  latest(corrections, places[..places.size - 1], point)
+}
+
+// Each cell has its label from the latest correction that has it, or else the label that it had.
+pub spec fn is_overlaid(
+  before: [Label],
+  after: [Label],
+  brick: Region,
+  corrections: [Correction],
+  places: [Int],
+) -> Bool {
+  every point: Point {
+    if brick.has(point) {
+      brick.label(after, point)
+        == if latest(corrections, places, point) is some(place) {
+          corrections[place].box().label(corrections[place].grid.cells, point)
+        } else {
+          brick.label(before, point)
+        }
+    }
+  }
+}
+
 // Returns a brick's cells with the corrections at some places laid over them, one after another.
 pub fn overlaid(
   take cells: List<Label>,
@@ -58,12 +89,15 @@ pub fn overlaid(
   proved require brick.shape.cell_count() == cells.size and brick.has_end()
   claim never panics
   claim result.shape == brick.shape
+  claim is_overlaid(old cells, result.cells, brick, corrections, places)
 
-  for place in places {
+  for done, place in places {
+    invariant cells.size == old cells.size
+    invariant is_overlaid(old cells, cells, brick, corrections, places[..done])
+
     correction = corrections[place]
-    shared = brick.overlap(correction.box())
-    source = Window.on_part(correction.box(), shared)
-    Window.on_part(brick, shared).paste(edit cells, correction.grid.cells, source)
+    cube.paste_overlap(edit cells, brick, correction.grid.cells, correction.box())
+    prove places[..done + 1][..done] == places[..done]
   }
 
   Grid.of(brick.shape, cells)

@@ -8,7 +8,7 @@
 
 part proofs/cube
 
-import ./grid { Label, Level, Region, Shape }
+import ./grid { Label, Level, Point, Region, Shape }
 import ./rows { Row, lanes }
 import ./symmetry { Mask }
 
@@ -157,6 +157,26 @@ pub spec fn Window.lacks(self, cells: [Label], label: Label) -> Bool {
   }
 }
 
+// Whether no two of a window's lines overlap.
+pub spec fn Window.has_separate_lines(self) -> Bool {
+  @sides.x <= @row and @sides.y * @row <= @plane
+}
+
+// Whether an index in the list is outside the window.
+pub spec fn Window.misses(self, index: Int) -> Bool {
+  opaque
+
+  every z in 0..@sides.z {
+    every y in 0..@sides.y { not (0 <= index - @line(y, z) < @sides.x) }
+  }
+}
+
+pub spec fn Window.leaves_the_rest(self, before: [Label], after: [Label]) -> Bool {
+  after.size == before.size and every at in 0..after.size {
+    if @misses(at) { after[at] == before[at] }
+  }
+}
+
 // Whether this is the corner of a cube, so that no two of its lines overlap.
 pub spec fn Window.is_in_cube(self) -> Bool {
   @plane == @row * @row and @row % 2 == 0 and max(@sides.x, max(@sides.y, @sides.z)) <= @row <= 64
@@ -190,8 +210,43 @@ pub fn Window.on_part(whole: Region, part: Region) -> Window {
     and whole.shape.cell_count() is not none
   claim never panics
   claim result.sides.are(part.shape) and result.fits(whole.shape.x * whole.shape.y * whole.shape.z)
+  claim result.is_on(whole, part)
 
   Window.of(whole.shape, whole.locate(part))
+}
+
+// Copies the cells that a brick shares with a box, from the box's list into the brick's.
+pub fn paste_overlap(edit cells: [Label], brick: Region, from: [Label], box: Region) {
+  proved require brick.shape.is_brick() and brick.has_end() and brick.meets(box)
+  proved require brick.shape.cell_count() == cells.size and box.shape.cell_count() == from.size
+  claim never panics
+  claim every point: Point { shows_box(old cells, cells, brick, from, box, point) }
+
+  shared = brick.overlap(box)
+  (window, source) = (Window.on_part(brick, shared), Window.on_part(box, shared))
+  prove window.has_separate_lines()
+  window.paste(edit cells, from, source)
+  prove every point: Point { shows_box(old cells, cells, brick, from, box, point) } by {
+    if brick.has(point) and box.has(point) {
+      part_is_copied(cells, window, brick, from, source, box, shared, point)
+    } else if brick.has(point) {
+      rest_is_missed(window, brick, shared, point)
+    }
+  }
+}
+
+// A brick's cell has the box's label if it's in the box, and otherwise the one that it had.
+pub spec fn shows_box(
+  before: [Label],
+  after: [Label],
+  brick: Region,
+  from: [Label],
+  box: Region,
+  point: Point,
+) -> Bool {
+  not brick.has(point)
+    or brick.label(after, point)
+      == if box.has(point) { box.label(from, point) } else { brick.label(before, point) }
 }
 
 // For a list that has just these cells.
@@ -269,15 +324,20 @@ pub inline fn Window.children<side>(self, cells: [Label], number: Size) -> [Labe
 pub simd fn Window.paste(self, edit cells: [Label], from: [Label], source: Window) {
   proved require @sides == source.sides and @fits(cells.size) and source.fits(from.size)
   claim never panics
-  claim if @is_in_cube() { @is_pasted(cells, from, source, 0, @sides.z) }
+  claim if @is_in_cube() { @has_separate_lines() }
+  claim if @has_separate_lines() { @is_pasted(cells, from, source, 0, @sides.z) }
+  claim @leaves_the_rest(old cells, cells)
 
   for z in 0..@sides.z {
-    invariant if @is_in_cube() { @is_pasted(cells, from, source, 0, z) }
+    invariant if @has_separate_lines() { @is_pasted(cells, from, source, 0, z) }
+    invariant @leaves_the_rest(old cells, cells)
 
     for y in 0..@sides.y {
-      invariant if @is_in_cube() { @is_pasted(cells, from, source, y, z) }
+      invariant if @has_separate_lines() { @is_pasted(cells, from, source, y, z) }
+      invariant @leaves_the_rest(old cells, cells)
 
-      proof if @is_in_cube() { lines_are_apart(self, y, z) }
+      proof if @has_separate_lines() { earlier_lines_end_first(self, y, z) }
+      prove every at in @line(y, z)..@line(y, z) + @sides.x { not @misses(at) }
       (to, start) = (@index(0, y, z), source.index(0, y, z))
       cells.prefetch(to + 2 * @plane + @sides.x - 1)
       from.prefetch(start + 2 * source.plane + @sides.x - 1)

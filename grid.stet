@@ -83,6 +83,15 @@ pub spec fn Region.has(self, point: Point) -> Bool {
     and 0 <= point.z - @origin.z < @shape.z
 }
 
+// Where a cell is in a list of just this region's cells.
+internal spec fn Region.index(self, point: Point) -> Int {
+  ((point.z - @origin.z) * @shape.y + point.y - @origin.y) * @shape.x + point.x - @origin.x
+}
+
+internal spec fn Region.label(self, cells: [Label], point: Point) -> Label? {
+  cells.get(@index(point))
+}
+
 // Whether a region could be part of some grid.
 internal spec fn Region.has_end(self) -> Bool {
   max(@origin.x + @shape.x, max(@origin.y + @shape.y, @origin.z + @shape.z)) <= 1 << 56

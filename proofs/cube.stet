@@ -94,3 +94,81 @@ pub proof fn window_has_cell(window: Window, cells: [Label], at: Position, label
   claim if cell == label { not window.lacks(cells, label) }
   claim if window.fits(cells.size) { cell is not none }
 }
+
+spec fn Window.is_on(self, whole: Region, part: Region) -> Bool {
+  @sides.are(part.shape)
+    and @first == whole.index(part.origin)
+    and @row == whole.shape.x
+    and @plane == whole.shape.x * whole.shape.y
+}
+
+proof fn earlier_lines_end_first(window: Window, y: Size, z: Size) {
+  require window.has_separate_lines(), y < window.sides.y
+  claim every k in 0..=z {
+    every j in 0..window.sides.y {
+      if k < z or j < y { window.line(j, k) + window.sides.x <= window.line(y, z) }
+    }
+  }
+}
+
+proof fn part_is_in_window(window: Window, whole: Region, part: Region, point: Point) {
+  require window.is_on(whole, part)
+  claim whole.index(point)
+    == window.line(point.y - part.origin.y, point.z - part.origin.z) + point.x - part.origin.x
+}
+
+proof fn part_is_copied(
+  cells: [Label],
+  window: Window,
+  brick: Region,
+  from: [Label],
+  source: Window,
+  box: Region,
+  part: Region,
+  point: Point,
+) {
+  require window.is_on(brick, part), source.is_on(box, part), part.has(point)
+  require window.is_pasted(cells, from, source, 0, window.sides.z)
+  claim brick.label(cells, point) == box.label(from, point)
+
+  part_is_in_window(window, brick, part, point)
+  part_is_in_window(source, box, part, point)
+  at = Position {
+    x: point.x - part.origin.x,
+    y: point.y - part.origin.y,
+    z: point.z - part.origin.z,
+  }
+
+  prove window.sides.has(at)
+    and window.cell(cells, at.x, at.y, at.z) == source.cell(from, at.x, at.y, at.z)
+}
+
+proof fn rest_is_missed(window: Window, whole: Region, part: Region, point: Point) {
+  require window.is_on(whole, part), whole.contains(part), whole.has(point), not part.has(point)
+  claim 0 <= whole.index(point) < whole.shape.x * whole.shape.y * whole.shape.z
+  claim window.misses(whole.index(point))
+
+  prove every z in 0..window.sides.z {
+    every y in 0..window.sides.y {
+      not (0 <= whole.index(point) - window.line(y, z) < window.sides.x)
+    }
+  } by {
+    (own_y, own_z) = (point.y - whole.origin.y, point.z - whole.origin.z)
+    (other_y, other_z) = (part.origin.y - whole.origin.y + y, part.origin.z - whole.origin.z + z)
+    own = own_z * whole.shape.y + own_y
+    other = other_z * whole.shape.y + other_y
+    prove window.line(y, z) == other * whole.shape.x + part.origin.x - whole.origin.x
+    digits_are_unique(own_z, own_y, other_z, other_y, whole.shape.y)
+    offset = whole.index(point) - other * whole.shape.x
+    if 0 <= offset < whole.shape.x {
+      digits_are_unique(own, point.x - whole.origin.x, other, offset, whole.shape.x)
+    }
+  }
+}
+
+proof fn digits_are_unique(high: Int, low: Int, other_high: Int, other_low: Int, base: Int) {
+  require 0 <= low < base, 0 <= other_low < base
+  claim if high * base + low == other_high * base + other_low {
+    high == other_high and low == other_low
+  }
+}
