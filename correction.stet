@@ -103,15 +103,39 @@ pub fn overlaid(
   Grid.of(brick.shape, cells)
 }
 
+// Whether each of a brick's cells is in one of the corrections at some places.
+pub spec fn cover(corrections: [Correction], places: [Int], brick: Region) -> Bool {
+  every point: Point {
+    not brick.has(point) or latest(corrections, places, point) is not none
+  }
+}
+
 // Returns a brick's cells if those corrections replace every one of them.
 pub fn replacement(brick: Region, corrections: [Correction], places: [Int]) -> Grid? {
   proved require brick.shape.is_brick() and are_over(corrections, places, brick) and brick.has_end()
   claim never panics
-  claim if result is some(cells) { cells.shape == brick.shape }
+  claim (result is not none) == cover(corrections, places, brick)
+  claim if result is some(cells) {
+    cells.shape == brick.shape and is_overlaid([], cells.cells, brick, corrections, places)
+  }
 
   // No label is special, so none can mark a gap. But a gap shows whichever label was under it.
   count = brick.shape.count_to_allocate()
   over_zeros = overlaid(List.filled(count, 0), brick, corrections, places)
   over_ones = overlaid(List.filled(count, 1), brick, corrections, places)
+  prove every point: Point {
+    if brick.has(point) { 0 <= brick.index(point) < count }
+  }
+
+  prove if cover(corrections, places, brick) {
+    every index in 0..count { over_zeros.cells[index] == over_ones.cells[index] }
+  } by {
+    prove every index in 0..count { over_zeros.cells[index] == over_ones.cells[index] } by {
+      at = brick.shape.point(index)
+      point = Point { x: brick.origin.x + at.x, y: brick.origin.y + at.y, z: brick.origin.z + at.z }
+      prove brick.has(point) and brick.index(point) == index
+    }
+  }
+
   if over_zeros.cells == over_ones.cells { over_zeros } else { none }
 }

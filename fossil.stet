@@ -406,9 +406,34 @@ fn Volume.corrected_brick(
   claim never panics
   claim if succeeds {
     match result {
-      :all(_) => true
+      :all(label) => not touching.has(brick) and @labels(brick) == [label]
       :whole(cells) => cells.shape == @region(brick).shape
       :part_of(_, _) => false
+    }
+  }
+
+  // A good brick keeps each label that isn't corrected.
+  spec own = touching.get(brick) else []
+  claim if @unpack_brick(brick) returns before {
+    succeeds
+      and (result is not :whole(cells)
+        or correction.is_overlaid(before.cells, cells.cells, @region(brick), corrections, own))
+  }
+
+  // Any brick is accepted if its corrections replace all of it.
+  claim if touching.has(brick) and correction.cover(corrections, own, @region(brick)) {
+    succeeds
+      and result is :whole(cells)
+      and correction.is_overlaid([], cells.cells, @region(brick), corrections, own)
+  }
+
+  // No cell of a damaged brick gets into the new file. One that lists a single label has no stream
+  // to damage.
+  claim if succeeds and @labels(brick).size > 1 and not (@unpack_brick(brick) returns _) {
+    every point: Point {
+      if @region(brick).has(point) {
+        any change in corrections { change.box().has(point) }
+      }
     }
   }
 
