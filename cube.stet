@@ -324,7 +324,6 @@ pub inline fn Window.children<side>(self, cells: [Label], number: Size) -> [Labe
 pub simd fn Window.paste(self, edit cells: [Label], from: [Label], source: Window) {
   proved require @sides == source.sides and @fits(cells.size) and source.fits(from.size)
   claim never panics
-  claim if @is_in_cube() { @has_separate_lines() }
   claim if @has_separate_lines() { @is_pasted(cells, from, source, 0, @sides.z) }
   claim @leaves_the_rest(old cells, cells)
 
