@@ -92,12 +92,10 @@ pub fn overlaid(
   claim is_overlaid(old cells, result.cells, brick, corrections, places)
 
   for done, place in places {
-    invariant cells.size == old cells.size
     invariant is_overlaid(old cells, cells, brick, corrections, places[..done])
 
     correction = corrections[place]
     cube.paste_overlap(edit cells, brick, correction.grid.cells, correction.box())
-    prove places[..done + 1][..done] == places[..done]
   }
 
   Grid.of(brick.shape, cells)
@@ -123,10 +121,8 @@ pub fn replacement(brick: Region, corrections: [Correction], places: [Int]) -> G
   count = brick.shape.count_to_allocate()
   over_zeros = overlaid(List.filled(count, 0), brick, corrections, places)
   over_ones = overlaid(List.filled(count, 1), brick, corrections, places)
-  prove every point: Point {
-    if brick.has(point) { 0 <= brick.index(point) < count }
-  }
 
+  // Each index is some cell's, so if no cell is a gap, the two lists agree.
   prove if cover(corrections, places, brick) {
     every index in 0..count { over_zeros.cells[index] == over_ones.cells[index] }
   } by {

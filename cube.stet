@@ -224,7 +224,6 @@ pub fn paste_overlap(edit cells: [Label], brick: Region, from: [Label], box: Reg
 
   shared = brick.overlap(box)
   (window, source) = (Window.on_part(brick, shared), Window.on_part(box, shared))
-  prove window.has_separate_lines()
   window.paste(edit cells, from, source)
   prove every point: Point { shows_box(old cells, cells, brick, from, box, point) } by {
     if brick.has(point) and box.has(point) {
@@ -329,13 +328,10 @@ pub simd fn Window.paste(self, edit cells: [Label], from: [Label], source: Windo
 
   for z in 0..@sides.z {
     invariant if @has_separate_lines() { @is_pasted(cells, from, source, 0, z) }
-    invariant @leaves_the_rest(old cells, cells)
 
     for y in 0..@sides.y {
       invariant if @has_separate_lines() { @is_pasted(cells, from, source, y, z) }
-      invariant @leaves_the_rest(old cells, cells)
 
-      proof if @has_separate_lines() { earlier_lines_end_first(self, y, z) }
       prove every at in @line(y, z)..@line(y, z) + @sides.x { not @misses(at) }
       (to, start) = (@index(0, y, z), source.index(0, y, z))
       cells.prefetch(to + 2 * @plane + @sides.x - 1)

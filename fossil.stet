@@ -284,14 +284,7 @@ fn Volume.unpack_box(self, box: Region, level: Level, max_cells: Size) -> Grid
   brick_level = min(level, @directory.layout.depth)
   proof grid.levels_add_up(@shape(), brick_level, level - brick_level)
   below = @shape().at_level(brick_level).under(box, level - brick_level)
-  prove below.shape.cell_count() is not none by {
-    if level == brick_level {
-      prove below.shape == box.shape
-    } else {
-      grid.part_has_fewer_cells(@directory.layout.bricks(), below)
-    }
-  }
-
+  proof if level > brick_level { grid.part_has_fewer_cells(@directory.layout.bricks(), below) }
   var cells = @join_bricks(below, brick_level)
   for done in 0..level - brick_level {
     invariant cells.shape == below.shape.at_level(done)
@@ -336,8 +329,6 @@ fn Volume.fill_slab(self, box: Region, start: Size, level: Level, edit cells: [L
   proof grid.planes_fit(plane, box.shape.z, start, cells.size)
   slab = box.planes(start / plane, cells.size / plane)
   if slab.shape.is_empty() { return }
-  prove @shape().at_level(level).contains(slab)
-  prove slab.shape.x * slab.shape.y * slab.shape.z <= cells.size
   @directory.layout.each_brick_under(slab, level, (brick, region) => {
     @fill_from(brick, level, region, edit cells, slab)
   })

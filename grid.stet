@@ -361,8 +361,8 @@ proof fn span_is_under(extent: Size, start: Size, count: Size, level: Level) {
   require 0 < count <= ((extent + (1 << level) - 1) >> level) - start
 
   spec size = min((start + count) << level, extent) - (start << level)
-  claim size > 0 and (start + count) << level < 1 << 58 by { cases level }
-  claim (size + (1 << level) - 1) >> level == count by { cases level }
+  claim size > 0 and (start + count) << level < 1 << 58
+  claim (size + (1 << level) - 1) >> level == count
 }
 
 internal proof fn levels_add_up(shape: Shape, first: Level, more: Level) {
@@ -383,8 +383,6 @@ proof fn halvings_add_up(extent: Size, first: Level, more: Level) {
 internal proof fn part_has_fewer_cells(whole: Shape, part: Region) {
   require whole.contains(part), whole.cell_count() is not none
   claim part.shape.cell_count() is not none
-
-  prove part.shape.x * part.shape.y <= whole.x * whole.y
 }
 
 internal proof fn planes_fit(plane: Int, count: Size, start: Size, size: Size) {

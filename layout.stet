@@ -50,6 +50,8 @@ pub fn Layout.region(self, brick: Size) -> Region {
   }
 
   at = @bricks().point(brick)
+
+  // A brick has at least one cell along each axis.
   proof {
     bricks_halve_evenly(@shape.x, at.x, @depth, 0)
     bricks_halve_evenly(@shape.y, at.y, @depth, 0)
@@ -154,7 +156,7 @@ proof fn span_meets_brick(extent: Size, start: Size, count: Size, at: Size, step
   require steps <= 6, 0 < count <= extent - start
   require start >> steps <= at < (start + count + (1 << steps) - 1) >> steps
   claim at < (extent + (1 << steps) - 1) >> steps by { cases steps }
-  claim at << steps < start + count and start < (at + 1) << steps by { cases steps }
+  claim at << steps < start + count and start < (at + 1) << steps
 }
 
 pub proof fn brick_shrinks(shape: Shape, level: Level) {

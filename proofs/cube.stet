@@ -102,15 +102,6 @@ spec fn Window.is_on(self, whole: Region, part: Region) -> Bool {
     and @plane == whole.shape.x * whole.shape.y
 }
 
-proof fn earlier_lines_end_first(window: Window, y: Size, z: Size) {
-  require window.has_separate_lines(), y < window.sides.y
-  claim every k in 0..=z {
-    every j in 0..window.sides.y {
-      if k < z or j < y { window.line(j, k) + window.sides.x <= window.line(y, z) }
-    }
-  }
-}
-
 proof fn part_is_in_window(window: Window, whole: Region, part: Region, point: Point) {
   require window.is_on(whole, part)
   claim whole.index(point)
@@ -157,8 +148,6 @@ proof fn rest_is_missed(window: Window, whole: Region, part: Region, point: Poin
     (other_y, other_z) = (part.origin.y - whole.origin.y + y, part.origin.z - whole.origin.z + z)
     own = own_z * whole.shape.y + own_y
     other = other_z * whole.shape.y + other_y
-    prove window.line(y, z) == other * whole.shape.x + part.origin.x - whole.origin.x
-    digits_are_unique(own_z, own_y, other_z, other_y, whole.shape.y)
     offset = whole.index(point) - other * whole.shape.x
     if 0 <= offset < whole.shape.x {
       digits_are_unique(own, point.x - whole.origin.x, other, offset, whole.shape.x)
