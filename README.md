@@ -1,7 +1,7 @@
 # fossil
 A lossless coder for three-dimensional label grids, such as scans of tar pit blocks in which every cell has the number of its bone, stone or asphalt.
 
-It divides a grid into bricks, and describes each from coarse to fine through a pyramid of majority labels. A finer cell is entropy-coded as the same as its parent, the same as a neighbor or a new label, and a uniform region is never subdivided. You can unpack one brick by itself, stop early for a preview, or search for a label without unpacking anything.
+It divides a grid into bricks, and describes each from coarse to fine through a pyramid of majority labels. A finer cell is entropy-coded as the same as its parent, the same as a neighbor or a new label, and a uniform region is never subdivided. You can unpack one brick by itself, stop early for a preview, or search for a label without unpacking anything. You can also start a scan, view any box of it and mark it up, without ever holding all of its cells.
 
 ## Using it
 Add the package to your program with `stet add PATH_TO_THIS_FOLDER tarpit/fossil`.
@@ -26,19 +26,45 @@ fn main() {
 }
 ```
 
+This starts a scan that's far too large to unpack, cuts out a box, changes it and puts it back.
+
+```stet
+import tarpit/fossil { Correction, Grid, Point, Region, Shape }
+
+fn main() {
+  volume = fossil.open(fossil.blank(Shape { x: 4096, y: 4096, z: 4096 }, 0, brick_side: 64))
+
+  origin = Point { x: 1020, y: 2000, z: 3000 }
+  box = volume.cut(Region { origin, shape: Shape { x: 8, y: 8, z: 8 } })
+
+  // Mark the box's first row as bone 7.
+  var cells = copy box.cells
+  cells[..8].fill(7)
+
+  // These are a new file's bytes. `volume` still shows the old one.
+  bytes = volume.correct([Correction { origin, grid: Grid.new(box.shape, cells) }])
+  Console.print("Bone 7 is in {fossil.open(bytes).bricks_with(7).size} bricks")  // 2
+}
+```
+
 | Call | What it does |
 |-|-|
 | `Grid.new(shape, cells)` | Makes a grid of any shape from 32-bit labels. It fails with `WrongCellCount` if they don't fill it. |
 | `pack(grid, brick_side: 32)` | Returns the packed bytes. The side is 2, 4, 8, 16, 32 or 64. Smaller bricks unpack sooner, and larger ones pack tighter. |
+| `blank(shape, label, brick_side: 32)` | Returns the bytes that packing a grid full of that label gives, without making the grid. |
 | `open(bytes)` | Checks the directory, indexes its label lists, and returns a `Volume`. |
 | `volume.unpack(level: 0)` | Unpacks the whole grid. Each level above 0 is half as long on each side. For a stranger's file, also pass `max_cells`, and it fails with `TooLarge` instead of filling your memory. |
 | `volume.unpack_brick(brick, level: 0)` | Unpacks one brick. |
+| `volume.cut(box, level: 0)` | Returns one `Region` of what `unpack` gives at that level, and unpacks only the bricks under it. The box is counted in that level's cells. It takes `max_cells` too, which counts the box's cells. |
+| `volume.correct(corrections)` | Returns the bytes that packing the corrected grid gives. Each `Correction` is an `origin` and a `grid` of full-detail labels. Where they overlap the later one wins, and no label is see-through. |
 | `volume.labels(brick)` | Returns the labels inside a brick, in rising order. |
 | `volume.bricks_with(label)` | Returns the bricks that have a label. |
 | `volume.brick_at(point)`, `volume.region(brick)` | Go from a cell to its brick, and from a brick to its cells. |
 | `volume.shape()`, `brick_side()`, `brick_count()` | Describe the volume. |
 
-`open` and the two unpacking calls fail with `Damaged`. A damaged brick doesn't stop the others from being unpacked by `unpack_brick`. Checksums catch accidents, and not forgery: a search or a preview believes a forged list. FORMAT.md describes the bytes. `pack` writes version 2 of the format, or version 1 for a grid whose bricks are very thin, and `open` reads both.
+A box or a correction that goes past the grid's edge fails with `Outside`, which gives the box, before any other failure. Nothing is clipped. An empty box that's inside is allowed.
+
+`open`, the two unpacking calls, `cut` and `correct` fail with `Damaged`. A damaged brick doesn't stop the others from being unpacked by `unpack_brick` or `cut`. `correct` repairs one if the corrections replace all of its cells between them, and fails for any other, touched or not. Checksums catch accidents, and not forgery: a search or a preview believes a forged list. FORMAT.md describes the bytes. `pack` writes version 2 of the format, or version 1 for a grid whose bricks are very thin, and `open` reads both.
 
 Each cell of a preview has the commonest label of the eight cells just under it. From level 2 up, that may not be the commonest of all the full-detail cells that it covers, so count labels at level 0.
 
@@ -56,19 +82,42 @@ With only AVX2, version 2 takes about a fifth longer. A file of version 1 is rea
 
 `pack` needs the whole grid in memory, and about 50 MB more for this scan. An open volume keeps its bytes, about 55 more for each brick, and 16 for each label in each brick's list. With bricks of 2, that's more than twice the unpacked grid. `open` has no limit of its own, and can take about 40 times a file's size, so limit the size of a stranger's file.
 
+### Marking up
+These are from bench/markup/main.stet, which test/markup.sh runs. They were taken on four cores that are about half as fast as those above. The memory is the whole program's peak.
+
+| Scan | Job | Time | Memory |
+|-|-|-|-|
+| Crowded | Cut a cube of 60 | 1 ms | 14 MB |
+| Crowded | Cut a slice of 750 by 690 | 7 ms | 14 MB |
+| Crowded | Correct three cells | 71 ms | 52 MB |
+| Crowded | Unpack it all and pack it again, for comparison | 175 ms | Over 1,240 MB |
+| 4,096 on a side, in bricks of 64 | Start it blank | 3 ms | 99 MB for all three |
+| The same | Correct one cell | 4 ms | |
+| The same | Cut a slice of 4,096 by 4,096 | 11 ms | |
+
+A cut costs by the bricks under its box. `correct` codes every brick that has several labels again, however little changes, since all bricks share their codes. So give it many corrections in one call: a million scattered cells take 250 ms and 200 MB. An untouched brick of one label takes `blank` or `correct` about 13 ns and 35 bytes whatever its side, or 80 ns and 130 bytes in version 1.
+
 A call takes up to 600 KiB of stack. That only matters if your program is a library that another language calls, on threads of its own.
 
 ## What's proved
 `stet prove --list-claims` lists the claims, and the longer lemmas are in proofs/.
 
 **Reading any bytes at all,** in either version, even forged ones with good checksums:
-- `open`, `unpack` and `unpack_brick` always end, and never panic. Nor do `labels`, `region`, `brick_at` or `bricks_with` panic. That leaves out a brick number that the volume doesn't have, running out of memory, and a thread with less stack than the build asks for.
+- `open`, `unpack`, `unpack_brick` and `cut` always end, and never panic. Nor do `labels`, `region`, `brick_at` or `bricks_with` panic. That leaves out a brick number that the volume doesn't have, running out of memory, and a thread with less stack than the build asks for.
 - A search returns every brick whose list names the label and no other, in order and once each.
 - Each cell of the grid is in exactly one brick's `region`, and `brick_at` returns that brick.
 - A brick's list is in rising order and isn't empty. If it has one label, every cell that's unpacked from that brick by `unpack_brick` has that label.
 - `unpack_brick` returns a grid of the right shape, and only if the brick's bytes match their checksum.
+- `cut` fails with `Outside` exactly if its box goes past the edge at that level. Otherwise it fails with `TooLarge` exactly if the box has more than `max_cells`. A grid that it returns has the box's shape. `unpack` is the same code for the whole grid's box.
 
-None of that says that a good file is accepted, which is only tested. So is that `unpack` of the whole grid checks each brick's checksum, has the right shape and keeps to `max_cells`.
+None of that says that a good file is accepted, which is only tested. So is that `unpack` and `cut` check each brick's checksum, read just the bricks under the box and put each cell in its place.
+
+**Correcting:**
+- `correct` fails with `Outside` exactly if some correction goes past the edge. Finding the bricks that corrections touch, and working out each brick's new cells, never panic.
+- A brick with several labels that `unpack_brick` refuses is handed on to be packed only if every one of its cells is in some correction. A brick with one label has no bytes of its own to damage.
+- Given the corrections that were found for a good brick, each cell gets its label from the last of them that has it, and any other cell keeps its own. If they cover a brick, it's accepted with just their labels, whether it was damaged or not.
+
+Finding all of a brick's corrections, in order, is only tested. So is packing the bricks into a file, and that a refused brick fails the whole call.
 
 **Packing:**
 - The list that version 2 makes for a brick names exactly the labels inside it, whatever its shape. Carrying that list into the file and back is only tested, as are version 1's lists of several labels.
@@ -96,10 +145,13 @@ No proof joins those steps from `pack` through to `unpack`. So these are tested 
 - Previews have the majority labels, and a brick unpacks without any other.
 
 For version 2, those run on generated bricks of any shape up to 64 on a side, and on whole bricks of each side, at every level. These are only tested too:
+- A cut shows what the whole grid has there, at every level, and fails only if it's over a damaged brick.
+- A corrected file is byte for byte the corrected grid's, from either version. A blank one is a filled grid's.
+- Correcting the crowded scan takes under 200 MB, and starting, correcting and cutting one of 4,096 on a side takes under 10 seconds and 1 GB (test/markup.sh).
 - Flipped bits are refused. A forged brick, up to a whole one of 64, is either refused or has just the labels in its list.
-- A grid packs to the same bytes on 1, 2, 3, 4 and 7 cores (test/cores.sh).
-- `pack` doesn't panic.
-- A brick of each side packs and unpacks in the stack that a C library's header asks for (test/stack.sh).
+- A grid packs to the same bytes on 1, 2, 3, 4 and 7 cores, and cutting out a box and putting it back leaves them as they were (test/cores.sh).
+- Packing doesn't panic, in `pack`, `blank` or `correct`.
+- A brick of each side is packed, unpacked, cut and corrected in the stack that a C library's header asks for (test/stack.sh).
 
 ## What's checked at run time
 The directory's checksum is checked by `open`, and a brick's each time that it's unpacked. A brick that's unpacked at full detail is also refused unless it has every label in its list. Each Huffman code is checked to be complete: `open` refuses one that isn't, and `pack` would panic. The inner loops keep their bounds checks, wherever the compiler hasn't removed them.
