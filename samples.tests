@@ -1,6 +1,5 @@
 // Grids for the tests to work on.
 
-import arrays
 import random { Rng }
 import ./grid { Grid, Label, Point, Region, Shape }
 import ./layout { BrickSide, Depth, Layout }
@@ -76,12 +75,14 @@ pub fn box(origin: (Size, Size, Size), shape: (Size, Size, Size)) -> Region {
 
 // Returns a box that's inside a shape. It often reaches an edge, and is sometimes empty.
 pub fn box_in(edit rng: Rng, shape: Shape) -> Region {
-  [x, y, z] = arrays.map([shape.x, shape.y, shape.z], extent => {
-    start = [0, rng.below(extent + 1)][rng.below(2)]
-    (start, [extent - start, min(1 + rng.below(extent - start + 1), extent - start)][rng.below(2)])
-  })
-
+  (x, y, z) = (span_in(edit rng, shape.x), span_in(edit rng, shape.y), span_in(edit rng, shape.z))
   box((x.0, y.0, z.0), (x.1, y.1, z.1))
+}
+
+fn span_in(edit rng: Rng, extent: Size) -> (Size, Size) {
+  start = [0, rng.below(extent + 1)][rng.below(2)]
+  left = extent - start
+  (start, [left, min(1 + rng.below(left + 1), left)][rng.below(2)])
 }
 
 // Each label spells out its cell's position, as the digits z, y and x.
