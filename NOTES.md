@@ -13,6 +13,8 @@ None.
 7. A corrected file is byte for byte what I'd get by packing the corrected grid.
 8. A cut shows exactly what unpacking the whole grid shows there, at every level.
 9. Correcting never passes off a damaged brick as a good one.
+10. After renumbering, each cell has the new number of the label that it had, or its own label if no pair names that.
+11. No cell is renumbered twice in one call.
 
 ## Other rules
 - A label is any 32-bit unsigned number, and none is special, not even 0.
@@ -33,3 +35,7 @@ None.
 - A corrected file keeps its shape and brick side. Its version is the one that packing picks, whatever the old file's was.
 - A damaged brick is repaired if one call's corrections, taken together, replace every one of its cells. Any other damaged brick, touched or not, fails the call, which names the one with the lowest number.
 - A blank scan has the bytes that packing a grid full of its label gives. Asking for one with more bricks than memory can hold stops the program, as making such a grid does.
+- Renumbering applies its pairs all at once, to the labels as they were before the call. If two have the same old label, the later one wins. An old label that the scan doesn't have changes nothing.
+- Labels that end up with the same number become one, with no warning. That includes a new number that some cells already have and keep.
+- A renumbered file is byte for byte what packing the renumbered grid gives, with the same shape and brick side. So its version is the one that packing picks, and where labels have become one, they vote together in previews.
+- Any damaged brick fails a renumbering, even if no pair names its labels. The failure names the one with the lowest number.
