@@ -14,6 +14,7 @@ import ./grid
 import ./layout { Layout }
 import ./packer { Packer }
 import ./pyramid
+import ./renumbering { Numbers }
 import ./search
 import ./unpacker { Packed }
 import ./version1/brick as old_bricks
@@ -27,6 +28,7 @@ pub type Point = grid.Point
 pub type Region = grid.Region
 pub type Grid = grid.Grid
 pub type Correction = correction.Correction
+pub type Renumbering = renumbering.Renumbering
 pub type WrongCellCount = grid.WrongCellCount
 pub type BrickSide = layout.BrickSide
 pub type Damaged = file.Damaged
@@ -438,4 +440,22 @@ fn Volume.corrected_brick(
   }
 
   :whole(correction.overlaid(before.cells, region, corrections, places))
+}
+
+// Returns the bytes that packing the renumbered grid would give, on all cores and without making
+// that grid. The pairs apply all at once, and of two with the same old label, the later one wins.
+// Labels that end up with the same number become one. Any damaged brick fails the call. This volume
+// doesn't change.
+pub fn Volume.renumber(self, pairs: [Renumbering]) -> List<u8> fails Damaged {
+  numbers = Numbers.new(pairs)
+  pack_bricks(@directory.layout, brick => @renumbered_brick(brick, numbers))
+}
+
+// Changing just the brick's list wouldn't do. Its stream gives each label by its place in that
+// list, which is in rising order, and labels that become one change its votes and splits.
+fn Volume.renumbered_brick(self, brick: Int, numbers: Numbers) -> Cells fails Damaged {
+  proved require 0 <= brick < @brick_count()
+
+  if @labels(brick) is [label] { return :all(numbers.of(label)) }
+  :whole(numbers.renumbered(@unpack_brick(brick)))
 }

@@ -2,6 +2,7 @@
 
 import ./correction { Correction }
 import ./grid { Grid, Label, Point, Region, Shape }
+import ./renumbering { Renumbering }
 
 // Returns the labels in the cube of a given side at a position that's counted in such cubes. Cells
 // beyond the grid's edge are left out.
@@ -34,6 +35,11 @@ pub fn corrected(grid: Grid, corrections: [Correction]) -> Grid {
 
     grid.get(at) else never
   })
+}
+
+pub fn renumbered(grid: Grid, pairs: [Renumbering]) -> Grid {
+  cells = grid.cells.map(label => pairs.last_where(pair => pair.from == label)?.to else label)
+  Grid.of(grid.shape, cells)
 }
 
 pub fn is_mixed(grid: Grid, at: Point, level: Int) -> Bool {

@@ -1,0 +1,136 @@
+import random
+import ./fossil { Correction, Point, Shape, Volume }
+import ./layout { Depth }
+import ./plain
+import ./samples { Sample, Texture }
+
+const highest: Label = 0xffff_ffff
+
+fn scan_b() -> Grid {
+  Grid.of(Shape { x: 4, y: 2, z: 2 }, [5, 9, 9, 0, 5, 9, 9, 0, 5, 5, 5, 0, 5, 5, 5, 0])
+}
+
+fn open_b() -> Volume { fossil.open(fossil.pack(scan_b(), 2)) }
+
+fn pairs_of(labels: [(Label, Label)]) -> List<Renumbering> {
+  labels.map(((from, to)) => Renumbering { from, to })
+}
+
+fn renumbered(volume: Volume, labels: [(Label, Label)]) -> Volume {
+  fossil.open(volume.renumber(pairs_of(labels)))
+}
+
+test "one bone gets its number, and the open volume keeps the old one" {
+  before = open_b()
+  after = renumbered(before, [(9, 1200)])
+  expect after.unpack().cells == [5, 1200, 1200, 0, 5, 1200, 1200, 0, 5, 5, 5, 0, 5, 5, 5, 0]
+  expect after.bricks_with(1200) == [0, 1] and after.bricks_with(9).is_empty()
+  expect before.bricks_with(9) == [0, 1] and before.unpack() == scan_b()
+}
+
+test "the pairs apply all at once" {
+  swapped = renumbered(open_b(), [(5, 9), (9, 5)])
+  expect swapped.unpack().cells == [9, 5, 5, 0, 9, 5, 5, 0, 9, 9, 9, 0, 9, 9, 9, 0]
+  expect swapped.unpack(1).cells == [9, 0]
+
+  chained = renumbered(open_b(), each([(5, 9), (9, 12)], [(9, 12), (5, 9)]))
+  expect chained.unpack().cells == [9, 12, 12, 0, 9, 12, 12, 0, 9, 9, 9, 0, 9, 9, 9, 0]
+}
+
+test "a label at either end of the range may be old or new" {
+  volume = renumbered(open_b(), [(0, highest), (9, 0)])
+  expect volume.unpack().cells
+    == [5, 0, 0, highest, 5, 0, 0, highest, 5, 5, 5, highest, 5, 5, 5, highest]
+
+  expect volume.labels(0) == [0, 5] and volume.labels(1) == [0, 5, highest]
+  expect renumbered(volume, [(highest, 0), (0, 9)]).unpack() == scan_b()
+}
+
+test "of two pairs with the same old label, the later one wins" {
+  volume = renumbered(open_b(), [(9, 20), (9, 30)])
+  expect volume.unpack().cells == [5, 30, 30, 0, 5, 30, 30, 0, 5, 5, 5, 0, 5, 5, 5, 0]
+  expect volume.bricks_with(20).is_empty()
+}
+
+test "pairs may do nothing" {
+  expect renumbered(open_b(), [(9, 20), (9, 9)]).unpack() == scan_b()
+  expect renumbered(open_b(), []).unpack() == scan_b()
+
+  volume = renumbered(open_b(), [(77, 78)])
+  expect volume.unpack() == scan_b() and volume.bricks_with(78).is_empty()
+}
+
+test "a file of version 1 is renumbered too" {
+  line = Shape { x: 200, y: 1, z: 1 }
+  bytes = fossil.pack(Grid.filled_by(line, at => if at.x is 63 | 64 { 8 } else { 3 }), 64)
+  expect bytes[4] == 1
+
+  volume = renumbered(fossil.open(bytes), [(8, 2)])
+  expect volume.unpack() == Grid.filled_by(line, at => if at.x is 63 | 64 { 2 } else { 3 })
+  expect volume.labels(0) == [2, 3] and volume.labels(1) == [2, 3]
+  expect volume.labels(2) == [3] and volume.labels(3) == [3]
+}
+
+test "a scan that's too large to unpack is renumbered" {
+  blank = fossil.open(fossil.blank(Shape { x: 4096, y: 4096, z: 4096 }, 0, 64))
+  origin = Point { x: 4095, y: 4095, z: 4095 }
+  chip = Correction { origin, grid: Grid.filled(Shape { x: 1, y: 1, z: 1 }, 7) }
+  volume = renumbered(fossil.open(blank.correct([chip])), [(0, 1), (7, 70)])
+  expect volume.bricks_with(70) == [262_143] and volume.bricks_with(1).size == 262_144
+  expect volume.bricks_with(0).is_empty() and volume.bricks_with(7).is_empty()
+}
+
+test "labels that get the same number become one" {
+  volume = renumbered(open_b(), [(9, 5)])
+  expect volume.labels(0) == [5] and volume.labels(1) == [0, 5]
+
+  everything = pairs_of([(0, 1), (5, 1), (9, 1)])
+  expect open_b().renumber(everything) == fossil.blank(scan_b().shape, 1, 2)
+}
+
+test "labels that have become one vote together" {
+  before = fossil.open(fossil.pack(Grid.of(Shape { x: 2, y: 2, z: 2 }, [1, 1, 1, 2, 2, 3, 3, 4])))
+  expect before.unpack(1).cells == [1]
+  expect renumbered(before, [(3, 2)]).unpack(1).cells == [2]
+}
+
+// Most of their labels are the grid's own, so they often swap, chain, repeat and merge.
+fn random_pairs(original: Grid, seed: u32) -> List<Renumbering> {
+  var rng = random.new(seed)
+  labels = Set.of(original.cells).keys() + [u32.wrap(rng.next()), 0, highest]
+  List.filled_by(rng.below(12), _ => Renumbering {
+    from: labels[rng.below(labels.size)],
+    to: labels[rng.below(labels.size)],
+  })
+}
+
+fn expect_same_as_packing(original: Grid, side: fossil.BrickSide, pairs: [Renumbering]) {
+  expected = fossil.pack(plain.renumbered(original, pairs), side)
+  for bytes in [fossil.pack(original, side), samples.in_version1(original, side)] {
+    expect fossil.open(bytes).renumber(pairs) == expected
+  }
+}
+
+test "a renumbered file is the renumbered grid, packed" (sample: Sample, depth: Depth, seed: u32) {
+  original = sample.grid()
+  expect_same_as_packing(original, 1 << depth, random_pairs(original, seed))
+}
+
+test "so it is with larger bricks, and with thin ones" {
+  set_time_limit(120s)
+  side = each(8, 16, 32, 64)
+  shape = each(
+    Shape { x: side + 3, y: side + 4, z: side + 2 },
+    Shape { x: 2 * side, y: side + 7, z: 1 },
+    Shape { x: 1, y: 1, z: 3 * side + 1 },
+  )
+
+  original = samples.textured(shape, each(Texture.all), 9)
+  first = Renumbering { from: original.cells[0], to: 4 }
+  expect_same_as_packing(original, side, random_pairs(original, u32(side)) + [first])
+}
+
+test "an empty grid with vast sides is renumbered in no time" {
+  vast = fossil.blank(Shape { x: 0, y: 1 << 56, z: 1 << 56 }, 0)
+  expect fossil.open(vast).renumber(pairs_of([(0, 1)])) == vast
+}
