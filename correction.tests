@@ -150,22 +150,6 @@ test "a repair can use any label, and leave the brick uniform" {
     == fossil.pack(plain.corrected(scan_a(), whole_brick), 2)
 }
 
-// Ruins some bricks' streams. A forged one is made empty, and has a checksum to match.
-fn with_damage(good: [u8], bricks: [Int], is_forged: Bool) -> List<u8> {
-  directory = file.read_directory(good)
-  var flipped = copy good, forged = file.Part.new()
-  for brick, entry in directory.entries {
-    if bricks.has(brick) { flipped[entry.stream.start] ^= 1 }
-    end = if bricks.has(brick) { entry.stream.start } else { entry.stream.end }
-    forged.add(
-      directory.labels[entry.labels.start..entry.labels.end],
-      good[entry.stream.start..end],
-    )
-  }
-
-  if is_forged { file.write(directory.layout, directory.coding, [forged]) } else { flipped }
-}
-
 test "a call fails exactly if it leaves a cell of a damaged brick" (seed: u32, is_forged: Bool) {
   original = samples.textured(Shape { x: 6, y: 5, z: 4 }, :noise, seed)
   side = each(2, 4)
@@ -173,7 +157,7 @@ test "a call fails exactly if it leaves a cell of a damaged brick" (seed: u32, i
   intact = fossil.open(good)
   var rng = random.new(seed +% 1)
   damaged = List.filled_by(1 + rng.below(2), _ => rng.below(intact.brick_count()))
-  volume = fossil.open(with_damage(good, damaged, is_forged))
+  volume = fossil.open(samples.with_damage(good, damaged, is_forged))
 
   corrections = random_corrections(original.shape, seed) + random_corrections(original.shape, ~seed)
   marks =

@@ -1,4 +1,5 @@
 import random
+import ./file
 import ./fossil { Correction, Point, Shape, Volume }
 import ./layout { Depth }
 import ./plain
@@ -133,4 +134,26 @@ test "so it is with larger bricks, and with thin ones" {
 test "an empty grid with vast sides is renumbered in no time" {
   vast = fossil.blank(Shape { x: 0, y: 1 << 56, z: 1 << 56 }, 0)
   expect fossil.open(vast).renumber(pairs_of([(0, 1)])) == vast
+}
+
+test "a damaged brick fails the call, whatever the pairs do to it" {
+  volume = fossil.open(samples.with_damage(fossil.pack(scan_b(), 2), [1], each(false, true)))
+  expect volume.renumber([]) fails file.Damaged.bad_brick(1)
+  expect volume.renumber(pairs_of([(77, 78)])) fails file.Damaged.bad_brick(1)
+  expect volume.renumber(pairs_of([(0, 1200)])) fails file.Damaged.bad_brick(1)
+
+  // Its list alone would say what it becomes, but a damaged file is still refused.
+  expect volume.renumber(pairs_of([(0, 5), (9, 5)])) fails file.Damaged.bad_brick(1)
+}
+
+test "the failure names the lowest damaged brick" (seed: u32, is_forged: Bool) {
+  original = samples.textured(Shape { x: 6, y: 5, z: 4 }, :noise, seed)
+  side = each(2, 4)
+  good = each(fossil.pack(original, side), samples.in_version1(original, side))
+  count = fossil.open(good).brick_count()
+  var rng = random.new(seed +% 1)
+  damaged = List.filled_by(1 + rng.below(3), _ => rng.below(count))
+  volume = fossil.open(samples.with_damage(good, damaged, is_forged))
+  expect volume.renumber(random_pairs(original, seed)) fails file.Damaged.bad_brick(brick)
+    and brick == damaged.min()
 }

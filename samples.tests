@@ -1,6 +1,7 @@
 // Grids for the tests to work on.
 
 import random { Rng }
+import ./file
 import ./grid { Grid, Label, Point, Region, Shape }
 import ./layout { BrickSide, Depth, Layout }
 import ./version1/brick as old_bricks { Draft }
@@ -64,6 +65,22 @@ fn Blob.has(self, at: Point) -> Bool {
 pub fn in_version1(grid: Grid, side: BrickSide) -> List<u8> {
   tiling = Layout.new(grid.shape, side)
   version1.pack(tiling, brick => Draft.new(grid, tiling.region(brick)))
+}
+
+// Ruins some bricks' streams. A forged one is made empty, and has a checksum to match.
+pub fn with_damage(good: [u8], bricks: [Int], is_forged: Bool) -> List<u8> {
+  directory = file.read_directory(good)
+  var flipped = copy good, forged = file.Part.new()
+  for brick, entry in directory.entries {
+    if bricks.has(brick) { flipped[entry.stream.start] ^= 1 }
+    end = if bricks.has(brick) { entry.stream.start } else { entry.stream.end }
+    forged.add(
+      directory.labels[entry.labels.start..entry.labels.end],
+      good[entry.stream.start..end],
+    )
+  }
+
+  if is_forged { file.write(directory.layout, directory.coding, [forged]) } else { flipped }
 }
 
 pub fn box(origin: (Size, Size, Size), shape: (Size, Size, Size)) -> Region {
