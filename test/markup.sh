@@ -9,4 +9,8 @@ tmp/markup cut < tmp/scan.fosl
 tmp/markup correct < tmp/scan.fosl > tmp/corrected.fosl
 tmp/markup repack < tmp/scan.fosl > tmp/repacked.fosl
 cmp tmp/corrected.fosl tmp/repacked.fosl
+tmp/markup renumber < tmp/scan.fosl > tmp/renumbered.fosl
+tmp/markup relabel < tmp/scan.fosl > tmp/relabeled.fosl
+cmp tmp/renumbered.fosl tmp/relabeled.fosl
 tmp/markup vast
+tmp/markup renumber-vast

@@ -4,9 +4,12 @@
 // - `cut` reads that from standard input, and cuts some boxes.
 // - `correct` reads it, changes a few cells, and writes the new file.
 // - `repack` writes the same, by unpacking and packing the whole grid.
+// - `renumber` reads it, gives every label a new number, and writes the new file.
+// - `relabel` writes the same, by unpacking the whole grid, changing each cell and packing it.
 // - `vast` starts, corrects and cuts a scan that's far too large to unpack.
+// - `renumber-vast` starts, corrects, renumbers and searches that scan.
 
-import fossil { Correction, Grid, Label, Point, Region, Shape }
+import fossil { Correction, Grid, Label, Point, Region, Renumbering, Shape }
 import io
 import unix { Process }
 import ../crowded/scan
@@ -59,19 +62,55 @@ fn repack(volume: fossil.Volume) {
   io.write_stdout(timed("pack", () => fossil.pack(grid)))
 }
 
-fn vast() {
-  start = Clock.monotonic()
+// This shuffles the labels' order, and changes each of them.
+fn catalog_number(label: Label) -> Label { (label +% 1) *% 0x9e37_79b9 }
+
+fn renumber(volume: fossil.Volume) {
+  var labels = Set<Label>()
+  for brick in 0..volume.brick_count() { labels.extend(volume.labels(brick)) }
+  pairs = labels.map(from => Renumbering { from, to: catalog_number(from) })
+  Log.line("{pairs.size} labels")
+  io.write_stdout(timed("renumber", () => volume.renumber(pairs)))
+  if peak_megabytes() >= 200 { fail TooCostly {} }
+}
+
+fn relabel(volume: fossil.Volume) {
+  grid = Grid.new(volume.shape(), volume.unpack().cells.map(catalog_number))
+  io.write_stdout(fossil.pack(grid))
+}
+
+// It's all 0, but for a 7 in its last cell.
+fn vast_scan() -> fossil.Volume {
   shape = Shape { x: 4096, y: 4096, z: 4096 }
   blank = fossil.open(timed("blank", () => fossil.blank(shape, 0, brick_side: 64)))
   corner = one_cell(Point { x: 4095, y: 4095, z: 4095 }, 7)
-  marked = fossil.open(timed("correct", () => blank.correct([corner])))
+  fossil.open(timed("correct", () => blank.correct([corner])))
+}
+
+fn vast() {
+  start = Clock.monotonic()
+  marked = vast_scan()
   if marked.bricks_with(7) != [262_143] { fail Mismatch {} }
 
-  last = Region { origin: Point { x: 0, y: 0, z: 4095 }, shape: Shape { ..shape, z: 1 } }
+  last = Region { origin: Point { x: 0, y: 0, z: 4095 }, shape: Shape { ..marked.shape(), z: 1 } }
   slice = timed("cut a slice", () => marked.cut(last))
   is_right = slice.shape == last.shape
     and slice.cells.last() == 7
     and slice.cells.count(label => label != 0) == 1
+
+  if not is_right { fail Mismatch {} }
+  if Clock.monotonic() - start >= 10s or peak_megabytes() >= 1000 { fail TooCostly {} }
+}
+
+fn renumber_vast() {
+  start = Clock.monotonic()
+  marked = vast_scan()
+  pairs = [Renumbering { from: 0, to: 1 }, Renumbering { from: 7, to: 70 }]
+  volume = fossil.open(timed("renumber", () => marked.renumber(pairs)))
+  is_right = volume.bricks_with(70) == [262_143]
+    and volume.bricks_with(1).size == 262_144
+    and volume.bricks_with(0).is_empty()
+    and volume.bricks_with(7).is_empty()
 
   if not is_right { fail Mismatch {} }
   if Clock.monotonic() - start >= 10s or peak_megabytes() >= 1000 { fail TooCostly {} }
@@ -83,9 +122,12 @@ fn main() -> u8 {
     "cut" => cut(fossil.open(io.read_stdin()))
     "correct" => correct(fossil.open(io.read_stdin()))
     "repack" => repack(fossil.open(io.read_stdin()))
+    "renumber" => renumber(fossil.open(io.read_stdin()))
+    "relabel" => relabel(fossil.open(io.read_stdin()))
     "vast" => vast()
+    "renumber-vast" => renumber_vast()
     else => {
-      Log.line("give a job: scan, cut, correct, repack or vast")
+      Log.line("give a job: scan, cut, correct, repack, renumber, relabel, vast or renumber-vast")
       return 2
     }
   }
