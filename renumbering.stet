@@ -17,5 +17,14 @@ pub fn Numbers.new(pairs: [Renumbering]) -> Numbers {
 pub fn Numbers.of(self, label: Label) -> Label { @named.get(label) else label }
 
 pub fn Numbers.renumbered(self, brick: Grid) -> Grid {
-  Grid.of(brick.shape, brick.cells.map(label => @of(label)))
+  // A brick has few labels, and a small cache keeps nearly all of its cells away from the map.
+  var recent = [Renumbering { from: 0, to: @of(0) }; 256]
+  var cells = copy brick.cells
+  for edit cell in cells {
+    edit slot = recent[(cell *% 0x9e37_79b9) >> 24]
+    if slot.from != cell { slot = Renumbering { from: cell, to: @of(cell) } }
+    cell = slot.to
+  }
+
+  Grid.of(brick.shape, cells)
 }

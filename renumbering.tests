@@ -131,6 +131,14 @@ test "so it is with larger bricks, and with thin ones" {
   expect_same_as_packing(original, side, random_pairs(original, u32(side)) + [first])
 }
 
+test "every label of a brick that has thousands is renumbered once" {
+  shape = Shape { x: 16, y: 16, z: 16 }
+  original = Grid.of(shape, List.filled_by(4096, i => Label(i % 2000)))
+  pairs = List.filled_by(2000, i => Renumbering { from: Label(i), to: Label((i + 1) % 2000) })
+  volume = fossil.open(fossil.open(fossil.pack(original)).renumber(pairs))
+  expect volume.unpack().cells == original.cells.map(label => (label + 1) % 2000)
+}
+
 test "an empty grid with vast sides is renumbered in no time" {
   vast = fossil.blank(Shape { x: 0, y: 1 << 56, z: 1 << 56 }, 0)
   expect fossil.open(vast).renumber(pairs_of([(0, 1)])) == vast
