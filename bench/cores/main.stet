@@ -1,8 +1,8 @@
 // Packs some scans and writes the files to standard output, so that test/cores.sh can compare what
 // different numbers of cores give. It fails if a scan doesn't come back, or if cutting out a box
-// and putting it back changes the file.
+// and putting it back changes the file. It also writes each scan with some labels renumbered.
 
-import fossil { Correction, Grid, Point, Region, Shape }
+import fossil { Correction, Grid, Point, Region, Renumbering, Shape }
 import io
 import ../crowded/scan
 
@@ -18,6 +18,9 @@ fn write_packed(grid: Grid, side: fossil.BrickSide, version: u8) {
   same = Correction { origin, grid: volume.cut(Region { origin, shape }) }
   if volume.correct([same]) != bytes { fail Mismatch {} }
   io.write_stdout(bytes)
+
+  pairs = List.filled_by(2000, label => Renumbering { from: u32(label), to: u32(1500 - label / 2) })
+  io.write_stdout(volume.renumber(pairs))
 }
 
 fn main() {
