@@ -14,7 +14,7 @@ import ./grid
 import ./layout { Layout }
 import ./packer { Packer }
 import ./pyramid
-import ./renumbering { Numbers }
+import ./renumbering { Numbers, is_one_step, new_number }
 import ./search
 import ./unpacker { Packed }
 import ./version1/brick as old_bricks
@@ -448,14 +448,47 @@ fn Volume.corrected_brick(
 // doesn't change.
 pub fn Volume.renumber(self, pairs: [Renumbering]) -> List<u8> fails Damaged {
   numbers = Numbers.new(pairs)
-  pack_bricks(@directory.layout, brick => @renumbered_brick(brick, numbers))
+  given: ProofOnly<List<Renumbering>> = proof_only(pairs)
+  pack_bricks(@directory.layout, brick => @renumbered_brick(brick, numbers, given))
 }
 
 // Changing just the brick's list wouldn't do. Its stream gives each label by its place in that
 // list, which is in rising order, and labels that become one change its votes and splits.
-fn Volume.renumbered_brick(self, brick: Int, numbers: Numbers) -> Cells fails Damaged {
-  proved require 0 <= brick < @brick_count()
+fn Volume.renumbered_brick(
+  self,
+  brick: Int,
+  numbers: Numbers,
+  pairs: ProofOnly<List<Renumbering>>,
+) -> Cells fails Damaged {
+  proved require 0 <= brick < @brick_count() and numbers.are_from(pairs)
+  claim never panics
+
+  // A brick that lists one label is never made into cells.
+  claim if @labels(brick).size == 1 { succeeds and result is :all(_) }
+
+  // A good brick's cells each get the new number of the label that they had.
+  claim if @unpack_brick(brick) returns before {
+    succeeds and result.follow(before, (label, after) => after == new_number(pairs, label))
+  }
+
+  // No cell is renumbered twice, or given a number that was meant for another label.
+  claim if succeeds and @unpack_brick(brick) returns before {
+    result.follow(before, (label, after) => is_one_step(pairs, label, after))
+  }
+
+  // No cell of a damaged brick gets into the new file.
+  claim if @labels(brick).size > 1 and not (@unpack_brick(brick) returns _) { fails }
 
   if @labels(brick) is [label] { return :all(numbers.of(label)) }
   :whole(numbers.renumbered(@unpack_brick(brick)))
+}
+
+// Whether these stand for a brick's cells, and a rule holds between each one's old and new labels.
+spec fn Cells.follow(self, before: Grid, rule: fn(Label, Label) -> Bool) -> Bool {
+  match self {
+    :all(after) => every label in before.cells { rule(label, after) }
+    :whole(after) => after.shape == before.shape
+      and every at, label in before.cells { rule(label, after.cells[at]) }
+    :part_of(_, _) => false
+  }
 }
