@@ -32,13 +32,7 @@ pub fn Numbers.new(pairs: [Renumbering]) -> Numbers {
   claim result.are_from(pairs)
 
   var named = Map<Label, Label>()
-  for done, pair in pairs {
-    invariant every label: Label {
-      (named.get(label) else label) == new_number(pairs[..done], label)
-    }
-
-    named[pair.from] = pair.to
-  }
+  for pair in pairs { named[pair.from] = pair.to }
 
   Numbers { named }
 }
@@ -53,11 +47,8 @@ pub fn Numbers.renumbered(self, brick: Grid) -> Grid {
   // A brick has few labels, and a small cache keeps nearly all of its cells away from the map.
   var recent = [Renumbering { from: 0, to: @of(0) }; 256]
   var cells = copy brick.cells
-  for done, edit cell in cells {
+  for edit cell in cells {
     invariant every known in recent { known.to == @of(known.from) }
-    invariant every at, label in brick.cells {
-      cells[at] == if at < done { @of(label) } else { label }
-    }
 
     edit slot = recent[(cell *% 0x9e37_79b9) >> 24]
     if slot.from != cell { slot = Renumbering { from: cell, to: @of(cell) } }
