@@ -1,7 +1,7 @@
 # fossil
 A lossless coder for three-dimensional label grids, such as scans of tar pit blocks in which every cell has the number of its bone, stone or asphalt.
 
-It divides a grid into bricks, and describes each from coarse to fine through a pyramid of majority labels. A finer cell is entropy-coded as the same as its parent, the same as a neighbor or a new label, and a uniform region is never subdivided. You can unpack one brick by itself, stop early for a preview, or search for a label without unpacking anything. You can also start a scan, view any box of it and mark it up, without ever holding all of its cells.
+It divides a grid into bricks, and describes each from coarse to fine through a pyramid of majority labels. A finer cell is entropy-coded as the same as its parent, the same as a neighbor or a new label, and a uniform region is never subdivided. You can unpack one brick by itself, stop early for a preview, or search for a label without unpacking anything. You can also start a scan, view any box of it, mark it up and renumber its labels, without ever holding all of its cells.
 
 ## Using it
 Add the package to your program with `stet add PATH_TO_THIS_FOLDER tarpit/fossil`.
@@ -47,6 +47,20 @@ fn main() {
 }
 ```
 
+This gives two bones their catalog numbers.
+
+```stet
+import tarpit/fossil { Grid, Renumbering, Shape }
+
+fn main() {
+  volume = fossil.open(fossil.pack(Grid.new(Shape { x: 4, y: 1, z: 1 }, [5, 9, 9, 0])))
+
+  // The pairs apply all at once, so the 5 becomes a 9 and stays one.
+  bytes = volume.renumber([Renumbering { from: 5, to: 9 }, Renumbering { from: 9, to: 1200 }])
+  Console.print("{fossil.open(bytes).unpack().cells}")  // [9, 1200, 1200, 0]
+}
+```
+
 | Call | What it does |
 |-|-|
 | `Grid.new(shape, cells)` | Makes a grid of any shape from 32-bit labels. It fails with `WrongCellCount` if they don't fill it. |
@@ -57,6 +71,7 @@ fn main() {
 | `volume.unpack_brick(brick, level: 0)` | Unpacks one brick. |
 | `volume.cut(box, level: 0)` | Returns one `Region` of what `unpack` gives at that level, and unpacks only the bricks under it. The box is counted in that level's cells. It takes `max_cells` too, which counts the box's cells. |
 | `volume.correct(corrections)` | Returns the bytes that packing the corrected grid gives. Each `Correction` is an `origin` and a `grid` of full-detail labels. Where they overlap the later one wins, and no label is see-through. |
+| `volume.renumber(pairs)` | Returns the bytes that packing the renumbered grid gives. Each `Renumbering` gives the cells that had the label `from` the label `to`. They apply all at once, and of two with the same `from`, the later one wins. A `from` that the scan doesn't have changes nothing. |
 | `volume.labels(brick)` | Returns the labels inside a brick, in rising order. |
 | `volume.bricks_with(label)` | Returns the bricks that have a label. |
 | `volume.brick_at(point)`, `volume.region(brick)` | Go from a cell to its brick, and from a brick to its cells. |
@@ -64,7 +79,9 @@ fn main() {
 
 A box or a correction that goes past the grid's edge fails with `Outside`, which gives the box, before any other failure. Nothing is clipped. An empty box that's inside is allowed.
 
-`open`, the two unpacking calls, `cut` and `correct` fail with `Damaged`. A damaged brick doesn't stop the others from being unpacked by `unpack_brick` or `cut`. `correct` repairs one if the corrections replace all of its cells between them, and fails for any other, touched or not. Checksums catch accidents, and not forgery: a search or a preview believes a forged list. FORMAT.md describes the bytes. `pack` writes version 2 of the format, or version 1 for a grid whose bricks are very thin, and `open` reads both.
+Labels that `renumber` leaves with the same number become one, and no renumbering can part them again. That includes a new number that some cells already have and keep, so search for it first if you don't mean to join two bones.
+
+`open`, the two unpacking calls, `cut`, `correct` and `renumber` fail with `Damaged`. A damaged brick doesn't stop the others from being unpacked by `unpack_brick` or `cut`. `correct` repairs one if the corrections replace all of its cells between them, and fails for any other, touched or not. `renumber` fails for any damaged brick. Checksums catch accidents, and not forgery: a search or a preview believes a forged list. FORMAT.md describes the bytes. `pack` writes version 2 of the format, or version 1 for a grid whose bricks are very thin, and `open` reads both.
 
 Each cell of a preview has the commonest label of the eight cells just under it. From level 2 up, that may not be the commonest of all the full-detail cells that it covers, so count labels at level 0.
 
@@ -97,6 +114,18 @@ These are from bench/markup/main.stet, which test/markup.sh runs. They were take
 
 A cut costs by the bricks under its box. `correct` codes every brick that has several labels again, however little changes, since all bricks share their codes. So give it many corrections in one call: a million scattered cells take 250 ms and 200 MB. An untouched brick of one label takes `blank` or `correct` about 13 ns and 35 bytes whatever its side, or 80 ns and 130 bytes in version 1.
 
+### Renumbering
+These are from the same benchmark, on four cores that are about as fast as those in the first table.
+
+| Scan | Job | Time | Memory |
+|-|-|-|-|
+| Crowded | Renumber all 46,676 of its labels | 77 ms | 54 MB |
+| Crowded | Unpack it all and pack it again, for comparison | 73 ms | Over 1,240 MB |
+| 4,096 on a side, in bricks of 64, with one chip | Renumber both of its labels | 2 ms | 43 MB, with starting and correcting it |
+
+`renumber` unpacks and codes every brick that has several labels, however few pairs there are, so give it them all in one call. A brick of one label is never unpacked, and takes about 9 ns whatever its side. Ten million pairs add about half a second. Noise in which millions of labels are all renumbered takes about four times as long as unpacking and packing it.
+
+### Stack
 A call takes up to 600 KiB of stack. That only matters if your program is a library that another language calls, on threads of its own.
 
 ## What's proved
@@ -118,6 +147,13 @@ None of that says that a good file is accepted, which is only tested. So is that
 - Given the corrections that were found for a good brick, each cell gets its label from the last of them that has it, and any other cell keeps its own. If they cover a brick, it's accepted with just their labels, whether it was damaged or not.
 
 Finding all of a brick's corrections, in order, is only tested. So is packing the bricks into a file, and that a refused brick fails the whole call.
+
+**Renumbering,** a brick at a time:
+- For a brick that `unpack_brick` accepts, each cell is handed on to be packed with the new label of the last pair that names its old one, or with its own if none does. Working that out never panics.
+- No cell is renumbered twice: a single pair leads from its old label to its new one, or else no pair names it and it stays.
+- A brick with several labels that `unpack_brick` refuses is never handed on. One that lists a single label is handed on as just a label, with no cells.
+
+Packing those bricks into a file is only tested, and so is that a refused brick fails the whole call.
 
 **Packing:**
 - The list that version 2 makes for a brick names exactly the labels inside it, whatever its shape. Carrying that list into the file and back is only tested, as are version 1's lists of several labels.
@@ -147,11 +183,12 @@ No proof joins those steps from `pack` through to `unpack`. So these are tested 
 For version 2, those run on generated bricks of any shape up to 64 on a side, and on whole bricks of each side, at every level. These are only tested too:
 - A cut shows what the whole grid has there, at every level, and fails only if it's over a damaged brick.
 - A corrected file is byte for byte the corrected grid's, from either version. A blank one is a filled grid's.
-- Correcting the crowded scan takes under 200 MB, and starting, correcting and cutting one of 4,096 on a side takes under 10 seconds and 1 GB (test/markup.sh).
+- A renumbered file is byte for byte the renumbered grid's, from either version, even where labels become one.
+- Correcting or renumbering the crowded scan takes under 200 MB, and starting, correcting and then cutting or renumbering one of 4,096 on a side takes under 10 seconds and 1 GB (test/markup.sh).
 - Flipped bits are refused. A forged brick, up to a whole one of 64, is either refused or has just the labels in its list.
-- A grid packs to the same bytes on 1, 2, 3, 4 and 7 cores, and cutting out a box and putting it back leaves them as they were (test/cores.sh).
-- Packing doesn't panic, in `pack`, `blank` or `correct`.
-- A brick of each side is packed, unpacked, cut and corrected in the stack that a C library's header asks for (test/stack.sh).
+- A grid is packed and renumbered to the same bytes on 1, 2, 3, 4 and 7 cores, and cutting out a box and putting it back leaves them as they were (test/cores.sh).
+- Packing doesn't panic, in `pack`, `blank`, `correct` or `renumber`.
+- A brick of each side is packed, unpacked, cut, corrected and renumbered in the stack that a C library's header asks for (test/stack.sh).
 
 ## What's checked at run time
 The directory's checksum is checked by `open`, and a brick's each time that it's unpacked. A brick that's unpacked at full detail is also refused unless it has every label in its list. Each Huffman code is checked to be complete: `open` refuses one that isn't, and `pack` would panic. The inner loops keep their bounds checks, wherever the compiler hasn't removed them.
