@@ -129,52 +129,51 @@ These are from the same benchmark, on four cores that are about as fast as those
 A call takes up to 600 KiB of stack. That only matters if your program is a library that another language calls, on threads of its own.
 
 ## What's proved
+**That every cell comes back exactly is tested, and not proved.** The proofs cover reading safely, searching, and single steps of the other calls. None joins those steps into a whole file, so none says that `pack`, `blank`, `correct` or `renumber` returns the right bytes, or that a good file is accepted.
+
 `stet prove --list-claims` lists the claims, and the longer lemmas are in proofs/.
 
 **Reading any bytes at all,** in either version, even forged ones with good checksums:
-- `open`, `unpack`, `unpack_brick` and `cut` always end, and never panic. Nor do `labels`, `region`, `brick_at` or `bricks_with` panic. That leaves out a brick number that the volume doesn't have, running out of memory, and a thread with less stack than the build asks for.
+- `open`, `unpack`, `unpack_brick` and `cut` always end, and never panic. Nor do `labels`, `region`, `brick_at` or `bricks_with` panic. The exceptions are a brick number that the volume doesn't have, running out of memory, and a thread with too little stack.
 - A search returns every brick whose list names the label and no other, in order and once each.
 - Each cell of the grid is in exactly one brick's `region`, and `brick_at` returns that brick.
-- A brick's list is in rising order and isn't empty. If it has one label, every cell that's unpacked from that brick by `unpack_brick` has that label.
+- A brick's list is in rising order and isn't empty. If it has one label, `unpack_brick` gives no other.
 - `unpack_brick` returns a grid of the right shape, and only if the brick's bytes match their checksum.
-- `cut` fails with `Outside` exactly if its box goes past the edge at that level. Otherwise it fails with `TooLarge` exactly if the box has more than `max_cells`. A grid that it returns has the box's shape. `unpack` is the same code for the whole grid's box.
+- `cut` fails with `Outside` exactly if its box goes past the edge at that level. Otherwise it fails with `TooLarge` exactly if the box has more than `max_cells`. A grid that it returns has the box's shape.
 
-None of that says that a good file is accepted, which is only tested. So is that `unpack` and `cut` check each brick's checksum, read just the bricks under the box and put each cell in its place.
+It's only tested that `unpack` gives the right shape and keeps to `max_cells`. So is that `unpack` and `cut` check each brick's checksum, read just the bricks that they need, and put each cell in its place.
 
-**Correcting:**
-- `correct` fails with `Outside` exactly if some correction goes past the edge. Finding the bricks that corrections touch, and working out each brick's new cells, never panic.
-- A brick with several labels that `unpack_brick` refuses is handed on to be packed only if every one of its cells is in some correction. A brick with one label has no bytes of its own to damage.
-- Given the corrections that were found for a good brick, each cell gets its label from the last of them that has it, and any other cell keeps its own. If they cover a brick, it's accepted with just their labels, whether it was damaged or not.
+**Correcting and renumbering** work out each brick's new cells, and then pack them. Only the first half has proofs. Here a brick's old labels are those that `unpack_brick` gives, and it's damaged if `unpack_brick` refuses it.
+- `correct` fails with `Outside` exactly if some correction goes past the edge.
+- Each cell gets its label from the last correction that has it, and any other cell keeps its own. Finding all of a brick's corrections, in order, is only tested.
+- `correct` accepts a damaged brick only if the corrections replace every one of its cells, and then uses just their labels.
+- `renumber` gives each cell the new label of the last pair that names its old one. If no pair does, the cell keeps its label. No cell is renumbered twice.
+- `renumber` refuses a damaged brick. A brick that lists one label has no bytes of its own to damage, and `renumber` never unpacks it.
+- Working out a brick's new cells never panics.
 
-Finding all of a brick's corrections, in order, is only tested. So is packing the bricks into a file, and that a refused brick fails the whole call.
+It's only tested that those cells reach the right place in the new file, and that a refused brick fails the whole call.
 
-**Renumbering,** a brick at a time:
-- For a brick that `unpack_brick` accepts, each cell is handed on to be packed with the new label of the last pair that names its old one, or with its own if none does. Working that out never panics.
-- No cell is renumbered twice: a single pair leads from its old label to its new one, or else no pair names it and it stays.
-- A brick with several labels that `unpack_brick` refuses is never handed on. One that lists a single label is handed on as just a label, with no cells.
-
-Packing those bricks into a file is only tested, and so is that a refused brick fails the whole call.
-
-**Packing:**
-- The list that version 2 makes for a brick names exactly the labels inside it, whatever its shape. Carrying that list into the file and back is only tested, as are version 1's lists of several labels.
+**Packing a brick:**
+- The list that version 2 makes for a brick names exactly the labels inside it. Carrying that list into the file and back is only tested, as are version 1's lists of several labels.
 - A brick that's all one label lists just that label and has no description, in either version.
-- The full vote among eight labels picks one of the commonest, and the first of those in a tie.
-- In version 2, at each level, every cell gets the winner of that vote among its eight children, even where the quick count decides. It's marked as split exactly if they differ or one of them is split. A cell that isn't split gets no patch, and no mask but the empty one. That each level is handed the right splits and cells, and that padding an edge changes no vote, are only tested.
+- A vote among eight labels picks the commonest, and the first of those in a tie.
+- In version 2, each coarse cell gets the winner of the vote among the eight cells under it. It's subdivided exactly if they differ or one of them is subdivided. Passing each level's results up to the next is only tested, and so are the votes at a grid's edge.
 - Version 2 always finishes describing a brick.
 
-**Version 2's coding,** a step at a time:
-- *Masks.* A cell's mask gives each child its own label, but for just those that are left to patches. The unpacker's rows apply a mask by that same rule. Across an open face there's a cell of the same brick with another label, and one cell and a whole row find the same neighbor. That every such face is found is only tested.
-- *Patches.* Read as FORMAT.md says, a cell's patches give those children their labels and touch no other. The unpacker stores a patch's label in just the children that it names. Its loop from one patch to the next is only tested.
+**Single steps of version 2's coding,** in FORMAT.md's terms. Handing each step's answer to the next is only tested.
+- *Masks.* The mask that's worked out for a cell gives each child its true label, except for the children that are left to patches. The unpacker applies a mask by the same rule. A cell that isn't split gets no patch, and no mask but the empty one. Storing the masks, and putting the unpacked children in their places, are only tested.
+- *Faces.* Across an open face there's a cell of the same brick with another label, and the packer and the unpacker look for it in the same place. That every such face is found is only tested.
+- *Patches.* A cell's patches give the remaining children their labels, and touch no other. The unpacker stores a patch's label in just the children that it names. Its loop from one patch to the next is only tested.
 - *Poses.* Every mask comes back from its pose.
-- *Codes.* Every symbol that was counted gets a code, and the tables read that code as that symbol, whatever bits follow. That the codes are as short as they can be is only tested.
-- *Bits.* Each run, and the arrivals, are written bit for bit. From such bits, a symbol reads back, and so does an arrival's label. So do all of a level's masks, across the four runs, given the same open cells and faces. Joining the five parts into a stream, and writing the directory, are only tested.
+- *Codes.* Every symbol that was counted gets a code, which reads back as that symbol whatever bits follow. That the codes are as short as they can be is only tested.
+- *Bits.* Each run, and the arrivals, are written bit for bit. A symbol or an arrival reads back from those bits. So do all of a level's masks, given the same open cells and faces. Joining the five parts into a stream, and writing the directory, are only tested.
 
-**Version 1's coding:**
+**Single steps of version 1's coding:**
 - A cell that's coded as its parent's or a neighbor's label reads back as that label, given the same neighbors. So does a new label's place in the brick's list.
 - Every symbol that was counted gets odds that can code it, and the arithmetic that reads one symbol undoes the arithmetic that wrote it. Whole streams are only tested.
 
 ## What's only tested
-No proof joins those steps from `pack` through to `unpack`. So these are tested against plain versions, which include a second reader for each version, written from its FORMAT.md. The two versions are also compared with each other.
+These are tested against plain, slow code, which includes a second reader for each version, written from its FORMAT.md. The two versions are also compared with each other.
 - The whole round trip: every cell comes back exactly, even a chip of one cell.
 - In a packed file, a cell is subdivided exactly if it covers more than one label.
 - In a packed file, each brick's list names exactly the labels inside it.
