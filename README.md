@@ -148,7 +148,7 @@ It's only tested that `unpack` gives the right shape and keeps to `max_cells`. S
 - Each cell gets its label from the last correction that has it, and any other cell keeps its own. Finding all of a brick's corrections, in order, is only tested.
 - `correct` accepts a damaged brick only if the corrections replace every one of its cells, and then uses just their labels.
 - `renumber` gives each cell the new label of the last pair that names its old one. If no pair does, the cell keeps its label. No cell is renumbered twice.
-- `renumber` refuses a damaged brick. A brick that lists one label has no bytes of its own to damage, and `renumber` never unpacks it.
+- `renumber` refuses a damaged brick. A brick that lists one label has no bytes of its own to damage, and is renumbered as just that label, with no cells.
 - Working out a brick's new cells never panics.
 
 It's only tested that those cells reach the right place in the new file, and that a refused brick fails the whole call.
