@@ -20,3 +20,31 @@ These could hurt a user, though none breaks the spec.
 
 ### What's called proved
 In a scratch copy I made four slips at once, and `stet prove` still passed: `unpack` ignored `max_cells`, `renumber` took cells from the wrong brick, the packer stored a wrong mask, and the unpacker put children in the wrong places. README.md could be read as ruling out the first, third and fourth, so it now says that those parts are only tested.
+
+## 2027-01-09, a second review, where the first didn't look
+**One bug found: a program that imports the package can't be released.** I saw no wrong label or lost data.
+
+### The bug
+- **Input.** Make a project with `stet new user tool`, and empty its src/ and test/. Run `stet add PATH_TO_THIS_FOLDER tarpit/fossil` there, as README.md says, and save README.md's first example as src/main.stet. Then run `stet release`.
+- **Right answer.** It builds out/main. SPEC.md asks for "a package that other programs import", and `stet release` is how a Stet program ships. The same project releases if its `main` doesn't use the package.
+- **What happened.** No release was built:
+  ```
+  release: FAILED: 2 claims aren't proved (deps/tarpit.fossil/version1/family.stet:62, deps/tarpit.fossil/version1/family.stet:63).
+  ```
+  For both, "no proof was found. The search reached its limit". The user's `stet prove` fails on the same two.
+- **Other callers.** A viewer that only calls `open` and `unpack` fails in the same way. README.md's second example fails on those two and fossil.stet:397, and its third on those two, huffman.stet:24 and pyramid.stet:61.
+- **What didn't help.** `--fresh`, `--thorough`, `--no-tests`, running `stet prove deps` first (which passes), copying proofs/found/ into the user's project, and adding the archive that `stet publish` writes.
+- **What does work.** The user's `stet run` and `stet build` give the right answers. In the package's own folder, `stet prove`, `stet release` and `stet release demo/main.stet` pass, so only a separate project shows the bug.
+
+### What else I tried
+All of it went through a separate project that had added the package, and isn't committed. Cells, previews, cuts and lists were compared with a plain model of my own.
+- 3,000 grids of stripes, shells, rough slopes, chips and noise, each packed, cut, corrected and renumbered. The plain, `--dev`, `--no-avx512` and `--min` builds gave the same bytes, and so did JavaScript and Wasm on the first 1,000.
+- 3,000 files written by the package as it was before version 2 (1bd5da6). All were read, cut, corrected and renumbered rightly. That old copy refused the new files as an unknown version, except for 465 thin grids, whose bytes haven't changed.
+- Eight callers sharing one open volume, in tasks, on cores and in parallel loops, and a volume that was used again after a limit stopped a renumbering.
+- 13,763 files with a run of damaged bytes. A cut failed exactly if it was over a damaged brick, at levels 0 to 7. Shuffled corrections of one cell each repaired every file, and were refused if one was left out.
+- A block and a sheet of over 2^32 cells (17 GB), with chips past cells 2^31 and 2^32, unpacked and packed again. Opening blank scans of up to 17 million bricks took about 38 times the file's size, as README.md says.
+
+### For the owner to decide
+These add to the four above. Both are deliberate, and neither breaks the spec.
+1. **Losing a file's last byte loses the whole scan.** `open` refused a file of 512 bricks as cut short, though 511 were whole. A flipped bit in that byte would spoil just one brick, which `correct` can repair. Should there be a way to rescue the whole bricks?
+2. **A plain `unpack()` can stop a viewer, even on its own file.** The blank scan of 4,096 on a side is 524 KB, and unpacking it ran out of memory, with no failure to catch. README.md only advises `max_cells` for a stranger's file.
