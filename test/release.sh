@@ -1,0 +1,33 @@
+#!/bin/sh
+# A program that has added the package can be released. This needs a project of its own and an empty
+# cache, since a user gets neither proofs/found/ nor anything that this machine has proved.
+set -e
+
+package=$PWD
+scratch=$(mktemp -d)
+trap 'rm -rf "$scratch"' EXIT
+export STET_CACHE="$scratch/cache"
+
+stet new "$scratch/user" tool empty
+cd "$scratch/user"
+stet add "$package" tarpit/fossil
+
+# Releases the program that's on standard input.
+release() {
+  cat > src/main.stet
+  stet release
+}
+
+readme_example() {
+  awk -v wanted="$1" '/^```/ { is_in = /stet/ && ++seen == wanted; next } is_in' "$package/README.md"
+}
+
+readme_example 1 | release
+test "$(out/main)" = "The preview is 16 cells wide
+Brick 1 has 1 of bone 7"
+
+readme_example 2 | release
+test "$(out/main)" = "Bone 7 is in 2 bricks"
+
+readme_example 3 | release
+test "$(out/main)" = "[9, 1200, 1200, 0]"
