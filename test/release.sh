@@ -16,6 +16,14 @@ stet add "$package" tarpit/fossil
 release() {
   cat > src/main.stet
   stet release
+
+  # A proof that passes here may be lost in another program, so a release mustn't need any of ours.
+  # It would if a `pub` function had a `proved require`.
+  grep 'not proved here, because they all belong to packages' out/main.report
+}
+
+program() {
+  sed 's|^import fossil|import tarpit/fossil|' "$package/test/release/$1.stet"
 }
 
 readme_example() {
@@ -31,3 +39,9 @@ test "$(out/main)" = "Bone 7 is in 2 bricks"
 
 readme_example 3 | release
 test "$(out/main)" = "[9, 1200, 1200, 0]"
+
+program every_call | release
+out/main > "$scratch/scan.fosl"
+
+program viewer | release
+test "$(out/main < "$scratch/scan.fosl")" = "[5, 9, 9, 0, 5, 9, 9, 0, 5, 5, 5, 0, 5, 5, 5, 0]"
