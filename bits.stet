@@ -71,7 +71,7 @@ pub inline fn Writer.size(self) -> Size {
   @whole_bytes + (@pending_bits + 7) / 8
 }
 
-pub inline fn Writer.put(edit self, value: u64, width: Width) {
+internal inline fn Writer.put(edit self, value: u64, width: Width) {
   proved require value >> width == 0
   claim @written == old @written + spelled(value, width)
 
@@ -81,7 +81,7 @@ pub inline fn Writer.put(edit self, value: u64, width: Width) {
 }
 
 // Stores all that was put. A last byte that isn't full ends in zeros.
-pub inline fn Writer.flush(edit self, edit buffer: [u8]) {
+internal inline fn Writer.flush(edit self, edit buffer: [u8]) {
   proved require @is_in(buffer)
   claim holds(buffer, 0, @written) and @is_in(buffer)
 

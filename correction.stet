@@ -19,7 +19,7 @@ pub spec fn are_over(corrections: [Correction], places: [Int], brick: Region) ->
 // The bricks that some corrections touch. Each has its corrections' places in their list, in order.
 pub type ByBrick = Map<Int, List<Int>>
 
-pub fn by_brick(corrections: [Correction], tiling: Layout) -> ByBrick {
+internal fn by_brick(corrections: [Correction], tiling: Layout) -> ByBrick {
   proved require tiling.bricks().cell_count() is not none
   proved require every correction in corrections { tiling.shape.encloses(correction.box()) }
   claim never panics
@@ -79,7 +79,7 @@ pub spec fn is_overlaid(
 }
 
 // Returns a brick's cells with the corrections at some places laid over them, one after another.
-pub fn overlaid(
+internal fn overlaid(
   take cells: List<Label>,
   brick: Region,
   corrections: [Correction],
@@ -109,7 +109,7 @@ pub spec fn cover(corrections: [Correction], places: [Int], brick: Region) -> Bo
 }
 
 // Returns a brick's cells if those corrections replace every one of them.
-pub fn replacement(brick: Region, corrections: [Correction], places: [Int]) -> Grid? {
+internal fn replacement(brick: Region, corrections: [Correction], places: [Int]) -> Grid? {
   proved require brick.shape.is_brick() and are_over(corrections, places, brick) and brick.has_end()
   claim never panics
   claim (result is not none) == cover(corrections, places, brick)

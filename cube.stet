@@ -188,7 +188,7 @@ pub spec fn Window.padded(self) -> Window {
   Window { ..self, sides: Sides { x: x + x % 2, y: y + y % 2, z: z + z % 2 } }
 }
 
-pub fn Window.of(whole: Shape, region: Region) -> Window {
+internal fn Window.of(whole: Shape, region: Region) -> Window {
   proved require whole.contains(region)
     and region.shape.is_brick()
     and whole.cell_count() is not none
@@ -204,7 +204,7 @@ pub fn Window.of(whole: Shape, region: Region) -> Window {
 }
 
 // For a list that has the cells of one region, of which these are a part.
-pub fn Window.on_part(whole: Region, part: Region) -> Window {
+internal fn Window.on_part(whole: Region, part: Region) -> Window {
   proved require whole.contains(part)
     and part.shape.is_brick()
     and whole.shape.cell_count() is not none
@@ -216,7 +216,7 @@ pub fn Window.on_part(whole: Region, part: Region) -> Window {
 }
 
 // Copies the cells that a brick shares with a box, from the box's list into the brick's.
-pub fn paste_overlap(edit cells: [Label], brick: Region, from: [Label], box: Region) {
+internal fn paste_overlap(edit cells: [Label], brick: Region, from: [Label], box: Region) {
   proved require brick.shape.is_brick() and brick.has_end() and brick.meets(box)
   proved require brick.shape.cell_count() == cells.size and box.shape.cell_count() == from.size
   claim never panics
@@ -320,7 +320,7 @@ pub inline fn Window.children<side>(self, cells: [Label], number: Size) -> [Labe
 }
 
 // Copies in the cells of another window with the same sides.
-pub simd fn Window.paste(self, edit cells: [Label], from: [Label], source: Window) {
+internal simd fn Window.paste(self, edit cells: [Label], from: [Label], source: Window) {
   proved require @sides == source.sides and @fits(cells.size) and source.fits(from.size)
   claim never panics
   claim if @has_separate_lines() { @is_pasted(cells, from, source, 0, @sides.z) }
@@ -341,7 +341,7 @@ pub simd fn Window.paste(self, edit cells: [Label], from: [Label], source: Windo
   }
 }
 
-pub simd fn Window.fill(self, edit cells: [Label], label: Label) {
+internal simd fn Window.fill(self, edit cells: [Label], label: Label) {
   proved require @fits(cells.size)
   claim never panics
 
@@ -355,7 +355,7 @@ pub simd fn Window.fill(self, edit cells: [Label], label: Label) {
 
 // Along each odd side, copies the last cells to the ones just beyond them. That doubles every vote
 // there, so it changes neither the winner nor which label comes first.
-pub fn Window.pad_to_even(self, edit cells: [Label]) {
+internal fn Window.pad_to_even(self, edit cells: [Label]) {
   proved require @is_in_cube()
   claim every at: Position {
     if @sides.has(at) {
@@ -437,7 +437,7 @@ inline fn Window.line_offset<side>(self, line: Int) -> Int {
 }
 
 // Returns one of those pairs. In a cube with fewer cells than lanes, the rest are blank.
-pub inline fn Window.load_pair<side, T: Plain + Equal>(
+internal inline fn Window.load_pair<side, T: Plain + Equal>(
   self,
   cells: [T],
   number: Size,
@@ -468,7 +468,7 @@ pub inline fn Window.load_pair<side, T: Plain + Equal>(
   both
 }
 
-pub inline fn Window.store_pair<side>(
+internal inline fn Window.store_pair<side>(
   self,
   edit cells: [Label],
   number: Size,
@@ -488,7 +488,13 @@ pub inline fn Window.store_pair<side>(
 // In a whole grid, a brick's lines are short and far apart, so the processor can't guess which
 // comes next. This fetches what a row of lanes has in one of its two planes, in the brick that's
 // `ahead` along x. Callers fetch each plane in a different loop, so that memory is busy for longer.
-pub inline fn Window.prefetch<side>(self, cells: [Label], number: Size, plane: Int, ahead: Int) {
+internal inline fn Window.prefetch<side>(
+  self,
+  cells: [Label],
+  number: Size,
+  plane: Int,
+  ahead: Int,
+) {
   proved require @sides.are_under(side) and is_row<side>(@sides.halved(), number)
   proved require 0 <= plane < 2 and 0 <= ahead < 2
   claim never panics

@@ -74,12 +74,20 @@ fn pack_bricks<E>(tiling: Layout, cells_of: pure fn(Size) -> Cells fails E) -> L
   if tiling.has_thin_bricks() {
     old_files.pack(tiling, brick => match cells_of(brick) {
       :all(label) => old_bricks.Draft.uniform(label)
-      :whole(cells) => old_bricks.Draft.new(cells, Region.whole(cells.shape))
-      :part_of(whole, region) => old_bricks.Draft.new(whole, region)
+      :whole(cells) => old_draft(cells, Region.whole(cells.shape))
+      :part_of(whole, region) => old_draft(whole, region)
     })
   } else {
     pack_version2(tiling, cells_of)
   }
+}
+
+// `Draft.new` is in another folder, so it's `pub`, and can't ask its callers for this proof itself
+// (see AGENTS.md).
+fn old_draft(whole: Grid, region: Region) -> old_bricks.Draft {
+  proved require whole.shape.contains(region)
+
+  old_bricks.Draft.new(whole, region)
 }
 
 fn pack_version2<E>(tiling: Layout, cells_of: pure fn(Size) -> Cells fails E) -> List<u8> fails E {

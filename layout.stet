@@ -40,7 +40,7 @@ spec fn Layout.brick_of(self, point: Point) -> Point {
 }
 
 // Returns the cells that a brick covers. A brick at a far edge is cut short.
-pub fn Layout.region(self, brick: Size) -> Region {
+internal fn Layout.region(self, brick: Size) -> Region {
   proved require @bricks().cell_count() is some(count) and brick < count
   claim never panics
   claim @shape.contains(result)
@@ -82,7 +82,7 @@ pub spec fn Layout.is_under(self, box: Region, level: Level, brick: Int, region:
 
 // Visits the bricks under a box in order, at a level where a brick is still whole cells. Each comes
 // with its number, and the cells that it has at that level.
-pub inline fn Layout.each_brick_under<E>(
+internal inline fn Layout.each_brick_under<E>(
   self,
   box: Region,
   level: Level,
@@ -125,7 +125,7 @@ fn Layout.brick_under(self, box: ProofOnly<Region>, level: Level, at: Point) -> 
 }
 
 // Returns the brick that has a cell, or none if the point is outside the grid.
-pub fn Layout.brick_at(self, point: Point) -> Size? {
+internal fn Layout.brick_at(self, point: Point) -> Size? {
   proved require @bricks().cell_count() is not none
   claim never panics
   claim (result is not none) == @shape.has(point)

@@ -26,7 +26,7 @@ spec fn inner_faces<side>(sides: Sides, number: Size) -> u8 {
 
 // Gives each cell the faces that are inside the brick. Nothing outside it counts as a neighbor, so
 // that it can be unpacked alone. The faces have to start out empty.
-pub inline fn mark_inner_faces<side>(edit faces: [u8], sides: Sides) {
+internal inline fn mark_inner_faces<side>(edit faces: [u8], sides: Sides) {
   proved require max(sides.x, max(sides.y, sides.z)) <= side and side * side * side <= faces.size
   proved require every empty in faces { empty == 0 }
   claim never panics
@@ -66,7 +66,12 @@ inline fn along(at: Int, extent: Int, near: u8) -> u8 {
 
 // Returns the inner faces across which each cell of a row has another label. A cell whose parent
 // isn't split gets none, since nothing is coded for it.
-pub inline fn open_faces<side>(labels: [Label], inner: [u8], above: [Mask], number: Size) -> Row {
+internal inline fn open_faces<side>(
+  labels: [Label],
+  inner: [u8],
+  above: [Mask],
+  number: Size,
+) -> Row {
   proved require number % lanes == 0 and number < side * side * side
   proved require labels.size == side * side * side + 2 * margin<side>()
   proved require inner.size == side * side * side + lanes
@@ -97,7 +102,7 @@ pub inline fn open_faces<side>(labels: [Label], inner: [u8], above: [Mask], numb
 }
 
 // Returns the label across the last of each cell's faces, or its own if it has none.
-pub inline fn labels_across<side>(labels: [Label], faces: Row, number: Size) -> Row {
+internal inline fn labels_across<side>(labels: [Label], faces: Row, number: Size) -> Row {
   proved require number % lanes == 0 and number < side * side * side
   proved require labels.size == side * side * side + 2 * margin<side>()
   claim never panics

@@ -47,7 +47,7 @@ pub fn Packer.draft(self, brick: Size) -> Draft {
 }
 
 // Adds the brick that's in a region of a grid.
-pub fn Packer.add(edit self, whole: Grid, region: Region) {
+internal fn Packer.add(edit self, whole: Grid, region: Region) {
   proved require whole.shape.contains(region) and region.shape.is_brick()
   claim terminates
 

@@ -124,7 +124,7 @@ fn above_tier(below: Tier) -> Tier {
 }
 
 // Returns the cells one level below a grid, if each had its parent's label.
-pub simd fn inherited(coarse: Grid, fine: Shape) -> List<Label> {
+internal simd fn inherited(coarse: Grid, fine: Shape) -> List<Label> {
   require fine.at_level(1) == coarse.shape, fine.x > 0
   proved require fine.is_brick()
   claim never panics

@@ -127,7 +127,7 @@ inline fn peek(buffer: [u8], at: Size) -> u64 fails BadStream {
 }
 
 // Reads the mask of each open cell into `splits`.
-pub simd fn Reader.read_masks(
+internal simd fn Reader.read_masks(
   edit self,
   level: Level,
   open: [u16],
@@ -243,7 +243,7 @@ spec fn progress(split: Mask) -> Int {
 }
 
 // Reads a level's patches, and gives their labels to the children in `cells`.
-pub simd fn Reader.read_patches<side>(
+internal simd fn Reader.read_patches<side>(
   edit self,
   level: Level,
   above: [Mask],

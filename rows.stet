@@ -93,7 +93,7 @@ pub inline fn Marks.new<side>() -> Marks<side> {
   Marks<side> { bytes: [0; (side * side * side + 63) / 64 * 8] }
 }
 
-pub inline fn Marks.set_row<side>(edit self, first: Size, is_marked: fn(Lane) -> Bool) {
+internal inline fn Marks.set_row<side>(edit self, first: Size, is_marked: fn(Lane) -> Bool) {
   proved require first % lanes == 0 and first < side * side * side
   claim every number: Size {
     @has(number)
@@ -117,7 +117,7 @@ pub inline fn Marks.count<side>(self) -> Size {
 
 // Lists the marked cells' numbers in order, and returns how many there are. It has no branches on
 // the marks, and so the list needs room for a few more cells than the cube has.
-pub inline fn Marks.list<side>(self, edit numbers: [u16]) -> Size {
+internal inline fn Marks.list<side>(self, edit numbers: [u16]) -> Size {
   proved require numbers.size == side * side * side + lanes
   proved require every number in numbers { number < numbers.size }
   claim never panics

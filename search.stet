@@ -40,7 +40,7 @@ pub spec fn is_listed(directory: Directory, brick: Int, label: Label) -> Bool {
 }
 
 // More buckets than bricks would save a search little, and make the index slower to build.
-pub fn Index.new(directory: Directory) -> Index {
+internal fn Index.new(directory: Directory) -> Index {
   proved require are_lists(directory.entries, directory.labels)
   claim never panics
   claim result.is_of(directory)
@@ -90,7 +90,7 @@ fn bucket_ends(all: [Label], bits: BucketBits) -> List<Size> {
   ends
 }
 
-pub fn Index.bricks_with(self, label: Label, directory: ProofOnly<Directory>) -> List<Int> {
+internal fn Index.bricks_with(self, label: Label, directory: ProofOnly<Directory>) -> List<Int> {
   proved require are_lists(directory.entries, directory.labels) and @is_of(directory)
   claim never panics
   claim result == plain_search(directory, label, directory.entries.size)

@@ -65,7 +65,7 @@ pub spec fn Tier.has_vote<side>(
 //
 // A cell's split is the children that have the rival's label. If they have more than two labels,
 // it's only sure to be neither of the masks above.
-pub inline fn Tier.vote<side>(edit self, edit splits: [Mask], cells: [Label], fine: Window) {
+internal inline fn Tier.vote<side>(edit self, edit splits: [Mask], cells: [Label], fine: Window) {
   proved require fine.sides.are_under(side)
   claim every number in 0..side * side * side {
     if is_in_row<side>(fine.sides.halved(), number) {
@@ -284,7 +284,7 @@ spec fn has_inherited<side>(
 
 // A cell whose children agree is still mixed if one of them is. Otherwise a chip that lost the vote
 // below would never be reached.
-pub inline fn inherit_splits<side>(edit splits: [Mask], sides: Sides, below: [Mask]) {
+internal inline fn inherit_splits<side>(edit splits: [Mask], sides: Sides, below: [Mask]) {
   require below.size >= 8 * side * side * side
   proved require sides.y <= side and sides.z <= side
   claim has_inherited<side>(old splits, splits, sides, below, side * side * side)

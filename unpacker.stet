@@ -13,7 +13,7 @@ import ./tier { split_below, unsplit }
 pub data Packed { labels: [Label], stream: [u8] }
 
 // Returns a brick's cells at a level, where they have a given shape.
-pub fn Packed.unpack(self, slots: Slots, level: Level, shape: Shape) -> List<Label>
+internal fn Packed.unpack(self, slots: Slots, level: Level, shape: Shape) -> List<Label>
     fails BadStream {
   require @labels.size > 0
   proved require shape.is_brick() and shape.longest() <= longest_side(level)
@@ -40,8 +40,13 @@ pub fn Packed.unpack(self, slots: Slots, level: Level, shape: Shape) -> List<Lab
 }
 
 // Does the same into a window that has their shape.
-pub fn Packed.unpack_into(self, slots: Slots, level: Level, edit cells: [Label], window: Window)
-    fails BadStream {
+internal fn Packed.unpack_into(
+  self,
+  slots: Slots,
+  level: Level,
+  edit cells: [Label],
+  window: Window,
+) fails BadStream {
   require @labels.size > 0
   proved require window.sides.cube() <= longest_side(level) and window.fits(cells.size)
   claim never panics

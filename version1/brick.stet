@@ -30,7 +30,7 @@ fn view(grid: Grid) -> View { View { shape: grid.shape, cells: grid.cells } }
 // Describes the brick that's in a region of a grid.
 pub fn Draft.new(whole: Grid, region: Region) -> Draft {
   require region.shape.cell_count() != 0, region.shape.top_level() <= 6
-  proved require whole.shape.contains(region)
+  require whole.shape.encloses(region)
 
   // A brick that's all one label lists just that, and has no description.
   claim every label: Label {
@@ -142,8 +142,7 @@ pub proof fn a_new_label_reads_back(labels: [Label], label: Label, parent: Label
 // to be in rising order.
 pub fn unpack(shape: Shape, labels: [Label], stream: [u8], model: Model, level: Level) -> Grid
     fails BadStream {
-  require labels.size > 0, shape.top_level() <= 6
-  proved require labels.size <= most_labels and shape.is_brick()
+  require 0 < labels.size <= most_labels, not shape.is_empty(), shape.top_level() <= 6
   claim never panics
   claim if succeeds { result.shape == shape.at_level(level) }
 

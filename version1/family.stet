@@ -55,7 +55,7 @@ pub data Neighbors { parent: Label, labels: [Label; 6] }
 
 // Nothing outside the brick is read, so that it can be unpacked alone. The parent's label stands in
 // for a neighbor out there.
-pub inline fn Family.of(cell: Cell, coarse: View, fine: View) -> Family {
+internal inline fn Family.of(cell: Cell, coarse: View, fine: View) -> Family {
   proved require coarse.is_whole() and fine.is_whole()
   proved require coarse.shape == fine.shape.at_level(1) and cell.is_in(coarse.shape)
   claim never panics
