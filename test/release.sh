@@ -1,16 +1,8 @@
 #!/bin/sh
-# A program that has added the package can be released. This needs a project of its own and an empty
-# cache, since a user gets neither proofs/found/ nor anything that this machine has proved.
+# A program that has added the package can be released on a clean machine.
 set -e
 
-package=$PWD
-scratch=$(mktemp -d)
-trap 'rm -rf "$scratch"' EXIT
-export STET_CACHE="$scratch/cache"
-
-stet new "$scratch/user" tool empty
-cd "$scratch/user"
-stet add "$package" tarpit/fossil
+. test/release/project.sh
 
 # Releases the program that's on standard input.
 release() {
@@ -20,10 +12,6 @@ release() {
   # A proof that passes here may be lost in another program, so a release mustn't need any of ours.
   # It would if a `pub` function had a `proved require`.
   grep 'not proved here, because they all belong to packages' out/main.report
-}
-
-program() {
-  sed 's|^import fossil|import tarpit/fossil|' "$package/test/release/$1.stet"
 }
 
 readme_example() {
