@@ -82,6 +82,7 @@ internal inline fn Family.of(cell: Cell, coarse: View, fine: View) -> Family {
   first = fine.shape.index(2 * x, 2 * y, 2 * z)
   row = fine.shape.x
   plane = row * fine.shape.y
+  proof planes_are_small(fine.shape)
   step_x = if 2 * x + 1 < fine.shape.x { 1 } else { 0 }
   step_y = if 2 * y + 1 < fine.shape.y { row } else { 0 }
   step_z = if 2 * z + 1 < fine.shape.z { plane } else { 0 }
@@ -94,7 +95,27 @@ internal inline fn Family.of(cell: Cell, coarse: View, fine: View) -> Family {
 
   cut_axes = Int(step_x == 0) + 2 * Int(step_y == 0) + 4 * Int(step_z == 0)
   steps = [step_x, step_y, step_z]
-  Family { parent, children: [parent; 8], near, far, first, steps, cut_axes }
+  family = Family { parent, children: [parent; 8], near, far, first, steps, cut_axes }
+  proof children_are_inside(family, cell, fine.shape)
+  family
+}
+
+proof fn planes_are_small(shape: Shape) {
+  require shape.is_brick()
+  claim 0 < shape.x <= shape.x * shape.y <= 64 * 64
+}
+
+proof fn children_are_inside(family: Family, cell: Cell, fine: Shape) {
+  require fine.is_brick(), cell.is_in(fine.at_level(1))
+  require family.cut_axes
+    == Int(2 * cell.x + 1 >= fine.x)
+      + 2 * Int(2 * cell.y + 1 >= fine.y)
+      + 4 * Int(2 * cell.z + 1 >= fine.z)
+  claim every child: Child {
+    if family.has(child) { cell.child(child).is_in(fine) }
+  } by {
+    cases child
+  }
 }
 
 inline fn face(cells: [Label], first: Int, across: Int, up: Int) -> [Label; 4] {
