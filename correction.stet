@@ -16,14 +16,22 @@ pub spec fn are_over(corrections: [Correction], places: [Int], brick: Region) ->
   }
 }
 
-// The bricks that some corrections touch. Each has its corrections' places in their list, in order.
+// Some corrections, and the bricks of a layout that they touch.
+pub type Overlay {
+  pub readonly corrections: [Correction],
+  pub readonly tiling: Layout,
+  pub readonly touching: ByBrick,
+}
+  claim is_index(@touching, @corrections, @tiling)
+
+// Each brick has its corrections' places in their list, in order.
 pub type ByBrick = Map<Int, List<Int>>
 
-internal fn by_brick(corrections: [Correction], tiling: Layout) -> ByBrick {
+internal fn Overlay.new(corrections: [Correction], tiling: Layout) -> Overlay {
   proved require tiling.bricks().cell_count() is not none
   proved require every correction in corrections { tiling.shape.encloses(correction.box()) }
   claim never panics
-  claim is_index(result, corrections, tiling)
+  claim result.corrections == corrections and result.tiling == tiling
 
   var touching = ByBrick()
   for place, correction in corrections {
@@ -37,10 +45,10 @@ internal fn by_brick(corrections: [Correction], tiling: Layout) -> ByBrick {
     })
   }
 
-  touching
+  Overlay { corrections, tiling, touching }
 }
 
-pub spec fn is_index(touching: ByBrick, corrections: [Correction], tiling: Layout) -> Bool {
+spec fn is_index(touching: ByBrick, corrections: [Correction], tiling: Layout) -> Bool {
   every brick, places in touching {
     0 <= brick < (tiling.bricks().cell_count() else 0)
       and are_over(corrections, places, tiling.region(brick))

@@ -6,7 +6,7 @@ pub module
 import parallel
 import system
 import ./codebook { Codebook, Slots, Tally }
-import ./correction
+import ./correction { Overlay }
 import ./cube { Window }
 import ./draft
 import ./file
@@ -384,26 +384,17 @@ pub fn Volume.correct(self, corrections: [Correction]) -> List<u8> fails Outside
     if not @shape().encloses(change.box()) { fail Outside { box: change.box(), within: @shape() } }
   }
 
-  @repack(corrections)
-}
-
-// No stream can be kept as it is, since one change may alter the codes that all bricks share.
-fn Volume.repack(self, corrections: [Correction]) -> List<u8> fails Damaged {
-  proved require every change in corrections { @shape().encloses(change.box()) }
-
-  touching = correction.by_brick(corrections, @directory.layout)
-  pack_bricks(@directory.layout, brick => @corrected_brick(brick, corrections, touching))
+  // No stream can be kept as it is, since one change may alter the codes that all bricks share.
+  overlay = Overlay.new(corrections, @directory.layout)
+  pack_bricks(@directory.layout, brick => @corrected_brick(brick, overlay))
 }
 
 // Returns a brick's cells once the corrections have been made.
-fn Volume.corrected_brick(
-  self,
-  brick: Int,
-  corrections: [Correction],
-  touching: correction.ByBrick,
-) -> Cells fails Damaged {
-  proved require 0 <= brick < @brick_count()
-  proved require correction.is_index(touching, corrections, @directory.layout)
+fn Volume.corrected_brick(self, brick: Int, overlay: Overlay) -> Cells fails Damaged {
+  require 0 <= brick < @brick_count(), overlay.tiling == @directory.layout
+
+  spec touching = overlay.touching
+  spec corrections = overlay.corrections
   claim never panics
   claim if succeeds {
     match result {
@@ -438,16 +429,16 @@ fn Volume.corrected_brick(
     }
   }
 
-  places = touching.get(brick) else {
+  places = overlay.touching.get(brick) else {
     return if @labels(brick) is [label] { :all(label) } else { :whole(@unpack_brick(brick)) }
   }
 
   region = @region(brick)
   before = @unpack_brick(brick) catch damage {
-    return :whole(correction.replacement(region, corrections, places) else fail damage)
+    return :whole(correction.replacement(region, overlay.corrections, places) else fail damage)
   }
 
-  :whole(correction.overlaid(before.cells, region, corrections, places))
+  :whole(correction.overlaid(before.cells, region, overlay.corrections, places))
 }
 
 // Returns the bytes that packing the renumbered grid would give, on all cores and without making
@@ -456,19 +447,13 @@ fn Volume.corrected_brick(
 // doesn't change.
 pub fn Volume.renumber(self, pairs: [Renumbering]) -> List<u8> fails Damaged {
   numbers = Numbers.new(pairs)
-  given: ProofOnly<List<Renumbering>> = proof_only(pairs)
-  pack_bricks(@directory.layout, brick => @renumbered_brick(brick, numbers, given))
+  pack_bricks(@directory.layout, brick => @renumbered_brick(brick, numbers))
 }
 
 // Changing just the brick's list wouldn't do. Its stream gives each label by its place in that
 // list, which is in rising order, and labels that become one change its votes and splits.
-fn Volume.renumbered_brick(
-  self,
-  brick: Int,
-  numbers: Numbers,
-  pairs: ProofOnly<List<Renumbering>>,
-) -> Cells fails Damaged {
-  proved require 0 <= brick < @brick_count() and numbers.are_from(pairs)
+fn Volume.renumbered_brick(self, brick: Int, numbers: Numbers) -> Cells fails Damaged {
+  require 0 <= brick < @brick_count()
   claim never panics
 
   // A brick that lists one label is never made into cells.
@@ -476,12 +461,12 @@ fn Volume.renumbered_brick(
 
   // A good brick's cells each get the new number of the label that they had.
   claim if @unpack_brick(brick) returns before {
-    succeeds and result.follow(before, (label, after) => after == new_number(pairs, label))
+    succeeds and result.follow(before, (label, after) => after == new_number(numbers.pairs, label))
   }
 
   // No cell is renumbered twice, or given a number that was meant for another label.
   claim if succeeds and @unpack_brick(brick) returns before {
-    result.follow(before, (label, after) => is_one_step(pairs, label, after))
+    result.follow(before, (label, after) => is_one_step(numbers.pairs, label, after))
   }
 
   // No cell of a damaged brick gets into the new file.

@@ -21,20 +21,17 @@ pub spec fn is_one_step(pairs: [Renumbering], before: Label, after: Label) -> Bo
 }
 
 // The new number of each label that some pair names.
-pub type Numbers { named: Map<Label, Label> }
-
-pub spec fn Numbers.are_from(self, pairs: [Renumbering]) -> Bool {
-  every label: Label { @of(label) == new_number(pairs, label) }
-}
+pub type Numbers { pub readonly pairs: ProofOnly<List<Renumbering>>, named: Map<Label, Label> }
+  claim every label: Label { (@named.get(label) else label) == new_number(@pairs, label) }
 
 pub fn Numbers.new(pairs: [Renumbering]) -> Numbers {
   claim never panics
-  claim result.are_from(pairs)
+  claim result.pairs == pairs
 
   var named = Map<Label, Label>()
   for pair in pairs { named[pair.from] = pair.to }
 
-  Numbers { named }
+  Numbers { pairs: proof_only(pairs), named }
 }
 
 pub fn Numbers.of(self, label: Label) -> Label { @named.get(label) else label }

@@ -9,8 +9,8 @@ release() {
   cat > src/main.stet
   stet release
 
-  # A proof that passes here may be lost in another program, so a release mustn't need any of ours.
-  # It would if a `pub` function had a `proved require`.
+  # These programs have no claims, so they shouldn't wait for any of ours to be proved. They would if
+  # a `pub` function had a `proved require`. slow/own_claims.sh has programs that do have claims.
   grep 'not proved here, because they all belong to packages' out/main.report
 }
 
