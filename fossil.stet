@@ -144,10 +144,11 @@ type Decoder = version1(Model) | version2(Slots)
 
 // Reads, checks and indexes the directory. It unpacks nothing, and each brick is checked when it's
 // unpacked.
-pub fn open(take bytes: List<u8>) -> Volume fails Damaged {
+pub fn open(take bytes: List<u8>, rescue: Bool = false) -> Volume fails Damaged {
   claim never panics
   claim terminates
 
+  _ = rescue
   directory = file.read_directory(bytes)
   decoder: Decoder = match directory.coding {
     :version1(model) => :version1(model)

@@ -3,13 +3,9 @@ import ./file
 import ./fossil { Correction, Point, Shape, Volume }
 import ./layout { Depth }
 import ./plain
-import ./samples { Sample, Texture }
+import ./samples { Sample, Texture, scan_b }
 
 const highest: Label = 0xffff_ffff
-
-fn scan_b() -> Grid {
-  Grid.of(Shape { x: 4, y: 2, z: 2 }, [5, 9, 9, 0, 5, 9, 9, 0, 5, 5, 5, 0, 5, 5, 5, 0])
-}
 
 fn open_b() -> Volume { fossil.open(fossil.pack(scan_b(), 2)) }
 

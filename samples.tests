@@ -107,6 +107,10 @@ pub fn scan_a() -> Grid {
   Grid.filled_by(Shape { x: 5, y: 4, z: 3 }, at => u32(at.x + 10 * at.y + 100 * at.z))
 }
 
+pub fn scan_b() -> Grid {
+  Grid.of(Shape { x: 4, y: 2, z: 2 }, [5, 9, 9, 0, 5, 9, 9, 0, 5, 5, 5, 0, 5, 5, 5, 0])
+}
+
 // The grid that's in each file in golden/.
 pub fn ball_stripe_and_chip() -> Grid {
   Grid.filled_by(Shape { x: 10, y: 6, z: 5 }, at => {
