@@ -1,7 +1,12 @@
 // Rescuing a file that's cut short.
 
-import ./fossil { Correction, Grid, Label, Point, Shape, Volume }
-import ./samples { box, scan_b }
+import leb128
+import random
+import ./file
+import ./fossil { Correction, Grid, Label, Point, Renumbering, Shape, Volume }
+import ./layout { Depth }
+import ./plain
+import ./samples { Sample, Texture, box, scan_b }
 
 // Brick 0's stream is bytes 50 to 57, and brick 1's is the last 9.
 fn file_b() -> List<u8> { fossil.pack(scan_b(), 2) }
@@ -61,4 +66,138 @@ test "a file of version 1 is rescued, and a lost 0 isn't guessed" {
   expect volume.unpack_brick(1) fails :bad_brick(1)
   expect volume.unpack_brick(2).cells == [3; 64] and volume.unpack_brick(3).cells == [3; 8]
   expect volume.correct([correction(64, Shape { x: 64, y: 1, z: 1 }, [8] + threes)]) == bytes
+}
+
+// The bricks that have a byte at or after `size` in a whole file.
+fn lost_bricks(whole: [u8], size: Size) -> List<Int> {
+  var lost = List<Int>()
+  for brick, entry in file.read_directory(whole).entries {
+    if max(entry.stream.start, size) < entry.stream.end { lost.push(brick) }
+  }
+
+  lost
+}
+
+fn first_stream(whole: [u8]) -> Size { 13 + Int(whole.load_le64(5)) + 4 }
+
+fn answer<T: Owned, E: Shown>(call: fn() -> T fails E) -> (T?, Text) {
+  (call(), "") catch e { (none, "{e}") }
+}
+
+test "wherever a file ends, each brick is exact or refused" {
+  grid = samples.textured(Shape { x: 7, y: 4, z: 3 }, each(Texture.blobs, :chips, :speckle), 3)
+  whole = if each(1, 2) == 1 { samples.in_version1(grid, 2) } else { fossil.pack(grid, 2) }
+  for size in 0..4 { expect rescued(whole[..size]) fails :not_a_volume }
+  for size in 4..first_stream(whole) { expect rescued(whole[..size]) fails :truncated }
+
+  for size in first_stream(whole)..=whole.size {
+    (volume, lost) = (rescued(whole[..size]), lost_bricks(whole, size))
+    for brick in 0..volume.brick_count() {
+      for level in 0..3 {
+        if lost.has(brick) {
+          expect volume.unpack_brick(brick, level) fails :bad_brick(brick)
+        } else {
+          expect volume.unpack_brick(brick, level)
+            == plain.preview(plain.cut(grid, volume.region(brick)), level)
+        }
+      }
+    }
+  }
+}
+
+test "a rescued file answers as a whole one with the same bricks damaged" (
+  sample: Sample,
+  depth: Depth,
+  is_version1: Bool,
+  seed: u32,
+) {
+  var rng = random.new(seed)
+  (grid, side) = (sample.grid(), 1 << min(depth, 1 + rng.below(6)))
+  whole = if is_version1 { samples.in_version1(grid, side) } else { fossil.pack(grid, side) }
+  size = whole.size - rng.below(whole.size - first_stream(whole) + 1)
+  lost = lost_bricks(whole, size)
+  volume = rescued(whole[..size])
+  damaged = fossil.open(samples.with_damage(whole, lost, false))
+
+  expect (volume.shape(), volume.brick_side()) == (grid.shape, side)
+  for brick in 0..damaged.brick_count() {
+    expect volume.labels(brick) == damaged.labels(brick)
+    label = damaged.labels(brick)[0]
+    expect volume.bricks_with(label) == damaged.bricks_with(label)
+  }
+
+  for level in 0..5 {
+    expect answer(() => volume.unpack(level)) == answer(() => damaged.unpack(level))
+    region = samples.box_in(edit rng, grid.shape.at_level(level))
+    expect answer(() => volume.cut(region, level)) == answer(() => damaged.cut(region, level))
+  }
+
+  pairs = [Renumbering { from: 0, to: 1 }]
+  expect answer(() => volume.renumber(pairs)) == answer(() => damaged.renumber(pairs))
+
+  repairs = lost.map(brick => Correction {
+    origin: volume.region(brick).origin,
+    grid: plain.cut(grid, volume.region(brick)),
+  })
+
+  expect volume.correct(repairs) == fossil.pack(grid, side)
+  if lost.last() is some(last) {
+    expect volume.correct(repairs[..lost.size - 1]) fails :bad_brick(last)
+  }
+}
+
+test "a flipped bit in the directory is refused in the same words, cut short or not" {
+  good = copy file_b()[..each(50, 66, 67)]
+  for bit in 0..8 * first_stream(good) {
+    var bytes = copy good
+    bytes[bit / 8] ^= u8(1) << (bit % 8)
+    expect rescued(bytes) fails _
+    expect answer(() => rescued(bytes).shape()) == answer(() => fossil.open(bytes).shape())
+  }
+}
+
+test "so is a directory that's wrong further on than the cut, and has a good checksum" {
+  // It now has too few bricks for its shape.
+  var bytes = file_b()
+  bytes[13] = 6
+  bytes.store_le32(46, file.checksum(bytes[..46]))
+  expect fossil.open(bytes) fails :bad_directory
+  expect rescued(bytes) fails :bad_directory
+  expect fossil.open(bytes[..66]) fails :truncated
+  expect rescued(bytes[..66]) fails :truncated
+}
+
+// Returns a file that ends with the stream of B's first brick. Its directory has a row of copies of
+// that brick's entry, each of which says that the stream is longer by some bytes.
+fn with_extra_bytes(extra: Size, brick_count: Size) -> List<u8> {
+  good = fossil.pack(plain.cut(scan_b(), box((0, 0, 0), (2, 2, 2))), 2)
+  (end, stream) = (first_stream(good) - 4, good[first_stream(good)..])
+
+  // The one entry is a count, two labels, a size and a checksum. The first field is the width.
+  var directory = List<u8>()
+  leb128.put(edit directory, u64(2 * brick_count))
+  directory.extend(good[14..end - 8])
+  for _ in 0..brick_count {
+    directory.extend(good[end - 8..end - 5])
+    leb128.put(edit directory, u64(stream.size + extra))
+    directory.put_le32(file.checksum(stream))
+  }
+
+  var bytes = concat([good[..5], u64(directory.size).le_bytes(), directory])
+  bytes.put_le32(file.checksum(bytes))
+  concat([bytes, stream])
+}
+
+test "a brick with bytes missing is damaged, even if the rest match its checksum" {
+  expect rescued(with_extra_bytes(0, 1)).unpack().cells == [5, 9, 5, 9, 5, 5, 5, 5]
+
+  volume = rescued(with_extra_bytes(1, 1))
+  expect volume.unpack_brick(0, each(0, 1)) fails :bad_brick(0)
+  expect volume.unpack() fails :bad_brick(0)
+}
+
+test "missing bytes take no memory, even more than can be counted" {
+  volume = rescued(with_extra_bytes(1 << 55, 300))
+  expect volume.bricks_with(9).size == 300
+  for brick in 0..300 { expect volume.unpack_brick(brick) fails :bad_brick(brick) }
 }
