@@ -9,12 +9,14 @@ None.
 3. A brick's label list names exactly the labels inside it, so my search never skips a brick that has my bone, and never opens one that doesn't.
 4. I can unpack one brick without unpacking any other.
 5. If I stop early, each cell of the preview has the commonest label of the eight cells just under it, and never a label from somewhere else.
-6. A damaged file is refused. It doesn't crash my viewer or show me wrong labels.
+6. A damaged file is refused, unless it's only cut short and I ask to rescue it. Either way, it doesn't crash my viewer or show me wrong labels.
 7. A corrected file is byte for byte what I'd get by packing the corrected grid.
 8. A cut shows exactly what unpacking the whole grid shows there, at every level.
 9. Correcting never passes off a damaged brick as a good one.
 10. After renumbering, each cell has the new number of the label that it had, or its own label if no pair names that.
 11. No cell is renumbered twice in one call.
+12. Every brick that's whole in a rescued file comes back exactly.
+13. A program that uses the package can be released, with no step beyond adding it.
 
 ## Other rules
 - A label is any 32-bit unsigned number, and none is special, not even 0.
@@ -26,7 +28,9 @@ None.
 - Packing the same grid with the same brick side always gives the same bytes, on any number of cores. They aren't the bytes that the package gave before version 2 of the format, and a copy of the package from then refuses them as an unknown version.
 - Version 2 is the default, since its speed is worth its size. A file of version 1 still opens, with the same answers.
 - A grid is packed in version 1 if its largest brick fills at most a 64th of the smallest power-of-two cube around it, as a line of cells does.
-- A preview of a brick is refused if any of that brick's bytes are damaged, even those of finer levels. A file that's cut short is refused whole.
+- A preview of a brick is refused if any of that brick's bytes are damaged, even those of finer levels.
+- A file that's cut short is refused whole, unless it's rescued. Then a brick with any of its bytes missing is damaged, even if what's left matches its checksum. A brick that lists one label has no bytes to lose.
+- A file that can't be rescued fails just as plain opening does. So one that's cut short, and whose directory is wrong further on but has a good checksum, is refused as cut short.
 - Asking for a brick number that the volume doesn't have is the caller's mistake, and panics.
 - A box or a correction is inside if, along each axis, its origin plus its length is at most the grid's length at that level. One that isn't is refused before any other failure, and nothing is clipped. If several corrections are outside, the failure gives the first.
 - An empty box that's inside is allowed, and touches no brick.

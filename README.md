@@ -67,6 +67,7 @@ fn main() {
 | `pack(grid, brick_side: 32)` | Returns the packed bytes. The side is 2, 4, 8, 16, 32 or 64. Smaller bricks unpack sooner, and larger ones pack tighter. |
 | `blank(shape, label, brick_side: 32)` | Returns the bytes that packing a grid full of that label gives, without making the grid. |
 | `open(bytes)` | Checks the directory, indexes its label lists, and returns a `Volume`. |
+| `open(bytes, rescue: true)` | Also opens a file that's cut short after its directory. Each brick that has lost any bytes is damaged. |
 | `volume.unpack(level: 0)` | Unpacks the whole grid. Each level above 0 is half as long on each side. For a stranger's file, also pass `max_cells`, and it fails with `TooLarge` instead of filling your memory. |
 | `volume.unpack_brick(brick, level: 0)` | Unpacks one brick. |
 | `volume.cut(box, level: 0)` | Returns one `Region` of what `unpack` gives at that level, and unpacks only the bricks under it. The box is counted in that level's cells. It takes `max_cells` too, which counts the box's cells. |
@@ -82,6 +83,8 @@ A box or a correction that goes past the grid's edge fails with `Outside`, which
 Labels that `renumber` leaves with the same number become one, and no renumbering can part them again. That includes a new number that some cells already have and keep, so search for it first if you don't mean to join two bones.
 
 `open`, the two unpacking calls, `cut`, `correct` and `renumber` fail with `Damaged`. A damaged brick doesn't stop the others from being unpacked by `unpack_brick` or `cut`. `correct` repairs one if the corrections replace all of its cells between them, and fails for any other, touched or not. `renumber` fails for any damaged brick. Checksums catch accidents, and not forgery: a search or a preview believes a forged list. FORMAT.md describes the bytes. `pack` writes version 2 of the format, or version 1 for a grid whose bricks are very thin, and `open` reads both.
+
+`open` refuses a file that's cut short, with `truncated`. Pass `rescue: true` to get what's left of it, in either version. A brick with any of its bytes missing is then a damaged brick, as above, and a brick that lists one label has none to lose. Every other brick answers as it did in the whole file, and so do the shape, the label lists and searches. To get a whole file again, `correct` all the cells of each brick that `unpack_brick` refuses. Missing bytes take no memory. Rescuing changes nothing else: a file that ends before its directory's checksum does, has a damaged directory or has bytes after its end is refused as usual.
 
 Each cell of a preview has the commonest label of the eight cells just under it. From level 2 up, that may not be the commonest of all the full-detail cells that it covers, so count labels at level 0.
 
@@ -133,12 +136,12 @@ A call takes up to 600 KiB of stack. That only matters if your program is a libr
 
 `stet prove --list-claims` lists the claims, and the longer lemmas are in proofs/.
 
-**Reading any bytes at all,** in either version, even forged ones with good checksums:
+**Reading any bytes at all,** in either version, rescued or not, even forged ones with good checksums:
 - `open`, `unpack`, `unpack_brick` and `cut` always end, and never panic. Nor do `labels`, `region`, `brick_at` or `bricks_with` panic. The exceptions are a brick number that the volume doesn't have, running out of memory, and a thread with too little stack.
 - A search returns every brick whose list names the label and no other, in order and once each.
 - Each cell of the grid is in exactly one brick's `region`, and `brick_at` returns that brick.
 - A brick's list is in rising order and isn't empty. If it has one label, `unpack_brick` gives no other.
-- `unpack_brick` returns a grid of the right shape, and only if the brick's bytes match their checksum.
+- `unpack_brick` returns a grid of the right shape, and only if the brick's bytes match their checksum, and `open` didn't find any of them missing. Finding which bricks have lost bytes is only tested.
 - `cut` fails with `Outside` exactly if its box goes past the edge at that level. Otherwise it fails with `TooLarge` exactly if the box has more than `max_cells`. A grid that it returns has the box's shape.
 
 It's only tested that `unpack` gives the right shape and keeps to `max_cells`. So is that `unpack` and `cut` check each brick's checksum, read just the bricks that they need, and put each cell in its place.
@@ -184,6 +187,7 @@ For version 2, those run on generated bricks of any shape up to 64 on a side, an
 - A corrected file is byte for byte the corrected grid's, from either version. A blank one is a filled grid's.
 - A renumbered file is byte for byte the renumbered grid's, from either version, even where labels become one.
 - Correcting or renumbering the crowded scan takes under 200 MB, and starting, correcting and then cutting or renumbering one of 4,096 on a side takes under 10 seconds and 1 GB (test/markup.sh).
+- Wherever a rescued file ends, each whole brick comes back exactly, and every call answers as it would if the other bricks had a flipped bit. Any other file is opened or refused as it is without `rescue`.
 - Flipped bits are refused. A forged brick, up to a whole one of 64, is either refused or has just the labels in its list.
 - A grid is packed and renumbered to the same bytes on 1, 2, 3, 4 and 7 cores, and cutting out a box and putting it back leaves them as they were (test/cores.sh).
 - Packing doesn't panic, in `pack`, `blank`, `correct` or `renumber`.

@@ -57,8 +57,9 @@ pub fn Part.add(edit self, labels: [Label], stream: [u8]) {
   }
 }
 
-// Where a brick's labels are among the directory's, and where its stream is in the file.
-pub data Entry { labels: Span, stream: Span, checksum: u32 }
+// Where a brick's labels are among the directory's, and where its stream is in the file. If the
+// file ends too soon for the stream, that's just what's left of it.
+pub data Entry { labels: Span, stream: Span, is_whole: Bool, checksum: u32 }
 pub data Span { start: Size, end: Size }
 
 // The versions differ only in how their streams are coded.
@@ -115,7 +116,15 @@ pub fn write(layout: Layout, coding: Coding, parts: [Part]) -> List<u8> {
 }
 
 // Checks everything but what's inside the streams.
-pub fn read_directory(bytes: [u8]) -> Directory fails Damaged {
+pub fn read_directory(bytes: [u8]) -> Directory fails Damaged { read_checked(bytes, false) }
+
+// Does the same, but accepts a file that ends among its streams. Any other is refused in the same
+// words as ever.
+pub fn rescue_directory(bytes: [u8]) -> Directory fails Damaged {
+  read_checked(bytes, true) catch _ { read_directory(bytes) }
+}
+
+fn read_checked(bytes: [u8], may_be_short: Bool) -> Directory fails Damaged {
   claim never panics
   claim if succeeds { result.is_sound(bytes.size) }
 
@@ -129,12 +138,24 @@ pub fn read_directory(bytes: [u8]) -> Directory fails Damaged {
   if bytes.load_le32(end) != checksum(bytes[..end]) { fail :bad_directory }
 
   var fields = cursor.new(bytes[header_size..end])
-  read_fields(edit fields, version, end + checksum_size, bytes.size) catch cursor.Error(_) {
+  read_fields(
+    edit fields,
+    version,
+    end + checksum_size,
+    bytes.size,
+    may_be_short,
+  ) catch cursor.Error(_) {
     fail :bad_directory
   }
 }
 
-fn read_fields(edit fields: Cursor, version: u8, first_stream: Size, file_size: Size) -> Directory {
+fn read_fields(
+  edit fields: Cursor,
+  version: u8,
+  first_stream: Size,
+  file_size: Size,
+  may_be_short: Bool,
+) -> Directory {
   claim if succeeds { result.is_sound(file_size) }
 
   shape = Shape { x: fields.varint_size(), y: fields.varint_size(), z: fields.varint_size() }
@@ -158,14 +179,16 @@ fn read_fields(edit fields: Cursor, version: u8, first_stream: Size, file_size: 
     first_label = labels.size
     read_labels(edit fields, count, edit labels)
     (size, sum) = if count > 1 { (fields.varint_size(), fields.le32()) } else { (0, checksum([])) }
-    if size > file_size - next_stream { fail Damaged.truncated }
+    present = min(size, file_size - next_stream)
+    if present < size and not may_be_short { fail Damaged.truncated }
     entries.push(Entry {
       labels: Span { start: first_label, end: labels.size },
-      stream: Span { start: next_stream, end: next_stream + size },
+      stream: Span { start: next_stream, end: next_stream + present },
+      is_whole: present == size,
       checksum: sum,
     })
 
-    next_stream += size
+    next_stream += present
   }
 
   if not fields.is_at_end() { fail Damaged.bad_directory }

@@ -143,13 +143,13 @@ pub type Volume {
 type Decoder = version1(Model) | version2(Slots)
 
 // Reads, checks and indexes the directory. It unpacks nothing, and each brick is checked when it's
-// unpacked.
+// unpacked. With `rescue`, a file that's cut short after its directory is opened too, and each
+// brick that has lost any bytes is damaged.
 pub fn open(take bytes: List<u8>, rescue: Bool = false) -> Volume fails Damaged {
   claim never panics
   claim terminates
 
-  _ = rescue
-  directory = file.read_directory(bytes)
+  directory = if rescue { file.rescue_directory(bytes) } else { file.read_directory(bytes) }
   decoder: Decoder = match directory.coding {
     :version1(model) => :version1(model)
     :version2(book) => :version2(book.slots())
@@ -213,10 +213,10 @@ pub fn Volume.unpack_brick(self, brick: Int, level: Level = 0) -> Grid fails Dam
   claim terminates
   claim if succeeds { result.shape == @region(brick).shape.at_level(level) }
 
-  // No level is shown of a brick whose bytes don't match their checksum.
+  // No level is shown of a brick whose bytes don't match their checksum, or were found to be short.
   spec entry = @directory.entries[brick]
   claim if succeeds {
-    file.checksum(@bytes[entry.stream.start..entry.stream.end]) == entry.checksum
+    entry.is_whole and file.checksum(@bytes[entry.stream.start..entry.stream.end]) == entry.checksum
   }
 
   // A brick that lists one label is all that label.
@@ -242,7 +242,7 @@ fn Volume.checked_brick(self, brick: Int) -> Packed fails Damaged {
 
   entry = @directory.entries[brick]
   stream = @bytes[entry.stream.start..entry.stream.end]
-  if file.checksum(stream) != entry.checksum { fail :bad_brick(brick) }
+  if not entry.is_whole or file.checksum(stream) != entry.checksum { fail :bad_brick(brick) }
   Packed { labels: @labels(brick), stream }
 }
 

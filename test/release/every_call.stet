@@ -1,5 +1,5 @@
-// The most that a program can do with the package: it makes every call in README.md's table. It
-// writes the file of a small scan, and fails if any answer about that scan is wrong.
+// The most that a program can do with the package: it makes every call in README.md's table, and
+// rescues a file. It writes the file of a small scan, and fails if any answer about that is wrong.
 
 import fossil { Correction, Grid, Point, Renumbering, Shape }
 import io
@@ -20,6 +20,7 @@ fn main() {
     and volume.cut(volume.region(1)) == volume.unpack_brick(1)
     and blank.correct([Correction { origin, grid }]) == bytes
     and fossil.open(volume.renumber([Renumbering { from: 9, to: 1 }])).labels(0) == [1, 5]
+    and fossil.open(bytes[..66], rescue: true).unpack_brick(0) == volume.unpack_brick(0)
     and volume.bricks_with(9) == [0, 1]
     and volume.brick_at(Point { x: 2, y: 0, z: 0 }) == 1
     and (volume.shape(), volume.brick_side(), volume.brick_count()) == (shape, 2, 2)
