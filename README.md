@@ -4,7 +4,7 @@ A lossless coder for three-dimensional label grids, such as scans of tar pit blo
 It divides a grid into bricks, and describes each from coarse to fine through a pyramid of majority labels. A finer cell is entropy-coded as the same as its parent, the same as a neighbor or a new label, and a uniform region is never subdivided. You can unpack one brick by itself, stop early for a preview, or search for a label without unpacking anything. You can also start a scan, view any box of it, mark it up and renumber its labels, without ever holding all of its cells.
 
 ## Using it
-Add the package to your program with `stet add PATH_TO_THIS_FOLDER tarpit/fossil`.
+Add the package to your program with `stet add PATH_TO_THIS_FOLDER tarpit/fossil`. That's all that `stet release` needs. If your program has any claims, its first release proves some of the package's again, which takes a few minutes. Your claims can rest on the package's, but Stet can't yet prove `never panics` or `must not panic` of your own code that unpacks.
 
 ```stet
 import tarpit/fossil { Grid, Shape }
@@ -65,10 +65,10 @@ fn main() {
 |-|-|
 | `Grid.new(shape, cells)` | Makes a grid of any shape from 32-bit labels. It fails with `WrongCellCount` if they don't fill it. |
 | `pack(grid, brick_side: 32)` | Returns the packed bytes. The side is 2, 4, 8, 16, 32 or 64. Smaller bricks unpack sooner, and larger ones pack tighter. |
-| `blank(shape, label, brick_side: 32)` | Returns the bytes that packing a grid full of that label gives, without making the grid. |
+| `blank(shape, label, brick_side: 32)` | Returns the bytes that packing a grid full of that label gives, without making the grid. It takes memory for each brick, so check a large shape first. |
 | `open(bytes)` | Checks the directory, indexes its label lists, and returns a `Volume`. |
 | `open(bytes, rescue: true)` | Also opens a file that's cut short after its directory. Each brick that has lost any bytes is damaged. |
-| `volume.unpack(level: 0)` | Unpacks the whole grid. Each level above 0 is half as long on each side. For a stranger's file, also pass `max_cells`, and it fails with `TooLarge` instead of filling your memory. |
+| `volume.unpack(level: 0)` | Unpacks the whole grid. Each level above 0 is half as long on each side. It takes 4 bytes a cell, so pass `max_cells` unless you know that the grid fits, even for your own file. It then fails with `TooLarge` instead of filling your memory. |
 | `volume.unpack_brick(brick, level: 0)` | Unpacks one brick. |
 | `volume.cut(box, level: 0)` | Returns one `Region` of what `unpack` gives at that level, and unpacks only the bricks under it. The box is counted in that level's cells. It takes `max_cells` too, which counts the box's cells. |
 | `volume.correct(corrections)` | Returns the bytes that packing the corrected grid gives. Each `Correction` is an `origin` and a `grid` of full-detail labels. Where they overlap the later one wins, and no label is see-through. |
@@ -77,6 +77,8 @@ fn main() {
 | `volume.bricks_with(label)` | Returns the bricks that have a label. |
 | `volume.brick_at(point)`, `volume.region(brick)` | Go from a cell to its brick, and from a brick to its cells. |
 | `volume.shape()`, `brick_side()`, `brick_count()` | Describe the volume. |
+
+**Running out of memory stops the program, with no failure to catch.** `unpack`, `cut`, `blank`, `correct` and `renumber` can each need far more than a file's size. [Memory](#memory) says how much, and what to check first.
 
 A box or a correction that goes past the grid's edge fails with `Outside`, which gives the box, before any other failure. Nothing is clipped. An empty box that's inside is allowed.
 
@@ -100,7 +102,7 @@ These are from `stet build bench/crowded/main.stet -o tmp/crowded && tmp/crowded
 
 With only AVX2, version 2 takes about a fifth longer. A file of version 1 is read at that version's speed, so pack it again to speed it up. Version 2's files are larger: by 19% here, by 27% for the smooth block in bench/main.stet, and by up to about 55% for the flat grids that were tried. Noise, in which every cell has its own label, grows to about 41 bits a cell.
 
-`pack` needs the whole grid in memory, and about 50 MB more for this scan. An open volume keeps its bytes, about 55 more for each brick, and 16 for each label in each brick's list. With bricks of 2, that's more than twice the unpacked grid. `open` has no limit of its own, and can take about 40 times a file's size, so limit the size of a stranger's file.
+`pack` needs the whole grid in memory, and about 50 MB more for this scan. An open volume keeps its bytes, about 55 more for each brick, and 16 for each label in each brick's list. With bricks of 2, that's more than twice the unpacked grid.
 
 ### Marking up
 These are from bench/markup/main.stet, which test/markup.sh runs. They were taken on four cores that are about half as fast as those above. The memory is the whole program's peak.
@@ -115,7 +117,7 @@ These are from bench/markup/main.stet, which test/markup.sh runs. They were take
 | The same | Correct one cell | 4 ms | |
 | The same | Cut a slice of 4,096 by 4,096 | 11 ms | |
 
-A cut costs by the bricks under its box. `correct` codes every brick that has several labels again, however little changes, since all bricks share their codes. So give it many corrections in one call: a million scattered cells take 250 ms and 200 MB. An untouched brick of one label takes `blank` or `correct` about 13 ns and 35 bytes whatever its side, or 80 ns and 130 bytes in version 1.
+A cut costs by the bricks under its box. `correct` codes every brick that has several labels again, however little changes, since all bricks share their codes. So give it many corrections in one call: a million scattered cells take 250 ms and 200 MB. An untouched brick of one label takes `blank` or `correct` about 13 ns whatever its side, or 80 ns in version 1.
 
 ### Renumbering
 These are from the same benchmark, on four cores that are about as fast as those in the first table.
@@ -127,6 +129,66 @@ These are from the same benchmark, on four cores that are about as fast as those
 | 4,096 on a side, in bricks of 64, with one chip | Renumber both of its labels | 2 ms | 43 MB, with starting and correcting it |
 
 `renumber` unpacks and codes every brick that has several labels, however few pairs there are, so give it them all in one call. A brick of one label is never unpacked, and takes about 9 ns whatever its side. Ten million pairs add about half a second. Noise in which millions of labels are all renumbered takes about four times as long as unpacking and packing it.
+
+### Memory
+No call has a limit on memory unless you give it `max_cells`, and a file's size limits only `open`. These limits are the most that was measured, rounded up, by bench/memory/main.stet. They're for the whole program's peak. On four cores, add 40 MB to each.
+
+| Call | Limit | What to do first |
+|-|-|-|
+| `open` | About 40 times the file's size | Limit the file's size. |
+| `unpack`, `cut` | 4 bytes for each cell that's returned, and 6 for each brick, on top of the open volume | Pass `max_cells`, as a quarter of the bytes that you can spare. If it fails with `TooLarge`, cut a smaller box, or go up a level, which has an eighth as many cells. |
+| `blank` | 50 bytes for each brick, or 140 in version 1. With opening the result, 140 in either | Count the bricks, by `shape.at_level(n).cell_count()` for a side of 2^n. Doubling the side leaves an eighth as many. |
+| `correct`, `renumber` | 300 bytes for each brick, and 60 for each cell of a brick that lists several labels or that a correction touches. That includes the open volume, but not your corrections or pairs, or their index | Add that up from `brick_count`, `labels` and `region`, which unpack nothing. |
+
+**Unpacking** costs the same however small the file is. The blank scan of 4,096 on a side, whose file is 524 KB, would take 275 GB. At level 2 it takes 4.3 GB, and at level 3, 560 MB.
+
+**A blank scan** in bricks of 64 takes 15 MB at 4,096 on a side, 730 MB at 16,384 and 8.5 GB at 40,000. Opening it about doubles that. At 100,000 on a side it has 3.8 billion bricks, and would take over 130 GB.
+
+**Correcting and renumbering** keep a description of every brick until the end, even if you give them an empty list. So don't go by the file's size, which can be thousands of times less. Only noise comes near their limit, but it's the one to use for a stranger's file.
+
+| Scan | File | Memory to correct or renumber | Times the file | Bytes for each cell |
+|-|-|-|-|-|
+| 1,024 on a side, in stripes four cells wide and bricks of 64 | 930 KB | 78 MB | 84 | 0.07 |
+| Crowded | 5.8 MB | 54 MB | 9 | 0.17 |
+| A sheet of 4,096 by 4,096, in checks and bricks of 64 | 49 KB | 185 MB | 3,700 | 11 |
+| 256 on a side, of noise, in bricks of 64 | 86 MB | 680 MB | 8 | 41 |
+| A line of 16 million cells of noise, in bricks of 64 | 78 MB | 850 MB | 11 | 53 |
+
+This makes each of those checks, to keep each call within about 1 GB.
+
+```stet
+import tarpit/fossil { Shape, Volume }
+
+const budget = 1_000_000_000
+
+// This is for bricks of 64, which is 2^6.
+fn can_start(shape: Shape) -> Bool {
+  shape.at_level(6).cell_count() is some(bricks) and bricks <= budget / 140
+}
+
+// To correct, also count the cells of each brick of one label that a correction touches.
+fn can_renumber(volume: Volume) -> Bool {
+  var bytes = 300 * volume.brick_count()
+  for brick in 0..volume.brick_count() {
+    Shape { x, y, z } = volume.region(brick).shape
+    if volume.labels(brick).size > 1 { bytes += 60 * x * y * z }
+  }
+
+  bytes <= budget
+}
+
+fn main() {
+  Console.print("{can_start(Shape { x: 100_000, y: 100_000, z: 100_000 })}")  // false
+
+  volume = fossil.open(fossil.blank(Shape { x: 4096, y: 4096, z: 4096 }, 0, brick_side: 64))
+  Console.print("{can_renumber(volume)}")  // true
+
+  _ = volume.unpack(max_cells: budget / 4) catch fossil.TooLarge(_) {
+    Console.print("It's too large to unpack")
+    return
+  }
+}
+```
 
 ### Stack
 A call takes up to 600 KiB of stack. That only matters if your program is a library that another language calls, on threads of its own.
@@ -190,8 +252,10 @@ For version 2, those run on generated bricks of any shape up to 64 on a side, an
 - Wherever a rescued file ends, each whole brick comes back exactly, and every call answers as it would if the other bricks had a flipped bit. Any other file is opened or refused as it is without `rescue`.
 - Flipped bits are refused. A forged brick, up to a whole one of 64, is either refused or has just the labels in its list.
 - A grid is packed and renumbered to the same bytes on 1, 2, 3, 4 and 7 cores, and cutting out a box and putting it back leaves them as they were (test/cores.sh).
+- `unpack`, `blank`, `correct` and `renumber` keep to their limits on memory, for some stripes, checks, noise and blank scans (test/memory.sh).
+- A new project that has added the package can release each example above, a bare viewer, and a program that makes every call (test/release.sh). So can one that has claims of its own (slow/own_claims.sh).
 - Packing doesn't panic, in `pack`, `blank`, `correct` or `renumber`.
 - A brick of each side is packed, unpacked, cut, corrected and renumbered in the stack that a C library's header asks for (test/stack.sh).
 
 ## What's checked at run time
-The directory's checksum is checked by `open`, and a brick's each time that it's unpacked. A brick that's unpacked at full detail is also refused unless it has every label in its list. Each Huffman code is checked to be complete: `open` refuses one that isn't, and `pack` would panic. The inner loops keep their bounds checks, wherever the compiler hasn't removed them.
+The directory's checksum is checked by `open`, and a brick's each time that it's unpacked. A brick that's unpacked at full detail is also refused unless it has every label in its list. Each Huffman code is checked to be complete: `open` refuses one that isn't, and `pack` would panic. `correct` and `renumber` check that each brick they work out is one of the volume's. The inner loops keep their bounds checks, wherever the compiler hasn't removed them.

@@ -247,7 +247,7 @@ fn Volume.checked_brick(self, brick: Int) -> Packed fails Damaged {
 }
 
 // Unpacks the whole grid, or a preview of it, on all cores. Two bytes can stand for a whole brick,
-// so set `max_cells` if a stranger made the file.
+// so set `max_cells` unless you know that the grid fits in memory.
 pub fn Volume.unpack(self, level: Level = 0, max_cells: Size = system.default_decode_limit) -> Grid
     fails Damaged | TooLarge {
   claim never panics

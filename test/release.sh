@@ -28,6 +28,11 @@ test "$(out/main)" = "Bone 7 is in 2 bricks"
 readme_example 3 | release
 test "$(out/main)" = "[9, 1200, 1200, 0]"
 
+readme_example 4 | release
+test "$(out/main)" = "false
+true
+It's too large to unpack"
+
 program every_call | release
 out/main > "$scratch/scan.fosl"
 
