@@ -156,6 +156,7 @@ fn read_fields(
   file_size: Size,
   may_be_short: Bool,
 ) -> Directory {
+  require first_stream <= file_size
   claim if succeeds { result.is_sound(file_size) }
 
   shape = Shape { x: fields.varint_size(), y: fields.varint_size(), z: fields.varint_size() }
