@@ -113,8 +113,6 @@ proof fn children_are_inside(family: Family, cell: Cell, fine: Shape) {
       + 4 * Int(2 * cell.z + 1 >= fine.z)
   claim every child: Child {
     if family.has(child) { cell.child(child).is_in(fine) }
-  } by {
-    cases child
   }
 }
 
