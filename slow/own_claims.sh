@@ -28,4 +28,5 @@ program viewer | release
 test "$(out/main < "$scratch/scan.fosl")" = "[5, 9, 9, 0, 5, 9, 9, 0, 5, 5, 5, 0, 5, 5, 5, 0]"
 
 program own_claims | release
-test "$(out/main)" = "[0, 7] is in [0]"
+test "$(out/main)" = "[0, 0]
+[0, 7] is in [0]"
