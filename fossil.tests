@@ -1,3 +1,5 @@
+import sim
+import tasks
 import ./layout { Depth }
 import ./plain
 import ./samples { Sample, Texture }
@@ -220,4 +222,40 @@ test "so is one that's thin, in several batches, or empty with vast sides" {
   )
 
   expect blank(shape, 3) == pack(Grid.filled(shape, 3), 32)
+}
+
+test "a preview is a vote of votes, and not a count of all the cells under it" {
+  line = Grid.new(Shape { x: 4, y: 1, z: 1 }, [1, 2, 2, 2])
+  volume = open(pack(line, each(2, 4, 64)))
+  expect volume.unpack(1).cells == [1, 2]
+  expect volume.unpack(2).cells == [1] and volume.unpack(3).cells == [1]
+  for level in 1..=3 {
+    expect open(pack(line, 2)).unpack_brick(1, level).cells == [2]
+  }
+}
+
+test "version 1 ends where a brick fills more than a 64th of its cube" {
+  versions = [
+    Shape { x: 64, y: 8, z: 8 },
+    Shape { x: 64, y: 8, z: 9 },
+    Shape { x: 5, y: 1, z: 1 },
+    Shape { x: 4, y: 1, z: 1 },
+  ].map(shape => blank(shape, 0, 64)[4])
+  expect versions == [1, 2, 1, 2]
+}
+
+test "asking for a brick that isn't there panics" {
+  sim.allow_panics(3)
+  volume = open(pack(samples.scan_b(), 2))
+  brick = each(2, -1)
+  expect tasks.isolated(() => volume.labels(brick).size) fails tasks.StopReport {
+    reason: :panic,
+    ..,
+  }
+
+  expect tasks.isolated(() => volume.region(brick)) fails tasks.StopReport { reason: :panic, .. }
+  expect tasks.isolated(() => volume.unpack_brick(brick)) fails tasks.StopReport {
+    reason: :panic,
+    ..,
+  }
 }

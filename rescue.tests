@@ -37,6 +37,31 @@ test "a lost brick is repaired only by replacing all of it" {
   expect volume.correct([correction(2, Shape { x: 1, y: 1, z: 1 }, [9])]) fails :bad_brick(1)
 }
 
+test "a file that's cut short and flipped too is repaired only by replacing both bricks" {
+  var bytes = copy file_b()[..66]
+  bytes[50] ^= 1
+  volume = rescued(bytes)
+  brick = Shape { x: 2, y: 2, z: 2 }
+  expect volume.correct([correction(2, brick, [9, 0, 9, 0, 5, 0, 5, 0])]) fails :bad_brick(0)
+  expect volume.correct([correction(0, brick, [5, 9, 5, 9, 5, 5, 5, 5])]) fails :bad_brick(1)
+  expect volume.correct([correction(0, scan_b().shape, scan_b().cells)]) == file_b()
+}
+
+test "a lost brick can be given up, by filling it with one label" {
+  bytes = rescued(file_b()[..66]).correct([correction(2, Shape { x: 2, y: 2, z: 2 }, [0; 8])])
+  expect bytes.size == 48
+
+  volume = fossil.open(bytes)
+  expect volume.unpack().cells == [5, 9, 0, 0, 5, 9, 0, 0, 5, 5, 0, 0, 5, 5, 0, 0]
+  expect volume.labels(1) == [0] and volume.bricks_with(9) == [0]
+}
+
+test "too large comes before damaged" {
+  volume = rescued(file_b()[..66])
+  expect volume.unpack(max_cells: 15) fails fossil.TooLarge { .. }
+  expect volume.unpack(max_cells: 16) fails :bad_brick(1)
+}
+
 test "a file that ends between two bricks keeps the first" {
   volume = rescued(file_b()[..58])
   expect volume.unpack_brick(0).cells == [5, 9, 5, 9, 5, 5, 5, 5]
@@ -82,6 +107,20 @@ fn first_stream(whole: [u8]) -> Size { 13 + Int(whole.load_le64(5)) + 4 }
 
 fn answer<T: Owned, E: Shown>(call: fn() -> T fails E) -> (T?, Text) {
   (call(), "") catch e { (none, "{e}") }
+}
+
+test "each refusal reads as a sentence, rescued or not" {
+  var flipped = file_b()
+  flipped[13] ^= 1
+  (bytes, sentence) = each(
+    (concat(["GIF89a"]), "this isn't a packed volume"),
+    (copy file_b()[..20], "the volume is cut short"),
+    (concat([file_b(), [u8(0)]]), "there's more data after the volume's last brick"),
+    (flipped, "the volume's directory is damaged"),
+  )
+
+  rescue = each(false, true)
+  expect answer(() => fossil.open(bytes, rescue).shape()).1 == sentence
 }
 
 test "wherever a file ends, each brick is exact or refused" {
