@@ -3,12 +3,7 @@ import ./file
 import ./fossil { Outside, Shape }
 import ./layout { Depth }
 import ./plain
-import ./samples { Sample, Texture, box, scan_a }
-
-fn correction(origin: (Size, Size, Size), shape: (Size, Size, Size), cells: [Label]) -> Correction {
-  region = box(origin, shape)
-  Correction { origin: region.origin, grid: Grid.of(region.shape, cells) }
-}
+import ./samples { Sample, Texture, correction, damaged_scan_a, line_of_200, scan_a }
 
 fn one_cell(origin: (Size, Size, Size), label: Label) -> Correction {
   correction(origin, (1, 1, 1), [label])
@@ -55,10 +50,10 @@ test "where corrections overlap, the later one wins" {
 test "a corrected file has the version that packing picks" {
   expect fossil.open(samples.in_version1(scan_a(), 2)).correct([]) == fossil.pack(scan_a(), 2)
 
-  line = Shape { x: 200, y: 1, z: 1 }
-  bytes =
-    fossil.open(fossil.blank(line, 3, 64)).correct([correction((63, 0, 0), (2, 1, 1), [8, 8])])
-  expect bytes == fossil.pack(Grid.filled_by(line, at => if at.x is 63 | 64 { 8 } else { 3 }), 64)
+  line = line_of_200()
+  bytes = fossil.open(fossil.blank(line.shape, 3, 64))
+    .correct([correction((63, 0, 0), (2, 1, 1), [8, 8])])
+  expect bytes == fossil.pack(line, 64)
   expect bytes[4] == 1 and fossil.open(bytes).bricks_with(8) == [0, 1]
 }
 
@@ -91,12 +86,6 @@ test "so it is with larger bricks, and with thin ones" {
     side,
     random_corrections(shape, u32(side)) + [one_cell((0, 0, 0), 4)],
   )
-}
-
-fn damaged_scan_a() -> fossil.Volume {
-  var bytes = fossil.pack(scan_a(), 2)
-  bytes[bytes.size - 1] ^= 1
-  fossil.open(bytes)
 }
 
 test "a correction that goes past an edge is refused before anything else" {

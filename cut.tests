@@ -3,10 +3,9 @@
 import random
 import ./file
 import ./fossil { Grid, Level, Outside, Region, Shape, TooLarge, Volume }
-import ./layout { Depth, Layout }
+import ./layout { Depth }
 import ./plain
-import ./samples { Sample, Texture, box, scan_a }
-import ./version1/files as version1
+import ./samples { Sample, box, damaged_scan_a, scan_a }
 
 test "cuts of a small scan, worked by hand" {
   volume = fossil.open(fossil.pack(scan_a(), 2))
@@ -24,9 +23,7 @@ test "the limit counts the box's cells, and not those under it" {
 }
 
 test "a box that goes past an edge is refused before anything else, and isn't clipped" {
-  var bytes = fossil.pack(scan_a(), 2)
-  bytes[bytes.size - 1] ^= 1
-  volume = fossil.open(bytes)
+  volume = damaged_scan_a()
   vast = 1 << 56
   (wanted, level) = each(
     (box((3, 0, 0), (3, 1, 1)), 0),
@@ -91,9 +88,7 @@ test "so is a cut across larger bricks" {
 }
 
 test "a cut beside a damaged brick is right, and one into it fails" {
-  var bytes = fossil.pack(scan_a(), 2)
-  bytes[bytes.size - 1] ^= 1
-  volume = fossil.open(bytes)
+  volume = damaged_scan_a()
   beside = box((0, 0, 0), (4, 4, 3))
   expect volume.cut(beside) == plain.cut(scan_a(), beside)
   expect volume.cut(box((4, 3, 2), (1, 1, 1))) fails file.Damaged.bad_brick(11)

@@ -4,7 +4,6 @@ import ./file
 import ./fossil { Shape, Volume }
 import ./layout { Depth, Layout }
 import ./samples { Texture }
-import ./version1/files as version1
 
 // Each test runs on a file of each version.
 fn small_file(texture: Texture) -> List<u8> {
@@ -116,7 +115,7 @@ test "so is a stream that's read as another shape" (depth: Depth, texture: Textu
 
 test "a forged directory is refused or consistent" (texture: Texture, changes: Changes) {
   var bytes = small_file(texture)
-  end = 13 + Int(bytes.load_le64(5))
+  end = samples.directory_end(bytes)
   for (at, byte) in changes { bytes[13 + at % (end - 13)] = byte }
   bytes.store_le32(end, file.checksum(bytes[..end]))
   volume = fossil.open(bytes) catch _ { return }

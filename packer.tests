@@ -1,12 +1,7 @@
 import ./codebook { Codebook, mask_context }
+import ./descriptions { packer_of, patch, section }
 import ./grid { Point, Shape }
 import ./samples { Sample }
-
-fn packer_of(brick: Grid) -> Packer {
-  var batch = Packer.new()
-  batch.add(brick, Region { origin: Point { x: 0, y: 0, z: 0 }, shape: brick.shape })
-  batch
-}
 
 const block = Shape { x: 8, y: 8, z: 8 }
 
@@ -31,23 +26,16 @@ test "only the cells above a chip are split" {
   // No coarse cell touches another label, so there's one patch for each level and nothing else.
   expect described.arrivals == [0, 1]
   expect described.tokens
-    == section(3, 0, 0) + section(2, 1 + 2 * 2, 0) + section(1, 2 + 4 * 1 + 16 * 3, 0b10)
-}
-
-// A section with no masks, and one patch.
-fn section(level: Level, gap: u8, children: Mask) -> List<Token> {
-  [
-    token(gap_context(level), gap),
-    token(patch_context(level), children),
-    token(gap_context(level), end_of_section),
-  ]
+    == section(3, [patch(0, 0)])
+      + section(2, [patch(1 + 2 * 2, 0)])
+      + section(1, [patch(2 + 4 * 1 + 16 * 3, 0b10)])
 }
 
 test "a flat surface takes masks, and one patch to name the other label" {
   batch = packer_of(Grid.filled_by(block, at => u32(Int(at.x >= 3))))
   described = batch.draft(0)
   expect described.arrivals == [0, 1]
-  expect described.tokens.starts_with(section(3, 0, 0xaa))
+  expect described.tokens.starts_with(section(3, [patch(0, 0xaa)]))
 
   // Only the near half is split, and there only the cells at the surface get masks.
   expect described.tokens.count(found => found == token(mask_context(1, 1), 0x55)) == 16

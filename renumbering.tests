@@ -3,7 +3,7 @@ import ./file
 import ./fossil { Correction, Point, Shape, Volume }
 import ./layout { Depth }
 import ./plain
-import ./samples { Sample, Texture, scan_b }
+import ./samples { Sample, Texture, line_of_200, scan_b }
 
 const highest: Label = 0xffff_ffff
 
@@ -58,12 +58,11 @@ test "pairs may do nothing" {
 }
 
 test "a file of version 1 is renumbered too" {
-  line = Shape { x: 200, y: 1, z: 1 }
-  bytes = fossil.pack(Grid.filled_by(line, at => if at.x is 63 | 64 { 8 } else { 3 }), 64)
+  bytes = fossil.pack(line_of_200(), 64)
   expect bytes[4] == 1
 
   volume = renumbered(fossil.open(bytes), [(8, 2)])
-  expect volume.unpack() == Grid.filled_by(line, at => if at.x is 63 | 64 { 2 } else { 3 })
+  expect volume.unpack() == line_of_200(bone: 2)
   expect volume.labels(0) == [2, 3] and volume.labels(1) == [2, 3]
   expect volume.labels(2) == [3] and volume.labels(3) == [3]
 }

@@ -3,19 +3,15 @@
 import leb128
 import random
 import ./file
-import ./fossil { Correction, Grid, Label, Point, Renumbering, Shape, Volume }
+import ./fossil { Correction, Label, Renumbering, Shape, Volume }
 import ./layout { Depth }
 import ./plain
-import ./samples { Sample, Texture, box, scan_b }
+import ./samples { Sample, Texture, box, correction, directory_end, line_of_200, scan_b }
 
 // Brick 0's stream is bytes 50 to 57, and brick 1's is the last 9.
 fn file_b() -> List<u8> { fossil.pack(scan_b(), 2) }
 
 fn rescued(bytes: [u8]) -> Volume { fossil.open(copy bytes, rescue: true) }
-
-fn correction(x: Size, shape: Shape, cells: [Label]) -> Correction {
-  Correction { origin: Point { x, y: 0, z: 0 }, grid: Grid.of(shape, cells) }
-}
 
 test "a file that's one byte short loses one brick" {
   expect file_b().size == 67
@@ -32,23 +28,27 @@ test "a file that's one byte short loses one brick" {
 
 test "a lost brick is repaired only by replacing all of it" {
   volume = rescued(file_b()[..66])
-  all = correction(2, Shape { x: 2, y: 2, z: 2 }, [9, 0, 9, 0, 5, 0, 5, 0])
+  all = correction((2, 0, 0), (2, 2, 2), [9, 0, 9, 0, 5, 0, 5, 0])
   expect volume.correct([all]) == file_b()
-  expect volume.correct([correction(2, Shape { x: 1, y: 1, z: 1 }, [9])]) fails :bad_brick(1)
+  expect volume.correct([correction((2, 0, 0), (1, 1, 1), [9])]) fails :bad_brick(1)
 }
 
 test "a file that's cut short and flipped too is repaired only by replacing both bricks" {
   var bytes = copy file_b()[..66]
   bytes[50] ^= 1
   volume = rescued(bytes)
-  brick = Shape { x: 2, y: 2, z: 2 }
-  expect volume.correct([correction(2, brick, [9, 0, 9, 0, 5, 0, 5, 0])]) fails :bad_brick(0)
-  expect volume.correct([correction(0, brick, [5, 9, 5, 9, 5, 5, 5, 5])]) fails :bad_brick(1)
-  expect volume.correct([correction(0, scan_b().shape, scan_b().cells)]) == file_b()
+  brick = (2, 2, 2)
+  expect volume.correct([correction((2, 0, 0), brick, [9, 0, 9, 0, 5, 0, 5, 0])]) fails :bad_brick(
+    0
+  )
+  expect volume.correct([correction((0, 0, 0), brick, [5, 9, 5, 9, 5, 5, 5, 5])]) fails :bad_brick(
+    1
+  )
+  expect volume.correct([correction((0, 0, 0), (4, 2, 2), scan_b().cells)]) == file_b()
 }
 
 test "a lost brick can be given up, by filling it with one label" {
-  bytes = rescued(file_b()[..66]).correct([correction(2, Shape { x: 2, y: 2, z: 2 }, [0; 8])])
+  bytes = rescued(file_b()[..66]).correct([correction((2, 0, 0), (2, 2, 2), [0; 8])])
   expect bytes.size == 48
 
   volume = fossil.open(bytes)
@@ -81,8 +81,7 @@ test "rescuing changes nothing for a file that's shorter still, whole or too lon
 }
 
 test "a file of version 1 is rescued, and a lost 0 isn't guessed" {
-  line = Grid.filled_by(Shape { x: 200, y: 1, z: 1 }, at => if at.x is 63 | 64 { 8 } else { 3 })
-  bytes = fossil.pack(line, 64)
+  bytes = fossil.pack(line_of_200(), 64)
   expect bytes.size == 127 and bytes[4] == 1 and bytes[126] == 0
 
   volume = rescued(bytes[..126])
@@ -90,7 +89,7 @@ test "a file of version 1 is rescued, and a lost 0 isn't guessed" {
   expect volume.unpack_brick(0).cells == threes + [8]
   expect volume.unpack_brick(1) fails :bad_brick(1)
   expect volume.unpack_brick(2).cells == [3; 64] and volume.unpack_brick(3).cells == [3; 8]
-  expect volume.correct([correction(64, Shape { x: 64, y: 1, z: 1 }, [8] + threes)]) == bytes
+  expect volume.correct([correction((64, 0, 0), (64, 1, 1), [8] + threes)]) == bytes
 }
 
 // The bricks that have a byte at or after `size` in a whole file.
@@ -103,7 +102,7 @@ fn lost_bricks(whole: [u8], size: Size) -> List<Int> {
   lost
 }
 
-fn first_stream(whole: [u8]) -> Size { 13 + Int(whole.load_le64(5)) + 4 }
+fn first_stream(whole: [u8]) -> Size { directory_end(whole) + 4 }
 
 fn answer<T: Owned, E: Shown>(call: fn() -> T fails E) -> (T?, Text) {
   (call(), "") catch e { (none, "{e}") }
@@ -199,7 +198,8 @@ test "so is a directory that's wrong further on than the cut, and has a good che
   // It now has too few bricks for its shape.
   var bytes = file_b()
   bytes[13] = 6
-  bytes.store_le32(46, file.checksum(bytes[..46]))
+  end = directory_end(bytes)
+  bytes.store_le32(end, file.checksum(bytes[..end]))
   expect fossil.open(bytes) fails :bad_directory
   expect rescued(bytes) fails :bad_directory
   expect fossil.open(bytes[..66]) fails :truncated
@@ -210,7 +210,7 @@ test "so is a directory that's wrong further on than the cut, and has a good che
 // that brick's entry, each of which says that the stream is longer by some bytes.
 fn with_extra_bytes(extra: Size, brick_count: Size) -> List<u8> {
   good = fossil.pack(plain.cut(scan_b(), box((0, 0, 0), (2, 2, 2))), 2)
-  (end, stream) = (first_stream(good) - 4, good[first_stream(good)..])
+  (end, stream) = (directory_end(good), good[first_stream(good)..])
 
   // The one entry is a count, two labels, a size and a checksum. The first field is the width.
   var directory = List<u8>()

@@ -1,7 +1,9 @@
-// Grids for the tests to work on.
+// Grids, files and changes for the tests to work on.
 
 import random { Rng }
+import ./correction { Correction }
 import ./file
+import ./fossil { Volume }
 import ./grid { Grid, Label, Point, Region, Shape }
 import ./layout { BrickSide, Depth, Layout }
 import ./version1/brick as old_bricks { Draft }
@@ -67,6 +69,9 @@ pub fn in_version1(grid: Grid, side: BrickSide) -> List<u8> {
   version1.pack(tiling, brick => Draft.new(grid, tiling.region(brick)))
 }
 
+// Where a file's directory ends, and its checksum starts.
+pub fn directory_end(bytes: [u8]) -> Size { 13 + Int(bytes.load_le64(5)) }
+
 // Ruins some bricks' streams. A forged one is made empty, and has a checksum to match.
 pub fn with_damage(good: [u8], bricks: [Int], is_forged: Bool) -> List<u8> {
   directory = file.read_directory(good)
@@ -90,6 +95,15 @@ pub fn box(origin: (Size, Size, Size), shape: (Size, Size, Size)) -> Region {
   }
 }
 
+pub fn correction(
+  origin: (Size, Size, Size),
+  shape: (Size, Size, Size),
+  cells: [Label],
+) -> Correction {
+  region = box(origin, shape)
+  Correction { origin: region.origin, grid: Grid.of(region.shape, cells) }
+}
+
 // Returns a box that's inside a shape. It often reaches an edge, and is sometimes empty.
 pub fn box_in(edit rng: Rng, shape: Shape) -> Region {
   (x, y, z) = (span_in(edit rng, shape.x), span_in(edit rng, shape.y), span_in(edit rng, shape.z))
@@ -107,8 +121,21 @@ pub fn scan_a() -> Grid {
   Grid.filled_by(Shape { x: 5, y: 4, z: 3 }, at => u32(at.x + 10 * at.y + 100 * at.z))
 }
 
+// It's in bricks of 2, and its last byte is flipped, which damages brick 11.
+pub fn damaged_scan_a() -> Volume {
+  var bytes = fossil.pack(scan_a(), 2)
+  bytes[bytes.size - 1] ^= 1
+  fossil.open(bytes)
+}
+
 pub fn scan_b() -> Grid {
   Grid.of(Shape { x: 4, y: 2, z: 2 }, [5, 9, 9, 0, 5, 9, 9, 0, 5, 5, 5, 0, 5, 5, 5, 0])
+}
+
+// A line that's thin enough for version 1. It's all 3, but for a bone of two cells, which is at the
+// end of one brick of 64 and the start of the next.
+pub fn line_of_200(bone: Label = 8) -> Grid {
+  Grid.filled_by(Shape { x: 200, y: 1, z: 1 }, at => if at.x is 63 | 64 { bone } else { 3 })
 }
 
 // The grid that's in each file in golden/.

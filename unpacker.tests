@@ -1,20 +1,14 @@
 import leb128
 import ./codebook { Codebook, Tally, Token, gap_context, mask_context, patch_context, token }
-import ./draft { Draft, end_of_section, runs, skip }
-import ./grid { Grid, Point, Region, Shape }
+import ./descriptions { Patch, packer_of, patch, section }
+import ./draft { Draft, runs, skip }
+import ./grid { Grid, Shape }
 import ./layout { Depth }
-import ./packer { Packer }
 import ./plain
 import ./reader { run_starts }
 import ./samples { Sample, Texture }
 
 type Kept { shape: Shape, labels: List<Label>, stream: List<u8>, slots: Slots }
-
-fn packer_of(brick: Grid) -> Packer {
-  var batch = Packer.new()
-  batch.add(brick, Region { origin: Point { x: 0, y: 0, z: 0 }, shape: brick.shape })
-  batch
-}
 
 fn Kept.written(described: Draft, shape: Shape, tally: Tally) -> Kept {
   var buffer = List<u8>()
@@ -179,24 +173,6 @@ fn row_of_three(
   arrivals.grow_by((top_patches + patches).count(found => found.children != 0), 2)
   forged(shape, Draft { labels: [1, 2], tokens, arrivals }).unpack(0)
 }
-
-fn section(level: Level, patches: [Patch]) -> List<Token> {
-  var tokens = List<Token>()
-  for Patch { gap, children } in patches {
-    tokens.grow_by(gap / skip, token(gap_context(level), skip))
-    tokens.extend([
-      token(gap_context(level), u8(gap % skip)),
-      token(patch_context(level), children),
-    ])
-  }
-
-  tokens.push(token(gap_context(level), end_of_section))
-  tokens
-}
-
-data Patch { gap: u16, children: Mask }
-
-fn patch(gap: u16, children: Mask) -> Patch { Patch { gap, children } }
 
 test "a parent whose label no child has is refused" {
   expect row_of_three([patch(0, 0b10)], [0, 0], []).cells == [1, 1, 2]

@@ -3,9 +3,8 @@
 
 import cursor { Cursor }
 import ../fossil { Grid, Label, Point, Shape }
-import ../layout { Depth, Layout }
+import ../layout { Depth }
 import ../plain
-import ./files
 import ../samples { Sample, Texture }
 
 type Position = (Int, Int, Int)
