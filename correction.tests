@@ -1,26 +1,8 @@
 import random
 import ./file
 import ./fossil { Outside, Shape }
-import ./layout { Depth }
 import ./plain
-import ./samples { Sample, Texture, correction, damaged_scan_a, line_of_200, scan_a }
-
-fn one_cell(origin: (Size, Size, Size), label: Label) -> Correction {
-  correction(origin, (1, 1, 1), [label])
-}
-
-// Some are all one label, so that they can leave a brick uniform.
-fn random_corrections(shape: Shape, seed: u32) -> List<Correction> {
-  var rng = random.new(seed)
-  List.filled_by(rng.below(6), _ => {
-    region = samples.box_in(edit rng, shape)
-    texture = Texture.all[rng.below(4)]
-    Correction {
-      origin: region.origin,
-      grid: samples.textured(region.shape, texture, u32.wrap(rng.next())),
-    }
-  })
-}
+import ./samples { correction, damaged_scan_a, line_of_200, one_cell, random_corrections, scan_a }
 
 test "marking and erasing leaves a blank scan's bytes" {
   bytes = fossil.blank(Shape { x: 64, y: 64, z: 64 }, 0)
@@ -55,37 +37,6 @@ test "a corrected file has the version that packing picks" {
     .correct([correction((63, 0, 0), (2, 1, 1), [8, 8])])
   expect bytes == fossil.pack(line, 64)
   expect bytes[4] == 1 and fossil.open(bytes).bricks_with(8) == [0, 1]
-}
-
-fn expect_same_as_packing(original: Grid, side: fossil.BrickSide, corrections: [Correction]) {
-  expected = fossil.pack(plain.corrected(original, corrections), side)
-  for bytes in [fossil.pack(original, side), samples.in_version1(original, side)] {
-    expect fossil.open(bytes).correct(corrections) == expected
-  }
-}
-
-test "a corrected file is the corrected grid, packed" (sample: Sample, depth: Depth, seed: u32) {
-  original = sample.grid()
-  expect_same_as_packing(original, 1 << depth, random_corrections(original.shape, seed))
-}
-
-// `pack` describes some shapes of brick in place, with their neighbors around them.
-test "so it is with larger bricks, and with thin ones" {
-  set_time_limit(120s)
-  side = each(8, 16, 32, 64)
-  shape = each(
-    Shape { x: side + 3, y: side + 4, z: side + 2 },
-    Shape { x: 2 * side, y: side + 7, z: 1 },
-    Shape { x: 1, y: 1, z: 3 * side + 1 },
-  )
-
-  original = samples.textured(shape, each(Texture.blobs, :speckle), 9)
-  expect_same_as_packing(original, side, [])
-  expect_same_as_packing(
-    original,
-    side,
-    random_corrections(shape, u32(side)) + [one_cell((0, 0, 0), 4)],
-  )
 }
 
 test "a correction that goes past an edge is refused before anything else" {

@@ -1,9 +1,7 @@
 import random
 import ./file
 import ./fossil { Correction, Point, Shape, Volume }
-import ./layout { Depth }
-import ./plain
-import ./samples { Sample, Texture, line_of_200, scan_b }
+import ./samples { line_of_200, random_pairs, scan_b }
 
 const highest: Label = 0xffff_ffff
 
@@ -88,42 +86,6 @@ test "labels that have become one vote together" {
   before = fossil.open(fossil.pack(Grid.of(Shape { x: 2, y: 2, z: 2 }, [1, 1, 1, 2, 2, 3, 3, 4])))
   expect before.unpack(1).cells == [1]
   expect renumbered(before, [(3, 2)]).unpack(1).cells == [2]
-}
-
-// Most of their labels are the grid's own, so they often swap, chain, repeat and merge.
-fn random_pairs(original: Grid, seed: u32) -> List<Renumbering> {
-  var rng = random.new(seed)
-  labels = Set.of(original.cells).keys() + [u32.wrap(rng.next()), 0, highest]
-  List.filled_by(rng.below(12), _ => Renumbering {
-    from: labels[rng.below(labels.size)],
-    to: labels[rng.below(labels.size)],
-  })
-}
-
-fn expect_same_as_packing(original: Grid, side: fossil.BrickSide, pairs: [Renumbering]) {
-  expected = fossil.pack(plain.renumbered(original, pairs), side)
-  for bytes in [fossil.pack(original, side), samples.in_version1(original, side)] {
-    expect fossil.open(bytes).renumber(pairs) == expected
-  }
-}
-
-test "a renumbered file is the renumbered grid, packed" (sample: Sample, depth: Depth, seed: u32) {
-  original = sample.grid()
-  expect_same_as_packing(original, 1 << depth, random_pairs(original, seed))
-}
-
-test "so it is with larger bricks, and with thin ones" {
-  set_time_limit(120s)
-  side = each(8, 16, 32, 64)
-  shape = each(
-    Shape { x: side + 3, y: side + 4, z: side + 2 },
-    Shape { x: 2 * side, y: side + 7, z: 1 },
-    Shape { x: 1, y: 1, z: 3 * side + 1 },
-  )
-
-  original = samples.textured(shape, each(Texture.all), 9)
-  first = Renumbering { from: original.cells[0], to: 4 }
-  expect_same_as_packing(original, side, random_pairs(original, u32(side)) + [first])
 }
 
 test "every label of a brick that has thousands is renumbered once" {

@@ -6,6 +6,7 @@ import ./file
 import ./fossil { Volume }
 import ./grid { Grid, Label, Point, Region, Shape }
 import ./layout { BrickSide, Depth, Layout }
+import ./renumbering { Renumbering }
 import ./version1/brick as old_bricks { Draft }
 import ./version1/files as version1
 
@@ -102,6 +103,33 @@ pub fn correction(
 ) -> Correction {
   region = box(origin, shape)
   Correction { origin: region.origin, grid: Grid.of(region.shape, cells) }
+}
+
+pub fn one_cell(origin: (Size, Size, Size), label: Label) -> Correction {
+  correction(origin, (1, 1, 1), [label])
+}
+
+// Some are all one label, so that they can leave a brick uniform.
+pub fn random_corrections(shape: Shape, seed: u32) -> List<Correction> {
+  var rng = random.new(seed)
+  List.filled_by(rng.below(6), _ => {
+    region = box_in(edit rng, shape)
+    texture = Texture.all[rng.below(4)]
+    Correction {
+      origin: region.origin,
+      grid: textured(region.shape, texture, u32.wrap(rng.next())),
+    }
+  })
+}
+
+// Most of their labels are the grid's own, so they often swap, chain, repeat and merge.
+pub fn random_pairs(original: Grid, seed: u32) -> List<Renumbering> {
+  var rng = random.new(seed)
+  labels = Set.of(original.cells).keys() + [u32.wrap(rng.next()), 0, 0xffff_ffff]
+  List.filled_by(rng.below(12), _ => Renumbering {
+    from: labels[rng.below(labels.size)],
+    to: labels[rng.below(labels.size)],
+  })
 }
 
 // Returns a box that's inside a shape. It often reaches an edge, and is sometimes empty.
