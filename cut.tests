@@ -70,14 +70,14 @@ test "a cut is that part of the whole grid, at every level" (sample: Sample, dep
   expect_true_cuts(fossil.open(fossil.pack(original, 1 << depth)), original, sample.seed)
 }
 
-test "so is a cut of a file of version 1" (sample: Sample, depth: Depth) {
+test "a cut of a file of version 1 is that part of the grid" (sample: Sample, depth: Depth) {
   original = sample.grid()
   bytes = samples.in_version1(original, 1 << depth)
   expect_true_cuts(fossil.open(bytes), original, sample.seed)
 }
 
 // A brick that's wholly in the box is written in place, among parts of its neighbors.
-test "so is a cut across larger bricks" {
+test "a cut across larger bricks is that part of the grid" {
   set_time_limit(120s)
   side = each(8, 16, 32, 64)
   original = samples.textured(Shape { x: 2 * side + 3, y: side + 4, z: side + 2 }, :blobs, 9)

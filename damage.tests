@@ -79,12 +79,20 @@ test "a forged stream is refused or consistent" (texture: Texture, changes: Chan
 }
 
 // These have enough masks to be read in whole rounds, and their first brick is written in place.
-test "so is a forged stream of a larger brick" (texture: Texture, changes: Changes) {
+test "a larger brick's forged stream is refused or consistent" (
+  texture: Texture,
+  changes: Changes,
+) {
   good = fossil.pack(samples.textured(Shape { x: 37, y: 6, z: 4 }, texture, 3))
   expect_refused_or_consistent(fossil.open(with_forged_streams(good, changes)))
 }
 
-test "so is one of any size" (depth: Depth, texture: Texture, seed: u32, changes: Changes) {
+test "a forged brick of any size is refused or consistent" (
+  depth: Depth,
+  texture: Texture,
+  seed: u32,
+  changes: Changes,
+) {
   set_time_limit(120s)
   grid = samples.brick(depth, texture, seed)
   for good in [fossil.pack(grid, 64), samples.in_version1(grid, 64)] {
@@ -92,7 +100,7 @@ test "so is one of any size" (depth: Depth, texture: Texture, seed: u32, changes
   }
 }
 
-test "so is one of a whole brick of 64, wherever it's changed" {
+test "a forged brick of 64 is refused or consistent, wherever it's changed" {
   set_time_limit(120s)
   good = fossil.pack(samples.cube_of(64, each(Texture.blobs, :chips, :speckle)), 64)
   stream = file.read_directory(good).entries[0].stream
@@ -103,7 +111,11 @@ test "so is one of a whole brick of 64, wherever it's changed" {
   }
 }
 
-test "so is a stream that's read as another shape" (depth: Depth, texture: Texture, seed: u32) {
+test "a stream that's read as another shape is refused or consistent" (
+  depth: Depth,
+  texture: Texture,
+  seed: u32,
+) {
   set_time_limit(120s)
   good = fossil.pack(samples.brick(depth, texture, seed), 64)
   directory = file.read_directory(good)

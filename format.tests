@@ -212,17 +212,17 @@ test "the bytes follow the format, and only mixed cells are split" (sample: Samp
 }
 
 // Noise gives a brick thousands of labels, and chips leave gaps that take skips.
-test "so do those of the largest bricks" {
+test "the bytes of the largest bricks follow the format" {
   set_time_limit(120s)
   expect_true_story(samples.textured(Shape { x: 65, y: 8, z: 9 }, each(Texture.all), 4), 6)
 }
 
-test "so do those of a brick of any size" (depth: Depth, texture: Texture, seed: u32) {
+test "a brick of any size follows the format" (depth: Depth, texture: Texture, seed: u32) {
   set_time_limit(120s)
   expect_true_story(samples.brick(depth, texture, seed), depth)
 }
 
-test "so do those of a whole brick of each side" {
+test "a whole brick of each side follows the format" {
   set_time_limit(120s)
   depth = each(1..=6)
   expect_true_story(samples.cube_of(1 << depth, each(Texture.all)), depth)

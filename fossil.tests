@@ -83,7 +83,7 @@ test "a brick of any size is exact at every level" (depth: Depth, texture: Textu
   expect_exact_brick(samples.brick(depth, texture, seed), depth)
 }
 
-test "so is a brick of each side that's whole, a cell short or just over half" {
+test "a brick of each side is exact, whether it's whole, a cell short or just over half" {
   set_time_limit(120s)
   depth = each(1..=6)
   side = 1 << depth
@@ -91,7 +91,7 @@ test "so is a brick of each side that's whole, a cell short or just over half" {
 }
 
 // A brick that's written in place could spill into the next one, and a lone brick wouldn't show it.
-test "so are bricks of each side among their neighbors" {
+test "bricks of each side are exact among their neighbors" {
   set_time_limit(120s)
   side = each(8, 16, 32, 64)
   shape = Shape { x: side + 3, y: side + each(2, 4, 7), z: side + 2 }
@@ -214,7 +214,7 @@ test "a blank scan is a packed grid of one label" (sample: Sample, depth: Depth,
   expect blank(shape, label, 1 << depth) == pack(Grid.filled(shape, label), 1 << depth)
 }
 
-test "so is one that's thin, in several batches, or empty with vast sides" {
+test "a blank scan that's thin, in several batches or vast and empty is a packed grid" {
   shape = each(
     Shape { x: 200, y: 1, z: 1 },
     Shape { x: 130, y: 70, z: 33 },
@@ -244,18 +244,15 @@ test "version 1 ends where a brick fills more than a 64th of its cube" {
   expect versions == [1, 2, 1, 2]
 }
 
+fn expect_panic<T: Copy + Owned, E: Copy>(call: concurrent fn() -> T fails E) {
+  sim.allow_panics(1)
+  expect tasks.isolated(call) fails tasks.StopReport { reason: :panic, .. }
+}
+
 test "asking for a brick that isn't there panics" {
-  sim.allow_panics(3)
   volume = open(pack(samples.scan_b(), 2))
   brick = each(2, -1)
-  expect tasks.isolated(() => volume.labels(brick).size) fails tasks.StopReport {
-    reason: :panic,
-    ..,
-  }
-
-  expect tasks.isolated(() => volume.region(brick)) fails tasks.StopReport { reason: :panic, .. }
-  expect tasks.isolated(() => volume.unpack_brick(brick)) fails tasks.StopReport {
-    reason: :panic,
-    ..,
-  }
+  expect_panic(() => volume.labels(brick).size)
+  expect_panic(() => volume.region(brick))
+  expect_panic(() => volume.unpack_brick(brick))
 }

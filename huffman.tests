@@ -28,7 +28,7 @@ test "a symbol that was seen reads back, whatever follows it" (seen: List<(u8, u
   expect_readable(counts_of(seen.map(((symbol, count)) => (symbol, Size(count)))))
 }
 
-test "so do all 256, however skewed their counts are" {
+test "all 256 symbols read back, however skewed their counts are" {
   steepness = each(0, 1, 7, 48)
   expect_readable(counts_of(List.filled_by(256, i => (u8(i), Size(1 << (i * steepness / 255))))))
 }

@@ -194,7 +194,7 @@ test "a flipped bit in the directory is refused in the same words, cut short or 
   }
 }
 
-test "so is a directory that's wrong further on than the cut, and has a good checksum" {
+test "a file that's cut short, with a forged directory further on, is refused as cut short" {
   // It now has too few bricks for its shape.
   var bytes = file_b()
   bytes[13] = 6

@@ -16,7 +16,7 @@ test "the children at a lone face all look alike" {
   expect posed(u8(1) << face, touching[face]) == touching[0]
 }
 
-test "so does the child in a corner" {
+test "the child in a corner looks the same in every corner" {
   child = each(0..8)
   faces = u8((1 << (child & 1)) + (4 << (child >> 1 & 1)) + (16 << (child >> 2)))
   expect class_of(faces) == 3 and posed(faces, u8(1) << child) == 1

@@ -61,12 +61,12 @@ test "every tier matches the plain version" (sample: Sample) {
   if not brick.cells.is_empty() { expect_plain_tiers(brick) }
 }
 
-test "so do tiers with more than one vector in a row" {
+test "tiers with more than one vector in a row match the plain version" {
   shape = Shape { x: each(31, 32, 33, 34, 63, 64), y: 5, z: 3 }
   expect_plain_tiers(samples.textured(shape, each(Texture.all), 7))
 }
 
-test "so does every family of up to three labels" {
+test "every family of up to three labels votes as in the plain version" {
   // The families are side by side, so that they're in every lane.
   start = 32 * each(0..206)
   expect_plain_tiers(Grid.filled_by(Shape { x: 64, y: 2, z: 2 }, at => {

@@ -37,11 +37,11 @@ test "a brick comes back exactly, and each preview has the majority labels" (sam
   if not brick.cells.is_empty() { expect_every_level(brick) }
 }
 
-test "so does a brick of any width" {
+test "a brick of any width comes back at every level" {
   expect_every_level(samples.textured(Shape { x: each(14..=64), y: 3, z: 4 }, :speckle, 2))
 }
 
-test "so do the largest bricks, whole or cut short" {
+test "the largest bricks come back at every level, whole or cut short" {
   shape =
     each(Shape { x: 32, y: 32, z: 32 }, Shape { x: 32, y: 6, z: 30 }, Shape { x: 64, y: 12, z: 4 })
   expect_every_level(samples.textured(shape, each(Texture.all), 2))
@@ -186,7 +186,7 @@ test "a parent whose label no child has is refused" {
   expect row_of_three([patch(0, 0b10)], [0b01, 0], [patch(0, 0b01)]) fails BadStream {}
 }
 
-test "so is one at an odd edge along any axis, when the other two are even" {
+test "a parent whose label no child has is refused at an odd edge along any one axis" {
   // The top cell's far children along that axis are 2, and then some of them take 1 by a mask.
   (shape, far) = each(
     (Shape { x: 3, y: 2, z: 2 }, u8(0b10)),

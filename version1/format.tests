@@ -185,7 +185,7 @@ test "the bytes follow the format, and only mixed cells are split" (sample: Samp
 }
 
 // Noise gives a brick over 4,096 labels, so that a new label's place takes two pieces.
-test "so do those of the largest bricks" {
+test "the bytes of the largest bricks follow the format" {
   set_time_limit(120s)
   expect_true_story(samples.textured(Shape { x: 65, y: 8, z: 9 }, each(Texture.all), 4), 6)
 }
