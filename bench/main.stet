@@ -1,7 +1,7 @@
 // Times the package on made-up scans, and checks that each comes back exactly.
 // Its argument is the number of cells along a scan's edge.
 
-import fossil { BrickSide, Grid, Label, Point, Shape }
+import fossil { BrickSide, Grid, Label, Shape }
 import random { Rng }
 
 type Edge = Size where it >= 4

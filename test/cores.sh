@@ -3,7 +3,7 @@
 # `stet test` runs parallel loops on one core.
 set -e
 
-stet build bench/cores/main.stet -o tmp/cores
+stet build test/cores/main.stet -o tmp/cores
 STET_CORES=1 tmp/cores > tmp/one-core.fosl
 test -s tmp/one-core.fosl
 for cores in 2 3 4 7; do

@@ -11,8 +11,8 @@
 
 import fossil { Correction, Grid, Label, Point, Region, Renumbering, Shape }
 import io
-import unix { Process }
 import ../crowded/scan
+import ../usage { peak_megabytes }
 
 const chip: Label = 1_000_000
 
@@ -31,11 +31,6 @@ fn timed<T: Owned, E>(name: Str, work: fn() -> T fails E) -> T fails E {
   milliseconds = 1000.0 * (Clock.monotonic() - start).float_seconds()
   Log.line("{name}: {milliseconds.to_fixed(2)} ms")
   answer
-}
-
-fn peak_megabytes() -> Int {
-  :ok(_, _, bytes) = Process.resource_usage() else panic("a process can ask what it has used")
-  bytes.ceil_div(1_000_000)
 }
 
 fn one_cell(origin: Point, label: Label) -> Correction {

@@ -7,7 +7,7 @@
 
 import fossil { BrickSide, Grid, Label, Point, Shape, Volume }
 import io
-import unix { Process }
+import ../usage { peak_bytes, peak_megabytes }
 
 // Stripes are four cells wide, and checks are one. Speckle has eight labels at random, and in noise
 // nearly every cell has its own.
@@ -36,16 +36,11 @@ fn layout(numbers: [Int]) -> (Shape, BrickSide) {
   (Shape { x, y, z }, side)
 }
 
-fn peak() -> Int {
-  :ok(_, _, bytes) = Process.resource_usage() else panic("a process can ask what it has used")
-  bytes
-}
-
 // Each limit leaves out some working room, which is for four cores here.
 fn check_peak(limit: Int) {
   allowed = limit + 40_000_000
-  Log.line("peak memory: {peak().ceil_div(1_000_000)} MB, of {allowed / 1_000_000} MB allowed")
-  if peak() > allowed { fail TooCostly {} }
+  Log.line("peak memory: {peak_megabytes()} MB, of {allowed / 1_000_000} MB allowed")
+  if peak_bytes() > allowed { fail TooCostly {} }
 }
 
 fn blank(shape: Shape, side: BrickSide) {
@@ -75,7 +70,7 @@ fn change(job: fn(Volume) -> List<u8> fails fossil.Damaged | fossil.Outside) {
 
 fn unpack(level: fossil.Level) {
   volume = fossil.open(io.read_stdin())
-  opened = peak()
+  opened = peak_bytes()
   cells = volume.unpack(level).cells.size
   check_peak(opened + 4 * cells + 6 * volume.brick_count())
 }

@@ -4,7 +4,7 @@
 
 import fossil { Correction, Grid, Point, Region, Renumbering, Shape }
 import io
-import ../crowded/scan
+import ../../bench/crowded/scan
 
 data Mismatch {}
 
