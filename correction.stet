@@ -19,39 +19,39 @@ pub spec fn are_over(corrections: [Correction], places: [Int], brick: Region) ->
 // Some corrections, and the bricks of a layout that they touch.
 pub type Overlay {
   pub readonly corrections: [Correction],
-  pub readonly tiling: Layout,
+  pub readonly layout: Layout,
   pub readonly touching: ByBrick,
 }
-  claim is_index(@touching, @corrections, @tiling)
+  claim is_index(@touching, @corrections, @layout)
 
 // Each brick has its corrections' places in their list, in order.
 pub type ByBrick = Map<Int, List<Int>>
 
-internal fn Overlay.new(corrections: [Correction], tiling: Layout) -> Overlay {
-  proved require tiling.bricks().cell_count() is not none
-  proved require every correction in corrections { tiling.shape.encloses(correction.box()) }
+internal fn Overlay.new(corrections: [Correction], layout: Layout) -> Overlay {
+  proved require layout.bricks().cell_count() is not none
+  proved require every correction in corrections { layout.shape.encloses(correction.box()) }
   claim never panics
-  claim result.corrections == corrections and result.tiling == tiling
+  claim result.corrections == corrections and result.layout == layout
 
   var touching = ByBrick()
   for place, correction in corrections {
-    invariant is_index(touching, corrections, tiling)
+    invariant is_index(touching, corrections, layout)
 
     if correction.grid.shape.is_empty() { continue }
-    tiling.each_brick_under(correction.box(), 0, (brick, _) => {
-      invariant is_index(touching, corrections, tiling)
+    layout.each_brick_under(correction.box(), 0, (brick, _) => {
+      invariant is_index(touching, corrections, layout)
 
       touching.get_or_insert(brick, []).push(place)
     })
   }
 
-  Overlay { corrections, tiling, touching }
+  Overlay { corrections, layout, touching }
 }
 
-spec fn is_index(touching: ByBrick, corrections: [Correction], tiling: Layout) -> Bool {
+spec fn is_index(touching: ByBrick, corrections: [Correction], layout: Layout) -> Bool {
   every brick, places in touching {
-    0 <= brick < (tiling.bricks().cell_count() else 0)
-      and are_over(corrections, places, tiling.region(brick))
+    0 <= brick < (layout.bricks().cell_count() else 0)
+      and are_over(corrections, places, layout.region(brick))
   }
 }
 

@@ -9,7 +9,7 @@
 part proofs/cube
 
 import ./grid { Label, Level, Point, Region, Shape }
-import ./rows { Row, lanes }
+import ./rows { lanes }
 import ./symmetry { Mask }
 
 // The shape of one level of a brick.
@@ -40,12 +40,14 @@ pub inline fn Sides.cube(self) -> Side {
   1 << (max(@x, max(@y, @z)) - 1).bit_width()
 }
 
-pub inline fn Sides.fill(self, side: Side) -> Bool { @x & @y & @z == side }
+// Whether these take up all of the cube that they're in.
+pub inline fn Sides.are_whole_cube(self, side: Side) -> Bool { @x & @y & @z == side }
 
 // Whether the rows of lanes above these cells cover them exactly, so that they needn't be in a
 // cube.
 pub inline fn Sides.are_whole_rows(self) -> Bool {
-  @fill(@cube()) or (@x == @cube() and @x >= 8 and @y % max(2, 4 * lanes / @x) == 0 and @z % 2 == 0)
+  @are_whole_cube(@cube())
+    or (@x == @cube() and @x >= 8 and @y % max(2, 4 * lanes / @x) == 0 and @z % 2 == 0)
 }
 
 pub inline fn Sides.are_even(self) -> Bool { (@x | @y | @z) & 1 == 0 }

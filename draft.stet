@@ -28,7 +28,7 @@ pub const end_of_section: u8 = 255
 pub const runs = 4
 
 // How many symbols of a run fit in one burst of bits.
-pub const depth = 4
+pub const symbols_per_burst = 4
 
 // The four sizes at the start of a stream take at most this many bytes.
 const longest_header = 3 * runs
@@ -118,11 +118,12 @@ inline fn write_run(edit buffer: [u8], words: Words, tokens: [Token]) -> Size {
   claim bits.holds(buffer, 0, all) and result == (all.size + 7) / 8
 
   var writer = Writer.new()
-  rounds = tokens.size / (runs * depth)
+  rounds = tokens.size / (runs * symbols_per_burst)
   for round in 0..rounds {
-    dealt = tokens.chunk(round, runs * depth)
-    for k in 0..depth {
-      invariant writer.written + run_bits(words, tokens, (round * depth + k) * runs) == all
+    dealt = tokens.chunk(round, runs * symbols_per_burst)
+    for k in 0..symbols_per_burst {
+      invariant writer.written + run_bits(words, tokens, (round * symbols_per_burst + k) * runs)
+        == all
 
       put(edit writer, words, dealt[k * runs])
     }
@@ -130,7 +131,7 @@ inline fn write_run(edit buffer: [u8], words: Words, tokens: [Token]) -> Size {
     writer.flush(edit buffer)
   }
 
-  for turn in rounds * depth..(tokens.size + runs - 1) / runs {
+  for turn in rounds * symbols_per_burst..(tokens.size + runs - 1) / runs {
     invariant writer.written + run_bits(words, tokens, turn * runs) == all
 
     put(edit writer, words, tokens[turn * runs])

@@ -55,8 +55,8 @@ Outside is Shown {
 
 // Packs a grid, on all cores. The same grid and side always give the same bytes.
 pub fn pack(cells: Grid, brick_side: BrickSide = 32) -> List<u8> {
-  tiling = Layout.new(cells.shape, brick_side)
-  pack_bricks(tiling, brick => :part_of(cells, tiling.region(brick)))
+  layout = Layout.new(cells.shape, brick_side)
+  pack_bricks(layout, brick => :part_of(cells, layout.region(brick)))
 }
 
 // Returns the bytes that packing a grid full of one label gives, without making the grid.
@@ -69,16 +69,16 @@ type Cells = all(Label) | whole(Grid) | part_of(read Grid, Region)
 
 // Every file is made here, so the same cells give the same bytes wherever they come from. It asks
 // for each brick once, and keeps only its description.
-fn pack_bricks<E>(tiling: Layout, cells_of: pure fn(Size) -> Cells fails E) -> List<u8> fails E {
+fn pack_bricks<E>(layout: Layout, cells_of: pure fn(Size) -> Cells fails E) -> List<u8> fails E {
   // Version 2 works on each brick's whole cube, which is wasted on very thin ones.
-  if tiling.has_thin_bricks() {
-    old_files.pack(tiling, brick => match cells_of(brick) {
+  if layout.has_thin_bricks() {
+    old_files.pack(layout, brick => match cells_of(brick) {
       :all(label) => old_bricks.Draft.uniform(label)
       :whole(cells) => old_draft(cells, Region.whole(cells.shape))
       :part_of(whole, region) => old_draft(whole, region)
     })
   } else {
-    pack_version2(tiling, cells_of)
+    pack_version2(layout, cells_of)
   }
 }
 
@@ -90,9 +90,9 @@ fn old_draft(whole: Grid, region: Region) -> old_bricks.Draft {
   old_bricks.Draft.new(whole, region)
 }
 
-fn pack_version2<E>(tiling: Layout, cells_of: pure fn(Size) -> Cells fails E) -> List<u8> fails E {
-  count = tiling.bricks().count_to_allocate()
-  batch_size = max(count.ceil_div(most_batches), fewest_cells_in_a_batch / tiling.side().pow(3))
+fn pack_version2<E>(layout: Layout, cells_of: pure fn(Size) -> Cells fails E) -> List<u8> fails E {
+  count = layout.bricks().count_to_allocate()
+  batch_size = max(count.ceil_div(most_batches), fewest_cells_in_a_batch / layout.side().pow(3))
   batches = parallel.filled_by(count.ceil_div(batch_size), number => {
     var batch = Packer.new()
     for brick in number * batch_size..min((number + 1) * batch_size, count) {
@@ -122,7 +122,7 @@ fn pack_version2<E>(tiling: Layout, cells_of: pure fn(Size) -> Cells fails E) ->
     part
   })
 
-  file.write(tiling, :version2(book), parts)
+  file.write(layout, :version2(book), parts)
 }
 
 // Each batch has its own tally, so it needs enough bricks to be worth making one.
@@ -392,7 +392,7 @@ pub fn Volume.correct(self, corrections: [Correction]) -> List<u8> fails Outside
 
 // Returns a brick's cells once the corrections have been made.
 fn Volume.corrected_brick(self, brick: Int, overlay: Overlay) -> Cells fails Damaged {
-  require 0 <= brick < @brick_count(), overlay.tiling == @directory.layout
+  require 0 <= brick < @brick_count(), overlay.layout == @directory.layout
 
   spec touching = overlay.touching
   spec corrections = overlay.corrections

@@ -8,8 +8,8 @@ fn blocks() -> Grid { samples.textured(Shape { x: 12, y: 9, z: 7 }, :blobs, 3) }
 
 // Packs a grid in version 2, even if its bricks are very thin.
 fn in_version2(original: Grid, side: BrickSide) -> List<u8> {
-  tiling = Layout.new(original.shape, side)
-  pack_version2(tiling, brick => :part_of(original, tiling.region(brick)))
+  layout = Layout.new(original.shape, side)
+  pack_version2(layout, brick => :part_of(original, layout.region(brick)))
 }
 
 // Returns the brick's position, counted in bricks.

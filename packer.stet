@@ -6,6 +6,7 @@ import ./codebook { Tally, Token, gap_context, mask_token, patch_context, token 
 import ./cube { Position, Sides, Window, is_cell, margin, plane_count, position, rows_in_plane }
 import ./draft { Draft, end_of_section, skip }
 import ./grid { Grid, Label, Level, Point, Region }
+import ./hash
 import ./neighbors
 import ./reader { masked_label, taken_by }
 import ./rows { Marks, lanes, row_of }
@@ -499,7 +500,7 @@ fn list_labels(arrivals: [Label]) -> List<Label> {
     invariant every other in recent { arrivals[..at].has(other) }
 
     label = arrivals[at]
-    edit slot = recent[(label *% 0x9e37_79b9) >> 26]
+    edit slot = recent[hash.spread(label) >> 26]
     found[count] = label
     count += Int(slot != label)
     prove arrivals[..at + 1] == arrivals[..at] + [label]

@@ -5,9 +5,9 @@ import ./grid { Grid, Label, Shape }
 
 // One level of a pyramid. A cell is mixed if the full-detail cells under it have more than one
 // label, however few of them differ.
-pub data Tier { grid: Grid, is_mixed: List<Bool> }
+pub data Halved { grid: Grid, is_mixed: List<Bool> }
 
-pub spec fn is_pyramid(base: Shape, tiers: [Tier]) -> Bool {
+pub spec fn is_pyramid(base: Shape, tiers: [Halved]) -> Bool {
   every below, tier in tiers {
     tier.grid.shape == (if below == 0 { base } else { tiers[below - 1].grid.shape }).at_level(1)
       and (tier.grid.shape.is_brick() or not base.is_brick())
@@ -15,10 +15,10 @@ pub spec fn is_pyramid(base: Shape, tiers: [Tier]) -> Bool {
 }
 
 // Returns the tiers from level 1 up to the first that has only one cell.
-pub fn build(grid: Grid) -> List<Tier> {
+pub fn build(grid: Grid) -> List<Halved> {
   claim is_pyramid(grid.shape, result)
 
-  var tiers = List<Tier>()
+  var tiers = List<Halved>()
   for _ in 0..grid.shape.top_level() {
     invariant is_pyramid(grid.shape, tiers)
 
@@ -30,7 +30,7 @@ pub fn build(grid: Grid) -> List<Tier> {
 }
 
 // Returns the tier above a grid. A cell is mixed if its children's labels differ.
-pub simd fn halve(grid: Grid) -> Tier {
+pub simd fn halve(grid: Grid) -> Halved {
   claim never panics
   claim result.grid.shape == grid.shape.at_level(1)
 
@@ -38,7 +38,7 @@ pub simd fn halve(grid: Grid) -> Tier {
   shape = fine.at_level(1)
   count = shape.count_to_allocate()
   var labels = List.filled(count, Label(0)), is_mixed = List.filled(count, false)
-  if count == 0 { return Tier { grid: Grid.of(shape, labels), is_mixed } }
+  if count == 0 { return Halved { grid: Grid.of(shape, labels), is_mixed } }
 
   for z in 0..fine.z by 2 {
     for y in 0..fine.y by 2 {
@@ -52,7 +52,7 @@ pub simd fn halve(grid: Grid) -> Tier {
     }
   }
 
-  Tier { grid: Grid.of(shape, labels), is_mixed }
+  Halved { grid: Grid.of(shape, labels), is_mixed }
 }
 
 // Few cells are mixed, so a vector pass finds those, and only they are put to a vote.
@@ -107,7 +107,7 @@ inline fn differences_among(children: [Label; 8]) -> u32 {
 
 // A cell whose children agree is still mixed if one of them is. Otherwise a chip that lost the vote
 // below would never be reached.
-fn above_tier(below: Tier) -> Tier {
+fn above_tier(below: Halved) -> Halved {
   var tier = halve(below.grid)
   fine = below.grid.shape
   for z in 0..fine.z {

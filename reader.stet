@@ -6,9 +6,9 @@ part proofs/reader
 import leb128
 import cursor/low_bits
 import ./bits
-import ./codebook { Context, Slots, Token, Words, gap_context, mask_context, patch_context, token }
+import ./codebook { Context, Slots, Token, Words, gap_context, mask_context, patch_context }
 import ./cube { Window, parent, position }
-import ./draft { depth, end_of_section, run_bits, runs, skip }
+import ./draft { end_of_section, run_bits, runs, skip, symbols_per_burst }
 import ./grid { Label, Level }
 import ./huffman { Slot, max_length }
 import ./symmetry { Mask, are_faces }
@@ -138,7 +138,7 @@ internal simd fn Reader.read_masks(
   proved require are_faces(faces) and every number in open { number < faces.size }
   claim never panics
 
-  spec section = Section {
+  spec mask_runs = MaskRuns {
     slots: old @slots,
     buffer: old @buffer,
     starts: old @positions,
@@ -147,27 +147,27 @@ internal simd fn Reader.read_masks(
     faces,
   }
 
-  claim if succeeds { section.is_read(splits, open.size) }
+  claim if succeeds { mask_runs.is_read(splits, open.size) }
   claim if succeeds {
-    every run in 0..runs { @positions[run] == section.position(open.size + run) }
+    every run in 0..runs { @positions[run] == mask_runs.position(open.size + run) }
   }
 
   var [a, b, c, d] = @positions
-  rounds = open.size / (runs * depth)
+  rounds = open.size / (runs * symbols_per_burst)
   for round in 0..rounds {
-    invariant section.is_read(splits, round * runs * depth)
-    invariant section.are_next([a, b, c, d], round * runs * depth)
+    invariant mask_runs.is_read(splits, round * runs * symbols_per_burst)
+    invariant mask_runs.are_next([a, b, c, d], round * runs * symbols_per_burst)
 
-    dealt = open.chunk(round, runs * depth)
+    dealt = open.chunk(round, runs * symbols_per_burst)
     var next_a = peek_marked(@buffer, a), next_b = peek_marked(@buffer, b)
     var next_c = peek_marked(@buffer, c), next_d = peek_marked(@buffer, d)
     four_times(k => {
-      spec at = (round * depth + k) * runs
+      spec at = (round * symbols_per_burst + k) * runs
       proof {
-        reads_next(section, at, next_a, a, k)
-        reads_next(section, at + 1, next_b, b, k)
-        reads_next(section, at + 2, next_c, c, k)
-        reads_next(section, at + 3, next_d, d, k)
+        reads_next(mask_runs, at, next_a, a, k)
+        reads_next(mask_runs, at + 1, next_b, b, k)
+        reads_next(mask_runs, at + 2, next_c, c, k)
+        reads_next(mask_runs, at + 3, next_d, d, k)
       }
 
       @read_mask(level, dealt[runs * k], faces, edit splits, edit next_a)
@@ -180,11 +180,11 @@ internal simd fn Reader.read_masks(
     (c, d) = (c + next_c.leading_zeros(), d + next_d.leading_zeros())
   }
 
-  for at in rounds * runs * depth..open.size {
-    invariant section.is_read(splits, at) and section.are_next([a, b, c, d], at)
+  for at in rounds * runs * symbols_per_burst..open.size {
+    invariant mask_runs.is_read(splits, at) and mask_runs.are_next([a, b, c, d], at)
 
     var next = peek_marked(@buffer, a)
-    proof reads_next(section, at, next, a, 0)
+    proof reads_next(mask_runs, at, next, a, 0)
     @read_mask(level, open[at], faces, edit splits, edit next)
     (a, b, c, d) = (b, c, d, a + next.leading_zeros())
   }
@@ -256,7 +256,7 @@ internal simd fn Reader.read_patches<side>(
   claim never panics
   claim terminates
 
-  is_whole = fine.sides.fill(2 * side)
+  is_whole = fine.sides.are_whole_cube(2 * side)
   var [a, b, c, d] = @positions
   var arrival = @arrival, number: Size = 0, symbols: Size = 0
   offsets = fine.child_offsets()

@@ -1,6 +1,7 @@
 // Giving labels new numbers, all at once.
 
 import ./grid { Grid, Label }
+import ./hash
 
 // Every cell that had the label `from` gets the label `to`.
 pub data Renumbering { from: Label, to: Label }
@@ -47,7 +48,7 @@ pub fn Numbers.renumbered(self, brick: Grid) -> Grid {
   for edit cell in cells {
     invariant every known in recent { known.to == @of(known.from) }
 
-    edit slot = recent[(cell *% 0x9e37_79b9) >> 24]
+    edit slot = recent[hash.spread(cell) >> 24]
     if slot.from != cell { slot = Renumbering { from: cell, to: @of(cell) } }
     cell = slot.to
   }

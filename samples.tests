@@ -66,8 +66,8 @@ fn Blob.has(self, at: Point) -> Bool {
 
 // Packs a grid in version 1, whatever its shape.
 pub fn in_version1(grid: Grid, side: BrickSide) -> List<u8> {
-  tiling = Layout.new(grid.shape, side)
-  version1.pack(tiling, brick => Draft.new(grid, tiling.region(brick)))
+  layout = Layout.new(grid.shape, side)
+  version1.pack(layout, brick => Draft.new(grid, layout.region(brick)))
 }
 
 // Where a file's directory ends, and its checksum starts.

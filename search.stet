@@ -5,6 +5,7 @@ part proofs/search
 
 import ./file { Directory, are_lists, list_start }
 import ./grid { Label }
+import ./hash
 
 // Each label in each brick's list has a place here, in the bucket that it hashes to. Bucket b runs
 // from starts[b] up to starts[b + 1], in the order of its bricks.
@@ -111,9 +112,8 @@ internal fn Index.bricks_with(self, label: Label, directory: ProofOnly<Directory
   found
 }
 
-// Multiplying by the golden ratio spreads out labels that are numbered in steps of any size.
 fn bucket_of(label: Label, bits: BucketBits) -> Int {
   claim 0 <= result < 1 << bits
 
-  Int(label *% 0x9e37_79b9) >> (32 - bits)
+  Int(hash.spread(label)) >> (32 - bits)
 }

@@ -1,12 +1,12 @@
 // Unpacks a brick from coarse to fine, and stops at the level that's wanted.
 
 import ./codebook { Slots }
-import ./cube { Sides, Window, each_row, longest_side, margin, position }
+import ./cube { Window, each_row, longest_side, margin, position }
 import ./grid { Label, Level, Shape }
 import ./neighbors
 import ./reader { BadStream, Reader, masked_label, taken_by }
 import ./rows { Row, lanes, row_of }
-import ./symmetry { Mask, are_faces }
+import ./symmetry { Mask }
 import ./tier { split_below, unsplit }
 
 // What the directory and the file have for one brick. The labels are in rising order.

@@ -3,6 +3,7 @@ import ./codebook { Codebook, Tally, Token, gap_context, mask_context, patch_con
 import ./descriptions { Patch, packer_of, patch, section }
 import ./draft { Draft, runs, skip }
 import ./grid { Grid, Shape }
+import ./hash
 import ./layout { Depth }
 import ./plain
 import ./reader { run_starts }
@@ -135,7 +136,7 @@ test "a forged symbol gives only listed labels, and loses none" (
   if described.tokens.is_empty() { return }
 
   var tokens = copy described.tokens
-  edit changed = tokens[(seed *% 0x9e37_79b9) % described.tokens.size]
+  edit changed = tokens[hash.spread(seed) % described.tokens.size]
   changed = token(changed / 256, symbol)
   kept = forged(brick.shape, Draft { ..described, tokens })
   for level in 0..=depth {

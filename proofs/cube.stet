@@ -73,7 +73,7 @@ pub proof fn whole_rows_fit(window: Window, size: Int) {
   claim window.fits_rows(size)
 
   side = window.sides.cube()
-  prove if window.sides.fill(side) {
+  prove if window.sides.are_whole_cube(side) {
     window.sides.x == side and window.sides.y == side and window.sides.z == side
   }
 }

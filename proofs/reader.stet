@@ -9,7 +9,7 @@ spec fn Reader.has_arrival(self, first_bit: Size, label: Label) -> Bool {
 }
 
 // The masks of one level, and where in a buffer each run of them starts.
-pub spec data Section {
+pub spec data MaskRuns {
   slots: Slots,
   buffer: List<u8>,
   starts: [Size; runs],
@@ -18,24 +18,24 @@ pub spec data Section {
   faces: List<u8>,
 }
 
-spec fn Section.faces_of(self, at: Int) -> symmetry.Faces {
+spec fn MaskRuns.faces_of(self, at: Int) -> symmetry.Faces {
   opaque
 
   symmetry.Faces.of(@faces.get(@open.get(at) else 0) else 0) else 0
 }
 
-spec fn Section.context(self, at: Int) -> Context {
+spec fn MaskRuns.context(self, at: Int) -> Context {
   mask_context(@level, symmetry.class_of(@faces_of(at)))
 }
 
-spec fn Section.slot(self, at: Int, first_bit: Int) -> Slot {
+spec fn MaskRuns.slot(self, at: Int, first_bit: Int) -> Slot {
   opaque
 
   @slots.read(@context(at), low_bits.word_at(@buffer, first_bit))
 }
 
 // A symbol starts where the one before it in its run ends.
-spec fn Section.position(self, at: Int) -> Int {
+spec fn MaskRuns.position(self, at: Int) -> Int {
   opaque
 
   decreases at
@@ -45,13 +45,13 @@ spec fn Section.position(self, at: Int) -> Int {
   earlier + @slot(at - runs, earlier).length
 }
 
-spec fn Section.mask(self, at: Int) -> Mask {
+spec fn MaskRuns.mask(self, at: Int) -> Mask {
   opaque
 
   symmetry.unposed(@faces_of(at), @slot(at, @position(at)).symbol)
 }
 
-spec fn Section.are_next(self, positions: [Size; runs], at: Int) -> Bool {
+spec fn MaskRuns.are_next(self, positions: [Size; runs], at: Int) -> Bool {
   [a, b, c, d] = positions
   a == @position(at)
     and b == @position(at + 1)
@@ -59,14 +59,14 @@ spec fn Section.are_next(self, positions: [Size; runs], at: Int) -> Bool {
     and d == @position(at + 3)
 }
 
-spec fn Section.is_in_order(self) -> Bool {
+spec fn MaskRuns.is_in_order(self) -> Bool {
   every j in 0..@open.size {
     every i in 0..j { @open[i] < @open[j] }
   }
 }
 
 // The first `count` of the open cells have their masks.
-spec fn Section.is_read(self, splits: [Mask], count: Int) -> Bool {
+spec fn MaskRuns.is_read(self, splits: [Mask], count: Int) -> Bool {
   not @is_in_order() or every at in 0..min(count, @open.size) { splits.get(@open[at]) == @mask(at) }
 }
 
@@ -92,22 +92,27 @@ proof fn same_bits_give_same_slot(word: u64, buffer: [u8], first_bit: Int) {
   bits.low_bits_agree(word, low_bits.word_at(buffer, first_bit), max_length)
 }
 
-// A marked word that has given fewer than `depth` symbols has enough bits left for another.
-proof fn reads_next(section: Section, at: Int, word: u64, start: Int, given: Int) {
-  require 0 <= at < section.open.size,
-    section.open[at] < section.faces.size,
-    are_faces(section.faces)
-  require is_marked(word, section.buffer, start, section.position(at) - start)
-  require given < depth, section.position(at) - start <= given * max_length
+// A marked word that hasn't yet given all of a burst's symbols has enough bits left for another.
+proof fn reads_next(mask_runs: MaskRuns, at: Int, word: u64, start: Int, given: Int) {
+  require 0 <= at < mask_runs.open.size,
+    mask_runs.open[at] < mask_runs.faces.size,
+    are_faces(mask_runs.faces)
+  require is_marked(word, mask_runs.buffer, start, mask_runs.position(at) - start)
+  require given < symbols_per_burst, mask_runs.position(at) - start <= given * max_length
 
-  spec seen = section.faces[section.open[at]]
-  spec slot = section.slots.read(mask_context(section.level, symmetry.class_of(seen)), word)
-  claim symmetry.unposed(seen, slot.symbol) == section.mask(at)
-  claim section.position(at + runs) == section.position(at) + slot.length
-  claim is_marked(word >> slot.length, section.buffer, start, section.position(at + runs) - start)
+  spec seen = mask_runs.faces[mask_runs.open[at]]
+  spec slot = mask_runs.slots.read(mask_context(mask_runs.level, symmetry.class_of(seen)), word)
+  claim symmetry.unposed(seen, slot.symbol) == mask_runs.mask(at)
+  claim mask_runs.position(at + runs) == mask_runs.position(at) + slot.length
+  claim is_marked(
+    word >> slot.length,
+    mask_runs.buffer,
+    start,
+    mask_runs.position(at + runs) - start,
+  )
 
-  same_bits_give_same_slot(word, section.buffer, section.position(at))
-  shift_keeps_mark(word, section.buffer, start, section.position(at) - start, slot.length)
+  same_bits_give_same_slot(word, mask_runs.buffer, mask_runs.position(at))
+  shift_keeps_mark(word, mask_runs.buffer, start, mask_runs.position(at) - start, slot.length)
 }
 
 // Where a buffer has a run, the tables give its first token's symbol, and the rest of the run
@@ -135,7 +140,7 @@ pub proof fn a_token_reads_back(
 }
 
 // Whether the runs start with these masks, as the packer poses them, whatever tokens come after.
-spec fn Section.is_written(self, words: Words, tokens: [Token], masks: [Mask]) -> Bool {
+spec fn MaskRuns.is_written(self, words: Words, tokens: [Token], masks: [Mask]) -> Bool {
   masks.size == @open.size <= tokens.size
     and (every run in 0..runs {
       bits.holds(@buffer, @starts[run], run_bits(words, tokens, run))
@@ -147,20 +152,27 @@ spec fn Section.is_written(self, words: Words, tokens: [Token], masks: [Mask]) -
 }
 
 pub proof fn a_mask_reads_back(
-  section: Section,
+  mask_runs: MaskRuns,
   words: Words,
   tokens: [Token],
   masks: [Mask],
   at: Int,
 ) {
-  require section.is_written(words, tokens, masks), 0 <= at < masks.size
+  require mask_runs.is_written(words, tokens, masks), 0 <= at < masks.size
   decreases at
-  claim section.mask(at) == masks[at]
-  claim bits.holds(section.buffer, section.position(at + runs), run_bits(words, tokens, at + runs))
+  claim mask_runs.mask(at) == masks[at]
+  claim bits.holds(
+    mask_runs.buffer,
+    mask_runs.position(at + runs),
+    run_bits(words, tokens, at + runs),
+  )
 
-  if at >= runs { a_mask_reads_back(section, words, tokens, masks, at - runs) }
-  start = section.position(at)
-  low_bits.word_at_matches(section.buffer, start)
-  word = low_bits.word_at(section.buffer, start)
-  a_token_reads_back(section.slots, words, tokens, at, section.buffer, start, word)
+  if at >= runs {
+    a_mask_reads_back(mask_runs, words, tokens, masks, at - runs)
+  }
+
+  start = mask_runs.position(at)
+  low_bits.word_at_matches(mask_runs.buffer, start)
+  word = low_bits.word_at(mask_runs.buffer, start)
+  a_token_reads_back(mask_runs.slots, words, tokens, at, mask_runs.buffer, start, word)
 }

@@ -67,7 +67,7 @@ fn Draft.describe_level(
   edit self,
   level: ParentLevel,
   cells: [Cell],
-  tier: pyramid.Tier,
+  tier: pyramid.Halved,
   fine: View,
 ) -> List<Cell> {
   proved require fine.is_whole() and tier.grid.shape == fine.shape.at_level(1)

@@ -6,8 +6,8 @@ import ../layout { Layout }
 import ./brick { Draft }
 import ./model { Model, Tally }
 
-pub fn pack<E>(tiling: Layout, describe: pure fn(Size) -> Draft fails E) -> List<u8> fails E {
-  drafts = parallel.filled_by(tiling.bricks().count_to_allocate(), brick => describe(brick))
+pub fn pack<E>(layout: Layout, describe: pure fn(Size) -> Draft fails E) -> List<u8> fails E {
+  drafts = parallel.filled_by(layout.bricks().count_to_allocate(), brick => describe(brick))
 
   var tally = Tally.new()
   for draft in drafts { tally.add(draft.tokens) }
@@ -18,5 +18,5 @@ pub fn pack<E>(tiling: Layout, describe: pure fn(Size) -> Draft fails E) -> List
     part.add(drafts[brick].labels, stream)
   }
 
-  file.write(tiling, :version1(fitted), [part])
+  file.write(layout, :version1(fitted), [part])
 }
