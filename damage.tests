@@ -3,6 +3,7 @@
 import ./file
 import ./fossil { Shape, Volume }
 import ./layout { Depth, Layout }
+import ./plain
 import ./samples { Texture }
 
 // Each test runs on a file of each version.
@@ -53,7 +54,7 @@ fn expect_refused_or_consistent(volume: Volume) {
 
   whole = volume.unpack() catch _ { return }
   for brick in 0..volume.brick_count() {
-    expect whole.crop(volume.region(brick)) == volume.unpack_brick(brick)
+    expect plain.cut(whole, volume.region(brick)) == volume.unpack_brick(brick)
   }
 }
 

@@ -17,8 +17,8 @@ import ./pyramid
 import ./renumbering { Numbers, is_one_step, new_number }
 import ./search
 import ./unpacker { Packed }
-import ./version1/brick as old_bricks
-import ./version1/files as old_files
+import ./version1/brick as version1_brick
+import ./version1/files as version1
 import ./version1/model { Model }
 
 pub type Label = grid.Label
@@ -72,10 +72,10 @@ type Cells = all(Label) | whole(Grid) | part_of(read Grid, Region)
 fn pack_bricks<E>(layout: Layout, cells_of: pure fn(Size) -> Cells fails E) -> List<u8> fails E {
   // Version 2 works on each brick's whole cube, which is wasted on very thin ones.
   if layout.has_thin_bricks() {
-    old_files.pack(layout, brick => match cells_of(brick) {
-      :all(label) => old_bricks.Draft.uniform(label)
-      :whole(cells) => old_draft(cells, Region.whole(cells.shape))
-      :part_of(whole, region) => old_draft(whole, region)
+    version1.pack(layout, brick => match cells_of(brick) {
+      :all(label) => version1_brick.Draft.uniform(label)
+      :whole(cells) => version1_draft(cells, Region.whole(cells.shape))
+      :part_of(whole, region) => version1_draft(whole, region)
     })
   } else {
     pack_version2(layout, cells_of)
@@ -84,10 +84,10 @@ fn pack_bricks<E>(layout: Layout, cells_of: pure fn(Size) -> Cells fails E) -> L
 
 // `Draft.new` is in another folder, so it's `pub`, and can't ask its callers for this proof itself
 // (see AGENTS.md).
-fn old_draft(whole: Grid, region: Region) -> old_bricks.Draft {
+fn version1_draft(whole: Grid, region: Region) -> version1_brick.Draft {
   proved require whole.shape.contains(region)
 
-  old_bricks.Draft.new(whole, region)
+  version1_brick.Draft.new(whole, region)
 }
 
 fn pack_version2<E>(layout: Layout, cells_of: pure fn(Size) -> Cells fails E) -> List<u8> fails E {
@@ -228,7 +228,7 @@ pub fn Volume.unpack_brick(self, brick: Int, level: Level = 0) -> Grid fails Dam
   whole = @region(brick).shape
   {
     match @decoder {
-      :version1(model) => old_bricks.unpack(whole, packed.labels, packed.stream, model, level)
+      :version1(model) => version1_brick.unpack(whole, packed.labels, packed.stream, model, level)
       :version2(slots) =>
         Grid.of(whole.at_level(level), packed.unpack(slots, level, whole.at_level(level)))
     }

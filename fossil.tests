@@ -169,12 +169,12 @@ test "a search agrees with reading every list" (sample: Sample, depth: Depth, ab
 
 test "a file of version 1 gives the same answers" (sample: Sample, depth: Depth, level: Depth) {
   original = sample.grid()
-  older = open(samples.in_version1(original, 1 << depth))
-  newer = open(in_version2(original, 1 << depth))
-  expect older.unpack() == original and older.unpack(level) == newer.unpack(level)
-  for brick in 0..newer.brick_count() {
-    expect older.labels(brick) == newer.labels(brick)
-    expect older.unpack_brick(brick, level - 1) == newer.unpack_brick(brick, level - 1)
+  version1 = open(samples.in_version1(original, 1 << depth))
+  version2 = open(in_version2(original, 1 << depth))
+  expect version1.unpack() == original and version1.unpack(level) == version2.unpack(level)
+  for brick in 0..version2.brick_count() {
+    expect version1.labels(brick) == version2.labels(brick)
+    expect version1.unpack_brick(brick, level - 1) == version2.unpack_brick(brick, level - 1)
   }
 }
 
@@ -190,13 +190,13 @@ test "only a grid with very thin bricks is packed in version 1" {
 test "bricks that are whole, cut short and in several batches match version 1" {
   set_time_limit(120s)
   original = samples.textured(Shape { x: 66, y: 38, z: 34 }, each(Texture.blobs, :chips), 6)
-  newer = open(pack(original))
-  older = open(samples.in_version1(original, 32))
-  expect newer.unpack() == original
+  version2 = open(pack(original))
+  version1 = open(samples.in_version1(original, 32))
+  expect version2.unpack() == original
   for level in 0..3 {
-    expect newer.unpack(level) == older.unpack(level)
-    for brick in 0..newer.brick_count() {
-      expect newer.unpack_brick(brick, level) == older.unpack_brick(brick, level)
+    expect version2.unpack(level) == version1.unpack(level)
+    for brick in 0..version2.brick_count() {
+      expect version2.unpack_brick(brick, level) == version1.unpack_brick(brick, level)
     }
   }
 }
@@ -206,7 +206,7 @@ test "a box's bricks join into its cells, wherever it starts and ends" {
   volume = open(pack(original, each(2, 4)))
   origin = Point { x: each(0, 3), y: each(1, 4), z: each(0, 3) }
   box = Region { origin, shape: Shape { x: each(1, 9), y: each(3, 5), z: each(1, 4) } }
-  expect volume.join_bricks(box, 0) == original.crop(box)
+  expect volume.join_bricks(box, 0) == plain.cut(original, box)
 }
 
 test "a blank scan is a packed grid of one label" (sample: Sample, depth: Depth, label: Label) {

@@ -1,4 +1,4 @@
-// Boxes of labeled cells, and copying parts of them.
+// Boxes of labeled cells, and the parts of them.
 
 // The number of the bone, stone or asphalt that a cell belongs to.
 pub type Label = u32
@@ -309,28 +309,8 @@ inline fn are_all(cells: [Label], label: Label) -> Bool {
   differences == 0
 }
 
-// Returns a copy of the cells in a region, which has to be inside the grid.
-internal fn Grid.crop(self, region: Region) -> Grid {
-  require region.origin.x + region.shape.x <= @shape.x
-  require region.origin.y + region.shape.y <= @shape.y
-  require region.origin.z + region.shape.z <= @shape.z
-
-  Region { origin, shape } = region
-  var cells = List<Label>()
-  cells.reserve(shape.x * shape.y * shape.z)
-  for z in origin.z..origin.z + shape.z {
-    for y in origin.y..origin.y + shape.y {
-      start = @shape.index(origin.x, y, z)
-      @prefetch_next_plane(start, shape.x)
-      cells.extend(@cells[start..start + shape.x])
-    }
-  }
-
-  Grid { shape, cells }
-}
-
 // A brick's rows are short and far apart, so the processor can't guess which comes next.
-inline fn Grid.prefetch_next_plane(self, start: Int, width: Size) {
+internal inline fn Grid.prefetch_next_plane(self, start: Int, width: Size) {
   for x in 0..width by 16 { @cells.prefetch(start + @shape.x * @shape.y + x) }
 }
 

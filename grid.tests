@@ -29,8 +29,3 @@ test "a coarser shape rounds up" {
   expect shape.top_level() == 4 and shape.at_level(1).top_level() == 3
   expect Shape { x: 1, y: 1, z: 1 }.top_level() == 0
 }
-
-test "cropping copies a region" {
-  region = Region { origin: Point { x: 1, y: 2, z: 3 }, shape: Shape { x: 2, y: 1, z: 2 } }
-  expect numbered(Shape { x: 4, y: 5, z: 6 }).crop(region).cells == [321, 322, 421, 422]
-}

@@ -1,35 +1,13 @@
-// Builds a pyramid of majority labels. Each cell of a tier is the parent of up to eight cells in
-// the tier below, and has the commonest of their labels.
+// The vote that makes a pyramid of majority labels. Each cell of a level is the parent of up to
+// eight cells in the level below, and has the commonest of their labels.
 
-import ./grid { Grid, Label, Shape }
+import ./grid { Grid, Label }
 
-// One level of a pyramid. A cell is mixed if the full-detail cells under it have more than one
-// label, however few of them differ.
+// A grid that's been halved, once or more. A cell is mixed if the cells that it came from have more
+// than one label, however few of them differ.
 pub data Halved { grid: Grid, is_mixed: List<Bool> }
 
-pub spec fn is_pyramid(base: Shape, tiers: [Halved]) -> Bool {
-  every below, tier in tiers {
-    tier.grid.shape == (if below == 0 { base } else { tiers[below - 1].grid.shape }).at_level(1)
-      and (tier.grid.shape.is_brick() or not base.is_brick())
-  }
-}
-
-// Returns the tiers from level 1 up to the first that has only one cell.
-pub fn build(grid: Grid) -> List<Halved> {
-  claim is_pyramid(grid.shape, result)
-
-  var tiers = List<Halved>()
-  for _ in 0..grid.shape.top_level() {
-    invariant is_pyramid(grid.shape, tiers)
-
-    tier = if tiers.last() is some(below) { above_tier(below) } else { halve(grid) }
-    tiers.push(tier)
-  }
-
-  tiers
-}
-
-// Returns the tier above a grid. A cell is mixed if its children's labels differ.
+// Returns the level above a grid. A cell is mixed if its children's labels differ.
 pub simd fn halve(grid: Grid) -> Halved {
   claim never panics
   claim result.grid.shape == grid.shape.at_level(1)
@@ -103,51 +81,6 @@ inline fn differences_among(children: [Label; 8]) -> u32 {
 
   [a, b, c, d, e, f, g, h] = children
   (a ^ b) | (a ^ c) | (a ^ d) | (a ^ e) | (a ^ f) | (a ^ g) | (a ^ h)
-}
-
-// A cell whose children agree is still mixed if one of them is. Otherwise a chip that lost the vote
-// below would never be reached.
-fn above_tier(below: Halved) -> Halved {
-  var tier = halve(below.grid)
-  fine = below.grid.shape
-  for z in 0..fine.z {
-    for y in 0..fine.y {
-      start = fine.index(0, y, z)
-      parent_start = tier.grid.shape.index(0, y / 2, z / 2)
-      for x, is_mixed in below.is_mixed[start..start + fine.x] {
-        if is_mixed { tier.is_mixed[parent_start + x / 2] = true }
-      }
-    }
-  }
-
-  tier
-}
-
-// Returns the cells one level below a grid, if each had its parent's label.
-internal simd fn inherited(coarse: Grid, fine: Shape) -> List<Label> {
-  require fine.at_level(1) == coarse.shape, fine.x > 0
-  proved require fine.is_brick()
-  claim never panics
-  claim result.size == fine.x * fine.y * fine.z
-
-  var cells = List.filled(fine.count_to_allocate(), Label(0))
-  plane = fine.x * fine.y
-  for z in 0..fine.z by 2 {
-    for y in 0..fine.y {
-      parents = coarse.row(y / 2, z / 2)
-      edit row = cells.chunk(z * fine.y + y, fine.x)
-      for x in 0..row.size / 2 {
-        row[2 * x] = parents[x]
-        row[2 * x + 1] = parents[x]
-      }
-
-      row[row.size - 1] = parents[parents.size - 1]
-    }
-
-    if z + 1 < fine.z { cells.copy_items(z * plane, (z + 1) * plane, plane) }
-  }
-
-  cells
 }
 
 // Returns the commonest label. A tie goes to the one that comes first.

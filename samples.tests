@@ -7,7 +7,7 @@ import ./fossil { Volume }
 import ./grid { Grid, Label, Point, Region, Shape }
 import ./layout { BrickSide, Depth, Layout }
 import ./renumbering { Renumbering }
-import ./version1/brick as old_bricks { Draft }
+import ./version1/brick { Draft }
 import ./version1/files as version1
 
 // Blobs are like a real scan. Chips are lone cells, which lose every vote. Speckle has three labels

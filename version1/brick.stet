@@ -7,8 +7,9 @@
 import ./family { Cell, Family, ParentLevel, Source, View, each_child }
 import ../grid { Grid, Label, Level, Region, Shape }
 import ../layout { most_labels }
+import ./levels
 import ./model { Model, Token }
-import ../pyramid
+import ../pyramid { Halved }
 import ./rans { BadStream }
 
 // A brick's description, before it's entropy-coded.
@@ -40,15 +41,15 @@ pub fn Draft.new(whole: Grid, region: Region) -> Draft {
   // Much of a scan is bare asphalt, which needs no copy and no pyramid.
   if whole.sole_label(region) is some(label) { return Draft.uniform(label) }
 
-  brick = whole.crop(region)
-  tiers = pyramid.build(brick)
-  var draft = Draft.uniform(tiers[tiers.size - 1].grid.cells[0])
+  brick = levels.crop(whole, region)
+  above = levels.build(brick)
+  var draft = Draft.uniform(above[above.size - 1].grid.cells[0])
   var cells: List<Cell> = [top_cell]
-  for below, tier in reverse tiers {
-    invariant below == 0 or every cell in cells { cell.is_in(tiers[below - 1].grid.shape) }
+  for below, halved in reverse above {
+    invariant below == 0 or every cell in cells { cell.is_in(above[below - 1].grid.shape) }
 
-    fine = if below == 0 { view(brick) } else { view(tiers[below - 1].grid) }
-    cells = draft.describe_level(below + 1, cells, tier, fine)
+    fine = if below == 0 { view(brick) } else { view(above[below - 1].grid) }
+    cells = draft.describe_level(below + 1, cells, halved, fine)
   }
 
   // Every other label in the pyramid is a copy of one of these, and each of these won a vote among
@@ -62,23 +63,23 @@ pub fn Draft.new(whole: Grid, region: Region) -> Draft {
 // Describes a brick that's all one label. Any other's description starts the same way.
 pub fn Draft.uniform(top: Label) -> Draft { Draft { labels: [top], tokens: [], top, arrivals: [] } }
 
-// Describes some cells of a tier, and returns those of their children that could be split in turn.
+// Describes some cells of a level, and returns those of their children that could be split in turn.
 fn Draft.describe_level(
   edit self,
   level: ParentLevel,
   cells: [Cell],
-  tier: pyramid.Halved,
+  halved: Halved,
   fine: View,
 ) -> List<Cell> {
-  proved require fine.is_whole() and tier.grid.shape == fine.shape.at_level(1)
-  proved require every cell in cells { cell.is_in(tier.grid.shape) }
+  proved require fine.is_whole() and halved.grid.shape == fine.shape.at_level(1)
+  proved require every cell in cells { cell.is_in(halved.grid.shape) }
   claim every cell in result { cell.is_in(fine.shape) }
 
-  coarse = view(tier.grid)
+  coarse = view(halved.grid)
   var children = List<Cell>()
   for cell in cells {
     var family = Family.of(cell, coarse, fine)
-    is_split = tier.is_mixed[coarse.shape.index(cell.x, cell.y, cell.z)]
+    is_split = halved.is_mixed[coarse.shape.index(cell.x, cell.y, cell.z)]
     @tokens.push(Token(family.split_context(level), Int(is_split)))
     if not is_split { continue }
 
@@ -159,7 +160,7 @@ pub fn unpack(shape: Shape, labels: [Label], stream: [u8], model: Model, level: 
 
     fine_shape = shape.at_level(below)
     proof levels_halve(shape, below)
-    var fine = pyramid.inherited(grid, fine_shape), children = List<Cell>()
+    var fine = levels.inherited(grid, fine_shape), children = List<Cell>()
     coarse = view(grid)
     for cell in cells {
       invariant every found in children { found.is_in(fine_shape) }

@@ -1,4 +1,5 @@
-// Packs a whole grid in version 1 of the format, which codes one cell at a time.
+// Packs a whole grid in version 1 of the format, which codes one cell at a time. Every grid with
+// very thin bricks is packed this way.
 
 import parallel
 import ../file
