@@ -1,8 +1,10 @@
 // The Huffman code for each context. One codebook is fitted to a whole grid and shared by its
 // bricks, so that a small brick doesn't have to carry its own.
 
+import cursor { Cursor }
+import leb128
 import ./grid { Level }
-import ./huffman { Code, Slot, Word, slot_count }
+import ./huffman { Code, Length, Slot, Word, slot_count }
 import ./symmetry { Class, Faces, Mask, class_count }
 
 // A context says what a symbol is about, and so which code it's written in.
@@ -66,6 +68,50 @@ pub fn Codebook.fit(tally: Tally) -> Codebook {
   }
 
   Codebook { codes: List.filled_by(context_count, at => Code.fit(tally.counts.chunk(at, 256))) }
+}
+
+// Adds the codebook to a file's directory. Contexts that never come up are left out. A symbol's gap
+// and length usually share a byte.
+pub fn Codebook.write(self, edit out: List<u8>) {
+  leb128.put(edit out, u64(@codes.count(code => not code.symbols.is_empty())))
+  var next_context = 0
+  for context, code in @codes {
+    if code.symbols.is_empty() { continue }
+    leb128.put(edit out, u64(context - next_context))
+    leb128.put(edit out, u64(code.symbols.size))
+    next_context = context + 1
+
+    var next = 0
+    for entry in code.symbols {
+      leb128.put(edit out, u64(16 * (entry.symbol - next) + entry.length))
+      next = Int(entry.symbol) + 1
+    }
+  }
+}
+
+// Returns none if the fields say something impossible.
+pub fn Codebook.read(edit fields: Cursor) -> Codebook? {
+  var book = Codebook.unused(), next = 0
+  for _ in 0..fields.varint_size() {
+    context = next + fields.varint_size()
+    if context >= context_count { return none }
+    book.set(context, try read_code(edit fields))
+    next = context + 1
+  }
+
+  book
+}
+
+fn read_code(edit fields: Cursor) -> Code? {
+  var symbols = List<Slot>(), next = 0
+  for _ in 0..fields.varint_size() {
+    field = fields.varint_size()
+    symbol = try u8.of(next + field / 16)
+    symbols.push(Slot { symbol, length: try Length.of(field % 16) })
+    next = Int(symbol) + 1
+  }
+
+  Code.of(symbols)
 }
 
 // The bits that each token is written as.

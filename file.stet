@@ -6,11 +6,8 @@ import cursor { Cursor }
 import leb128
 import ./codebook { Codebook }
 import ./grid { Label, Shape }
-import ./huffman { Code, Length, Slot }
 import ./layout { Depth, Layout, most_labels }
-import ./version1/family
 import ./version1/model { Model }
-import ./version1/rans { Odds }
 
 const magic = "FOSL"
 const latest_version: u8 = 2
@@ -103,8 +100,8 @@ pub fn write(layout: Layout, coding: Coding, parts: [Part]) -> List<u8> {
   for extent in [layout.shape.x, layout.shape.y, layout.shape.z] { put_size(edit out, extent) }
   out.push(u8(layout.depth))
   match coding {
-    :version1(model) => write_model(edit out, model)
-    :version2(book) => write_codebook(edit out, book)
+    :version1(model) => model.write(edit out)
+    :version2(book) => book.write(edit out)
   }
 
   out.reserve_exact(checksum_size + parts.sum(part => part.entries.size + part.streams.size))
@@ -162,9 +159,9 @@ fn read_fields(
   shape = Shape { x: fields.varint_size(), y: fields.varint_size(), z: fields.varint_size() }
   layout = Layout { shape, depth: Depth.of(fields.u8()) else fail Damaged.bad_directory }
   coding: Coding = if version == 1 {
-    :version1(read_model(edit fields))
+    :version1(Model.read(edit fields) else fail Damaged.bad_directory)
   } else {
-    :version2(read_codebook(edit fields))
+    :version2(Codebook.read(edit fields) else fail Damaged.bad_directory)
   }
 
   // The lists grow only as fields are read, so a false count can't claim much memory.
@@ -227,71 +224,4 @@ fn read_labels(edit fields: Cursor, count: Size, edit labels: List<Label>) {
     labels.push(label)
     next = Int(label) + 1
   }
-}
-
-// Contexts that never come up are left out. A symbol's gap and length usually share a byte.
-fn write_codebook(edit out: List<u8>, book: Codebook) {
-  put_size(edit out, book.codes.count(code => not code.symbols.is_empty()))
-  var next_context = 0
-  for context, code in book.codes {
-    if code.symbols.is_empty() { continue }
-    put_size(edit out, context - next_context)
-    put_size(edit out, code.symbols.size)
-    next_context = context + 1
-
-    var next = 0
-    for entry in code.symbols {
-      put_size(edit out, 16 * (entry.symbol - next) + entry.length)
-      next = Int(entry.symbol) + 1
-    }
-  }
-}
-
-fn read_codebook(edit fields: Cursor) -> Codebook {
-  var book = Codebook.unused(), next = 0
-  for _ in 0..fields.varint_size() {
-    context = next + fields.varint_size()
-    if context >= codebook.context_count { fail Damaged.bad_directory }
-    book.set(context, read_code(edit fields))
-    next = context + 1
-  }
-
-  book
-}
-
-fn read_code(edit fields: Cursor) -> Code {
-  var symbols = List<Slot>(), next = 0
-  for _ in 0..fields.varint_size() {
-    field = fields.varint_size()
-    symbol = u8.of(next + field / 16) else fail Damaged.bad_directory
-    symbols.push(Slot { symbol, length: Length.of(field % 16) else fail Damaged.bad_directory })
-    next = Int(symbol) + 1
-  }
-
-  Code.of(symbols) else fail Damaged.bad_directory
-}
-
-// In version 1, most contexts never come up, or always have symbol 0, and those are left out.
-fn write_model(edit out: List<u8>, model: Model) {
-  put_size(edit out, model.odds.count(odds => odds != rans.certain))
-  var next = 0
-  for context, odds in model.odds {
-    if odds == rans.certain { continue }
-    put_size(edit out, context - next)
-    for symbol in 1..4 { put_size(edit out, odds.share(symbol)) }
-    next = context + 1
-  }
-}
-
-fn read_model(edit fields: Cursor) -> Model {
-  var model = Model.certain(), next = 0
-  for _ in 0..fields.varint_size() {
-    context = next + fields.varint_size()
-    if context >= family.context_count { fail Damaged.bad_directory }
-    shares = [fields.varint_size(), fields.varint_size(), fields.varint_size()]
-    model.set(context, Odds.of_shares(shares) else fail Damaged.bad_directory)
-    next = context + 1
-  }
-
-  model
 }

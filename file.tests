@@ -1,3 +1,6 @@
+import ./huffman { Code, Slot }
+import ./version1/rans { Odds }
+
 // Makes a file with a valid header and checksum, whatever the directory says.
 fn sealed(directory: [u8], streams: [u8] = [], version: u8 = 1) -> List<u8> {
   var out = concat(["FOSL", [version], u64(directory.size).le_bytes(), directory])

@@ -1,6 +1,8 @@
 // The odds of each symbol in each context. One model is fitted to a whole grid and shared by its
 // bricks, so that a small brick doesn't have to learn the odds or carry its own.
 
+import cursor { Cursor }
+import leb128
 import ./family { Context, context_count }
 import ./rans { Count, Odds, Symbol }
 
@@ -35,3 +37,30 @@ pub fn Model.fit(tally: Tally) -> Model {
 pub fn Model.certain() -> Model { Model { odds: List.filled(context_count, rans.certain) } }
 
 pub fn Model.set(edit self, context: Context, odds: Odds) { @odds[context] = odds }
+
+// Adds the model to a file's directory. Most contexts never come up, or always have symbol 0, and
+// those are left out.
+pub fn Model.write(self, edit out: List<u8>) {
+  leb128.put(edit out, u64(@odds.count(odds => odds != rans.certain)))
+  var next = 0
+  for context, odds in @odds {
+    if odds == rans.certain { continue }
+    leb128.put(edit out, u64(context - next))
+    for symbol in 1..4 { leb128.put(edit out, u64(odds.share(symbol))) }
+    next = context + 1
+  }
+}
+
+// Returns none if the fields say something impossible.
+pub fn Model.read(edit fields: Cursor) -> Model? {
+  var model = Model.certain(), next = 0
+  for _ in 0..fields.varint_size() {
+    context = next + fields.varint_size()
+    if context >= context_count { return none }
+    shares = [fields.varint_size(), fields.varint_size(), fields.varint_size()]
+    model.set(context, try Odds.of_shares(shares))
+    next = context + 1
+  }
+
+  model
+}
