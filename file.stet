@@ -112,16 +112,11 @@ pub fn write(layout: Layout, coding: Coding, parts: [Part]) -> List<u8> {
   out
 }
 
+// What to do with a file that ends among its streams. A rescued one's entries say what's missing.
+pub type IfCutShort = refuse | rescue
+
 // Checks everything but what's inside the streams.
-pub fn read_directory(bytes: [u8]) -> Directory fails Damaged { read_checked(bytes, false) }
-
-// Does the same, but accepts a file that ends among its streams. Any other is refused in the same
-// words as ever.
-pub fn rescue_directory(bytes: [u8]) -> Directory fails Damaged {
-  read_checked(bytes, true) catch _ { read_directory(bytes) }
-}
-
-fn read_checked(bytes: [u8], may_be_short: Bool) -> Directory fails Damaged {
+pub fn read_directory(bytes: [u8], if_cut_short: IfCutShort = :refuse) -> Directory fails Damaged {
   claim never panics
   claim if succeeds { result.is_sound(bytes.size) }
 
@@ -135,26 +130,33 @@ fn read_checked(bytes: [u8], may_be_short: Bool) -> Directory fails Damaged {
   if bytes.load_le32(end) != checksum(bytes[..end]) { fail :bad_directory }
 
   var fields = cursor.new(bytes[header_size..end])
-  read_fields(
-    edit fields,
-    version,
-    end + checksum_size,
-    bytes.size,
-    may_be_short,
-  ) catch cursor.Error(_) {
-    fail :bad_directory
+  var streams = Streams { next: end + checksum_size, end: bytes.size, if_cut_short }
+  read_fields(edit fields, version, edit streams) catch failure {
+    // A forged directory can be wrong after the first entry that lost bytes. Plain opening stops at
+    // that entry, and calls the file cut short. Rescuing reads on, and has to fail in that way too.
+    if streams.has_run_out { fail :truncated }
+    fail if failure is Damaged(damage) { damage } else { Damaged.bad_directory }
   }
 }
 
-fn read_fields(
-  edit fields: Cursor,
-  version: u8,
-  first_stream: Size,
-  file_size: Size,
-  may_be_short: Bool,
-) -> Directory {
-  require first_stream <= file_size
-  claim if succeeds { result.is_sound(file_size) }
+// The part of a file that's left for the streams of the bricks that are still to come.
+type Streams { next: Size, end: Size, if_cut_short: IfCutShort, has_run_out: Bool = false }
+  where next <= end
+
+// Returns where the next stream is, or what's left of it.
+inline fn Streams.advance(edit self, size: Size) -> Span fails Damaged {
+  start = @next
+  if size > @end - start {
+    if @if_cut_short is :refuse { fail :truncated }
+    @has_run_out = true
+  }
+
+  @next += min(size, @end - start)
+  Span { start, end: @next }
+}
+
+fn read_fields(edit fields: Cursor, version: u8, edit streams: Streams) -> Directory {
+  claim if succeeds { result.is_sound(old streams.end) }
 
   shape = Shape { x: fields.varint_size(), y: fields.varint_size(), z: fields.varint_size() }
   layout = Layout { shape, depth: Depth.of(fields.u8()) else fail Damaged.bad_directory }
@@ -165,11 +167,11 @@ fn read_fields(
   }
 
   // The lists grow only as fields are read, so a false count can't claim much memory.
-  var entries = List<Entry>(), labels = List<Label>(), next_stream = first_stream
+  var entries = List<Entry>(), labels = List<Label>()
   brick_count = layout.bricks().cell_count() else fail Damaged.bad_directory
   for brick in 0..brick_count {
     invariant entries.size == brick and are_lists(entries, labels)
-    invariant every entry in entries { entry.stream.start <= entry.stream.end <= file_size }
+    invariant every entry in entries { entry.stream.start <= entry.stream.end <= streams.end }
 
     count = fields.varint_size()
     if not (1 <= count <= 1 << (3 * layout.depth)) { fail Damaged.bad_directory }
@@ -177,20 +179,17 @@ fn read_fields(
     first_label = labels.size
     read_labels(edit fields, count, edit labels)
     (size, sum) = if count > 1 { (fields.varint_size(), fields.le32()) } else { (0, checksum([])) }
-    present = min(size, file_size - next_stream)
-    if present < size and not may_be_short { fail Damaged.truncated }
+    stream = streams.advance(size)
     entries.push(Entry {
       labels: Span { start: first_label, end: labels.size },
-      stream: Span { start: next_stream, end: next_stream + present },
-      is_whole: present == size,
+      stream,
+      is_whole: stream.end - stream.start == size,
       checksum: sum,
     })
-
-    next_stream += present
   }
 
   if not fields.is_at_end() { fail Damaged.bad_directory }
-  if next_stream < file_size { fail Damaged.trailing_bytes }
+  if streams.next < streams.end { fail Damaged.trailing_bytes }
   Directory { layout, coding, entries, labels }
 }
 

@@ -149,7 +149,7 @@ pub fn open(take bytes: List<u8>, rescue: Bool = false) -> Volume fails Damaged 
   claim never panics
   claim terminates
 
-  directory = if rescue { file.rescue_directory(bytes) } else { file.read_directory(bytes) }
+  directory = file.read_directory(bytes, if rescue { :rescue } else { :refuse })
   decoder: Decoder = match directory.coding {
     :version1(model) => :version1(model)
     :version2(book) => :version2(book.slots())
