@@ -3,22 +3,20 @@
 
 pub module
 
-import parallel
 import system
-import ./codebook { Codebook, Slots, Tally }
+import ./codebook { Slots }
 import ./correction { Overlay }
 import ./cube { Window }
 import ./draft
 import ./file
 import ./grid
 import ./layout { Layout }
-import ./packer { Packer }
+import ./packing { Cells, pack_bricks }
 import ./pyramid
 import ./renumbering { Numbers, is_one_step, new_number }
 import ./search
 import ./unpacker { Packed }
 import ./version1/brick as version1_brick
-import ./version1/files as version1
 import ./version1/model { Model }
 
 pub type Label = grid.Label
@@ -63,71 +61,6 @@ pub fn pack(cells: Grid, brick_side: BrickSide = 32) -> List<u8> {
 pub fn blank(shape: Shape, label: Label, brick_side: BrickSide = 32) -> List<u8> {
   pack_bricks(Layout.new(shape, brick_side), _ => :all(label))
 }
-
-// A brick's cells, as they're handed over to be packed. One that's known to be uniform needs none.
-type Cells = all(Label) | whole(Grid) | part_of(read Grid, Region)
-
-// Every file is made here, so the same cells give the same bytes wherever they come from. It asks
-// for each brick once, and keeps only its description.
-fn pack_bricks<E>(layout: Layout, cells_of: pure fn(Size) -> Cells fails E) -> List<u8> fails E {
-  // Version 2 works on each brick's whole cube, which is wasted on very thin ones.
-  if layout.has_thin_bricks() {
-    version1.pack(layout, brick => match cells_of(brick) {
-      :all(label) => version1_brick.Draft.uniform(label)
-      :whole(cells) => version1_draft(cells, Region.whole(cells.shape))
-      :part_of(whole, region) => version1_draft(whole, region)
-    })
-  } else {
-    pack_version2(layout, cells_of)
-  }
-}
-
-// `Draft.new` is in another folder, so it's `pub`, and can't ask its callers for this proof itself
-// (see AGENTS.md).
-fn version1_draft(whole: Grid, region: Region) -> version1_brick.Draft {
-  proved require whole.shape.contains(region)
-
-  version1_brick.Draft.new(whole, region)
-}
-
-fn pack_version2<E>(layout: Layout, cells_of: pure fn(Size) -> Cells fails E) -> List<u8> fails E {
-  count = layout.bricks().count_to_allocate()
-  batch_size = max(count.ceil_div(most_batches), fewest_cells_in_a_batch / layout.side().pow(3))
-  batches = parallel.filled_by(count.ceil_div(batch_size), number => {
-    var batch = Packer.new()
-    for brick in number * batch_size..min((number + 1) * batch_size, count) {
-      match cells_of(brick) {
-        :all(label) => batch.add_uniform(label)
-        :whole(cells) => batch.add(cells, Region.whole(cells.shape))
-        :part_of(whole, region) => batch.add(whole, region)
-      }
-    }
-
-    batch.shrink()
-    batch
-  })
-
-  var tally = Tally.new()
-  for batch in batches { tally.add(batch.tally) }
-  book = Codebook.fit(tally)
-  words = book.words()
-  parts = parallel.map(batches, batch => {
-    var part = file.Part.new(), buffer = List<u8>()
-    for brick in 0..batch.brick_count() {
-      described = batch.draft(brick)
-      (start, end) = described.write(words, edit buffer)
-      part.add(described.labels, buffer[start..end])
-    }
-
-    part
-  })
-
-  file.write(layout, :version2(book), parts)
-}
-
-// Each batch has its own tally, so it needs enough bricks to be worth making one.
-const most_batches = 64
-const fewest_cells_in_a_batch = 1 << 18
 
 // A packed grid, whose bricks can be unpacked in any order. They're numbered from 0, along x first,
 // then y, then z.
@@ -475,14 +408,4 @@ fn Volume.renumbered_brick(self, brick: Int, numbers: Numbers) -> Cells fails Da
 
   if @labels(brick) is [label] { return :all(numbers.of(label)) }
   :whole(numbers.renumbered(@unpack_brick(brick)))
-}
-
-// Whether these stand for a brick's cells, and a rule holds between each one's old and new labels.
-spec fn Cells.follow(self, before: Grid, rule: fn(Label, Label) -> Bool) -> Bool {
-  match self {
-    :all(after) => every label in before.cells { rule(label, after) }
-    :whole(after) => after.shape == before.shape
-      and every at, label in before.cells { rule(label, after.cells[at]) }
-    :part_of(_, _) => false
-  }
 }

@@ -3,13 +3,14 @@ import tasks
 import ./layout { Depth }
 import ./plain
 import ./samples { Sample, Texture }
+import ./version2
 
 fn blocks() -> Grid { samples.textured(Shape { x: 12, y: 9, z: 7 }, :blobs, 3) }
 
 // Packs a grid in version 2, even if its bricks are very thin.
 fn in_version2(original: Grid, side: BrickSide) -> List<u8> {
   layout = Layout.new(original.shape, side)
-  pack_version2(layout, brick => :part_of(original, layout.region(brick)))
+  version2.pack(layout, brick => :part_of(original, layout.region(brick)))
 }
 
 // Returns the brick's position, counted in bricks.
@@ -169,12 +170,12 @@ test "a search agrees with reading every list" (sample: Sample, depth: Depth, ab
 
 test "a file of version 1 gives the same answers" (sample: Sample, depth: Depth, level: Depth) {
   original = sample.grid()
-  version1 = open(samples.in_version1(original, 1 << depth))
-  version2 = open(in_version2(original, 1 << depth))
-  expect version1.unpack() == original and version1.unpack(level) == version2.unpack(level)
-  for brick in 0..version2.brick_count() {
-    expect version1.labels(brick) == version2.labels(brick)
-    expect version1.unpack_brick(brick, level - 1) == version2.unpack_brick(brick, level - 1)
+  of_version1 = open(samples.in_version1(original, 1 << depth))
+  of_version2 = open(in_version2(original, 1 << depth))
+  expect of_version1.unpack() == original and of_version1.unpack(level) == of_version2.unpack(level)
+  for brick in 0..of_version2.brick_count() {
+    expect of_version1.labels(brick) == of_version2.labels(brick)
+    expect of_version1.unpack_brick(brick, level - 1) == of_version2.unpack_brick(brick, level - 1)
   }
 }
 
@@ -190,13 +191,13 @@ test "only a grid with very thin bricks is packed in version 1" {
 test "bricks that are whole, cut short and in several batches match version 1" {
   set_time_limit(120s)
   original = samples.textured(Shape { x: 66, y: 38, z: 34 }, each(Texture.blobs, :chips), 6)
-  version2 = open(pack(original))
-  version1 = open(samples.in_version1(original, 32))
-  expect version2.unpack() == original
+  of_version2 = open(pack(original))
+  of_version1 = open(samples.in_version1(original, 32))
+  expect of_version2.unpack() == original
   for level in 0..3 {
-    expect version2.unpack(level) == version1.unpack(level)
-    for brick in 0..version2.brick_count() {
-      expect version2.unpack_brick(brick, level) == version1.unpack_brick(brick, level)
+    expect of_version2.unpack(level) == of_version1.unpack(level)
+    for brick in 0..of_version2.brick_count() {
+      expect of_version2.unpack_brick(brick, level) == of_version1.unpack_brick(brick, level)
     }
   }
 }

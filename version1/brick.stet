@@ -29,9 +29,9 @@ const top_cell = Cell { x: 0, y: 0, z: 0 }
 fn view(grid: Grid) -> View { View { shape: grid.shape, cells: grid.cells } }
 
 // Describes the brick that's in a region of a grid.
-pub fn Draft.new(whole: Grid, region: Region) -> Draft {
+internal fn Draft.new(whole: Grid, region: Region) -> Draft {
   require region.shape.cell_count() != 0, region.shape.top_level() <= 6
-  require whole.shape.encloses(region)
+  proved require whole.shape.contains(region)
 
   // A brick that's all one label lists just that, and has no description.
   claim every label: Label {
