@@ -54,12 +54,12 @@ Outside is Shown {
 // Packs a grid, on all cores. The same grid and side always give the same bytes.
 pub fn pack(cells: Grid, brick_side: BrickSide = 32) -> List<u8> {
   layout = Layout.new(cells.shape, brick_side)
-  pack_bricks(layout, brick => :part_of(cells, layout.region(brick)))
+  pack_bricks(layout, brick => packing.part_of(cells, layout.region(brick)))
 }
 
 // Returns the bytes that packing a grid full of one label gives, without making the grid.
 pub fn blank(shape: Shape, label: Label, brick_side: BrickSide = 32) -> List<u8> {
-  pack_bricks(Layout.new(shape, brick_side), _ => :all(label))
+  pack_bricks(Layout.new(shape, brick_side), _ => Cells<Grid>.all(label))
 }
 
 // A packed grid, whose bricks can be unpacked in any order. They're numbered from 0, along x first,
@@ -324,7 +324,7 @@ pub fn Volume.correct(self, corrections: [Correction]) -> List<u8> fails Outside
 }
 
 // Returns a brick's cells once the corrections have been made.
-fn Volume.corrected_brick(self, brick: Int, overlay: Overlay) -> Cells fails Damaged {
+fn Volume.corrected_brick(self, brick: Int, overlay: Overlay) -> Cells<Grid> fails Damaged {
   require 0 <= brick < @brick_count(), overlay.layout == @directory.layout
 
   spec touching = overlay.touching
@@ -333,8 +333,7 @@ fn Volume.corrected_brick(self, brick: Int, overlay: Overlay) -> Cells fails Dam
   claim if succeeds {
     match result {
       :all(label) => not touching.has(brick) and @labels(brick) == [label]
-      :whole(cells) => cells.shape == @region(brick).shape
-      :part_of(_, _) => false
+      :from(cells) => cells.shape == @region(brick).shape
     }
   }
 
@@ -342,14 +341,14 @@ fn Volume.corrected_brick(self, brick: Int, overlay: Overlay) -> Cells fails Dam
   spec own = touching.get(brick) else []
   claim if @unpack_brick(brick) returns before {
     succeeds
-      and (result is not :whole(cells)
+      and (result is not :from(cells)
         or correction.is_overlaid(before.cells, cells.cells, @region(brick), corrections, own))
   }
 
   // Any brick is accepted if its corrections replace all of it.
   claim if touching.has(brick) and correction.cover(corrections, own, @region(brick)) {
     succeeds
-      and result is :whole(cells)
+      and result is :from(cells)
       and correction.is_overlaid([], cells.cells, @region(brick), corrections, own)
   }
 
@@ -364,15 +363,15 @@ fn Volume.corrected_brick(self, brick: Int, overlay: Overlay) -> Cells fails Dam
   }
 
   places = overlay.touching.get(brick) else {
-    return if @labels(brick) is [label] { :all(label) } else { :whole(@unpack_brick(brick)) }
+    return if @labels(brick) is [label] { :all(label) } else { :from(@unpack_brick(brick)) }
   }
 
   region = @region(brick)
   before = @unpack_brick(brick) catch damage {
-    return :whole(correction.replacement(region, overlay.corrections, places) else fail damage)
+    return :from(correction.replacement(region, overlay.corrections, places) else fail damage)
   }
 
-  :whole(correction.overlaid(before.cells, region, overlay.corrections, places))
+  :from(correction.overlaid(before.cells, region, overlay.corrections, places))
 }
 
 // Returns the bytes that packing the renumbered grid would give, on all cores and without making
@@ -386,7 +385,7 @@ pub fn Volume.renumber(self, pairs: [Renumbering]) -> List<u8> fails Damaged {
 
 // Changing just the brick's list wouldn't do. Its stream gives each label by its place in that
 // list, which is in rising order, and labels that become one change its votes and splits.
-fn Volume.renumbered_brick(self, brick: Int, numbers: Numbers) -> Cells fails Damaged {
+fn Volume.renumbered_brick(self, brick: Int, numbers: Numbers) -> Cells<Grid> fails Damaged {
   require 0 <= brick < @brick_count()
   claim never panics
 
@@ -395,17 +394,26 @@ fn Volume.renumbered_brick(self, brick: Int, numbers: Numbers) -> Cells fails Da
 
   // A good brick's cells each get the new number of the label that they had.
   claim if @unpack_brick(brick) returns before {
-    succeeds and result.follow(before, (label, after) => after == new_number(numbers.pairs, label))
+    succeeds and follow(result, before, (label, after) => after == new_number(numbers.pairs, label))
   }
 
   // No cell is renumbered twice, or given a number that was meant for another label.
   claim if succeeds and @unpack_brick(brick) returns before {
-    result.follow(before, (label, after) => is_one_step(numbers.pairs, label, after))
+    follow(result, before, (label, after) => is_one_step(numbers.pairs, label, after))
   }
 
   // No cell of a damaged brick gets into the new file.
   claim if @labels(brick).size > 1 and not (@unpack_brick(brick) returns _) { fails }
 
   if @labels(brick) is [label] { return :all(numbers.of(label)) }
-  :whole(numbers.renumbered(@unpack_brick(brick)))
+  :from(numbers.renumbered(@unpack_brick(brick)))
+}
+
+// Whether some cells stand for a brick's, and a rule holds between each one's old and new labels.
+spec fn follow(cells: Cells<Grid>, before: Grid, rule: fn(Label, Label) -> Bool) -> Bool {
+  match cells {
+    :all(after) => every label in before.cells { rule(label, after) }
+    :from(after) => after.shape == before.shape
+      and every at, label in before.cells { rule(label, after.cells[at]) }
+  }
 }

@@ -10,7 +10,7 @@ fn blocks() -> Grid { samples.textured(Shape { x: 12, y: 9, z: 7 }, :blobs, 3) }
 // Packs a grid in version 2, even if its bricks are very thin.
 fn in_version2(original: Grid, side: BrickSide) -> List<u8> {
   layout = Layout.new(original.shape, side)
-  version2.pack(layout, brick => :part_of(original, layout.region(brick)))
+  version2.pack(layout, brick => packing.part_of(original, layout.region(brick)))
 }
 
 // Returns the brick's position, counted in bricks.

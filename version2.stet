@@ -3,12 +3,14 @@
 import parallel
 import ./codebook { Codebook, Tally }
 import ./file
-import ./grid { Region }
 import ./layout { Layout }
 import ./packer { Packer }
-import ./packing { Cells }
+import ./packing { Cells, Source }
 
-internal fn pack<E>(layout: Layout, cells_of: pure fn(Size) -> Cells fails E) -> List<u8> fails E {
+internal fn pack<T: Source, E>(
+  layout: Layout,
+  cells_of: pure fn(Size) -> Cells<T> fails E,
+) -> List<u8> fails E {
   count = layout.bricks().count_to_allocate()
   batch_size = max(count.ceil_div(most_batches), fewest_cells_in_a_batch / layout.side().pow(3))
   batches = parallel.filled_by(count.ceil_div(batch_size), number => {
@@ -16,8 +18,7 @@ internal fn pack<E>(layout: Layout, cells_of: pure fn(Size) -> Cells fails E) ->
     for brick in number * batch_size..min((number + 1) * batch_size, count) {
       match cells_of(brick) {
         :all(label) => batch.add_uniform(label)
-        :whole(cells) => batch.add(cells, Region.whole(cells.shape))
-        :part_of(whole, region) => batch.add(whole, region)
+        :from(source) => batch.add(source.grid(), source.region())
       }
     }
 

@@ -3,17 +3,16 @@
 
 import parallel
 import ../file
-import ../grid { Region }
 import ../layout { Layout }
-import ../packing { Cells }
+import ../packing { Cells, Source }
 import ./brick { Draft }
 import ./model { Model, Tally }
 
-pub fn pack<E>(layout: Layout, cells_of: pure fn(Size) -> Cells fails E) -> List<u8> fails E {
+pub fn pack<T: Source, E>(layout: Layout, cells_of: pure fn(Size) -> Cells<T> fails E) -> List<u8>
+    fails E {
   drafts = parallel.filled_by(layout.bricks().count_to_allocate(), brick => match cells_of(brick) {
     :all(label) => Draft.uniform(label)
-    :whole(cells) => Draft.new(cells, Region.whole(cells.shape))
-    :part_of(whole, region) => Draft.new(whole, region)
+    :from(source) => Draft.new(source.grid(), source.region())
   })
 
   var tally = Tally.new()
