@@ -1,8 +1,10 @@
 // Laying corrections over a volume's bricks.
 
 import ./cube
+import ./fossil { Damaged, Volume }
 import ./grid { Grid, Label, Point, Region }
 import ./layout { Layout }
+import ./packing { Cells }
 
 // Full-detail labels that replace those of a box, which starts at `origin`.
 pub data Correction { origin: Point, grid: Grid }
@@ -10,22 +12,18 @@ pub data Correction { origin: Point, grid: Grid }
 pub fn Correction.box(self) -> Region { Region { origin: @origin, shape: @grid.shape } }
 
 // Whether the corrections at some places all have cells in a brick.
-pub spec fn are_over(corrections: [Correction], places: [Int], brick: Region) -> Bool {
+spec fn are_over(corrections: [Correction], places: [Int], brick: Region) -> Bool {
   every place in places {
     0 <= place < corrections.size and corrections[place].box().meets(brick)
   }
 }
 
 // Some corrections, and the bricks of a layout that they touch.
-pub type Overlay {
-  pub readonly corrections: [Correction],
-  pub readonly layout: Layout,
-  pub readonly touching: ByBrick,
-}
+pub type Overlay { corrections: [Correction], layout: Layout, touching: ByBrick }
   claim is_index(@touching, @corrections, @layout)
 
 // Each brick has its corrections' places in their list, in order.
-pub type ByBrick = Map<Int, List<Int>>
+type ByBrick = Map<Int, List<Int>>
 
 internal fn Overlay.new(corrections: [Correction], layout: Layout) -> Overlay {
   proved require layout.bricks().cell_count() is not none
@@ -55,8 +53,66 @@ spec fn is_index(touching: ByBrick, corrections: [Correction], layout: Layout) -
   }
 }
 
+// Returns a brick's cells once the corrections have been made.
+internal fn corrected_brick(volume: Volume, brick: Int, overlay: Overlay) -> Cells<Grid>
+    fails Damaged {
+  require 0 <= brick < volume.brick_count(), overlay.layout == volume.layout()
+
+  spec touching = overlay.touching
+  spec corrections = overlay.corrections
+  claim never panics
+  claim if succeeds {
+    match result {
+      :all(label) => not touching.has(brick) and volume.labels(brick) == [label]
+      :from(cells) => cells.shape == volume.region(brick).shape
+    }
+  }
+
+  // A good brick keeps each label that isn't corrected.
+  spec own = touching.get(brick) else []
+  claim if volume.unpack_brick(brick) returns before {
+    succeeds
+      and (result is not :from(cells)
+        or is_overlaid(before.cells, cells.cells, volume.region(brick), corrections, own))
+  }
+
+  // Any brick is accepted if its corrections replace all of it.
+  claim if touching.has(brick) and cover(corrections, own, volume.region(brick)) {
+    succeeds
+      and result is :from(cells)
+      and is_overlaid([], cells.cells, volume.region(brick), corrections, own)
+  }
+
+  // No cell of a damaged brick gets into the new file. One that lists a single label has no stream
+  // to damage.
+  claim if succeeds
+      and volume.labels(brick).size > 1
+      and not (volume.unpack_brick(brick) returns _) {
+    every point: Point {
+      if volume.region(brick).has(point) {
+        any change in corrections { change.box().has(point) }
+      }
+    }
+  }
+
+  places = overlay.touching.get(brick) else {
+    return if volume.labels(brick) is [label] {
+      :all(label)
+    } else {
+      :from(volume.unpack_brick(brick))
+    }
+  }
+
+  region = volume.region(brick)
+  before = volume.unpack_brick(brick) catch damage {
+    return :from(replacement(region, overlay.corrections, places) else fail damage)
+  }
+
+  :from(overlaid(before.cells, region, overlay.corrections, places))
+}
+
 // The last of the corrections at some places that has a cell.
-pub spec fn latest(corrections: [Correction], places: [Int], point: Point) -> Int? {
+spec fn latest(corrections: [Correction], places: [Int], point: Point) -> Int? {
   claim if result is some(place) {
     0 <= place < corrections.size and corrections[place].box().has(point)
   }
@@ -67,7 +123,7 @@ pub spec fn latest(corrections: [Correction], places: [Int], point: Point) -> In
 }
 
 // Each cell has its label from the latest correction that has it, or else the label that it had.
-pub spec fn is_overlaid(
+spec fn is_overlaid(
   before: [Label],
   after: [Label],
   brick: Region,
@@ -87,7 +143,7 @@ pub spec fn is_overlaid(
 }
 
 // Returns a brick's cells with the corrections at some places laid over them, one after another.
-internal fn overlaid(
+fn overlaid(
   take cells: List<Label>,
   brick: Region,
   corrections: [Correction],
@@ -110,14 +166,14 @@ internal fn overlaid(
 }
 
 // Whether each of a brick's cells is in one of the corrections at some places.
-pub spec fn cover(corrections: [Correction], places: [Int], brick: Region) -> Bool {
+spec fn cover(corrections: [Correction], places: [Int], brick: Region) -> Bool {
   every point: Point {
     not brick.has(point) or latest(corrections, places, point) is not none
   }
 }
 
 // Returns a brick's cells if those corrections replace every one of them.
-internal fn replacement(brick: Region, corrections: [Correction], places: [Int]) -> Grid? {
+fn replacement(brick: Region, corrections: [Correction], places: [Int]) -> Grid? {
   proved require brick.shape.is_brick() and are_over(corrections, places, brick) and brick.has_end()
   claim never panics
   claim (result is not none) == cover(corrections, places, brick)

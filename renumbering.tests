@@ -1,6 +1,6 @@
 import random
 import ./file
-import ./fossil { Correction, Point, Shape, Volume }
+import ./fossil { Correction, Point, Shape }
 import ./samples { line_of_200, random_pairs, scan_b }
 
 const highest: Label = 0xffff_ffff
