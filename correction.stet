@@ -56,11 +56,12 @@ spec fn is_index(touching: ByBrick, corrections: [Correction], layout: Layout) -
 // Returns a brick's cells once the corrections have been made.
 internal fn corrected_brick(volume: Volume, brick: Int, overlay: Overlay) -> Cells<Grid>
     fails Damaged {
-  require 0 <= brick < volume.brick_count(), overlay.layout == volume.layout()
+  proved require 0 <= brick < volume.brick_count() and overlay.layout == volume.layout()
 
   spec touching = overlay.touching
   spec corrections = overlay.corrections
   claim never panics
+  claim if succeeds and result is :from(cells) { cells.shape.is_brick() }
   claim if succeeds {
     match result {
       :all(label) => not touching.has(brick) and volume.labels(brick) == [label]

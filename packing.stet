@@ -2,6 +2,7 @@
 
 import ./grid { Grid, Label, Region }
 import ./layout { Layout }
+import ./version1/brick { Draft }
 import ./version1/files as version1
 import ./version2
 
@@ -39,8 +40,19 @@ internal fn pack_bricks<T: Source, E>(
 ) -> List<u8> fails E {
   // Version 2 works on each brick's whole cube, which is wasted on very thin ones.
   if layout.has_thin_bricks() {
-    version1.pack(layout, cells_of)
+    version1.pack(layout, brick => match cells_of(brick) {
+      :all(label) => Draft.uniform(label)
+      :from(source) => version1_draft(source.grid(), source.region())
+    })
   } else {
     version2.pack(layout, cells_of)
   }
+}
+
+// `Draft.new` and version 1's `pack` are in another folder, so they're `pub`, and neither can ask
+// its callers for this proof (AGENTS.md).
+fn version1_draft(whole: Grid, region: Region) -> Draft {
+  proved require whole.shape.contains(region)
+
+  Draft.new(whole, region)
 }

@@ -62,8 +62,9 @@ fn Numbers.renumbered(self, brick: Grid) -> Grid {
 // list, which is in rising order, and labels that become one change its votes and splits.
 internal fn renumbered_brick(volume: Volume, brick: Int, numbers: Numbers) -> Cells<Grid>
     fails Damaged {
-  require 0 <= brick < volume.brick_count()
+  proved require 0 <= brick < volume.brick_count()
   claim never panics
+  claim if succeeds and result is :from(cells) { cells.shape.is_brick() }
 
   // A brick that lists one label is never made into cells.
   claim if volume.labels(brick).size == 1 { succeeds and result is :all(_) }

@@ -6,8 +6,8 @@ import ./file
 import ./fossil { Volume }
 import ./grid { Grid, Label, Point, Region, Shape }
 import ./layout { BrickSide, Depth, Layout }
-import ./packing
 import ./renumbering { Renumbering }
+import ./version1/brick { Draft }
 import ./version1/files as version1
 
 // Blobs are like a real scan. Chips are lone cells, which lose every vote. Speckle has three labels
@@ -67,7 +67,7 @@ fn Blob.has(self, at: Point) -> Bool {
 // Packs a grid in version 1, whatever its shape.
 pub fn in_version1(grid: Grid, side: BrickSide) -> List<u8> {
   layout = Layout.new(grid.shape, side)
-  version1.pack(layout, brick => packing.part_of(grid, layout.region(brick)))
+  version1.pack(layout, brick => Draft.new(grid, layout.region(brick)))
 }
 
 // Where a file's directory ends, and its checksum starts.

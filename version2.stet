@@ -13,7 +13,10 @@ internal fn pack<T: Source, E>(
 ) -> List<u8> fails E {
   count = layout.bricks().count_to_allocate()
   batch_size = max(count.ceil_div(most_batches), fewest_cells_in_a_batch / layout.side().pow(3))
-  batches = parallel.filled_by(count.ceil_div(batch_size), number => {
+
+  // With `parallel.filled_by`, a user's release couldn't prove what the closure needs (AGENTS.md).
+  var finished = List<Packer?>.filled(count.ceil_div(batch_size), none)
+  parallel.each_index(finished.size, number => {
     var batch = Packer.new()
     for brick in number * batch_size..min((number + 1) * batch_size, count) {
       match cells_of(brick) {
@@ -23,8 +26,11 @@ internal fn pack<T: Source, E>(
     }
 
     batch.shrink()
-    batch
+    finished[number] = batch
   })
+
+  var batches = List<Packer>()
+  for batch in take finished { batches.push(batch else never) }
 
   var tally = Tally.new()
   for batch in batches { tally.add(batch.tally) }

@@ -29,9 +29,9 @@ const top_cell = Cell { x: 0, y: 0, z: 0 }
 fn view(grid: Grid) -> View { View { shape: grid.shape, cells: grid.cells } }
 
 // Describes the brick that's in a region of a grid.
-internal fn Draft.new(whole: Grid, region: Region) -> Draft {
+pub fn Draft.new(whole: Grid, region: Region) -> Draft {
   require region.shape.cell_count() != 0, region.shape.top_level() <= 6
-  proved require whole.shape.contains(region)
+  require whole.shape.encloses(region)
 
   // A brick that's all one label lists just that, and has no description.
   claim every label: Label {
@@ -62,6 +62,9 @@ internal fn Draft.new(whole: Grid, region: Region) -> Draft {
 
 // Describes a brick that's all one label. Any other's description starts the same way.
 pub fn Draft.uniform(top: Label) -> Draft { Draft { labels: [top], tokens: [], top, arrivals: [] } }
+
+// Holds a brick's place until it's described, and takes no memory of its own.
+internal fn Draft.empty() -> Draft { Draft { labels: [], tokens: [], top: 0, arrivals: [] } }
 
 // Describes some cells of a level, and returns those of their children that could be split in turn.
 fn Draft.describe_level(

@@ -4,16 +4,13 @@
 import parallel
 import ../file
 import ../layout { Layout }
-import ../packing { Cells, Source }
 import ./brick { Draft }
 import ./model { Model, Tally }
 
-pub fn pack<T: Source, E>(layout: Layout, cells_of: pure fn(Size) -> Cells<T> fails E) -> List<u8>
-    fails E {
-  drafts = parallel.filled_by(layout.bricks().count_to_allocate(), brick => match cells_of(brick) {
-    :all(label) => Draft.uniform(label)
-    :from(source) => Draft.new(source.grid(), source.region())
-  })
+pub fn pack<E>(layout: Layout, describe: pure fn(Size) -> Draft fails E) -> List<u8> fails E {
+  // With `parallel.filled_by`, a user's release couldn't prove what the closure needs (AGENTS.md).
+  var drafts = List.filled_by(layout.bricks().count_to_allocate(), _ => Draft.empty())
+  parallel.each_index(drafts.size, brick => { drafts[brick] = describe(brick) })
 
   var tally = Tally.new()
   for draft in drafts { tally.add(draft.tokens) }
