@@ -1,10 +1,18 @@
 # fossil
-A lossless coder for three-dimensional label grids, such as scans of tar pit blocks in which every cell has the number of its bone, stone or asphalt.
+fossil is a Stet package that packs three-dimensional grids of labels without loss. It was made for scans of tar pit blocks, in which every cell has the number of its bone, stone or asphalt.
 
-It divides a grid into bricks, and describes each from coarse to fine through a pyramid of majority labels. A finer cell is entropy-coded as the same as its parent, the same as a neighbor or a new label, and a uniform region is never subdivided. You can unpack one brick by itself, stop early for a preview, or search for a label without unpacking anything. You can also start a scan, view any box of it, mark it up and renumber its labels, without ever holding all of its cells.
+It divides a grid into bricks and describes each from coarse to fine, spending bits only where different labels meet. So a viewer can unpack one brick by itself, stop early for a preview, or search for a label without unpacking anything. You can also start a scan, view any box of it, correct it and renumber its labels, without ever holding all of its cells.
 
-## Using it
-Add the package to your program with `stet add PATH_TO_THIS_FOLDER tarpit/fossil`. That's all that `stet release` needs. If your program has any claims, its first release proves some of the package's again, which takes a few minutes. Your claims can rest on the package's, but Stet can't yet prove `never panics` or `must not panic` of your own code that unpacks.
+## Packing and reading a scan
+Make a program, and add the package to it.
+
+```sh
+stet new viewer tool empty
+cd viewer
+stet add PATH_TO_THIS_FOLDER tarpit/fossil
+```
+
+Save this as src/main.stet, and run it with `stet run src/main.stet`.
 
 ```stet
 import tarpit/fossil { Grid, Shape }
@@ -26,7 +34,12 @@ fn main() {
 }
 ```
 
-This starts a scan that's far too large to unpack, cuts out a box, changes it and puts it back.
+To see a slice drawn at three levels, run `stet run demo/main.stet` in this folder.
+
+`stet release` ships your program with no further step. If the program has any claims, its first release proves some of the package's again, which takes a few minutes. Your claims can rest on the package's, but Stet can't yet prove `never panics` or `must not panic` of your own code that unpacks.
+
+## Changing a scan
+This program starts a scan that's far too large to unpack, cuts out a box, changes it and puts it back.
 
 ```stet
 import tarpit/fossil { Correction, Grid, Point, Region, Shape }
@@ -47,7 +60,7 @@ fn main() {
 }
 ```
 
-This gives two bones their catalog numbers.
+This one gives two bones their catalog numbers.
 
 ```stet
 import tarpit/fossil { Grid, Renumbering, Shape }
@@ -61,77 +74,76 @@ fn main() {
 }
 ```
 
+Labels that end up with the same number become one, with no warning, and no renumbering can part them again. That includes a new number that some cells already have and keep, so search for it first if you don't mean to join two bones.
+
+## The calls
 | Call | What it does |
 |-|-|
-| `Grid.new(shape, cells)` | Makes a grid of any shape from 32-bit labels. It fails with `WrongCellCount` if they don't fill it. |
+| `Grid.new(shape, cells)` | Makes a grid of any shape from unsigned 32-bit labels. It fails with `WrongCellCount` if they don't fill it. |
 | `pack(grid, brick_side: 32)` | Returns the packed bytes. The side is 2, 4, 8, 16, 32 or 64. Smaller bricks unpack sooner, and larger ones pack tighter. |
-| `blank(shape, label, brick_side: 32)` | Returns the bytes that packing a grid full of that label gives, without making the grid. It takes memory for each brick, so check a large shape first. |
-| `open(bytes)` | Checks the directory, indexes its label lists, and returns a `Volume`. |
-| `open(bytes, rescue: true)` | Also opens a file that's cut short after its directory. Each brick that has lost any bytes is damaged. |
-| `volume.unpack(level: 0)` | Unpacks the whole grid. Each level above 0 is half as long on each side. It takes 4 bytes a cell, so pass `max_cells` unless you know that the grid fits, even for your own file. It then fails with `TooLarge` instead of filling your memory. |
+| `blank(shape, label, brick_side: 32)` | Returns the bytes that packing a grid full of that label gives, without making the grid. |
+| `open(bytes, rescue: false)` | Checks the file's directory, which lists each brick's labels, and returns a `Volume`. |
+| `volume.unpack(level: 0)` | Unpacks the whole grid. Each level above 0 is a preview that's half as long on each side. If you pass `max_cells`, a larger grid fails with `TooLarge`. |
 | `volume.unpack_brick(brick, level: 0)` | Unpacks one brick. |
 | `volume.cut(box, level: 0)` | Returns one `Region` of what `unpack` gives at that level, and unpacks only the bricks under it. The box is counted in that level's cells. It takes `max_cells` too, which counts the box's cells. |
-| `volume.correct(corrections)` | Returns the bytes that packing the corrected grid gives. Each `Correction` is an `origin` and a `grid` of full-detail labels. Where they overlap the later one wins, and no label is see-through. |
-| `volume.renumber(pairs)` | Returns the bytes that packing the renumbered grid gives. Each `Renumbering` gives the cells that had the label `from` the label `to`. They apply all at once, and of two with the same `from`, the later one wins. A `from` that the scan doesn't have changes nothing. |
+| `volume.correct(corrections)` | Returns the bytes that packing the corrected grid gives, with the same brick side. Where corrections overlap the later one wins, and no label is see-through. |
+| `volume.renumber(pairs)` | Does the same for the renumbered grid. The pairs apply all at once, and of two with the same `from`, the later one wins. A `from` that the scan doesn't have changes nothing. |
 | `volume.labels(brick)` | Returns the labels inside a brick, in rising order. |
 | `volume.bricks_with(label)` | Returns the bricks that have a label. |
-| `volume.brick_at(point)`, `volume.region(brick)` | Go from a cell to its brick, and from a brick to its cells. |
+| `volume.brick_at(point)`, `volume.region(brick)` | Go from a cell to its brick, and from a brick to its cells. A brick at a far edge is cut short. |
 | `volume.shape()`, `brick_side()`, `brick_count()` | Describe the volume. |
 
-**Running out of memory stops the program, with no failure to catch.** `unpack`, `cut`, `blank`, `correct` and `renumber` can each need far more than a file's size. [Memory](#memory) says how much, and what to check first.
+`unpack`, `cut`, `blank`, `correct` and `renumber` can each need far more memory than a file's size. Read [Memory](#memory) before you give them a large scan or a stranger's file.
 
-A box or a correction that goes past the grid's edge fails with `Outside`, which gives the box, before any other failure. Nothing is clipped. An empty box that's inside is allowed.
-
-Labels that `renumber` leaves with the same number become one, and no renumbering can part them again. That includes a new number that some cells already have and keep, so search for it first if you don't mean to join two bones.
-
-`open`, the two unpacking calls, `cut`, `correct` and `renumber` fail with `Damaged`. A damaged brick doesn't stop the others from being unpacked by `unpack_brick` or `cut`. `correct` repairs one if the corrections replace all of its cells between them, and fails for any other, touched or not. `renumber` fails for any damaged brick. Checksums catch accidents, and not forgery: a search or a preview believes a forged list. FORMAT.md describes the bytes. `pack` writes version 2 of the format, or version 1 for a grid whose bricks are very thin, and `open` reads both.
-
-`open` refuses a file that's cut short, with `truncated`. Pass `rescue: true` to get what's left of it, in either version. A brick with any of its bytes missing is then a damaged brick, as above, and a brick that lists one label has none to lose. Every other brick answers as it did in the whole file, and so do the shape, the label lists and searches. To get a whole file again, `correct` all the cells of each brick that `unpack_brick` refuses. Missing bytes take no memory. Rescuing changes nothing else: a file that ends before its directory's checksum does, has a damaged directory or has bytes after its end is refused as usual.
+A box or a correction that goes past the grid's edge fails with `Outside`, before any other failure, and nothing is clipped. An empty box that's inside is allowed. Asking for a brick number that the volume doesn't have panics.
 
 Each cell of a preview has the commonest label of the eight cells just under it. From level 2 up, that may not be the commonest of all the full-detail cells that it covers, so count labels at level 0.
 
-demo/main.stet draws a slice of a block at three levels, and finds a chip. To try it, run `stet build demo/main.stet -o tmp/demo && tmp/demo`.
+[FORMAT.md](FORMAT.md) describes the bytes. A grid is packed in version 2 of the format, or in version 1 if its bricks are very thin, and `open` reads both.
+
+## Damaged files
+A call that meets damage fails with `Damaged`, which prints as a sentence. `open` refuses a file whose directory is damaged, that's cut short, or that has bytes after its end. It doesn't look inside the bricks, so a damaged brick is found later:
+- `unpack_brick` refuses that brick at every level, whichever of its bytes are damaged. The other bricks still unpack.
+- `cut` fails only if its box is over that brick, and `unpack` always fails.
+- `correct` repairs the brick if one call's corrections replace all of its cells between them. Otherwise it fails, even if they don't touch that brick.
+- `renumber` fails, even if no pair names the brick's labels.
+
+Checksums catch accidents, and not forgery. A search or a preview believes a forged list of labels.
+
+### Rescuing a file that's cut short
+`open(bytes, rescue: true)` also opens a file that ends somewhere after its directory's checksum, in either version. Any other file is opened or refused just as it is without `rescue`.
+- A brick that has lost any bytes is a damaged brick, even if what's left matches its checksum. A brick that lists one label has no bytes to lose.
+- Every other brick answers as it did in the whole file, and so do the shape, the label lists and searches.
+- To get a whole file again, make one call to `correct` with all the cells of every brick that `unpack_brick` refuses.
 
 ## Speed and size
-These are from `stet build bench/crowded/main.stet -o tmp/crowded && tmp/crowded`, on four cores with AVX-512. Its scan is made up. It has 750 by 690 by 600 cells (1.24 GB), a third of them in 40,000 rough bones and stones, and is packed in bricks of 32.
+These times are all from one machine, which has four cores with AVX-512, and each is the median of 15 runs. The crowded scan is made up. It has 750 by 690 by 600 cells (1.24 GB), a third of them in 40,000 rough bones and stones, and it packs to 5.8 MB in bricks of 32.
 
-| Format | Packed size | Pack | Open | Previews at levels 3, 2 and 1 | Unpack | 10,000 bricks, half of them previews | 5,000 searches |
-|-|-|-|-|-|-|-|-|
-| Version 2 | 5.8 MB | 37 ms | 1 ms | 12 ms | 42 ms | 41 ms | 0.6 ms |
-| Version 1 | 4.9 MB | 410 ms | 1 ms | 85 ms | 270 ms | 440 ms | 0.6 ms |
+| Scan | Job | Time |
+|-|-|-|
+| Crowded | Pack it | 95 ms |
+| Crowded | Open it | 3 ms |
+| Crowded | Unpack it | 173 ms |
+| Crowded | Unpack previews at levels 3, 2 and 1 | 24 ms |
+| Crowded | Unpack 10,000 bricks, half of them as previews | 68 ms |
+| Crowded | Search for 5,000 labels | 0.6 ms |
+| Crowded | Cut a cube of 60 | 1 ms |
+| Crowded | Cut a slice of 750 by 690 | 7 ms |
+| Crowded | Correct three cells | 92 ms |
+| Crowded | Renumber all 46,676 of its labels | 170 ms |
+| 4,096 on a side, in bricks of 64 | Start it blank | 4 ms |
+| The same | Correct one cell | 4 ms |
+| The same | Cut a slice of 4,096 by 4,096 | 11 ms |
+| The same | Renumber both of its labels | 5 ms |
 
-With only AVX2, version 2 takes about a fifth longer. A file of version 1 is read at that version's speed, so pack it again to speed it up. Version 2's files are larger: by 19% here, by 27% for the smooth block in bench/main.stet, and by up to about 55% for the flat grids that were tried. Noise, in which every cell has its own label, grows to about 41 bits a cell.
+The first six rows come from `stet build bench/crowded/main.stet -o tmp/crowded && tmp/crowded 1`, and the rest from `sh test/markup.sh`.
 
-`pack` needs the whole grid in memory, and about 50 MB more for this scan. An open volume keeps its bytes, about 55 more for each brick, and 16 for each label in each brick's list. With bricks of 2, that's more than twice the unpacked grid.
+`correct` and `renumber` code every brick that has several labels again, however little changes, since all bricks share their codes. So make many changes in one call.
 
-### Marking up
-These are from bench/markup/main.stet, which test/markup.sh runs. They were taken on four cores that are about half as fast as those above. The memory is the whole program's peak.
+The crowded scan takes 4.9 MB in version 1, but is then three to ten times slower to pack and unpack. If you have such a file, pack it again to speed it up. Noise, in which every cell has its own label, grows to about 41 bits a cell.
 
-| Scan | Job | Time | Memory |
-|-|-|-|-|
-| Crowded | Cut a cube of 60 | 1 ms | 14 MB |
-| Crowded | Cut a slice of 750 by 690 | 7 ms | 14 MB |
-| Crowded | Correct three cells | 71 ms | 52 MB |
-| Crowded | Unpack it all and pack it again, for comparison | 175 ms | Over 1,240 MB |
-| 4,096 on a side, in bricks of 64 | Start it blank | 3 ms | 99 MB for all three |
-| The same | Correct one cell | 4 ms | |
-| The same | Cut a slice of 4,096 by 4,096 | 11 ms | |
-
-A cut costs by the bricks under its box. `correct` codes every brick that has several labels again, however little changes, since all bricks share their codes. So give it many corrections in one call: a million scattered cells take 250 ms and 200 MB. An untouched brick of one label takes `blank` or `correct` about 13 ns whatever its side, or 80 ns in version 1.
-
-### Renumbering
-These are from the same benchmark, on four cores that are about as fast as those in the first table.
-
-| Scan | Job | Time | Memory |
-|-|-|-|-|
-| Crowded | Renumber all 46,676 of its labels | 77 ms | 54 MB |
-| Crowded | Unpack it all and pack it again, for comparison | 73 ms | Over 1,240 MB |
-| 4,096 on a side, in bricks of 64, with one chip | Renumber both of its labels | 2 ms | 43 MB, with starting and correcting it |
-
-`renumber` unpacks and codes every brick that has several labels, however few pairs there are, so give it them all in one call. A brick of one label is never unpacked, and takes about 9 ns whatever its side. Ten million pairs add about half a second. Noise in which millions of labels are all renumbered takes about four times as long as unpacking and packing it.
-
-### Memory
-No call has a limit on memory unless you give it `max_cells`, and a file's size limits only `open`. These limits are the most that was measured, rounded up, by bench/memory/main.stet. They're for the whole program's peak. On four cores, add 40 MB to each.
+## Memory
+**Running out of memory stops the program, with no failure to catch.** No call has a limit on memory unless you give it `max_cells`, and a file's size limits only `open`. These limits are the most that was measured, rounded up, by bench/memory/main.stet. They're for the whole program's peak. On four cores, add 40 MB to each.
 
 | Call | Limit | What to do first |
 |-|-|-|
@@ -139,6 +151,8 @@ No call has a limit on memory unless you give it `max_cells`, and a file's size 
 | `unpack`, `cut` | 4 bytes for each cell that's returned, and 6 for each brick, on top of the open volume | Pass `max_cells`, as a quarter of the bytes that you can spare. If it fails with `TooLarge`, cut a smaller box, or go up a level, which has an eighth as many cells. |
 | `blank` | 50 bytes for each brick, or 140 in version 1. With opening the result, 140 in either | Count the bricks, by `shape.at_level(n).cell_count()` for a side of 2^n. Doubling the side leaves an eighth as many. |
 | `correct`, `renumber` | 300 bytes for each brick, and 60 for each cell of a brick that lists several labels or that a correction touches. That includes the open volume, but not your corrections or pairs, or their index | Add that up from `brick_count`, `labels` and `region`, which unpack nothing. |
+
+**Packing** needs the whole grid in memory, and about 50 MB more for the crowded scan that's timed above. **An open volume** keeps its bytes, about 55 more for each brick, and 16 for each label in each brick's list. With bricks of 2, that's more than twice the unpacked grid. The bytes that a rescued file has lost take no memory.
 
 **Unpacking** costs the same however small the file is. The blank scan of 4,096 on a side, whose file is 524 KB, would take 275 GB. At level 2 it takes 4.3 GB, and at level 3, 560 MB.
 
@@ -154,7 +168,7 @@ No call has a limit on memory unless you give it `max_cells`, and a file's size 
 | 256 on a side, of noise, in bricks of 64 | 86 MB | 680 MB | 8 | 41 |
 | A line of 16 million cells of noise, in bricks of 64 | 78 MB | 850 MB | 11 | 53 |
 
-This makes each of those checks, to keep each call within about 1 GB.
+This example makes each of those checks, to keep each call within about 1 GB.
 
 ```stet
 import tarpit/fossil { Shape, Volume }
@@ -197,7 +211,7 @@ A call takes up to 600 KiB of stack. That only matters if your program is a libr
 **That every cell comes back exactly is tested, and not proved.** No proof covers a whole file, so none says that `pack`, `blank`, `correct` or `renumber` returns the right bytes, or that a good file is accepted.
 
 These things are proved:
-- **No file can crash or hang a reader,** even a forged one. `open`, `unpack`, `unpack_brick` and `cut` always end, and never panic. The exceptions are asking for a brick that the volume doesn't have, and running out of memory or stack.
+- **Reading always ends, and never panics,** whatever bytes `open`, `unpack`, `unpack_brick` and `cut` are given, even forged ones. The exceptions are asking for a brick that the volume doesn't have, and running out of memory or stack.
 - **A search returns exactly the bricks whose lists name the label.** In version 2, the list that's made for a brick names exactly the labels inside it. Carrying that list into the file and back is only tested.
 - **`unpack_brick` returns a brick only if its bytes match their checksum.** That `unpack` and `cut` check the same is only tested, and so is finding which bricks of a rescued file have lost bytes.
 - **A box or a correction is refused as outside exactly if it goes past the edge,** and `cut` keeps to `max_cells`. That `unpack` keeps to it is only tested.
